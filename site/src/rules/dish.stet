@@ -1,0 +1,92 @@
+// What a dish is made of, and which orders of it can be placed. Everything else in this folder is
+// held to `Dish.accepts`.
+import json { Json }
+import ./money { Cents }
+import ./order { OptionId, Order, max_options }
+
+pub const max_groups = 20
+
+pub type GroupId = Int where 0 <= it < max_groups
+pub type Count = Int where 0 <= it <= max_options
+
+pub data Dish is Json {
+  name: Text,
+  base_price: Cents = 0,
+  groups: List<Group> = [],
+  clauses: List<Clause> = [],
+} where groups.size <= max_groups
+
+// One question that the customer answers, such as "Size" or "Toppings".
+pub data Group is Json {
+  key id: GroupId,
+  name: Text,
+  limits: Limits = Limits { least: 0, most: 1 },
+  pricing: Pricing = :each,
+  options: List<Option> = [],
+} where options.size <= max_options
+
+// How many of a group's options an order may have.
+pub data Limits is Json { least: Count, most: Count } where least <= most
+
+// How the prices of a group's chosen options make the group's charge.
+pub type Pricing = each | dearest | average | cheapest_free(Count)
+pub Pricing is Json
+
+pub data Option is Json {
+  key id: OptionId,
+  name: Text,
+  price: Cents = 0,
+  special_prices: List<SpecialPrice> = [],
+  is_sold_out: Bool = false,
+}
+
+// What an option costs in an order that also has `partner`, as a flavour does in a large pizza.
+pub data SpecialPrice is Json { partner: OptionId, price: Cents }
+
+// A clause applies to an order that has any of its subjects.
+pub data Clause is Json { subjects: List<OptionId>, demand: Demand, is_on: Bool = true }
+
+pub type Demand =
+  | one_of(List<OptionId>)
+  | none_of(List<OptionId>)
+  // These limits hold as well as the group's own, so they can only narrow those.
+  | limit(GroupId, Limits)
+
+pub Demand is Json
+
+pub fn Limits.allow(self, count: Int) -> Bool { @least <= count <= @most }
+
+pub fn Group.count_in(self, order: Order) -> Size { @options.count(option => order.has(option.id)) }
+
+pub fn Dish.sells(self, id: OptionId) -> Bool {
+  @groups.any(group => group.options.any(option => option.id == id and not option.is_sold_out))
+}
+
+pub fn Clause.applies_to(self, order: Order) -> Bool { @is_on and order.has_any(@subjects) }
+
+pub fn Demand.is_met(self, groups: [Group], order: Order) -> Bool {
+  match self {
+    :one_of(ids) => order.has_any(ids)
+    :none_of(ids) => not order.has_any(ids)
+    :limit(id, limits) => groups.all(group => group.id != id or limits.allow(group.count_in(order)))
+  }
+}
+
+// Whether the order keeps every group's limits and every clause.
+pub fn Dish.is_satisfied_by(self, order: Order) -> Bool {
+  @groups.all(group => group.limits.allow(group.count_in(order)))
+    and @clauses.all(clause => not clause.applies_to(order) or clause.demand.is_met(@groups, order))
+}
+
+// Whether the order can really be placed.
+pub fn Dish.accepts(self, order: Order) -> Bool {
+  @is_satisfied_by(order) and every id in 0..max_options { not order.has(id) or @sells(id) }
+}
+
+pub fn Dish.options(self) -> List<Option> { @groups.flat_map(group => group.options) }
+
+pub fn Dish.option(self, id: OptionId) -> Option? {
+  @options().first_where(option => option.id == id)
+}
+
+pub fn Dish.group(self, id: GroupId) -> Group? { @groups.first_where(group => group.id == id) }

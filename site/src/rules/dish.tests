@@ -1,0 +1,29 @@
+import ./fixtures { cheese, ham, large, pizza, shrimp, small, stuffed }
+
+test "an order has to keep each group's limits" {
+  expect pizza().accepts(Order.of([large, cheese, ham]))
+  expect not pizza().accepts(Order.of([large]))
+  expect not pizza().accepts(Order.of([small, large, cheese]))
+}
+
+test "each kind of clause refuses an order, until it's switched off" {
+  refused = [
+    Order.of([small, cheese, stuffed]),
+    Order.of([small, cheese, ham]),
+    Order.of([large, ham, shrimp]),
+  ]
+  for position, order in refused {
+    var dish = pizza()
+    expect not dish.accepts(order)
+    dish.clauses[position].is_on = false
+    expect dish.accepts(order)
+  }
+}
+
+test "an order can't have what's sold out, or isn't on the menu" {
+  var dish = pizza()
+  expect dish.accepts(Order.of([large, cheese, stuffed]))
+  dish.groups[2].options[0].is_sold_out = true
+  expect not dish.accepts(Order.of([large, cheese, stuffed]))
+  expect not dish.accepts(Order.of([large, cheese, 99]))
+}
