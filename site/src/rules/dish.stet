@@ -83,6 +83,19 @@ pub fn Dish.accepts(self, order: Order) -> Bool {
   @is_satisfied_by(order) and every id in 0..max_options { not order.has(id) or @sells(id) }
 }
 
+// The fewest and the most options that a group may have, once the clauses that `picks` sets off are
+// counted. The two cross if those clauses contradict each other.
+pub fn Dish.limits_given(self, group: Group, picks: Order) -> (Count, Count) {
+  var least = group.limits.least, most = group.limits.most
+  for clause in @clauses {
+    if clause.demand is :limit(id, limits) and id == group.id and clause.applies_to(picks) {
+      (least, most) = (max(least, limits.least), min(most, limits.most))
+    }
+  }
+
+  (least, most)
+}
+
 pub fn Dish.options(self) -> List<Option> { @groups.flat_map(group => group.options) }
 
 pub fn Dish.option(self, id: OptionId) -> Option? {

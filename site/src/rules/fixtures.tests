@@ -56,3 +56,74 @@ pub fn pizza(pricing: Pricing = :dearest) -> Dish {
     ],
   }
 }
+
+fn numbered(prefix: Str, from: Int, count: Int, cents: Int) -> List<Option> {
+  List.filled_by(count, n => Option {
+    id: from + n,
+    name: "{prefix} {n}",
+    price: cents + n * 37 % 23 * 50,
+  })
+}
+
+// A large real menu, with 105 options and far more orders than could be tried one by one.
+pub fn large_pizzeria(pricing: Pricing) -> Dish {
+  var flavours = numbered("Flavour", 4, 60, 3000)
+  for edit flavour in flavours {
+    flavour.special_prices =
+      List.filled_by(3, n => SpecialPrice { partner: n + 1, price: flavour.price + 900 * (n + 1) })
+  }
+
+  one = Limits { least: 1, most: 1 }
+  Dish {
+    name: "Large pizzeria",
+    groups: [
+      Group { id: 0, name: "Size", limits: one, options: numbered("Size", 0, 4, 0) },
+      Group {
+        id: 1,
+        name: "Flavours",
+        limits: Limits { least: 1, most: 4 },
+        pricing,
+        options: flavours,
+      },
+      Group { id: 2, name: "Crust", limits: one, options: numbered("Crust", 64, 6, 0) },
+      Group {
+        id: 3,
+        name: "Toppings",
+        limits: Limits { least: 0, most: 10 },
+        pricing: :cheapest_free(3),
+        options: numbered("Topping", 70, 25, 100),
+      },
+      Group { id: 4, name: "Drink", limits: one, options: numbered("Drink", 95, 10, 500) },
+    ],
+    clauses: [
+      Clause { subjects: [0], demand: :limit(1, one) },
+      Clause { subjects: [1], demand: :limit(1, Limits { least: 1, most: 2 }) },
+      Clause { subjects: [65, 66, 67], demand: :one_of([2, 3]) },
+      Clause { subjects: [10, 11, 12], demand: :none_of([4, 5, 6, 70, 71, 72]) },
+      Clause { subjects: [67], demand: :one_of([10, 11]) },
+      Clause { subjects: [10, 11], demand: :one_of([0]) },
+    ],
+  }
+}
+
+// Twelve groups each need one of eleven colours, and no two may share one. That's impossible, but
+// only a very long search could show it.
+pub fn puzzle() -> Dish {
+  var dish = Dish { name: "Puzzle" }
+  for id in 0..12 {
+    options = numbered("Colour", id * 11, 11, 0)
+    dish.groups.push(Group {
+      id,
+      name: "Layer {id}",
+      limits: Limits { least: 1, most: 1 },
+      options,
+    })
+  }
+
+  for id in 0..121 {
+    later: List<OptionId> = List.filled_by(11 - id / 11, n => id + 11 * (n + 1))
+    dish.clauses.push(Clause { subjects: [id], demand: :none_of(later) })
+  }
+
+  dish
+}

@@ -1,0 +1,120 @@
+// Random small dishes, and a slow, plain reading of the rules to compare the real code with. It
+// shares only the types with that code, and an order here is just a list of ids.
+import random
+import ./dish { Clause, Demand, Dish, Group, Limits, Option, Pricing, SpecialPrice }
+import ./order { OptionId }
+
+// A dish has at most nine options, so all 512 ways of choosing them can be tried.
+pub fn random_dish(seed: u64) -> Dish {
+  var rng = random.new(seed)
+  var dish = Dish { name: "Random", base_price: rng.below(3) }, count = 0
+  for id in 0..3 {
+    pricings: List<Pricing> = [:each, :dearest, :average, :cheapest_free(rng.below(3))]
+    var group = Group {
+      id,
+      name: "G{id}",
+      limits: random_limits(edit rng),
+      pricing: pricings[rng.below(4)],
+    }
+
+    for _ in 0..min(2 + rng.below(3), 9 - count) {
+      group.options.push(random_option(count, edit rng))
+      count += 1
+    }
+
+    dish.groups.push(group)
+  }
+
+  for _ in 0..rng.below(5) { dish.clauses.push(random_clause(count, edit rng)) }
+  dish
+}
+
+fn random_limits(edit rng: random.Rng) -> Limits {
+  least = [0, 0, 1, 1, 2][rng.below(5)]
+  Limits { least, most: max(least, 1 + rng.below(4)) }
+}
+
+fn random_option(id: OptionId, edit rng: random.Rng) -> Option {
+  var option = Option { id, name: "O{id}", price: rng.below(30), is_sold_out: rng.below(15) == 0 }
+  for partner in 0..6 {
+    if rng.below(6) == 0 {
+      option.special_prices.push(SpecialPrice { partner, price: rng.below(30) })
+    }
+  }
+
+  option
+}
+
+fn random_clause(count: Int, edit rng: random.Rng) -> Clause {
+  demand: Demand = match rng.below(3) {
+    0 => :one_of(random_ids(count, edit rng))
+    1 => :none_of(random_ids(count, edit rng))
+    else => :limit(rng.below(3), random_limits(edit rng))
+  }
+
+  Clause { subjects: random_ids(count, edit rng), demand, is_on: rng.below(8) > 0 }
+}
+
+fn random_ids(count: Int, edit rng: random.Rng) -> List<OptionId> {
+  (first, second) = (rng.below(count), rng.below(count))
+  if first < second { [first, second] } else { [first] }
+}
+
+// Every order that can be placed, with its price.
+pub fn all_orders(dish: Dish) -> List<(List<OptionId>, Int)> {
+  var subsets: List<List<OptionId>> = [[]]
+  for group in dish.groups {
+    for option in group.options {
+      if not option.is_sold_out { subsets += subsets.map(ids => ids + [option.id]) }
+    }
+  }
+
+  subsets.filter(ids => is_allowed(dish, ids)).map(ids => (ids, price(dish, ids)))
+}
+
+// The least price among the orders that have all of `picks`.
+pub fn least_price(orders: [(List<OptionId>, Int)], picks: [OptionId]) -> Int? {
+  orders.filter(order => picks.all(id => order.0.has(id))).map(order => order.1).min()
+}
+
+fn is_allowed(dish: Dish, ids: [OptionId]) -> Bool {
+  clauses = dish.clauses.filter(clause => clause.is_on and ids.any(id => clause.subjects.has(id)))
+  for group in dish.groups {
+    count = group.options.count(option => ids.has(option.id))
+    if count < group.limits.least or count > group.limits.most { return false }
+    for clause in clauses {
+      if clause.demand is :limit(id, limits) and id == group.id {
+        if count < limits.least or count > limits.most { return false }
+      }
+    }
+  }
+
+  for clause in clauses {
+    if clause.demand is :one_of(needed) and not ids.any(id => needed.has(id)) { return false }
+    if clause.demand is :none_of(banned) and ids.any(id => banned.has(id)) { return false }
+  }
+
+  true
+}
+
+pub fn price(dish: Dish, ids: [OptionId]) -> Int {
+  var sum: Int = dish.base_price
+  for group in dish.groups {
+    var prices = List<Int>()
+    for option in group.options.filter(option => ids.has(option.id)) {
+      specials = option.special_prices.filter(special => ids.has(special.partner))
+      prices.push(specials.map(special => special.price).max() else option.price)
+    }
+
+    if prices.is_empty() { continue }
+    prices.sort_by(price => -price)
+    sum += match group.pricing {
+      :each => prices.sum()
+      :dearest => prices[0]
+      :average => prices.sum() / prices.size
+      :cheapest_free(count) => prices[..max(prices.size - count, 0)].sum()
+    }
+  }
+
+  sum
+}

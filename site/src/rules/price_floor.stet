@@ -1,0 +1,57 @@
+// A price that no order in a span can be below. The search skips a span whose floor is no lower
+// than an order that it has already found. The nearer a floor is to the truth, the more it skips.
+import ./dish { Dish, Group, Option }
+import ./money { Cents }
+import ./order { Order }
+import ./pricing { Charge, charge, group_charge, total, unit_price }
+import ./span { Span }
+
+pub fn price_floor(dish: Dish, span: Span) -> Int {
+  dish.base_price + dish.groups.sum(group => group_floor(dish, group, span))
+}
+
+// The least that an option can cost, whichever of its partners turn out to be chosen.
+pub fn lowest_price(option: Option, span: Span) -> Cents {
+  var lowest = unit_price(option, span.sure)
+  if option.special_prices.any(special => span.sure.has(special.partner)) { return lowest }
+
+  for special in option.special_prices {
+    if span.allowed.has(special.partner) { lowest = min(lowest, special.price) }
+  }
+
+  lowest
+}
+
+fn sure_prices(group: Group, span: Span) -> List<Cents> {
+  group.options.filter(option => span.sure.has(option.id)).map(option => lowest_price(option, span))
+}
+
+fn cheapest_open_price(group: Group, span: Span) -> Cents {
+  open = group.options.filter(option => span.is_open(option.id))
+  open.map(option => lowest_price(option, span)).min() else 0
+}
+
+// It supposes that any option that's still to be added costs as little as the cheapest open one.
+fn group_floor(dish: Dish, group: Group, span: Span) -> Charge {
+  prices = sure_prices(group, span)
+  so_far = charge(group.pricing, prices)
+  added = cheapest_open_price(group, span)
+  (least, most) = dish.limits_given(group, span.sure)
+  missing = max(least - prices.size, 0)
+  room = max(most - prices.size, 0)
+
+  match group.pricing {
+    :each => so_far + missing * added
+    :dearest => if missing > 0 { max(so_far, added) } else { so_far }
+    :average if prices.is_empty() => if missing > 0 { added } else { 0 }
+    // A cheaper half brings an average down, and does so most when the group is filled up.
+    :average => min(so_far, (prices.sum() + room * added) / (prices.size + room))
+    :cheapest_free(_) => so_far
+  }
+}
+
+pub proof fn nothing_is_below_floor(dish: Dish, span: Span, order: Order) {
+  require span.covers(order) and dish.is_satisfied_by(order)
+
+  claim price_floor(dish, span) <= total(dish, order)
+}

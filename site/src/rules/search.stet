@@ -1,0 +1,87 @@
+// Finds the cheapest order that has some given options, or shows that there's none. Every figure
+// and every disabled option on the page comes from `cheapest_with`.
+import ./branching { next_option }
+import ./dish { Dish }
+import ./order { Order, max_options, same_options_are_equal }
+import ./price_floor { nothing_is_below_floor, price_floor }
+import ./pricing { total }
+import ./span { Span, hopeless_has_no_order }
+
+pub data Quote { order: Order, price: Int }
+
+// A search that runs out of steps is `unsettled`. It never guesses.
+pub type Answer = cheapest(Quote) | impossible | unsettled
+
+// Limits can be combined into puzzles that would take years to solve, so searches share a budget.
+pub type Budget { steps: Size }
+
+pub fn Budget.new(steps: Size = 20_000) -> Budget { Budget { steps } }
+
+type OutOfSteps {}
+
+// Whether `order` can be placed, and has all of `picks`.
+pub spec fn completes(dish: Dish, picks: Order, order: Order) -> Bool {
+  picks.is_within(order) and dish.accepts(order)
+}
+
+// What each answer promises about the ways to complete `picks`.
+pub spec fn Answer.is_true_of(self, dish: Dish, picks: Order) -> Bool {
+  match self {
+    :cheapest(quote) => completes(dish, picks, quote.order)
+      and quote.price == total(dish, quote.order)
+      and every other: Order {
+        not completes(dish, picks, other) or quote.price <= total(dish, other)
+      }
+    :impossible => every order: Order { not completes(dish, picks, order) }
+    :unsettled => true
+  }
+}
+
+pub fn Answer.quote(self) -> Quote? {
+  if self is :cheapest(quote) { quote } else { none }
+}
+
+pub fn cheapest_with(dish: Dish, picks: Order, edit budget: Budget) -> Answer {
+  claim result.is_true_of(dish, picks)
+  claim if result is :unsettled { budget.steps == 0 }
+
+  span = Span { sure: picks, allowed: on_sale(dish) }
+  if not picks.is_within(span.allowed) { return :impossible }
+
+  found = cheapest_below(none, dish, span, edit budget) catch _ { return :unsettled }
+  if found is some(quote) { :cheapest(quote) } else { :impossible }
+}
+
+fn on_sale(dish: Dish) -> Order {
+  claim every id in 0..max_options { result.has(id) == dish.sells(id) }
+
+  var order = Order.empty()
+  for group in dish.groups {
+    for option in group.options {
+      if not option.is_sold_out { order = order.plus(option.id) }
+    }
+  }
+
+  order
+}
+
+// Returns the cheapest order in the span that beats `best`, or else `best`. It splits the span into
+// the orders that have one option and those that don't, and looks in each.
+fn cheapest_below(take best: Quote?, dish: Dish, span: Span, edit budget: Budget) -> Quote?
+    fails OutOfSteps {
+  if budget.steps == 0 { fail OutOfSteps {} }
+  budget.steps -= 1
+
+  if span.is_hopeless(dish) { return best }
+  if dish.is_satisfied_by(span.sure) {
+    price = total(dish, span.sure)
+    if best is none or (best is some(rival) and price < rival.price) {
+      best = Quote { order: span.sure, price }
+    }
+  }
+
+  if best is some(rival) and rival.price <= price_floor(dish, span) { return best }
+  id = next_option(dish, span) else return best
+  best = cheapest_below(best, dish, Span { ..span, sure: span.sure.plus(id) }, edit budget)
+  cheapest_below(best, dish, Span { ..span, allowed: span.allowed.minus(id) }, edit budget)
+}

@@ -1,0 +1,61 @@
+import ./dish { Clause, Group, Limits, Option, Pricing }
+import ./fixtures { cheese, ham, large, pizza, shrimp, small, stuffed }
+import ./model
+import ./order { OptionId }
+
+fn answer(dish: Dish, picks: [OptionId]) -> Answer {
+  var budget = Budget()
+  cheapest_with(dish, Order.of(picks), edit budget)
+}
+
+fn found(ids: [OptionId], price: Int) -> Answer { :cheapest(Quote { order: Order.of(ids), price }) }
+
+test "the cheapest order has whatever its picks need" {
+  expect answer(pizza(), []) == found([small, cheese], 2100)
+  expect answer(pizza(), [stuffed]) == found([large, cheese, stuffed], 4500)
+  expect answer(pizza(), [stuffed, small]) is :impossible
+}
+
+test "with an average, adding a half can make the order cheaper" {
+  expect answer(pizza(pricing: :average), [shrimp]) == found([large, cheese, shrimp], 5100)
+  expect answer(pizza(pricing: :dearest), [shrimp]) == found([small, shrimp], 6100)
+}
+
+test "a dish with nothing to choose costs its base price" {
+  expect answer(Dish { name: "Water", base_price: 400 }, []) == found([], 400)
+}
+
+test "a search that runs out of steps doesn't guess" {
+  var budget = Budget(steps: 2)
+  expect cheapest_with(pizza(), Order.of([ham]), edit budget) is :unsettled
+}
+
+test "the search agrees with trying every order" (seed: u64) {
+  dish = model.random_dish(seed)
+  orders = model.all_orders(dish)
+  var tries: List<List<OptionId>> = [[], [0, 5], [2, 3]]
+  for option in dish.options() { tries.push([option.id]) }
+
+  for picks in tries {
+    match answer(dish, picks) {
+      :cheapest(quote) => {
+        expect quote.price == model.least_price(orders, picks)
+        expect orders.any(order => Order.of(order.0) == quote.order and order.1 == quote.price)
+      }
+      other => expect other is :impossible and model.least_price(orders, picks) is none
+    }
+  }
+}
+
+fn steps_for_every_option(dish: Dish) -> Int {
+  var budget = Budget()
+  for option in dish.options() { _ = cheapest_with(dish, Order.of([option.id]), edit budget) }
+  Budget().steps - budget.steps
+}
+
+test "a large menu is settled well within one budget" {
+  pricing = each(Pricing.each, :dearest, :average, :cheapest_free(1))
+  expect steps_for_every_option(fixtures.large_pizzeria(pricing)) < Budget().steps / 2
+}
+
+test "a puzzle is given up on" { expect answer(fixtures.puzzle(), []) is :unsettled }
