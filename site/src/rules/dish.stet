@@ -86,6 +86,12 @@ pub fn Dish.accepts(self, order: Order) -> Bool {
 // The fewest and the most options that a group may have, once the clauses that `picks` sets off are
 // counted. The two cross if those clauses contradict each other.
 pub fn Dish.limits_given(self, group: Group, picks: Order) -> (Count, Count) {
+  claim every order: Order {
+    if picks.is_within(order) and @groups.has(group) and @is_satisfied_by(order) {
+      result.0 <= group.count_in(order) <= result.1
+    }
+  }
+
   var least = group.limits.least, most = group.limits.most
   for clause in @clauses {
     if clause.demand is :limit(id, limits) and id == group.id and clause.applies_to(picks) {

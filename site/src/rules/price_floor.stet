@@ -1,17 +1,36 @@
 // A price that no order in a span can be below. The search skips a span whose floor is no lower
 // than an order that it has already found. The nearer a floor is to the truth, the more it skips.
-import ./dish { Dish, Group, Option }
+import ./dish { Count, Dish, Group, Option }
 import ./money { Cents }
-import ./order { Order }
-import ./pricing { Charge, charge, group_charge, total, unit_price }
-import ./span { Span }
+import ./order { Order, max_options }
+import ./pricing { charge, chosen_prices, group_charge, total, unit_price }
+import ./span { Span, count_is_between }
+
+part floor_proof
 
 pub fn price_floor(dish: Dish, span: Span) -> Int {
+  claim every order: Order {
+    if span.covers(order) and dish.is_satisfied_by(order) { result <= total(dish, order) }
+  }
+
+  prove every order: Order {
+    if span.covers(order) and dish.is_satisfied_by(order) {
+      dish.groups.sum(group => group_floor(dish, group, span))
+        <= dish.groups.sum(group => group_charge(group, order))
+    }
+  } by {
+    floors_add_up(dish, span, order)
+  }
+
   dish.base_price + dish.groups.sum(group => group_floor(dish, group, span))
 }
 
 // The least that an option can cost, whichever of its partners turn out to be chosen.
 pub fn lowest_price(option: Option, span: Span) -> Cents {
+  claim every order: Order {
+    not span.covers(order) or result <= unit_price(option, order)
+  }
+
   var lowest = unit_price(option, span.sure)
   if option.special_prices.any(special => span.sure.has(special.partner)) { return lowest }
 
@@ -27,12 +46,16 @@ fn sure_prices(group: Group, span: Span) -> List<Cents> {
 }
 
 fn cheapest_open_price(group: Group, span: Span) -> Cents {
+  claim every option in group.options {
+    not span.is_open(option.id) or result <= lowest_price(option, span)
+  }
+
   open = group.options.filter(option => span.is_open(option.id))
   open.map(option => lowest_price(option, span)).min() else 0
 }
 
 // It supposes that any option that's still to be added costs as little as the cheapest open one.
-fn group_floor(dish: Dish, group: Group, span: Span) -> Charge {
+fn group_floor(dish: Dish, group: Group, span: Span) -> Int {
   prices = sure_prices(group, span)
   so_far = charge(group.pricing, prices)
   added = cheapest_open_price(group, span)
@@ -48,10 +71,4 @@ fn group_floor(dish: Dish, group: Group, span: Span) -> Charge {
     :average => min(so_far, (prices.sum() + room * added) / (prices.size + room))
     :cheapest_free(_) => so_far
   }
-}
-
-pub proof fn nothing_is_below_floor(dish: Dish, span: Span, order: Order) {
-  require span.covers(order) and dish.is_satisfied_by(order)
-
-  claim price_floor(dish, span) <= total(dish, order)
 }

@@ -3,9 +3,9 @@
 import ./branching { next_option }
 import ./dish { Dish }
 import ./order { Order, max_options, same_options_are_equal }
-import ./price_floor { nothing_is_below_floor, price_floor }
+import ./price_floor { price_floor }
 import ./pricing { total }
-import ./span { Span, hopeless_has_no_order }
+import ./span { Span }
 
 pub data Quote { order: Order, price: Int }
 
@@ -55,20 +55,35 @@ pub fn cheapest_with(dish: Dish, picks: Order, edit budget: Budget) -> Answer {
 fn on_sale(dish: Dish) -> Order {
   claim every id in 0..max_options { result.has(id) == dish.sells(id) }
 
-  var order = Order.empty()
-  for group in dish.groups {
-    for option in group.options {
-      if not option.is_sold_out { order = order.plus(option.id) }
-    }
-  }
+  Order.of(dish.options().filter(option => not option.is_sold_out).map(option => option.id))
+}
 
-  order
+spec fn is_at_most(found: Quote?, price: Int) -> Bool {
+  found is some(quote) and quote.price <= price
 }
 
 // Returns the cheapest order in the span that beats `best`, or else `best`. It splits the span into
 // the orders that have one option and those that don't, and looks in each.
 fn cheapest_below(take best: Quote?, dish: Dish, span: Span, edit budget: Budget) -> Quote?
     fails OutOfSteps {
+  proved require span.sure.is_within(span.allowed)
+  claim if fails { budget.steps == 0 }
+  claim if succeeds and result != old best {
+    result is some(quote)
+      and span.covers(quote.order)
+      and dish.is_satisfied_by(quote.order)
+      and quote.price == total(dish, quote.order)
+  }
+
+  claim if succeeds and old best is some(rival) { is_at_most(result, rival.price) }
+  claim if succeeds {
+    every order: Order {
+      if span.covers(order) and dish.is_satisfied_by(order) {
+        is_at_most(result, total(dish, order))
+      }
+    }
+  }
+
   if budget.steps == 0 { fail OutOfSteps {} }
   budget.steps -= 1
 
@@ -81,7 +96,16 @@ fn cheapest_below(take best: Quote?, dish: Dish, span: Span, edit budget: Budget
   }
 
   if best is some(rival) and rival.price <= price_floor(dish, span) { return best }
-  id = next_option(dish, span) else return best
-  best = cheapest_below(best, dish, Span { ..span, sure: span.sure.plus(id) }, edit budget)
-  cheapest_below(best, dish, Span { ..span, allowed: span.allowed.minus(id) }, edit budget)
+  id = next_option(dish, span) else {
+    prove every order: Order {
+      if span.covers(order) { order == span.sure }
+    } by {
+      same_options_are_equal(order, span.sure)
+    }
+
+    return best
+  }
+
+  best = cheapest_below(best, dish, span.having(id), edit budget)
+  cheapest_below(best, dish, span.lacking(id), edit budget)
 }

@@ -12,8 +12,16 @@ pub spec fn Span.covers(self, order: Order) -> Bool {
 // An open option is one that the search hasn't yet decided.
 pub fn Span.is_open(self, id: OptionId) -> Bool { @allowed.has(id) and not @sure.has(id) }
 
+pub fn Span.having(self, id: OptionId) -> Span { Span { ..self, sure: @sure.plus(id) } }
+
+pub fn Span.lacking(self, id: OptionId) -> Span { Span { ..self, allowed: @allowed.minus(id) } }
+
 // Whether some rule is broken by every order in the span. It may miss that, but is never wrong.
 pub fn Span.is_hopeless(self, dish: Dish) -> Bool {
+  claim if result {
+    every order: Order { not (@covers(order) and dish.is_satisfied_by(order)) }
+  }
+
   dish.groups.any(group => @must_exceed(group, group.limits))
     or dish.clauses.any(
       clause => clause.applies_to(@sure) and @must_fail(clause.demand, dish.groups)
@@ -21,6 +29,18 @@ pub fn Span.is_hopeless(self, dish: Dish) -> Bool {
 }
 
 fn Span.must_exceed(self, group: Group, limits: Limits) -> Bool {
+  claim if result {
+    every order: Order { not (@covers(order) and limits.allow(group.count_in(order))) }
+  }
+
+  prove every order: Order {
+    if @covers(order) {
+      group.count_in(@sure) <= group.count_in(order) <= group.count_in(@allowed)
+    }
+  } by {
+    count_is_between(self, group, order)
+  }
+
   group.count_in(@sure) > limits.most or group.count_in(@allowed) < limits.least
 }
 
@@ -36,16 +56,4 @@ pub proof fn count_is_between(span: Span, group: Group, order: Order) {
   require span.covers(order)
 
   claim group.count_in(span.sure) <= group.count_in(order) <= group.count_in(span.allowed)
-}
-
-pub proof fn hopeless_has_no_order(span: Span, dish: Dish, order: Order) {
-  require span.covers(order) and span.is_hopeless(dish)
-
-  claim not dish.is_satisfied_by(order)
-
-  prove every group in dish.groups {
-    group.count_in(span.sure) <= group.count_in(order) <= group.count_in(span.allowed)
-  } by {
-    count_is_between(span, group, order)
-  }
 }

@@ -1,0 +1,171 @@
+// Why no order is below its span's floor. None of this runs.
+part of price_floor
+
+proof fn floors_add_up(dish: Dish, span: Span, order: Order) {
+  require span.covers(order) and dish.is_satisfied_by(order)
+
+  claim dish.groups.sum(group => group_floor(dish, group, span))
+    <= dish.groups.sum(group => group_charge(group, order))
+
+  prove every group in dish.groups {
+    group_floor(dish, group, span) <= group_charge(group, order)
+  } by {
+    group_is_above_floor(dish, group, span, order)
+  }
+}
+
+proof fn group_is_above_floor(dish: Dish, group: Group, span: Span, order: Order) {
+  require span.covers(order) and dish.is_satisfied_by(order) and dish.groups.has(group)
+
+  claim group_floor(dish, group, span) <= group_charge(group, order)
+
+  sure = sure_prices(group, span)
+  chosen = chosen_prices(group, order)
+  added = cheapest_open_price(group, span)
+  (least, most) = dish.limits_given(group, span.sure)
+  sums_compare(group, span, order)
+  prove least <= chosen.size <= most
+
+  match group.pricing {
+    :each => prove max(least - sure.size, 0) * added <= (chosen.size - sure.size) * added
+    :dearest => dearest_compares(group, span, order)
+    :average => if not chosen.is_empty() {
+      averages_compare(sure.sum(), sure.size, chosen.sum(), chosen.size, added, most)
+    }
+    :cheapest_free(count) => if sure.size > count {
+      bar = chosen.sorted()[count]
+      excesses_compare(group, span, order, bar)
+      paid_by_bar(sure, count, bar)
+      paid_by_bar(chosen, count, bar)
+      prove (sure.size - count) * bar <= (chosen.size - count) * bar
+    }
+  }
+}
+
+// Each sure option costs at least its lowest price, and each other at least the cheapest open one.
+proof fn sums_compare(group: Group, span: Span, order: Order) {
+  require span.covers(order)
+
+  spec sure = sure_prices(group, span)
+  spec chosen = chosen_prices(group, order)
+  spec added = cheapest_open_price(group, span)
+  claim sure.size <= chosen.size and chosen.size == group.count_in(order)
+  claim chosen.sum() >= sure.sum() + (chosen.size - sure.size) * added
+
+  options = group.options
+  count_is_between(span, group, order)
+  prove sure.sum(price => price - added) == options.sum(option => if span.sure.has(option.id) {
+    lowest_price(option, span) - added
+  } else {
+    0
+  })
+
+  prove chosen.sum(price => price - added) == options.sum(option => if order.has(option.id) {
+    unit_price(option, order) - added
+  } else {
+    0
+  })
+
+  prove sure.sum(price => price - added) <= chosen.sum(price => price - added)
+  sum_of_differences(sure, added)
+  sum_of_differences(chosen, added)
+}
+
+proof fn sum_of_differences(prices: [Cents], base: Int) {
+  claim prices.sum(price => price - base) == prices.sum() - prices.size * base
+}
+
+proof fn dearest_compares(group: Group, span: Span, order: Order) {
+  require span.covers(order)
+
+  spec sure = sure_prices(group, span)
+  spec chosen = chosen_prices(group, order)
+  claim charge(:dearest, sure) <= charge(:dearest, chosen)
+  claim chosen.size <= sure.size or cheapest_open_price(group, span) <= charge(:dearest, chosen)
+
+  prove every option in group.options {
+    not order.has(option.id) or unit_price(option, order) <= charge(:dearest, chosen)
+  }
+
+  prove chosen.size <= sure.size
+    or any option in group.options { order.has(option.id) and not span.sure.has(option.id) }
+}
+
+// As options of one price are added, an average moves steadily towards that price. So it's lowest
+// either when none is added or when the group is full.
+proof fn averages_compare(
+  sure_sum: Int,
+  sure_count: Int,
+  sum: Int,
+  count: Int,
+  added: Int,
+  most: Int,
+) {
+  require 0 <= sure_count <= count <= most and count > 0 and sure_sum >= 0 and added >= 0
+  require sum >= sure_sum + (count - sure_count) * added
+
+  claim if sure_count == 0 {
+    added <= sum / count
+  } else {
+    min(sure_sum / sure_count, (sure_sum + (most - sure_count) * added) / most) <= sum / count
+  }
+
+  if sure_count > 0 {
+    floor = min(sure_sum / sure_count, (sure_sum + (most - sure_count) * added) / most)
+    prove floor * sure_count <= sure_sum
+    prove floor * most <= sure_sum + (most - sure_count) * added
+    if added >= floor {
+      prove (count - sure_count) * floor <= (count - sure_count) * added
+    } else {
+      prove (most - count) * added <= (most - count) * floor
+    }
+
+    prove floor * count <= sum
+  }
+}
+
+// How much of the prices stands above a bar.
+spec fn excess(prices: [Cents], bar: Int) -> Int { prices.sum(price => max(price - bar, 0)) }
+
+proof fn excesses_compare(group: Group, span: Span, order: Order, bar: Int) {
+  require span.covers(order)
+
+  claim excess(sure_prices(group, span), bar) <= excess(chosen_prices(group, order), bar)
+
+  prove excess(sure_prices(group, span), bar)
+    == group.options.sum(option => if span.sure.has(option.id) {
+      max(lowest_price(option, span) - bar, 0)
+    } else {
+      0
+    })
+
+  prove excess(chosen_prices(group, order), bar)
+    == group.options.sum(option => if order.has(option.id) {
+      max(unit_price(option, order) - bar, 0)
+    } else {
+      0
+    })
+}
+
+// Each paid option costs at most the bar and its own excess. If the bar is the price of the
+// cheapest paid one, that's exact. This lets two lists be compared without lining up their sorted
+// items.
+proof fn paid_by_bar(prices: [Cents], free: Count, bar: Int) {
+  require free < prices.size <= max_options
+
+  spec estimate = (prices.size - free) * bar + excess(prices, bar)
+  claim charge(:cheapest_free(free), prices) <= estimate
+  claim if bar == prices.sorted()[free] { charge(:cheapest_free(free), prices) == estimate }
+
+  sorted = prices.sorted()
+  paid = sorted[free..]
+  prove excess(prices, bar) == excess(sorted, bar)
+  prove excess(sorted, bar) == excess(sorted[..free], bar) + excess(paid, bar)
+  prove excess(sorted[..free], bar) >= 0
+  sum_of_differences(paid, bar)
+  prove paid.sum(price => price - bar) <= excess(paid, bar)
+  if bar == sorted[free] {
+    prove excess(sorted[..free], bar) == 0
+    prove paid.sum(price => price - bar) == excess(paid, bar)
+  }
+}
