@@ -1,0 +1,66 @@
+// Explains why something can't be ordered. It lifts the dish's rules one at a time, and blames
+// those without which the order would be possible.
+import ./dish { Dish, GroupId, Limits }
+import ./order { OptionId, Order, max_options }
+import ./search { Answer, Budget, cheapest_with }
+
+// One rule of a dish. A clause is known by its position.
+pub type Cause = minimum(GroupId) | maximum(GroupId) | sold_out(OptionId) | clause(Size)
+
+const steps_to_explain = 4000
+
+// Returns rules that together make `picks` impossible, and of which none can be spared. It returns
+// none if `picks` can be completed, or if working that out takes too long.
+pub fn causes(dish: Dish, picks: Order) -> List<Cause>? {
+  var budget = Budget(steps: steps_to_explain), strict = without_prices(dish)
+  if cheapest_with(strict, picks, edit budget) is not :impossible { return none }
+
+  var blamed = List<Cause>()
+  for rule in rules_of(dish) {
+    eased = without_rule(strict, rule)
+    match cheapest_with(eased, picks, edit budget) {
+      :impossible => strict = eased
+      :cheapest(_) => blamed.push(rule)
+      :unsettled => return none
+    }
+  }
+
+  blamed
+}
+
+// When every order is free, a search can stop at the first that it finds.
+pub fn without_prices(take dish: Dish) -> Dish {
+  for edit group in dish.groups {
+    for edit option in group.options { (option.price, option.special_prices) = (0, []) }
+  }
+
+  dish
+}
+
+// The groups' limits come first, so they're only blamed when the clauses aren't enough.
+fn rules_of(dish: Dish) -> List<Cause> {
+  var rules = List<Cause>()
+  for group in dish.groups {
+    rules.extend([Cause.minimum(group.id), Cause.maximum(group.id)])
+  }
+
+  for option in dish.options() {
+    if option.is_sold_out { rules.push(:sold_out(option.id)) }
+  }
+
+  for position in 0..dish.clauses.size { rules.push(:clause(position)) }
+  rules
+}
+
+fn without_rule(take dish: Dish, rule: Cause) -> Dish {
+  if rule is :clause(position) { dish.clauses[position].is_on = false }
+  for edit group in dish.groups {
+    if rule == :minimum(group.id) { group.limits.least = 0 }
+    if rule == :maximum(group.id) { group.limits.most = max_options }
+    for edit option in group.options {
+      if rule == :sold_out(option.id) { option.is_sold_out = false }
+    }
+  }
+
+  dish
+}

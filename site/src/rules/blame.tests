@@ -1,0 +1,37 @@
+import ./dish { Clause }
+import ./fixtures { cheese, pizza, small, stuffed }
+import ./model
+
+test "only the rules that play a part are blamed" {
+  var dish = pizza()
+  dish.clauses.push(Clause { subjects: [stuffed], demand: :one_of([cheese]) })
+  dish.clauses.push(Clause { subjects: [cheese], demand: :one_of([small]) })
+  expect causes(dish, Order.of([stuffed])) == [:maximum(0), :clause(0), :clause(3), :clause(4)]
+  expect causes(dish, Order.of([cheese])) is none
+}
+
+test "a sold-out option is blamed for one that needs it" {
+  var dish = pizza()
+  dish.groups[0].options[1].is_sold_out = true
+  expect causes(dish, Order.of([stuffed])) == [:sold_out(1), :clause(0)]
+}
+
+fn can_order(dish: Dish, id: OptionId) -> Bool {
+  model.all_orders(dish).any(order => order.0.has(id))
+}
+
+test "the blamed rules are enough, and each is needed" (seed: u64) {
+  dish = model.random_dish(seed)
+  orders = model.all_orders(dish)
+  dead =
+    dish.options().first_where(option => model.least_price(orders, [option.id]) is none) else return
+  blamed = causes(dish, Order.of([dead.id])) else panic("a small dish can always be explained")
+
+  var only_blamed = copy dish
+  for rule in rules_of(dish) {
+    if not blamed.has(rule) { only_blamed = without_rule(only_blamed, rule) }
+  }
+
+  expect not can_order(only_blamed, dead.id)
+  for rule in blamed { expect can_order(without_rule(only_blamed, rule), dead.id) }
+}

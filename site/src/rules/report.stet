@@ -1,0 +1,62 @@
+// What the page says about a dish as a whole: its starting price, and which options are dead.
+import ./dish { Dish, Option }
+import ./order { OptionId, Order }
+import ./pricing { total }
+import ./search { Answer, Budget, Quote, cheapest_with }
+
+// An option, and the cheapest order that has it.
+pub data Standing { option: Option, answer: Answer }
+
+pub data Report { start: Answer, standings: List<Standing> }
+
+pub fn report(dish: Dish) -> Report {
+  claim result.start.is_true_of(dish, Order.empty())
+  claim result.standings.map(standing => standing.option) == dish.options()
+  claim every standing in result.standings {
+    standing.answer.is_true_of(dish, Order.of([standing.option.id]))
+  }
+
+  // The advertised price belongs to an order that can be placed, and no order costs less.
+  claim if result.start is :cheapest(quote) {
+    dish.accepts(quote.order)
+      and total(dish, quote.order) == quote.price
+      and every order: Order { not dish.accepts(order) or total(dish, order) >= quote.price }
+  }
+
+  // An option that's reported as dead is in no order that can be placed.
+  claim every standing in result.standings {
+    if standing.answer is :impossible {
+      every order: Order { not (dish.accepts(order) and order.has(standing.option.id)) }
+    }
+  }
+
+  var budget = Budget(), standings = List<Standing>()
+  start = cheapest_with(dish, Order.empty(), edit budget)
+  for option in dish.options() {
+    standings.push(Standing {
+      option,
+      answer: cheapest_with(dish, Order.of([option.id]), edit budget),
+    })
+  }
+
+  Report { start, standings }
+}
+
+// The options that are meant to be on sale, but that nobody can order.
+pub fn Report.dead_options(self) -> List<Option> {
+  dead = @standings.filter(
+    standing => standing.answer is :impossible and not standing.option.is_sold_out
+  )
+  dead.map(standing => standing.option)
+}
+
+pub fn Report.is_settled(self) -> Bool {
+  @start is not :unsettled and @standings.all(standing => standing.answer is not :unsettled)
+}
+
+// The lower price that someone would advertise if they overlooked the clauses, if there is one.
+pub fn misleading_start(dish: Dish, honest_price: Int) -> Quote? {
+  var budget = Budget()
+  quote = try cheapest_with(Dish { ..dish, clauses: [] }, Order.empty(), edit budget).quote()
+  if quote.price < honest_price { quote } else { none }
+}

@@ -1,0 +1,44 @@
+import ./dish { Clause, Limits }
+import ./fixtures { cheese, pizza, small, stuffed }
+import ./model
+
+test "an option can be dead through a chain of clauses" {
+  var dish = pizza()
+  expect report(dish).dead_options().is_empty()
+  dish.clauses.push(Clause { subjects: [stuffed], demand: :one_of([cheese]) })
+  dish.clauses.push(Clause { subjects: [cheese], demand: :one_of([small]) })
+  expect report(dish).dead_options().map(option => option.name) == ["Stuffed"]
+}
+
+test "a sold-out option isn't called dead, but one that needs it is" {
+  var dish = pizza()
+  dish.groups[0].options[1].is_sold_out = true
+  expect report(dish).dead_options().map(option => option.name) == ["Stuffed"]
+}
+
+test "the starting price passes over a cheaper order that a clause forbids" {
+  var dish = pizza()
+  expect misleading_start(dish, 2100) is none
+  dish.clauses.push(Clause { subjects: [cheese], demand: :none_of([small]) })
+  expect report(dish).start.quote()?.price == 2600
+  expect misleading_start(dish, 2600) == Quote { order: Order.of([small, cheese]), price: 2100 }
+}
+
+test "a dish that can't be ordered has no starting price" {
+  var dish = pizza()
+  dish.groups[2].limits = Limits { least: 2, most: 2 }
+  expect report(dish).start is :impossible
+}
+
+test "a puzzle gets no starting price, and none of its options is called dead" {
+  found = report(fixtures.puzzle())
+  expect found.start is :unsettled and not found.is_settled() and found.dead_options().is_empty()
+}
+
+test "the dead options are those that no order has" (seed: u64) {
+  dish = model.random_dish(seed)
+  orders = model.all_orders(dish)
+  unordered = dish.options().filter(option => model.least_price(orders, [option.id]) is none)
+  expect report(dish).dead_options() == unordered.filter(option => not option.is_sold_out)
+  expect report(dish).start.quote()?.price == model.least_price(orders, [])
+}
