@@ -64,3 +64,20 @@ fn without_rule(take dish: Dish, rule: Cause) -> Dish {
 
   dish
 }
+
+// Returns those of the other picks that stand in the way of `id`, without any that play no part.
+// There are none if `id` can't be ordered at all.
+pub fn rivals(dish: Dish, picks: Order, id: OptionId) -> List<OptionId> {
+  free = without_prices(dish)
+  var budget = Budget(steps: steps_to_explain), rest = picks.plus(id), blamed = List<OptionId>()
+  for option in dish.options() {
+    if option.id == id or not picks.has(option.id) { continue }
+    if cheapest_with(free, (copy rest).minus(option.id), edit budget) is :impossible {
+      rest = rest.minus(option.id)
+    } else {
+      blamed.push(option.id)
+    }
+  }
+
+  blamed
+}

@@ -1,5 +1,5 @@
 import ./dish { Clause }
-import ./fixtures { cheese, pizza, small, stuffed }
+import ./fixtures { cheese, ham, large, pizza, shrimp, small, stuffed }
 import ./model
 
 test "only the rules that play a part are blamed" {
@@ -34,4 +34,9 @@ test "the blamed rules are enough, and each is needed" (seed: u64) {
 
   expect not can_order(only_blamed, dead.id)
   for rule in blamed { expect can_order(without_rule(only_blamed, rule), dead.id) }
+}
+
+test "only the picks that are in the way are an option's rivals" {
+  expect rivals(pizza(), Order.of([large, ham, stuffed]), shrimp) == [ham]
+  expect rivals(pizza(), Order.of([cheese, ham]), small) == [cheese, ham]
 }

@@ -13,7 +13,7 @@ pub data Quote { order: Order, price: Int }
 pub type Answer = cheapest(Quote) | impossible | unsettled
 
 // Limits can be combined into puzzles that would take years to solve, so searches share a budget.
-pub type Budget { steps: Size }
+pub type Budget { pub readonly steps: Size }
 
 pub fn Budget.new(steps: Size = 20_000) -> Budget { Budget { steps } }
 

@@ -1,0 +1,114 @@
+// The trial order: what it costs so far, and which options may be clicked next.
+import ./dish { Dish, Group, Option }
+import ./order { OptionId, Order }
+import ./pricing { total }
+import ./search { Budget, Quote, cheapest_with, completes }
+
+// `quote` is for the picks themselves once they're a complete order, and until then for the
+// cheapest way to complete them.
+pub data Trial { picks: Order, quote: Quote }
+
+pub fn Trial.is_complete(self) -> Bool { @quote.order == @picks }
+
+// The picks can be completed, and the price is a real one that follows from the picks alone.
+pub spec fn Trial.is_honest(self, dish: Dish) -> Bool {
+  completes(dish, @picks, @quote.order)
+    and @quote.price == total(dish, @quote.order)
+    and if dish.accepts(@picks) {
+      @quote.order == @picks
+    } else {
+      every order: Order {
+        not completes(dish, @picks, order) or @quote.price <= total(dish, order)
+      }
+    }
+}
+
+// What would come of some picks.
+pub type Outlook = open(Trial) | dead_end | unsettled
+
+pub spec fn Outlook.is_true_of(self, dish: Dish, picks: Order) -> Bool {
+  match self {
+    :open(trial) => trial.picks == picks and trial.is_honest(dish)
+    :dead_end => every order: Order { not completes(dish, picks, order) }
+    :unsettled => true
+  }
+}
+
+fn outlook(dish: Dish, picks: Order, edit budget: Budget) -> Outlook {
+  claim result.is_true_of(dish, picks)
+  claim if result is :unsettled { budget.steps == 0 }
+
+  if dish.accepts(picks) {
+    return :open(Trial { picks, quote: Quote { order: picks, price: total(dish, picks) } })
+  }
+
+  match cheapest_with(dish, picks, edit budget) {
+    :cheapest(quote) => :open(Trial { picks, quote })
+    :impossible => :dead_end
+    :unsettled => :unsettled
+  }
+}
+
+// The trial that has what's wanted. If the rules have changed so that it can't have all of that, it
+// keeps what it can, from the top of the menu down. It's none if no order at all could be found.
+pub fn resume(dish: Dish, wanted: Order) -> Trial? {
+  claim if result is some(trial) { trial.is_honest(dish) and trial.picks.is_within(wanted) }
+  claim if dish.accepts(wanted) { result is some(trial) and trial.picks == wanted }
+
+  var budget = Budget()
+  if outlook(dish, wanted, edit budget) is :open(whole) { return whole }
+
+  budget = Budget()
+  :open(empty) = outlook(dish, Order.empty(), edit budget) else return none
+  var kept = empty
+  for option in dish.options() {
+    if wanted.has(option.id)
+        and outlook(dish, (copy kept.picks).plus(option.id), edit budget) is :open(more) {
+      kept = more
+    }
+  }
+
+  kept
+}
+
+// A click flips an option. Where the group has room for only one, it also replaces the old choice.
+pub fn after_click(dish: Dish, group: Group, picks: Order, id: OptionId) -> Order {
+  claim result.has(id) != picks.has(id)
+
+  if picks.has(id) { return picks.minus(id) }
+  var next = copy picks
+  if dish.limits_given(group, picks).1 == 1 {
+    for option in group.options { next = next.minus(option.id) }
+  }
+
+  next.plus(id)
+}
+
+// An option on the form, and where a click on it would lead.
+pub data Offer { option: Option, outlook: Outlook }
+
+pub fn Offer.is_enabled(self) -> Bool { @outlook is :open(_) }
+
+pub fn offers(dish: Dish, group: Group, picks: Order) -> List<Offer> {
+  claim result.map(offer => offer.option) == group.options
+  claim every offer in result {
+    offer.outlook.is_true_of(dish, after_click(dish, group, picks, offer.option.id))
+  }
+
+  // An option is enabled only if the order can still be completed after a click on it.
+  claim every offer in result {
+    if offer.is_enabled() {
+      any order: Order {
+        completes(dish, after_click(dish, group, picks, offer.option.id), order)
+      }
+    }
+  }
+
+  var budget = Budget(), found = List<Offer>()
+  for option in group.options {
+    next = after_click(dish, group, picks, option.id)
+    found.push(Offer { option, outlook: outlook(dish, next, edit budget) })
+  }
+
+  found
+}

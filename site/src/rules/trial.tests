@@ -1,0 +1,58 @@
+import ./dish { Clause }
+import ./fixtures { cheese, ham, large, pizza, shrimp, small, stuffed }
+import ./model
+
+fn enabled(dish: Dish, picks: [OptionId]) -> List<OptionId> {
+  all = dish.groups.flat_map(group => offers(dish, group, Order.of(picks)))
+  all.filter(offer => offer.is_enabled()).map(offer => offer.option.id)
+}
+
+test "an option is disabled as soon as it would lead to a dead end" {
+  expect enabled(pizza(), [stuffed]) == [large, cheese, ham, shrimp, stuffed]
+  expect enabled(pizza(), [cheese, ham]) == [large, cheese, ham, stuffed]
+}
+
+test "where there's room for one, a click replaces the old choice" {
+  dish = pizza()
+  expect after_click(dish, dish.groups[1], Order.of([small, ham]), shrimp)
+    == Order.of([small, shrimp])
+  expect after_click(dish, dish.groups[1], Order.of([large, ham]), cheese)
+    == Order.of([large, ham, cheese])
+}
+
+test "a complete order costs its own price, even if adding to it would cost less" {
+  dish = pizza(pricing: :average)
+  expect resume(dish, Order.of([large, shrimp]))?.quote.price == 6600
+  expect resume(dish, Order.of([shrimp]))?.quote.price == 5100
+}
+
+test "when the rules change, the order loses only what it has to" {
+  var dish = pizza()
+  dish.clauses.push(Clause { subjects: [ham], demand: :none_of([stuffed]) })
+  expect resume(dish, Order.of([large, ham, stuffed, 77]))?.picks == Order.of([large, ham])
+}
+
+test "after any clicks, just the options that can be completed are enabled" (
+  seed: u64,
+  clicks: [u8; 6],
+) {
+  dish = model.random_dish(seed)
+  orders = model.all_orders(dish)
+  var trial = resume(dish, Order.empty()) else {
+    expect orders.is_empty()
+    return
+  }
+
+  for click in clicks {
+    group = dish.groups[click % 3]
+    found = offers(dish, group, trial.picks)
+    for offer in found {
+      next = after_click(dish, group, trial.picks, offer.option.id)
+      ids = dish.options().map(option => option.id).filter(id => next.has(id))
+      expect offer.is_enabled() == (model.least_price(orders, ids) is not none)
+    }
+
+    if found.get(click / 3 % 4)?.outlook is some(:open(next)) { trial = next }
+    expect resume(dish, trial.picks) == trial
+  }
+}
