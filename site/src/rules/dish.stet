@@ -22,6 +22,8 @@ pub data Group is Json {
   name: Text,
   limits: Limits = Limits { least: 0, most: 1 },
   pricing: Pricing = :each,
+  // The group whose options are the partners in this one's special prices.
+  priced_by: GroupId? = none,
   options: List<Option> = [],
 } where options.size <= max_options
 

@@ -1,0 +1,118 @@
+// The top of the workbench: the price that may be advertised, and what nobody can order.
+import icons { Icon }
+import ../rules/blame
+import ../rules/dish { Dish, Option }
+import ../rules/money { reais }
+import ../rules/order { Order }
+import ../rules/report { Report, misleading_start }
+import ../rules/search { Quote }
+import ../wording
+
+// Explaining a dead option takes many searches, so a long list waits until it's asked for.
+const dead_shown_at_first = 3
+
+pub view Verdict(dish: Dish, report: Report) {
+  <section class="verdict" aria-label="Findings">
+    match report.start {
+      :cheapest(quote) => {
+        <StartingPrice dish={dish} quote={quote}/>
+        <DeadOptions dish={dish} report={report}/>
+      }
+      :impossible => {
+        <NoPrice/>
+        <div class="findings bad">
+          <h2><Icon name={icons.circle_x}/>"Nobody can order this dish"</h2>
+          <Causes dish={dish} picks={Order.empty()}/>
+        </div>
+      }
+      :unsettled => {
+        <NoPrice/>
+        <div class="findings bad"><TooTangled/></div>
+      }
+    }
+  </section>
+}
+
+view StartingPrice(dish: Dish, quote: Quote) {
+  live misleading = misleading_start(dish, quote.price)
+
+  <div class="start">
+    <h2>"Honest starting price"</h2>
+    <p class="figure">{reais(quote.price)}</p>
+    <p class="cheapest">{wording.order_text(dish, quote.order)}</p>
+    if @misleading is some(lower) {
+      <p class="misleading">
+        "Not {reais(lower.price)}: your clauses rule out that order ({wording.order_text(dish, lower.order)})."
+      </p>
+    }
+  </div>
+}
+
+view NoPrice() {
+  <div class="start">
+    <h2>"Honest starting price"</h2>
+    <p class="figure">"None"</p>
+    <p class="misleading">
+      "There's no price to advertise until an order is known to be possible."
+    </p>
+  </div>
+}
+
+view DeadOptions(dish: Dish, report: Report) {
+  var shows_all = false
+  live dead = report.dead_options()
+  live shown = if @shows_all { @dead.size } else { min(@dead.size, dead_shown_at_first) }
+
+  <div class="findings" class.bad={not @dead.is_empty() or not report.is_settled()}>
+    if not report.is_settled() { <TooTangled/> }
+    if not @dead.is_empty() {
+      <h2>
+        <Icon name={icons.triangle_alert}/>
+        "{@dead.size.with_noun("option", "options")} that nobody can order"
+      </h2>
+      for option in @dead[..@shown] { <DeadOption dish={dish} option={option}/> }
+      if @shown < @dead.size {
+        <button class="link" on.click={@shows_all = true}>"Show {@dead.size - @shown} more"</button>
+      }
+    } else if report.is_settled() {
+      on_sale = report.standings.count(standing => not standing.option.is_sold_out)
+      <h2><Icon name={icons.circle_check}/>"No dead options"</h2>
+      <p class="muted">
+        if on_sale == 0 {
+          "There's nothing to choose yet."
+        } else {
+          "Each option on sale ({on_sale}) is in at least one order that can be placed."
+        }
+      </p>
+    }
+  </div>
+}
+
+view DeadOption(dish: Dish, option: Option) {
+  <div class="dead">
+    <h3>{wording.option_name(dish, option.id)}</h3>
+    <Causes dish={dish} picks={Order.of([option.id])}/>
+  </div>
+}
+
+view Causes(dish: Dish, picks: Order) {
+  live found = blame.causes(dish, picks)
+
+  if @found is some(causes) {
+    <p class="muted">
+      if causes.size == 1 { "This rule is in the way:" } else { "These rules can't all be kept:" }
+    </p>
+    <ul class="causes">
+      for at, cause in causes key at {
+        <li><span>{wording.cause_text(dish, cause)}</span></li>
+      }
+    </ul>
+  } else {
+    <p class="muted">"Too many rules are involved to list them."</p>
+  }
+}
+
+view TooTangled() {
+  <h2><Icon name={icons.circle_help}/>"Too tangled to check in full"</h2>
+  <p class="muted">"The search gave up rather than guess. Try fewer clauses or looser limits."</p>
+}

@@ -1,0 +1,81 @@
+// Puts a dish's rules and orders into words.
+import ./rules/blame { Cause }
+import ./rules/dish { Clause, Count, Dish, GroupId, Pricing }
+import ./rules/order { OptionId, Order }
+
+// An option's name, with its group's if another option is called the same.
+pub fn option_name(dish: Dish, id: OptionId) -> Text {
+  for group in dish.groups {
+    option = group.options.first_where(option => option.id == id) else continue
+    is_shared = dish.options().any(other => other.id != id and other.name == option.name)
+    return if is_shared { "{option.name} ({group.name})" } else { option.name }
+  }
+
+  "a removed option"
+}
+
+pub fn group_name(dish: Dish, id: GroupId) -> Text { dish.group(id)?.name else "a removed group" }
+
+// Lists options as in "Ham, Corn or Onion", where `last_joint` is "or".
+pub fn option_list(dish: Dish, ids: [OptionId], last_joint: Str) -> Text {
+  names = ids.map(id => option_name(dish, id))
+  last = names.last() else return "a removed option"
+  if names.size == 1 { last } else { "{names[..names.size - 1].join(", ")} {last_joint} {last}" }
+}
+
+pub fn order_text(dish: Dish, order: Order) -> Text {
+  chosen = dish.options().filter(option => order.has(option.id))
+  if chosen.is_empty() { return "Nothing added" }
+  chosen.map(option => option_name(dish, option.id)).join(" + ")
+}
+
+pub fn limits_text(least: Count, most: Count) -> Text {
+  if most == 0 { return "none" }
+  if least == most { return "exactly {least}" }
+  if least == 0 { "at most {most}" } else { "{least}–{most}" }
+}
+
+// It's empty for the plainest pricing, which needs no remark.
+pub fn pricing_text(pricing: Pricing) -> Text {
+  match pricing {
+    :each | :cheapest_free(0) => ""
+    :dearest => "the dearest sets the price"
+    :average => "priced at the average"
+    :cheapest_free(1) => "the cheapest is free"
+    :cheapest_free(count) => "the {count} cheapest are free"
+  }
+}
+
+// A clause as a sentence in three parts, so that a view can stress the middle one.
+pub fn clause_parts(dish: Dish, clause: Clause) -> (Text, Text, Text) {
+  subjects = option_list(dish, clause.subjects, "or")
+  match clause.demand {
+    :one_of(ids) => (subjects, "only comes with", option_list(dish, ids, "or"))
+    :none_of(ids) => (subjects, "never comes with", option_list(dish, ids, "or"))
+    :limit(id, limits) =>
+      (subjects, "limits", "{group_name(dish, id)} to {limits_text(limits.least, limits.most)}")
+  }
+}
+
+pub fn clause_text(dish: Dish, clause: Clause) -> Text {
+  (subjects, verb, rest) = clause_parts(dish, clause)
+  "{subjects} {verb} {rest}"
+}
+
+pub fn cause_text(dish: Dish, cause: Cause) -> Text {
+  match cause {
+    :clause(position) => clause_text(dish, dish.clauses[position])
+    :sold_out(id) => "{option_name(dish, id)} is sold out"
+    :maximum(id) => "{group_name(dish, id)} allows at most {dish.group(id)?.limits.most else 0}"
+    :minimum(id) => {
+      group = dish.group(id) else return group_name(dish, id)
+      shortfall = if group.options.size < group.limits.least {
+        ", and has {group.options.size.with_noun("option", "options")}"
+      } else {
+        ""
+      }
+
+      "{group.name} needs at least {group.limits.least}{shortfall}"
+    }
+  }
+}
