@@ -5,15 +5,29 @@
 :root {
   --radius: 10px;
   --font-heading: "Iowan Old Style", "Palatino Linotype", Charter, Georgia, serif;
-  --paper: light-dark(#faf5ec, #171412);
-  --sheet: light-dark(#ffffff, #211d1a);
-  --basil: light-dark(#1c4b35, #173a2a);
-  --good: light-dark(#1d6b42, #7fd6a2);
-  --bad: light-dark(#a82a14, #ff9d8a);
-  --bad-wash: light-dark(#fff1ea, #33201b);
+  --paper: #faf5ec;
+  --sheet: #ffffff;
+  --basil: #1c4b35;
+  --good: #1d6b42;
+  --bad: #a82a14;
+  --crust: #fbe9cf;
+  --bad-wash: #fff1ea;
 }
 
-body { background: var(--paper); }
+@media screen and (prefers-color-scheme: dark) {
+  :root {
+    --paper: #171412;
+    --sheet: #211d1a;
+    --basil: #173a2a;
+    --good: #7fd6a2;
+    --bad: #ff9d8a;
+    --crust: #33281b;
+    --bad-wash: #33201b;
+  }
+}
+
+html, body { background: var(--paper); }
+:where(h1, h2, h3, p) { margin: 0; }
 
 .app { max-width: 90rem; margin-inline: auto; padding: 0 clamp(0.75rem, 2vw, 1.75rem) 2rem; }
 

@@ -3,6 +3,7 @@ import icons { Icon }
 import widgets/tabs
 import ./rules/dish { Dish }
 import ./rules/report
+import ./views/trial_form { TrialForm }
 import ./views/verdict { Verdict }
 import ./workspace
 
@@ -39,5 +40,6 @@ view Workbench(dish: Dish) {
     <div class="builder">
       <Verdict dish={dish} report={@findings}/>
     </div>
+    <TrialForm dish={dish}/>
   </div>
 }

@@ -7,7 +7,7 @@ test "the pizza's starting price passes over the order that a clause forbids" {
   expect tab.texts(css(".start p")) == [
     "R$ 29,90",
     "Broto + Margherita",
-    "Not R$ 24,90: your clauses rule out that order (Broto + Muçarela).",
+    "Broto + Muçarela would be R$ 24,90, but the clauses rule it out.",
   ]
 }
 
@@ -16,7 +16,7 @@ test "the chocolate crust is dead, and just the rules that kill it are listed" {
   expect tab.texts(css(".dead h3")) == ["Chocolate crust"]
   expect tab.texts(css(".causes span")) == [
     "Size allows at most 1",
-    "Catupiry crust, Cheddar crust or Chocolate crust only comes with Média or Grande",
+    "Catupiry crust, Cheddar crust and Chocolate crust only come with Média or Grande",
     "Brigadeiro only comes with Broto",
     "Chocolate crust only comes with Brigadeiro",
   ]

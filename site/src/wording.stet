@@ -1,6 +1,7 @@
 // Puts a dish's rules and orders into words.
 import ./rules/blame { Cause }
-import ./rules/dish { Clause, Count, Dish, GroupId, Pricing }
+import ./rules/dish { Clause, Count, Dish, Group, GroupId, Option, Pricing }
+import ./rules/money { reais }
 import ./rules/order { OptionId, Order }
 
 // An option's name, with its group's if another option is called the same.
@@ -48,10 +49,12 @@ pub fn pricing_text(pricing: Pricing) -> Text {
 
 // A clause as a sentence in three parts, so that a view can stress the middle one.
 pub fn clause_parts(dish: Dish, clause: Clause) -> (Text, Text, Text) {
-  subjects = option_list(dish, clause.subjects, "or")
+  subjects =
+    option_list(dish, clause.subjects, if clause.demand is :limit(_, _) { "or" } else { "and" })
+  comes = if clause.subjects.size == 1 { "comes" } else { "come" }
   match clause.demand {
-    :one_of(ids) => (subjects, "only comes with", option_list(dish, ids, "or"))
-    :none_of(ids) => (subjects, "never comes with", option_list(dish, ids, "or"))
+    :one_of(ids) => (subjects, "only {comes} with", option_list(dish, ids, "or"))
+    :none_of(ids) => (subjects, "never {comes} with", option_list(dish, ids, "or"))
     :limit(id, limits) =>
       (subjects, "limits", "{group_name(dish, id)} to {limits_text(limits.least, limits.most)}")
   }
@@ -78,4 +81,38 @@ pub fn cause_text(dish: Dish, cause: Cause) -> Text {
       "{group.name} needs at least {group.limits.least}{shortfall}"
     }
   }
+}
+
+// What an incomplete order still lacks, as in "1 from Size".
+pub fn still_needed(dish: Dish, picks: Order) -> List<Text> {
+  var needs = List<Text>()
+  for group in dish.groups {
+    missing = dish.limits_given(group, picks).0 - group.count_in(picks)
+    if missing > 0 { needs.push("{missing} from {group.name}") }
+  }
+
+  for clause in dish.clauses {
+    if clause.demand is :one_of(ids) and clause.applies_to(picks) and not picks.has_any(ids) {
+      need = option_list(dish, ids, "or")
+      if not needs.has(need) { needs.push(need) }
+    }
+  }
+
+  needs
+}
+
+// Why an option is disabled on the trial form. `next` is the order that a click on it would make.
+pub fn obstacle_text(dish: Dish, group: Group, option: Option, next: Order) -> Text {
+  if option.is_sold_out { return "Sold out" }
+  rivals = blame.rivals(dish, next, option.id)
+  if rivals.is_empty() { return "Nobody can order this" }
+
+  most = dish.limits_given(group, next.minus(option.id)).1
+  if most > 0 and group.count_in(next) > most { return "Limit of {most} reached" }
+  "Not with {option_list(dish, rivals, "and")}"
+}
+
+pub fn change_text(cents: Int) -> Text {
+  if cents == 0 { return "no extra" }
+  if cents > 0 { "+ {reais(cents)}" } else { "− {reais(-cents)}" }
 }

@@ -13,7 +13,8 @@
 .start h2 { font: 600 0.75rem var(--font-sans); letter-spacing: 0.1em; text-transform: uppercase; color: #bfe3c9; }
 .figure { font: 700 3rem/1.1 var(--font-heading); }
 .cheapest { font-weight: 600; }
-.misleading { color: #d3e6d6; font-size: 0.875rem; }
+.misleading s { white-space: nowrap; }
+.misleading { margin-top: auto; color: #d3e6d6; font-size: 0.875rem; }
 
 .findings { background: var(--sheet); justify-content: center; }
 .findings h2 { display: flex; align-items: center; gap: 0.5rem; font-size: 1.15rem; color: var(--good); }

@@ -42,7 +42,9 @@ view StartingPrice(dish: Dish, quote: Quote) {
     <p class="cheapest">{wording.order_text(dish, quote.order)}</p>
     if @misleading is some(lower) {
       <p class="misleading">
-        "Not {reais(lower.price)}: your clauses rule out that order ({wording.order_text(dish, lower.order)})."
+        "{wording.order_text(dish, lower.order)} would be "
+        <s>{reais(lower.price)}</s>
+        ", but the clauses rule it out."
       </p>
     }
   </div>

@@ -1,0 +1,23 @@
+// Steps and readings that the page's tests share.
+import test_tabs { BrowserTab, css }
+
+// Clicks options on the trial form.
+pub fn order(tab: BrowserTab, names: [Str]) {
+  for name in names { tab.click("Order {name}") }
+}
+
+pub fn sum(tab: BrowserTab) -> Text { tab.texts(css(".sum > *")).join(" ") }
+
+pub fn picked(tab: BrowserTab) -> List<Text> { tab.texts(css(".choice:has(:checked) .name")) }
+
+pub fn disabled(tab: BrowserTab) -> List<Text> { tab.texts(css(".choice:has(:disabled) .name")) }
+
+// What the trial form says beside an option.
+pub fn note(tab: BrowserTab, name: Str) -> Text {
+  id = tab.attribute("Order {name}", "aria-describedby") else panic("every option has a note")
+  tab.texts(css("#{id}")).join("")
+}
+
+pub fn starting_price(tab: BrowserTab) -> Text { tab.texts(css(".figure")).join("") }
+
+pub fn dead(tab: BrowserTab) -> List<Text> { tab.texts(css(".dead h3")) }

@@ -1,0 +1,79 @@
+import test_tabs { css, open_tab }
+import ./app
+import ./helpers { disabled, note, order, picked, sum }
+
+with test_tabs
+
+test "an empty order is from the starting price, and can't be placed" {
+  tab = open_tab("/")
+  expect sum(tab) == "From R$ 29,90" and tab.is_disabled("Place order")
+  expect tab.is_visible("Still to choose: 1 from Size; 1 from Flavours")
+  expect disabled(tab) == ["Chocolate crust"]
+  expect note(tab, "Chocolate crust") == "Nobody can order this"
+  expect note(tab, "Muçarela") == "+ R$ 7,00" and note(tab, "Cheddar crust") == "+ R$ 15,00"
+}
+
+test "an option is disabled by a dead end that's two steps away" {
+  tab = open_tab("/")
+  order(tab, ["Catupiry crust"])
+  expect disabled(tab) == ["Broto", "Brigadeiro", "Chocolate crust"]
+  expect note(tab, "Brigadeiro") == "Not with Catupiry crust"
+  expect tab.is_visible("Still to choose: 1 from Size; 1 from Flavours; Média or Grande")
+  order(tab, ["Catupiry crust"])
+  expect disabled(tab) == ["Chocolate crust"]
+}
+
+test "a small pizza has one flavour, which a click replaces, and a large one has two" {
+  tab = open_tab("/")
+  order(tab, ["Broto", "Calabresa", "Portuguesa"])
+  expect picked(tab) == ["Broto", "Portuguesa"] and sum(tab) == "Total R$ 34,90"
+  expect note(tab, "Margherita") == "− R$ 5,00"
+  expect tab.texts(css("legend small"))[1] == "Choose exactly 1, the dearest sets the price"
+
+  order(tab, ["Grande", "Calabresa"])
+  expect picked(tab) == ["Grande", "Calabresa", "Portuguesa"] and sum(tab) == "Total R$ 57,90"
+  expect note(tab, "Camarão") == "Limit of 2 reached"
+  expect note(tab, "Broto") == "Not with Calabresa and Portuguesa"
+  expect tab.texts(css("legend .badge")) == ["1/1", "2/2", "0/1", "0/5"]
+}
+
+test "the same choices cost the same in either order of clicks" {
+  names: List<Str> = [
+    "Bacon", "Camarão", "Onion", "Média", "Palm heart", "Muçarela", "Corn", "Olives",
+  ]
+  tab = open_tab("/")
+  order(tab, names)
+  expect sum(tab) == "Total R$ 75,90"
+  tab.click("Start over")
+  expect picked(tab).is_empty()
+  order(tab, names.reversed())
+  expect sum(tab) == "Total R$ 75,90"
+}
+
+test "an order can be finished at the price that it was quoted from" {
+  tab = open_tab("/")
+  order(tab, ["Cheddar crust"])
+  expect sum(tab) == "From R$ 44,90"
+  tab.click("Finish cheaply")
+  expect picked(tab) == ["Média", "Muçarela", "Cheddar crust"] and sum(tab) == "Total R$ 44,90"
+}
+
+test "the receipt shows each charge, and strikes out what was free" {
+  tab = open_tab("/")
+  tab.click("Marmita do dia")
+  order(tab, ["Reforçada", "Steak", "Chicken", "Fries", "Rice", "Farofa"])
+  tab.click("Place order")
+  expect tab.texts(css(".charge > *"))
+    == ["Base price", "16,00", "Size", "7,00", "Mains", "8,00", "Sides", "6,00"]
+  expect tab.texts(css(".item:has(s) > *")) == ["Chicken", "3,00", "Rice", "3,00", "Farofa", "2,50"]
+  expect tab.texts(css(".total > *")) == ["Total", "R$ 37,00"]
+  tab.click("Close")
+  expect tab.count(css("dialog")) == 0
+}
+
+test "another dish starts with an empty order" {
+  tab = open_tab("/")
+  order(tab, ["Grande"])
+  tab.click("Açaí na tigela")
+  expect picked(tab).is_empty()
+}

@@ -1,0 +1,39 @@
+// The receipt for a trial order, which shows how each group's charge came about.
+import widgets/dialog
+import ../rules/dish { Dish }
+import ../rules/money { amount, reais }
+import ../rules/receipt { Section, receipt }
+import ../rules/search { Quote }
+import ../wording
+
+pub view Ticket(dish: Dish, quote: Quote, on.close) {
+  <dialog.Dialog class="ticket" aria-label="Receipt" on.close={on.close()}>
+    <h2>{dish.name}</h2>
+    <p class="muted">"A trial order. Nothing is sent to the kitchen."</p>
+    if dish.base_price > 0 {
+      <div class="part">
+        <p class="line charge"><span>"Base price"</span><span>{amount(dish.base_price)}</span></p>
+      </div>
+    }
+    for at, section in receipt(dish, quote.order) key at {
+      if not section.items.is_empty() { <Part section={section}/> }
+    }
+    <p class="line total"><span>"Total"</span><span>{reais(quote.price)}</span></p>
+    <button class="primary" on.click={on.close()}>"Close"</button>
+  </dialog.Dialog>
+}
+
+view Part(section: Section) {
+  live remark = wording.pricing_text(section.pricing)
+
+  <div class="part">
+    <p class="line charge"><span>{section.name}</span><span>{amount(section.charge)}</span></p>
+    for at, item in section.items key at {
+      <p class="line item">
+        <span>{item.name}</span>
+        if item.is_waived { <s>{amount(item.price)}</s> } else { <span>{amount(item.price)}</span> }
+      </p>
+    }
+    if not @remark.is_empty() { <p class="remark">{@remark}</p> }
+  </div>
+}

@@ -1,0 +1,44 @@
+.trial {
+  display: flex;
+  flex-direction: column;
+  background: var(--sheet);
+  border: 1px solid var(--border);
+  border-radius: 20px;
+  box-shadow: 0 12px 32px -16px rgb(60 30 0 / 0.35);
+  overflow: clip;
+  overflow-wrap: anywhere;
+}
+
+header { display: flex; align-items: center; justify-content: space-between; gap: 1rem; padding: 0.75rem 1.25rem; background: var(--crust); }
+h2 { font: 600 0.75rem var(--font-sans); letter-spacing: 0.1em; text-transform: uppercase; color: var(--primary-text); }
+.dish-name { margin-block: 0.2rem; font: 700 1.35rem/1.2 var(--font-heading); }
+
+.questions { position: relative; overflow-y: auto; }
+.closed { padding: 2.5rem 1.5rem; text-align: center; color: var(--muted-foreground); }
+
+fieldset { display: block; margin: 0; padding: 0 0 0.4rem; border: 0; min-width: 0; }
+legend { display: flex; align-items: center; justify-content: space-between; gap: 1rem; width: 100%; margin: 0 0 0.25rem; padding: 0.5rem 1.25rem; background: var(--paper); }
+legend small { display: block; font-weight: 400; color: var(--muted-foreground); }
+.badge { flex: none; }
+
+.choice { display: flex; align-items: center; gap: 0.65rem; margin: 0; padding: 0.4rem 1.25rem; font-weight: 400; cursor: pointer; }
+.choice:hover { background: var(--paper); }
+.choice:has(:checked) { font-weight: 600; }
+.choice:has(:disabled) { background: none; color: var(--muted-foreground); cursor: not-allowed; }
+.choice:has(:disabled) .name { text-decoration: line-through; text-decoration-color: var(--border); }
+.choice small { margin-inline-start: auto; max-width: 55%; text-align: end; font-variant-numeric: tabular-nums; }
+.choice:has(:disabled) small { font-style: italic; }
+.choice input { flex: none; margin: 0; }
+.single input { border-radius: 50%; }
+
+footer { position: sticky; bottom: 0; display: grid; gap: 0.4rem; padding: 0.75rem 1.25rem 1rem; background: var(--sheet); border-top: 1px solid var(--border); }
+.sum { display: flex; align-items: baseline; justify-content: space-between; }
+.sum strong { font: 700 1.6rem var(--font-heading); }
+.needs, .dropped { font-size: 0.85rem; color: var(--muted-foreground); }
+.dropped { color: var(--bad); }
+.buttons { display: flex; gap: 0.5rem; margin-top: 0.25rem; }
+.buttons button { flex: 1; }
+
+@media (min-width: 66.01rem) {
+  .trial { position: sticky; top: 1rem; max-height: calc(100dvh - 6rem); }
+}

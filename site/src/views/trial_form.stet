@@ -1,0 +1,126 @@
+// The order form as a customer would meet it.
+import icons { Icon }
+import ../rules/dish { Dish, Group }
+import ../rules/money { reais }
+import ../rules/order { Order }
+import ../rules/trial { Offer, Trial, after_click, offers }
+import ../wording
+import ../workspace
+import ./ticket { Ticket }
+
+pub view TrialForm(dish: Dish) {
+  <aside id="trial" class="trial" aria-label="Trial order">
+    <header>
+      <div>
+        <h2>"Trial order"</h2>
+        <p class="dish-name">{dish.name}</p>
+        <button
+          class="link"
+          disabled={workspace.wanted.is_empty()}
+          on.click={workspace.pick(Order.empty())}
+        >
+          "Start over"
+        </button>
+      </div>
+    </header>
+    if workspace.trial_order is some(trial) {
+      <div class="questions">
+        for group in dish.groups {
+          if not group.options.is_empty() { <Question dish={dish} group={group} trial={trial}/> }
+        }
+      </div>
+      <Checkout dish={dish} trial={trial}/>
+    } else {
+      <p class="closed">"The form opens once there's an order that can be placed."</p>
+    }
+  </aside>
+}
+
+view Question(dish: Dish, group: Group, trial: Trial) {
+  live limits = dish.limits_given(group, trial.picks)
+  live count = group.count_in(trial.picks)
+  live remark = wording.pricing_text(group.pricing)
+
+  <fieldset class.single={@limits.1 == 1}>
+    <legend>
+      <span>
+        <strong>{group.name}</strong>
+        <small>
+          "Choose {wording.limits_text(@limits.0, @limits.1)}"
+          if not @remark.is_empty() { ", {@remark}" }
+        </small>
+      </span>
+      if @count < @limits.0 {
+        <span class="badge warning">"Required"</span>
+      } else {
+        <span class="badge" class.success={@count > 0}>"{@count}/{@limits.1}"</span>
+      }
+    </legend>
+    for offer in offers(dish, group, trial.picks) key offer.option.id {
+      <Choice dish={dish} group={group} trial={trial} offer={offer}/>
+    }
+  </fieldset>
+}
+
+// An option that's been picked can always be taken off, since that can't lead to a dead end.
+view Choice(dish: Dish, group: Group, trial: Trial, offer: Offer) {
+  live id = offer.option.id
+  live is_picked = trial.picks.has(@id)
+  live next = after_click(dish, group, trial.picks, @id)
+  live note = match offer.outlook {
+    _ if @is_picked => ""
+    :open(after) => wording.change_text(after.quote.price - trial.quote.price)
+    :dead_end => wording.obstacle_text(dish, group, offer.option, @next)
+    :unsettled => "Too tangled to check"
+  }
+
+  <label class="choice">
+    <input
+      type="checkbox"
+      aria-label="Order {wording.option_name(dish, @id)}"
+      aria-describedby="note-{@id}"
+      checked={@is_picked}
+      disabled={not @is_picked and not offer.is_enabled()}
+      on.change={workspace.pick(@next)}
+    />
+    <span class="name">{offer.option.name}</span>
+    <small id="note-{@id}">{@note}</small>
+  </label>
+}
+
+view Checkout(dish: Dish, trial: Trial) {
+  var is_placed = false
+  live dropped = dish.options()
+    .map(option => option.id)
+    .filter(id => workspace.wanted.has(id) and not trial.picks.has(id))
+
+  <footer>
+    if not @dropped.is_empty() {
+      <p class="dropped" role="status">
+        "The rules changed, so this order lost {wording.option_list(dish, @dropped, "and")}."
+      </p>
+    }
+    <p class="sum" aria-live="polite">
+      <span>
+        if trial.is_complete() { "Total" } else { "From" }
+      </span>
+      <strong>{reais(trial.quote.price)}</strong>
+    </p>
+    if not trial.is_complete() {
+      <p class="needs">"Still to choose: {wording.still_needed(dish, trial.picks).join("; ")}"</p>
+    }
+    <div class="buttons">
+      if not trial.is_complete() {
+        <button on.click={workspace.pick(trial.quote.order)}>
+          <Icon name={icons.wand_sparkles}/>"Finish cheaply"
+        </button>
+      }
+      <button class="primary" disabled={not trial.is_complete()} on.click={@is_placed = true}>
+        "Place order"
+      </button>
+    </div>
+  </footer>
+  if @is_placed and trial.is_complete() {
+    <Ticket dish={dish} quote={trial.quote} on.close={@is_placed = false}/>
+  }
+}
