@@ -41,6 +41,7 @@ pub fn pizza(pricing: Pricing = :dearest) -> Dish {
         name: "Flavours",
         limits: Limits { least: 1, most: 2 },
         pricing,
+        priced_by: 0,
         options: flavours,
       },
       Group {
@@ -83,6 +84,7 @@ pub fn large_pizzeria(pricing: Pricing) -> Dish {
         name: "Flavours",
         limits: Limits { least: 1, most: 4 },
         pricing,
+        priced_by: 0,
         options: flavours,
       },
       Group { id: 2, name: "Crust", limits: one, options: numbered("Crust", 64, 6, 0) },

@@ -1,0 +1,148 @@
+// The changes that can be made to a dish. Each keeps it well formed, and one that can't be made,
+// such as a change to an option that has gone, does nothing.
+import ./dish {
+  Clause, Count, Dish, Group, GroupId, Limits, Option, Pricing, SpecialPrice, max_groups,
+}
+import ./menu { is_well_formed }
+import ./money { Cents }
+import ./order { OptionId, max_options }
+
+pub type Edit =
+  | rename(Text)
+  | base_price(Cents)
+  | add_group(Text)
+  | group(GroupId, GroupEdit)
+  | move_group(GroupId, to: Size)
+  | remove_group(GroupId)
+  | add_option(GroupId, name: Text, price: Cents)
+  | option(OptionId, OptionEdit)
+  | remove_option(OptionId)
+  | add_clause(Clause)
+  | replace_clause(Size, Clause)
+  | remove_clause(Size)
+
+pub type GroupEdit =
+  | rename(Text)
+  | least(Count)
+  | most(Count)
+  | pricing(Pricing)
+  | priced_by(GroupId?)
+  | move_option(OptionId, to: Size)
+
+pub type OptionEdit =
+  | rename(Text)
+  | price(Cents)
+  | special_price(partner: OptionId, price: Cents?)
+  | sold_out(Bool)
+
+pub fn edited(dish: Dish, change: Edit) -> Dish {
+  var next = copy dish
+  apply(edit next, change)
+  if is_well_formed(next) { next } else { dish }
+}
+
+fn apply(edit dish: Dish, change: Edit) {
+  match change {
+    :rename(name) => dish.name = name.trim()
+    :base_price(price) => dish.base_price = price
+    :add_group(name) => add_group(edit dish, name)
+    :group(id, detail) => for edit group in dish.groups {
+      if group.id == id { change_group(edit group, detail) }
+    }
+    :move_group(id, to) => {
+      from = dish.groups.find_where(group => group.id == id) else return
+      move(edit dish.groups, from, to)
+    }
+    :remove_group(id) => remove_group(edit dish, id)
+    :add_option(group_id, name, price) => add_option(edit dish, group_id, name, price)
+    :option(id, detail) => for edit group in dish.groups {
+      for edit option in group.options {
+        if option.id == id { change_option(edit option, detail) }
+      }
+    }
+    :remove_option(id) => remove_option(edit dish, id)
+    :add_clause(clause) => dish.clauses.push(clause)
+    :replace_clause(at, clause) => if at < dish.clauses.size { dish.clauses[at] = clause }
+    :remove_clause(at) => if at < dish.clauses.size { _ = dish.clauses.remove(at) }
+  }
+}
+
+// Moving one limit past the other takes that along.
+fn change_group(edit group: Group, change: GroupEdit) {
+  match change {
+    :rename(name) => group.name = name.trim()
+    :least(least) => group.limits = Limits { least, most: max(least, group.limits.most) }
+    :most(most) => group.limits = Limits { least: min(group.limits.least, most), most }
+    :pricing(pricing) => group.pricing = pricing
+    :priced_by(sizes) => if sizes != group.priced_by {
+      group.priced_by = sizes
+      for edit option in group.options { option.special_prices.clear() }
+    }
+    :move_option(id, to) => {
+      from = group.options.find_where(option => option.id == id) else return
+      move(edit group.options, from, to)
+    }
+  }
+}
+
+fn change_option(edit option: Option, change: OptionEdit) {
+  match change {
+    :rename(name) => option.name = name.trim()
+    :price(price) => option.price = price
+    :special_price(partner, wanted) => {
+      option.special_prices.retain(special => special.partner != partner)
+      if wanted is some(price) { option.special_prices.push(SpecialPrice { partner, price }) }
+    }
+    :sold_out(is_sold_out) => option.is_sold_out = is_sold_out
+  }
+}
+
+fn move<T>(edit items: List<T>, from: Size, to: Size) {
+  item = items.remove(from)
+  items.insert(min(to, items.size), item)
+}
+
+fn add_group(edit dish: Dish, name: Str) {
+  for id in 0..max_groups {
+    if dish.group(id) is none { return dish.groups.push(Group { id, name: name.trim() }) }
+  }
+}
+
+fn add_option(edit dish: Dish, group_id: GroupId, name: Str, price: Cents) {
+  at = dish.groups.find_where(group => group.id == group_id) else return
+  used = dish.options().map(option => option.id)
+  for id in 0..max_options {
+    if not used.has(id) {
+      return dish.groups[at].options.push(Option { id, name: name.trim(), price })
+    }
+  }
+}
+
+fn remove_group(edit dish: Dish, id: GroupId) {
+  removed = dish.group(id) else return
+  for option in removed.options { remove_option(edit dish, option.id) }
+  dish.groups.retain(group => group.id != id)
+  dish.clauses.retain(clause => not (clause.demand is :limit(limited, _) and limited == id))
+  for edit group in dish.groups {
+    if group.priced_by == id { group.priced_by = none }
+  }
+}
+
+// A clause that needed the option stays, even with nothing left to meet it. Dropping it would
+// quietly allow orders that it was there to stop, whereas this way its subjects are reported as
+// dead.
+fn remove_option(edit dish: Dish, id: OptionId) {
+  for edit group in dish.groups {
+    group.options.retain(option => option.id != id)
+    for edit option in group.options {
+      option.special_prices.retain(special => special.partner != id)
+    }
+  }
+
+  for edit clause in dish.clauses {
+    clause.subjects.retain(subject => subject != id)
+    if edit clause.demand is :one_of(ids) | :none_of(ids) { ids.retain(other => other != id) }
+  }
+
+  dish.clauses.retain(clause => not clause.subjects.is_empty() and clause.demand != :none_of([]))
+}

@@ -1,0 +1,71 @@
+import ./fixtures { cheese, ham, large, pizza, shrimp, small, stuffed }
+import ./model
+
+test "one limit pushes the other along" {
+  expect edited(pizza(), :group(1, :least(3))).groups[1].limits == Limits { least: 3, most: 3 }
+  expect edited(pizza(), :group(1, :most(0))).groups[1].limits == Limits { least: 0, most: 0 }
+}
+
+test "removing an option takes it out of the clauses and the special prices" {
+  expect edited(pizza(), :remove_option(shrimp)).clauses == pizza().clauses[..2]
+  dish = edited(pizza(), :remove_option(large))
+  expect dish.clauses[0] == Clause { subjects: [stuffed], demand: :one_of([]) }
+  expect dish.options().all(option => option.special_prices.is_empty())
+}
+
+test "removing a group removes the clauses that limit it, and the prices that go by it" {
+  expect edited(pizza(), :remove_group(1)).clauses == pizza().clauses[..1]
+  expect edited(pizza(), :remove_group(0)).groups.map(group => group.priced_by) == [none, none]
+}
+
+test "removing an option leaves just the orders that didn't have it" (seed: u64) {
+  dish = model.random_dish(seed)
+  var smaller = copy dish
+  remove_option(edit smaller, 3)
+  expect model.all_orders(smaller) == model.all_orders(dish).filter(order => not order.0.has(3))
+}
+
+test "groups and options can be moved" {
+  expect edited(pizza(), :move_group(0, 2)).groups.map(group => group.id) == [1, 2, 0]
+  moved = edited(pizza(), :group(1, :move_option(shrimp, 0)))
+  expect moved.groups[1].options.map(option => option.id) == [shrimp, cheese, ham]
+}
+
+test "a change that makes no sense does nothing" {
+  changes: List<Edit> = [
+    :rename(" "),
+    :option(small, :rename("")),
+    :option(ham, :special_price(stuffed, 100)),
+    :group(1, :priced_by(1)),
+    :add_clause(Clause { subjects: [99], demand: :one_of([ham]) }),
+    :remove_clause(3),
+  ]
+
+  for change in changes { expect edited(pizza(), change) == pizza() }
+}
+
+test "a dish stops growing when it has no ids left" {
+  var dish = pizza()
+  for n in 0..max_options {
+    dish = edited(edited(dish, :add_option(2, "Crust {n}", 0)), :add_group("More"))
+  }
+
+  expect dish.options().size == max_options and dish.groups.size == max_groups
+}
+
+test "no run of changes panics or spoils a dish" (changes: List<Edit>) {
+  var dish = pizza()
+  for change in changes { dish = edited(dish, change) }
+  expect is_well_formed(dish)
+}
+
+test "anything can be removed" {
+  dish = pizza()
+  for option in dish.options() {
+    expect edited(dish, :remove_option(option.id)).option(option.id) is none
+  }
+
+  for group in dish.groups {
+    expect edited(dish, :remove_group(group.id)).group(group.id) is none
+  }
+}
