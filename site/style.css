@@ -31,9 +31,6 @@ html, body { background: var(--paper); }
 
 .app { max-width: 90rem; margin-inline: auto; padding: 0 clamp(0.75rem, 2vw, 1.75rem) 2rem; }
 
-.top { display: flex; flex-wrap: wrap; align-items: center; gap: 0.5rem 1.5rem; padding-block: 0.9rem; }
-.top h1 { display: flex; align-items: center; gap: 0.5rem; font-size: 1.2rem; white-space: nowrap; }
-.top h1 svg { color: var(--primary-text); }
 
 .workbench { display: grid; grid-template-columns: minmax(0, 1fr) 25rem; gap: 1.5rem; align-items: start; }
 .builder { display: grid; grid-template-columns: minmax(0, 1fr); gap: 1rem; }
@@ -41,3 +38,16 @@ html, body { background: var(--paper); }
 @media (max-width: 66rem) {
   .workbench { grid-template-columns: minmax(0, 1fr); }
 }
+
+.sheet { padding: 0.9rem 1.25rem; background: var(--sheet); border: 1px solid var(--border); border-radius: 16px; }
+
+/* A name reads as plain text until it's pointed at. */
+.name-field { width: 100%; min-width: 0; padding-inline: 0.6rem; border-color: transparent; background: none; box-shadow: none; text-overflow: ellipsis; }
+.name-field:hover, .name-field:focus { border-color: var(--input); }
+
+.price-field, .count-field { color: var(--foreground); font-variant-numeric: tabular-nums; }
+.price-field { width: 5.5rem; padding-inline: 0.6rem; text-align: end; }
+.count-field { flex: none; width: 3rem; padding-inline: 0.25rem; text-align: center; }
+
+.toasts { --toasts-inset: auto auto 1rem 1rem; }
+[role=switch]:checked { background-color: #2f7d52; }

@@ -1,36 +1,47 @@
 // Builds the choice and pricing rules of a dish, and checks them as they change.
-import icons { Icon }
+import widgets/shortcuts { Command, Listener }
 import widgets/tabs
+import widgets/toasts { ToastList }
+import widgets/tooltips { Tooltips }
 import ./rules/dish { Dish }
 import ./rules/report
+import ./views/groups { Groups }
+import ./views/toolbar { Toolbar }
 import ./views/trial_form { TrialForm }
 import ./views/verdict { Verdict }
 import ./workspace
 
+type Shortcut = undo | redo
+
+const commands: List<Command<Shortcut>> = [
+  Command { id: :undo, label: "Undo", keys: "mod+z" },
+  Command { id: :redo, label: "Redo", keys: "mod+shift+z" },
+]
+
 view Page() {
-  <div class="app">
-    <header class="top">
-      <h1><Icon name={icons.pizza}/>"Menu Option Rule Builder"</h1>
-      <DishTabs/>
-    </header>
+  var listener = Listener()
+
+  <div
+    class="app"
+    on.keydown={match @listener.press(event, commands) else return {
+      :undo => workspace.go_back()
+      :redo => workspace.go_forward()
+    }}
+  >
+    <Toolbar/>
     <main>
+      if workspace.is_unreadable {
+        <p class="alert warning" role="alert">
+          "The menu saved in this browser couldn't be read, so these are the samples."
+        </p>
+      }
       if workspace.open_dish is some(open) {
-        <tabs.Panel id="dishes"><Workbench key={workspace.position} dish={open}/></tabs.Panel>
+        <tabs.Panel id="dishes"><Workbench key={workspace.sitting} dish={open}/></tabs.Panel>
       }
     </main>
+    <ToastList/>
+    <Tooltips/>
   </div>
-}
-
-view DishTabs() {
-  <tabs.Tabs
-    id="dishes"
-    aria-label="Dishes"
-    items={List.filled_by(workspace.dishes.size, at => at)}
-    selected={workspace.position}
-    on.select={workspace.open(value)}
-  >
-    view label(at) { {workspace.dishes.get(at)?.name else ""} }
-  </tabs.Tabs>
 }
 
 view Workbench(dish: Dish) {
@@ -39,6 +50,7 @@ view Workbench(dish: Dish) {
   <div class="workbench">
     <div class="builder">
       <Verdict dish={dish} report={@findings}/>
+      <Groups dish={dish} dead={@findings.dead_options().map(option => option.id)}/>
     </div>
     <TrialForm dish={dish}/>
   </div>

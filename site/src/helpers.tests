@@ -21,3 +21,9 @@ pub fn note(tab: BrowserTab, name: Str) -> Text {
 pub fn starting_price(tab: BrowserTab) -> Text { tab.texts(css(".figure")).join("") }
 
 pub fn dead(tab: BrowserTab) -> List<Text> { tab.texts(css(".dead h3")) }
+
+// Types in a field and presses Enter.
+pub fn enter(tab: BrowserTab, field: Str, text: Str) {
+  tab.type(field, text)
+  tab.press_in(field, "enter")
+}

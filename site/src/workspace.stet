@@ -1,21 +1,86 @@
-// The dishes that are being worked on, which of them is open, and its trial order.
+// The saved menu with its history, which dish is open, and that dish's trial order.
+import storage
+import extra/undo
 import ./rules/dish { Dish }
+import ./rules/editing { Edit, edited }
+import ./rules/menu { Menu }
 import ./rules/order { Order }
 import ./rules/trial { resume }
 import ./samples
 
-pub var dishes: List<Dish> = samples.all()
-pub var position: Size = 0
+live store = storage.slot("menu", Menu { dishes: samples.all() }, on.outside_change: start_afresh())
+var history = undo.History<Menu>.new(max_steps: 200)
+var chosen_position: Size = 0
 
 // What was last picked on the trial form. The form itself shows `trial_order`, which is worked out
 // from this and the current rules, so no handler can leave it at a dead end.
 pub var wanted = Order.empty()
 
+// It goes up when the open dish is swapped for another, so that half-filled forms start over.
+pub var sitting = 0
+
+pub live dishes = @store.value.dishes
+pub live is_unreadable = @store.is_unreadable
+pub live position = max(min(@chosen_position, @dishes.size - 1), 0)
 pub live open_dish = @dishes.get(@position)
 pub live trial_order = if @open_dish is some(open) { resume(open, @wanted) } else { none }
+pub live can_undo = @history.can_undo()
+pub live can_redo = @history.can_redo()
 
 pub fn open(at: Size) {
-  if at != @position { (@position, @wanted) = (at, Order.empty()) }
+  if at != @position { switch_to(at) }
+}
+
+fn switch_to(at: Size) {
+  (@chosen_position, @wanted) = (at, Order.empty())
+  @sitting += 1
+}
+
+// Another tab has changed the menu, and Undo here would erase that.
+fn start_afresh() {
+  @history.clear()
+  switch_to(@chosen_position)
 }
 
 pub fn pick(picks: Order) { @wanted = picks }
+
+pub fn change(how: Edit) {
+  forget_lost_picks()
+  var next = copy @dishes
+  next[@position] = edited(next[@position], how)
+  save(next)
+}
+
+// A removed option's id may be used again, and the new option mustn't turn up already picked.
+fn forget_lost_picks() { @wanted = @trial_order?.picks else Order.empty() }
+
+fn save(take next: List<Dish>) {
+  if next == @dishes { return }
+  @history.record(@store.value)
+  @store.set(Menu { dishes: next })
+}
+
+pub fn go_back() {
+  var menu = copy @store.value
+  if @history.undo(edit menu) { restore(menu) }
+}
+
+pub fn go_forward() {
+  var menu = copy @store.value
+  if @history.redo(edit menu) { restore(menu) }
+}
+
+// It opens the dish that's affected, so that nothing is undone out of sight. An option that
+// goes with the change also goes from the picks.
+fn restore(menu: Menu) {
+  var first_changed = 0
+  while first_changed < menu.dishes.size
+      and menu.dishes[first_changed] == @dishes.get(first_changed) {
+    first_changed += 1
+  }
+
+  if first_changed != @position or menu.dishes.size != @dishes.size { switch_to(first_changed) }
+  @store.set(menu)
+  options = @open_dish?.options() else []
+  @wanted = Order.of(options.map(option => option.id).filter(id => @wanted.has(id)))
+}

@@ -1,0 +1,128 @@
+import test_tabs { css, open_tab }
+import ./app
+import ./helpers { dead, disabled, enter, note, order, picked, starting_price, sum }
+
+with test_tabs
+
+test "half and half can be priced by the dearer half or by the average" {
+  tab = open_tab("/")
+  order(tab, ["Grande", "Muçarela", "Camarão"])
+  expect sum(tab) == "Total R$ 79,90"
+  tab.type("Pricing for Flavours", "the average")
+  expect sum(tab) == "Total R$ 62,40"
+  tab.type("Pricing for Flavours", "each in full")
+  expect sum(tab) == "Total R$ 124,80"
+}
+
+test "prices, limits and free options all move the starting price" {
+  tab = open_tab("/")
+  enter(tab, "Price of Muçarela with Média", "28.5")
+  expect starting_price(tab) == "R$ 28,50" and tab.value("Price of Muçarela with Média") == "28,50"
+  enter(tab, "Price of Muçarela with Média", "")
+  expect starting_price(tab) == "R$ 24,90"
+  enter(tab, "Minimum for Toppings", "4")
+  expect starting_price(tab) == "R$ 27,40"
+  enter(tab, "Free options in Toppings", "2")
+  expect starting_price(tab) == "R$ 29,40"
+  enter(tab, "Base price", "1")
+  expect starting_price(tab) == "R$ 30,40"
+  tab.type("Prices in Flavours vary by", "nothing")
+  expect not tab.is_visible("Price of Muçarela with Média")
+}
+
+test "nonsense in a field is refused, and the field goes back" {
+  tab = open_tab("/")
+  enter(tab, "Price of Margherita", "-3")
+  enter(tab, "Maximum for Flavours", "two")
+  enter(tab, "Name of Broto", " ")
+  expect tab.value("Price of Margherita") == "29,90" and tab.value("Maximum for Flavours") == "2"
+  expect tab.value("Name of Broto") == "Broto" and tab.is_disabled("Undo")
+  expect tab.is_visible("Write a price such as 12,50, up to R$ 9.999,99.")
+}
+
+test "a sold-out option leaves the starting price and the trial order" {
+  tab = open_tab("/")
+  order(tab, ["Broto", "Margherita"])
+  tab.click("Margherita is on sale")
+  expect starting_price(tab) == "R$ 31,90" and note(tab, "Margherita") == "Sold out"
+  expect picked(tab) == ["Broto"]
+  expect tab.is_visible("The rules changed, so this order lost Margherita.")
+  tab.click("Undo")
+  expect picked(tab) == ["Broto", "Margherita"]
+}
+
+test "a required group with no options closes the dish, until it gets one" {
+  tab = open_tab("/")
+  enter(tab, "New group", "Drink")
+  enter(tab, "Minimum for Drink", "1")
+  expect starting_price(tab) == "None" and not tab.is_visible("Place order")
+  expect tab.texts(css(".causes span")) == ["Drink needs at least 1, and has 0 options"]
+
+  tab.type("New option in Drink", "Guaraná")
+  enter(tab, "Price of the new option in Drink", "six")
+  expect tab.count(css(".new-option [role=alert]")) == 1
+  enter(tab, "Price of the new option in Drink", "6")
+  expect starting_price(tab) == "R$ 35,90" and tab.is_focused("New option in Drink")
+  enter(tab, "New option in Drink", "Guaraná")
+  expect tab.is_visible("Drink already has Guaraná.")
+}
+
+test "removing what a clause needs shows what that kills" {
+  tab = open_tab("/")
+  tab.click("Remove Broto")
+  expect dead(tab) == ["Brigadeiro", "Chocolate crust"]
+  expect tab.texts(css(".causes span"))[0] == "Brigadeiro only comes with a removed option"
+  expect tab.count(css(".option .badge")) == 2
+}
+
+test "a new option doesn't take over the tick of a removed one" {
+  tab = open_tab("/")
+  order(tab, ["Bacon"])
+  tab.click("Remove Bacon")
+  enter(tab, "New option in Toppings", "Egg")
+  expect picked(tab).is_empty()
+  order(tab, ["Egg", "Corn"])
+  tab.click("Undo")
+  tab.click("Undo")
+  expect picked(tab) == ["Corn"] and tab.is_visible("Order Bacon")
+}
+
+test "groups can be moved and removed" {
+  tab = open_tab("/")
+  tab.click("More for Toppings")
+  tab.click("Move up")
+  tab.click("More for Size")
+  tab.click("Move down")
+  tab.click("More for Stuffed crust")
+  tab.click("Remove group")
+  expect tab.texts(css("legend strong")) == ["Flavours", "Size", "Toppings"]
+  expect disabled(tab).is_empty()
+}
+
+test "Undo opens the dish that it changes, and Redo brings the change back" {
+  tab = open_tab("/")
+  enter(tab, "Base price", "10")
+  tab.click("Marmita do dia")
+  tab.press("control+z")
+  expect starting_price(tab) == "R$ 29,90"
+  tab.click("Redo")
+  expect starting_price(tab) == "R$ 39,90"
+}
+
+test "changes outlast a reload, and another tab's can't be undone from here" {
+  tab = open_tab("/")
+  enter(tab, "Dish name", "Pizza da casa")
+  other = open_tab("/")
+  expect other.value("Dish name") == "Pizza da casa"
+  enter(other, "Base price", "5")
+  expect starting_price(tab) == "R$ 34,90" and tab.is_disabled("Undo")
+  tab.reload()
+  expect starting_price(tab) == "R$ 34,90"
+}
+
+test "a saved menu that can't be read is owned up to" {
+  tab = open_tab("/")
+  tab.store(:local, "menu", "not a menu")
+  tab.reload()
+  expect tab.count(css(".alert")) == 1 and starting_price(tab) == "R$ 29,90"
+}

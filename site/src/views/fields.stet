@@ -1,0 +1,55 @@
+// Fields that save when they're left. One that's given nonsense says so, and goes back to its
+// value.
+import widgets/toasts
+import ../rules/dish { Count }
+import ../rules/money { Cents, amount, max_cents, reais }
+import ../rules/order { max_options }
+
+pub fn price_advice() -> Text { "Write a price such as 12,50, up to {reais(max_cents)}." }
+
+pub view NameField(label: Str, name: Text, on.save: Text) {
+  <input
+    class="name-field"
+    aria-label={label}
+    maxlength="60"
+    value={name}
+    on.change={if value.is_blank() { refuse("A name can't be blank.") } else { on.save(value) }}
+  />
+}
+
+// Where there's a `fallback`, the field may be left blank to mean that.
+pub view PriceField(label: Str, price: Cents?, fallback: Cents? = none, on.save: Cents?) {
+  fn save(typed: Str) {
+    if typed.is_blank() and fallback is not none { return on.save(none) }
+    cents = money.read(typed) else return refuse(price_advice())
+    on.save(cents)
+  }
+
+  <input
+    class="price-field"
+    aria-label={label}
+    inputmode="decimal"
+    placeholder={fallback.map(cents => amount(cents))}
+    value={price.map(cents => amount(cents)) else ""}
+    on.change={save(value)}
+  />
+}
+
+pub view CountField(label: Str, count: Count, on.save: Count) {
+  fn save(typed: Str) {
+    number = read_count(typed) else return refuse("Write a whole number from 0 to {max_options}.")
+    on.save(number)
+  }
+
+  <input
+    class="count-field"
+    aria-label={label}
+    inputmode="numeric"
+    value="{count}"
+    on.change={save(value)}
+  />
+}
+
+pub fn read_count(typed: Str) -> Count? { Count.of(try typed.trim().to_int()) }
+
+fn refuse(advice: Str) { toasts.show(advice, kind: :warning) }

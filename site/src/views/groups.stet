@@ -1,0 +1,155 @@
+// The editor for a dish's groups: their limits, and how each is priced.
+import icons { Icon }
+import widgets/menus { Menu, MenuItem }
+import ../rules/dish { Dish, Group, Pricing, max_groups }
+import ../rules/editing { GroupEdit }
+import ../rules/order { OptionId }
+import ../workspace
+import ./fields { CountField, NameField, PriceField }
+import ./options { Options }
+
+// The ways of pricing, as a select offers them.
+table Method    | label: Str {
+  each          | "each in full"
+  dearest       | "the dearest"
+  average       | "the average"
+  cheapest_free | "all but the cheapest"
+}
+
+table method_of(pricing: Pricing) -> Method {
+  :each             => :each
+  :dearest          => :dearest
+  :average          => :average
+  :cheapest_free(_) => :cheapest_free
+}
+
+table pricing_for(method: Method) -> Pricing {
+  :each          => :each
+  :dearest       => :dearest
+  :average       => :average
+  :cheapest_free => :cheapest_free(1)
+}
+
+pub view Groups(dish: Dish, dead: List<OptionId>) {
+  <div class="groups">
+    <div class="sheet dish">
+      <NameField label="Dish name" name={dish.name} on.save={workspace.change(:rename(value))}/>
+      <span class="setting">
+        "Base price R$"
+        <PriceField
+          label="Base price"
+          price={dish.base_price}
+          on.save={if value is some(price) { workspace.change(:base_price(price)) }}
+        />
+      </span>
+    </div>
+    for at, group in dish.groups key group.id {
+      <section class="sheet" aria-label="Group {group.name}">
+        <Heading group={group} position={at} is_last={at == dish.groups.size - 1}/>
+        <Settings dish={dish} group={group}/>
+        <Options dish={dish} group={group} dead={dead}/>
+      </section>
+    }
+    if dish.groups.size < max_groups {
+      <NewGroup/>
+    } else {
+      <p class="muted">"A dish can have up to {max_groups} groups."</p>
+    }
+  </div>
+}
+
+fn change(group: Group, how: GroupEdit) { workspace.change(:group(group.id, how)) }
+
+view Heading(group: Group, position: Size, is_last: Bool) {
+  <header>
+    <NameField
+      label="Name of group {group.name}"
+      name={group.name}
+      on.save={change(group, :rename(value))}
+    />
+    <Menu aria-label="More for {group.name}" class="ghost icon">
+      view label() { <Icon name={icons.ellipsis}/> }
+      <MenuItem
+        disabled={position == 0}
+        on.click={workspace.change(:move_group(group.id, position - 1))}
+      >
+        "Move up"
+      </MenuItem>
+      <MenuItem disabled={is_last} on.click={workspace.change(:move_group(group.id, position + 1))}>
+        "Move down"
+      </MenuItem>
+      <MenuItem on.click={workspace.change(:remove_group(group.id))}>"Remove group"</MenuItem>
+    </Menu>
+  </header>
+}
+
+view Settings(dish: Dish, group: Group) {
+  live others = dish.groups.filter(other => other.id != group.id)
+
+  <div class="settings">
+    <span class="setting">
+      "Choose"
+      <CountField
+        label="Minimum for {group.name}"
+        count={group.limits.least}
+        on.save={change(group, :least(value))}
+      />
+      "to"
+      <CountField
+        label="Maximum for {group.name}"
+        count={group.limits.most}
+        on.save={change(group, :most(value))}
+      />
+    </span>
+    <span class="setting">
+      "Charge"
+      <select
+        aria-label="Pricing for {group.name}"
+        value={method_of(group.pricing)}
+        on.change={change(group, :pricing(pricing_for(value)))}
+      >
+        for method in Method.all { <option value={method.name}>{method.label}</option> }
+      </select>
+      if group.pricing is :cheapest_free(count) {
+        <CountField
+          label="Free options in {group.name}"
+          count={count}
+          on.save={change(group, :pricing(:cheapest_free(value)))}
+        />
+      }
+    </span>
+    if not @others.is_empty() {
+      <span class="setting">
+        "Prices vary by"
+        <select
+          aria-label="Prices in {group.name} vary by"
+          value={group.priced_by}
+          on.change={change(group, :priced_by(value))}
+        >
+          <option value="">"nothing"</option>
+          for other in @others { <option value="{other.id}">{other.name}</option> }
+        </select>
+      </span>
+    }
+  </div>
+}
+
+view NewGroup() {
+  var name = ""
+
+  fn add() {
+    if @name.is_blank() { return }
+    workspace.change(:add_group(@name))
+    @name = ""
+  }
+
+  <form class="new-group" on.submit={add()}>
+    <input
+      aria-label="New group"
+      placeholder="A new group, such as Size or Drinks"
+      maxlength="60"
+      value={edit @name}
+    />
+    <button disabled={@name.is_blank()}><Icon name={icons.plus}/>"Add group"</button>
+  </form>
+}

@@ -1,0 +1,23 @@
+.options { position: relative; margin-inline: -0.5rem; padding-inline: 0.25rem; overflow-x: auto; }
+.options > :global(*) { min-width: min-content; }
+.options :global(ul) { gap: 0; margin: 0; }
+.options :global(li) { margin: 0; padding: 0.15rem 0; border: 0; border-top: 1px solid var(--border); border-radius: 0; background: var(--sheet); box-shadow: none; gap: 0; }
+
+.headings, .option { display: flex; flex: 1; align-items: center; gap: 0.4rem; }
+.headings { padding: 0 0 0.3rem 1.75rem; font-size: 0.75rem; font-weight: 600; color: var(--muted-foreground); }
+.headings .name { padding-inline-start: 0.6rem; }
+.headings .price { padding-inline-end: 0.6rem; overflow: hidden; text-overflow: ellipsis; white-space: nowrap; }
+
+.name { display: flex; flex: 1 0 8.5rem; align-items: center; gap: 0.4rem; width: 8.5rem; }
+.price { flex: none; width: 5.5rem; text-align: end; }
+.sale { display: flex; flex: none; justify-content: center; width: 3.5rem; }
+.remove { flex: none; width: 2rem; }
+.sold-out :global(.name-field) { color: var(--muted-foreground); text-decoration: line-through; }
+
+.new-option { display: flex; flex-flow: row wrap; gap: 0.4rem; max-width: none; margin-top: 0.6rem; }
+.new-option > :first-child { flex: 1 1 6rem; width: 6rem; }
+.new-option p { flex-basis: 100%; font-size: 0.875rem; }
+
+.option :global(.price-field) { border-color: transparent; background: var(--paper); box-shadow: none; }
+.option :global(.price-field:hover), .option :global(.price-field:focus) { border-color: var(--input); }
+.option :global(.price-field:placeholder-shown) { background: none; font-style: italic; }

@@ -1,0 +1,135 @@
+// The editor for one group's options and their prices.
+import icons { Icon }
+import extra/sortable { Sortable }
+import ../rules/dish { Dish, Group, Option }
+import ../rules/editing { OptionEdit }
+import ../rules/money { Cents }
+import ../rules/order { OptionId, max_options }
+import ../wording
+import ../workspace
+import ./fields { NameField, PriceField, price_advice }
+
+pub view Options(dish: Dish, group: Group, dead: List<OptionId>) {
+  live partners = if group.priced_by is some(id) { dish.group(id)?.options else [] } else { [] }
+
+  if not group.options.is_empty() {
+    <div class="options">
+      <div class="headings" aria-hidden="true">
+        <span class="name">"Option"</span>
+        <span class="price">
+          if @partners.is_empty() { "Price R$" } else { "Usual R$" }
+        </span>
+        for partner in @partners { <span class="price">{partner.name}</span> }
+        <span class="sale">"On sale"</span>
+        <span class="remove"></span>
+      </div>
+      <Sortable
+        items={group.options}
+        id={option => option.id}
+        name={option => option.name}
+        label="Options in {group.name}"
+        by_handle_only={true}
+        on.move={workspace.change(:group(group.id, :move_option(value.id, value.to.index)))}
+      >
+        view row(option) {
+          <Row
+            option={option}
+            label={wording.option_name(dish, option.id)}
+            partners={@partners}
+            is_dead={dead.has(option.id)}
+          />
+        }
+      </Sortable>
+    </div>
+  }
+  if dish.options().size < max_options {
+    <NewOption group={group}/>
+  } else {
+    <p class="muted">"A dish can have up to {max_options} options."</p>
+  }
+}
+
+view Row(option: Option, label: Str, partners: List<Option>, is_dead: Bool) {
+  fn change(how: OptionEdit) { workspace.change(:option(option.id, how)) }
+
+  <div class="option" class.sold-out={option.is_sold_out}>
+    <span class="name">
+      <NameField label="Name of {label}" name={option.name} on.save={change(:rename(value))}/>
+      if is_dead { <span class="badge danger">"Dead"</span> }
+    </span>
+    <span class="price">
+      <PriceField
+        label="Price of {label}"
+        price={option.price}
+        on.save={if value is some(price) { change(:price(price)) }}
+      />
+    </span>
+    for partner in partners {
+      <span class="price">
+        <PriceField
+          label="Price of {label} with {partner.name}"
+          price={option.special_prices.first_where(special => special.partner == partner.id)?.price}
+          fallback={option.price}
+          on.save={change(:special_price(partner.id, value))}
+        />
+      </span>
+    }
+    <span class="sale">
+      <input
+        type="checkbox"
+        role="switch"
+        aria-label="{label} is on sale"
+        checked={not option.is_sold_out}
+        on.change={change(:sold_out(not checked))}
+      />
+    </span>
+    <button
+      class="remove ghost icon small"
+      aria-label="Remove {label}"
+      on.click={workspace.change(:remove_option(option.id))}
+    >
+      <Icon name={icons.x}/>
+    </button>
+  </div>
+}
+
+view NewOption(group: Group) {
+  var name = ""
+  var price = ""
+  var problem: Text? = none
+
+  fn add() {
+    if @name.is_blank() { return }
+    cents: Cents? = if @price.is_blank() { 0 } else { money.read(@price) }
+    if group.options.any(option => option.name == @name.trim()) {
+      @problem = "{group.name} already has {@name.trim()}."
+    } else if cents is some(valid) {
+      workspace.change(:add_option(group.id, @name, valid))
+      (@name, @price, @problem) = ("", "", none)
+      Window.focus("new-option-{group.id}")
+    } else {
+      @problem = price_advice()
+    }
+  }
+
+  <form class="new-option" on.submit={add()}>
+    <input
+      id="new-option-{group.id}"
+      aria-label="New option in {group.name}"
+      placeholder="A new option"
+      maxlength="60"
+      value={edit @name}
+    />
+    <input
+      class="price-field"
+      aria-label="Price of the new option in {group.name}"
+      placeholder="0,00"
+      inputmode="decimal"
+      value={edit @price}
+    />
+    <button aria-label="Add to {group.name}" disabled={@name.is_blank()}>
+      <Icon name={icons.plus}/>"Add"
+    </button>
+    if @problem is some(text) { <p class="danger" role="alert">{text}</p> }
+  </form>
+}
