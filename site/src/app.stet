@@ -5,7 +5,9 @@ import widgets/toasts { ToastList }
 import widgets/tooltips { Tooltips }
 import ./rules/dish { Dish }
 import ./rules/report
+import ./views/clauses { Clauses }
 import ./views/groups { Groups }
+import ./views/price_check { PriceCheck }
 import ./views/toolbar { Toolbar }
 import ./views/trial_form { TrialForm }
 import ./views/verdict { Verdict }
@@ -17,6 +19,14 @@ const commands: List<Command<Shortcut>> = [
   Command { id: :undo, label: "Undo", keys: "mod+z" },
   Command { id: :redo, label: "Redo", keys: "mod+shift+z" },
 ]
+
+table Part    | label: Str {
+  choices     | "Choices"
+  clauses     | "Clauses"
+  price_check | "Price check"
+}
+
+var part = Part.choices
 
 view Page() {
   var listener = Listener()
@@ -50,7 +60,25 @@ view Workbench(dish: Dish) {
   <div class="workbench">
     <div class="builder">
       <Verdict dish={dish} report={@findings}/>
-      <Groups dish={dish} dead={@findings.dead_options().map(option => option.id)}/>
+      <tabs.Tabs
+        id="parts"
+        aria-label="Parts of the dish"
+        items={Part.all}
+        selected={@part}
+        on.select={@part = value}
+      >
+        view label(shown) {
+          {shown.label}
+          if shown == :clauses { " " <span class="badge">"{dish.clauses.size}"</span> }
+        }
+      </tabs.Tabs>
+      <tabs.Panel id="parts">
+        match @part {
+          :choices => <Groups dish={dish} dead={@findings.dead_ids()}/>
+          :clauses => <Clauses dish={dish} findings={@findings}/>
+          :price_check => <PriceCheck dish={dish} findings={@findings}/>
+        }
+      </tabs.Panel>
     </div>
     <TrialForm dish={dish}/>
   </div>

@@ -44,6 +44,12 @@ fn start_afresh() {
 
 pub fn pick(picks: Order) { @wanted = picks }
 
+// On a phone the trial form is further down the page, and the focus brings it into sight.
+pub fn try_out(picks: Order) {
+  pick(picks)
+  Window.focus("trial")
+}
+
 pub fn change(how: Edit) {
   forget_lost_picks()
   var next = copy @dishes

@@ -56,6 +56,8 @@ pub type Demand =
 
 pub Demand is Json
 
+pub fn read_count(typed: Str) -> Count? { Count.of(try typed.trim().to_int()) }
+
 pub fn Limits.allow(self, count: Int) -> Bool { @least <= count <= @most }
 
 pub fn Group.count_in(self, order: Order) -> Size { @options.count(option => order.has(option.id)) }

@@ -19,6 +19,7 @@ pub type Edit =
   | remove_option(OptionId)
   | add_clause(Clause)
   | replace_clause(Size, Clause)
+  | switch_clause(Size, is_on: Bool)
   | remove_clause(Size)
 
 pub type GroupEdit =
@@ -63,6 +64,7 @@ fn apply(edit dish: Dish, change: Edit) {
     :remove_option(id) => remove_option(edit dish, id)
     :add_clause(clause) => dish.clauses.push(clause)
     :replace_clause(at, clause) => if at < dish.clauses.size { dish.clauses[at] = clause }
+    :switch_clause(at, is_on) => if at < dish.clauses.size { dish.clauses[at].is_on = is_on }
     :remove_clause(at) => if at < dish.clauses.size { _ = dish.clauses.remove(at) }
   }
 }

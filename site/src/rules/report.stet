@@ -50,6 +50,8 @@ pub fn Report.dead_options(self) -> List<Option> {
   dead.map(standing => standing.option)
 }
 
+pub fn Report.dead_ids(self) -> List<OptionId> { @dead_options().map(option => option.id) }
+
 pub fn Report.is_settled(self) -> Bool {
   @start is not :unsettled and @standings.all(standing => standing.answer is not :unsettled)
 }

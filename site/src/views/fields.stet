@@ -1,7 +1,7 @@
 // Fields that save when they're left. One that's given nonsense says so, and goes back to its
 // value.
 import widgets/toasts
-import ../rules/dish { Count }
+import ../rules/dish { Count, read_count }
 import ../rules/money { Cents, amount, max_cents, reais }
 import ../rules/order { max_options }
 
@@ -49,7 +49,5 @@ pub view CountField(label: Str, count: Count, on.save: Count) {
     on.change={save(value)}
   />
 }
-
-pub fn read_count(typed: Str) -> Count? { Count.of(try typed.trim().to_int()) }
 
 fn refuse(advice: Str) { toasts.show(advice, kind: :warning) }

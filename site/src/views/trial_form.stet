@@ -9,7 +9,7 @@ import ../workspace
 import ./ticket { Ticket }
 
 pub view TrialForm(dish: Dish) {
-  <aside id="trial" class="trial" aria-label="Trial order">
+  <aside id="trial" class="trial" aria-label="Trial order" tabindex="-1">
     <header>
       <div>
         <h2>"Trial order"</h2>

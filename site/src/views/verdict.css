@@ -12,6 +12,7 @@
 .start { background: var(--basil); color: #fff8ec; }
 .start h2 { font: 600 0.75rem var(--font-sans); letter-spacing: 0.1em; text-transform: uppercase; color: #bfe3c9; }
 .figure { font: 700 3rem/1.1 var(--font-heading); }
+.start button { margin-block: 0.2rem 0.5rem; background: #fff8ec; color: #1c4b35; }
 .cheapest { font-weight: 600; }
 .misleading s { white-space: nowrap; }
 .misleading { margin-top: auto; color: #d3e6d6; font-size: 0.875rem; }
@@ -27,6 +28,7 @@
 .dead > p { display: inline; font-size: 0.875rem; }
 
 .causes { align-self: stretch; margin: 0.3rem 0 0; padding: 0; list-style: none; font-size: 0.875rem; }
+.causes button { flex: none; font-size: inherit; }
 .causes li {
   display: flex;
   justify-content: space-between;

@@ -7,12 +7,13 @@ import ../rules/order { Order }
 import ../rules/report { Report, misleading_start }
 import ../rules/search { Quote }
 import ../wording
+import ../workspace
 
 // Explaining a dead option takes many searches, so a long list waits until it's asked for.
 const dead_shown_at_first = 3
 
 pub view Verdict(dish: Dish, report: Report) {
-  <section class="verdict" aria-label="Findings">
+  <section class="verdict" aria-label="Findings" tabindex="-1">
     match report.start {
       :cheapest(quote) => {
         <StartingPrice dish={dish} quote={quote}/>
@@ -40,6 +41,9 @@ view StartingPrice(dish: Dish, quote: Quote) {
     <h2>"Honest starting price"</h2>
     <p class="figure">{reais(quote.price)}</p>
     <p class="cheapest">{wording.order_text(dish, quote.order)}</p>
+    <button class="small" on.click={workspace.try_out(quote.order)}>
+      "Try this order"<Icon name={icons.arrow_right}/>
+    </button>
     if @misleading is some(lower) {
       <p class="misleading">
         "{wording.order_text(dish, lower.order)} would be "
@@ -106,7 +110,18 @@ view Causes(dish: Dish, picks: Order) {
     </p>
     <ul class="causes">
       for at, cause in causes key at {
-        <li><span>{wording.cause_text(dish, cause)}</span></li>
+        <li>
+          <span>{wording.cause_text(dish, cause)}</span>
+          if cause is :clause(position) {
+            <button
+              class="link"
+              aria-label="Switch off clause {position + 1}"
+              on.click={workspace.change(:switch_clause(position, false))}
+            >
+              "Switch off"
+            </button>
+          }
+        </li>
       }
     </ul>
   } else {

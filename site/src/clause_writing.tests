@@ -1,0 +1,108 @@
+import test_tabs { BrowserTab, css, open_tab, role }
+import ./app
+import ./helpers { dead, disabled, enter, order, starting_price }
+
+with test_tabs
+
+fn open_clauses() -> BrowserTab {
+  tab = open_tab("/")
+  tab.click("Clauses 6")
+  tab
+}
+
+fn preview(tab: BrowserTab) -> List<Text> { tab.texts(css(".preview p")) }
+
+fn choose(tab: BrowserTab, field: Str, name: Str) {
+  tab.type(field, name)
+  tab.click(role(:option, name))
+}
+
+test "switching off a blamed clause brings the dead option back" {
+  tab = open_tab("/")
+  tab.click("Switch off clause 5")
+  expect tab.is_visible("No dead options") and disabled(tab).is_empty()
+  tab.click("Clauses 6")
+  expect not tab.is_checked("Clause 5 is on")
+  tab.click("Clause 5 is on")
+  expect dead(tab) == ["Chocolate crust"]
+}
+
+test "a new clause shows what it would do, and then does it" {
+  tab = open_clauses()
+  tab.click("Add clause")
+  choose(tab, "Each of these options", "Broto")
+  tab.click("Never comes with")
+  expect preview(tab) == ["Choose the other options."] and tab.is_disabled("Save clause")
+  choose(tab, "Any of these", "Margherita")
+  choose(tab, "Any of these", "Brigadeiro")
+  expect preview(tab) == [
+    "Broto never comes with Margherita or Brigadeiro",
+    "Nobody could order Brigadeiro.",
+    "The starting price would become R$ 31,90.",
+  ]
+  expect starting_price(tab) == "R$ 29,90"
+
+  tab.click("Save clause")
+  expect starting_price(tab) == "R$ 31,90" and dead(tab) == ["Brigadeiro", "Chocolate crust"]
+  expect tab.texts(css(".clause p")).last() == "Broto never comes with Margherita or Brigadeiro"
+}
+
+test "a clause can be edited in place" {
+  tab = open_clauses()
+  tab.click("Edit clause 4")
+  enter(tab, "At least one of these", "no such option")
+  enter(tab, "At least one of these", "med")
+  expect preview(tab) == [
+    "Brigadeiro only comes with Broto or Média",
+    "No option would become dead.",
+    "Chocolate crust could be ordered again.",
+    "The starting price would stay at R$ 29,90.",
+  ]
+  tab.click("Save clause")
+  expect dead(tab).is_empty() and tab.count(css(".clause")) == 6
+}
+
+test "a limit has to make sense before it can be saved" {
+  tab = open_clauses()
+  tab.click("Add clause")
+  choose(tab, "Each of these options", "Broto")
+  tab.click("Limits a group")
+  expect preview(tab) == ["Choose the group to limit."]
+  tab.type("Group", "Toppings")
+  for (least, most, advice) in [
+    ("", "1", "The limits have to be whole numbers from 0 to 200."),
+    ("3", "2", "The minimum can't be above the maximum."),
+    ("0", "6", "A clause can only narrow a group, and Toppings allows at most 5."),
+  ] {
+    tab.type("At least", least)
+    tab.type("At most", most)
+    expect preview(tab) == [advice] and tab.is_disabled("Save clause")
+  }
+
+  enter(tab, "At most", "1")
+  order(tab, ["Corn", "Bacon"])
+  expect disabled(tab) == ["Broto", "Brigadeiro", "Chocolate crust"]
+}
+
+test "a clause that would close the dish says so, and Cancel forgets it" {
+  tab = open_clauses()
+  tab.click("Add clause")
+  for size in ["Broto", "Média", "Grande"] { choose(tab, "Each of these options", size) }
+  choose(tab, "At least one of these", "Chocolate crust")
+  expect preview(tab)[1] == "Nobody could order this dish."
+  choose(tab, "Each of these options", "Chocolate crust")
+  expect preview(tab) == ["An option can't be on both sides of a clause."]
+
+  tab.click("Cancel")
+  expect tab.is_disabled("Undo")
+  tab.click("Add clause")
+  expect preview(tab) == ["Choose the options that the clause is about."]
+}
+
+test "an open clause is closed if another tab changes the menu under it" {
+  tab = open_clauses()
+  tab.click("Edit clause 6")
+  expect tab.is_visible("Save clause")
+  open_clauses().click("Remove clause 3")
+  expect not tab.is_visible("Save clause") and starting_price(tab) == "R$ 24,90"
+}
