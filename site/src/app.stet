@@ -47,6 +47,8 @@ view Page() {
       }
       if workspace.open_dish is some(open) {
         <tabs.Panel id="dishes"><Workbench key={workspace.sitting} dish={open}/></tabs.Panel>
+      } else {
+        <p class="empty">"The menu is empty. Use New dish to start one, or to bring back a sample."</p>
       }
     </main>
     <ToastList/>

@@ -57,6 +57,32 @@ pub fn change(how: Edit) {
   save(next)
 }
 
+// Adds dishes at the end of the menu, and opens the first of them.
+pub fn add(added: [Dish]) {
+  var next = copy @dishes
+  for one in added { next.push(Dish { ..one, name: unused_name(one.name, next) }) }
+  first_added = @dishes.size
+  save(next)
+  switch_to(first_added)
+}
+
+fn unused_name(name: Str, taken: [Dish]) -> Text {
+  var candidate: Text = name, number = 1
+  while taken.any(other => other.name == candidate) {
+    number += 1
+    candidate = "{name} {number}"
+  }
+
+  candidate
+}
+
+pub fn remove_open_dish() {
+  var next = copy @dishes
+  _ = next.remove(@position)
+  save(next)
+  switch_to(@position)
+}
+
 // A removed option's id may be used again, and the new option mustn't turn up already picked.
 fn forget_lost_picks() { @wanted = @trial_order?.picks else Order.empty() }
 

@@ -1,6 +1,12 @@
 // The bar along the top: which dish is open, and what can be done to the menu as a whole.
 import icons { Icon }
 import widgets/tabs { Tabs }
+import widgets/dialog { Dialog }
+import widgets/menus { Menu, MenuItem }
+import widgets/toasts
+import ../files
+import ../rules/dish { Dish }
+import ../samples
 import ../workspace
 
 pub view Toolbar() {
@@ -26,6 +32,8 @@ pub view Toolbar() {
       >
         <Icon name={icons.redo_2}/>
       </button>
+      <NewDish/>
+      <More/>
     </div>
   </header>
 }
@@ -41,4 +49,49 @@ view DishTabs() {
   >
     view label(at) { {workspace.dishes.get(at)?.name else ""} }
   </Tabs>
+}
+
+view NewDish() {
+  var is_importing = false
+
+  <Menu aria-label="New dish">
+    view label() { <Icon name={icons.plus}/>"New dish" }
+    <MenuItem on.click={workspace.add([Dish { name: "Untitled dish" }])}>"Blank dish"</MenuItem>
+    if workspace.open_dish is some(open) {
+      <MenuItem on.click={workspace.add([open])}>"Copy of this dish"</MenuItem>
+    }
+    for sample in samples.all() key sample.name {
+      <MenuItem on.click={workspace.add([sample])}>"Sample: {sample.name}"</MenuItem>
+    }
+    <MenuItem on.click={@is_importing = true}>"From a file…"</MenuItem>
+  </Menu>
+  if @is_importing { <ImportDialog on.close={@is_importing = false}/> }
+}
+
+view ImportDialog(on.close) {
+  <Dialog aria-label="Import dishes" on.close={on.close()}>
+    <h2>"Import dishes"</h2>
+    <label>
+      "A menu that was exported from this page"
+      <input type="file" accept=".json" on.change={
+        for file in event.files { files.import_menu(file) }
+        on.close()
+      }/>
+    </label>
+    <footer><button on.click={on.close()}>"Cancel"</button></footer>
+  </Dialog>
+}
+
+view More() {
+  fn remove() {
+    removed = copy (workspace.open_dish else return)
+    workspace.remove_open_dish()
+    toasts.show("Removed {removed.name}. Undo brings it back.")
+  }
+
+  <Menu aria-label="More" class="ghost icon" disabled={workspace.dishes.is_empty()}>
+    view label() { <Icon name={icons.ellipsis_vertical}/> }
+    <MenuItem on.click={files.export_menu()}>"Export the menu"</MenuItem>
+    <MenuItem on.click={remove()}>"Remove this dish"</MenuItem>
+  </Menu>
 }

@@ -1,0 +1,80 @@
+import json
+import test_tabs { BrowserTab, css, open_tab }
+import ./app
+import ./helpers { dead, enter, order, starting_price, sum }
+import ./rules/fixtures
+import ./rules/menu { Menu }
+
+with test_tabs
+
+fn names(tab: BrowserTab) -> List<Text> { tab.texts(css(".dish-tabs [role=tab]")) }
+
+fn from_menu(tab: BrowserTab, button: Str, item: Str) {
+  tab.click(button)
+  tab.click(item)
+}
+
+fn import_text(tab: BrowserTab, text: Str) {
+  tab.add_file("menu.json", "application/json", text.bytes)
+  from_menu(tab, "New dish", "From a file…")
+  tab.type("A menu that was exported from this page", "menu.json")
+}
+
+test "a dish can be built from nothing" {
+  tab = open_tab("/")
+  from_menu(tab, "New dish", "Blank dish")
+  expect starting_price(tab) == "R$ 0,00" and tab.is_visible("There's nothing to choose yet.")
+  enter(tab, "Dish name", "Pastel")
+  enter(tab, "Base price", "8")
+  enter(tab, "New group", "Filling")
+  tab.type("New option in Filling", "Carne")
+  enter(tab, "Price of the new option in Filling", "3,50")
+  order(tab, ["Carne"])
+  expect sum(tab) == "Total R$ 11,50" and names(tab).last() == "Pastel"
+}
+
+test "a copy gets its own name, and changing it leaves the original alone" {
+  tab = open_tab("/")
+  from_menu(tab, "New dish", "Copy of this dish")
+  expect tab.value("Dish name") == "Pizza meio a meio 2"
+  enter(tab, "Base price", "5")
+  tab.click("Pizza meio a meio")
+  expect starting_price(tab) == "R$ 29,90"
+}
+
+test "every dish can be removed, and Undo brings one back" {
+  tab = open_tab("/")
+  tab.click("Marmita do dia")
+  for _ in 0..3 { from_menu(tab, "More", "Remove this dish") }
+  expect names(tab).is_empty() and tab.count(css("main .empty")) == 1
+  tab.click("Undo")
+  tab.click("Undo")
+  expect names(tab).size == 2 and tab.value("Dish name") == "Açaí na tigela"
+}
+
+test "an exported menu can be imported in another browser" {
+  tab = open_tab("/")
+  enter(tab, "Base price", "5")
+  from_menu(tab, "More", "Export the menu")
+  [file] = tab.downloads() else panic("one file was exported")
+
+  other = open_tab("/", browser: "phone")
+  import_text(other, file.text())
+  expect other.is_visible("Added 3 dishes.") and names(other).size == 6
+  expect starting_price(other) == "R$ 34,90" and dead(other) == ["Chocolate crust"]
+}
+
+test "a file that isn't a menu changes nothing" {
+  tab = open_tab("/")
+  import_text(tab, each("hello", `{"dishes":[]}`, `{"dishes":[{"name":""}]}`))
+  expect tab.is_visible("That file has no dishes that this page can read.")
+  expect names(tab).size == 3 and tab.is_disabled("Undo")
+}
+
+test "a dish that's too tangled to check has no price and no form" {
+  set_time_limit(120s)
+  tab = open_tab("/")
+  import_text(tab, json.encode(Menu { dishes: [fixtures.puzzle()] }))
+  expect starting_price(tab) == "None" and tab.is_visible("Too tangled to check in full")
+  expect not tab.is_visible("Place order")
+}
