@@ -48,7 +48,9 @@ view Page() {
       if workspace.open_dish is some(open) {
         <tabs.Panel id="dishes"><Workbench key={workspace.sitting} dish={open}/></tabs.Panel>
       } else {
-        <p class="empty">"The menu is empty. Use New dish to start one, or to bring back a sample."</p>
+        <p class="empty">
+          "The menu is empty. Use New dish to start one, or to bring back a sample."
+        </p>
       }
     </main>
     <ToastList/>
@@ -82,6 +84,6 @@ view Workbench(dish: Dish) {
         }
       </tabs.Panel>
     </div>
-    <TrialForm dish={dish}/>
+    <TrialForm dish={dish} start={@findings.start}/>
   </div>
 }

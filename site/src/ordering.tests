@@ -77,3 +77,20 @@ test "another dish starts with an empty order" {
   tab.click("Açaí na tigela")
   expect picked(tab).is_empty()
 }
+
+test "the drawing has each half, the crust and the toppings that were picked" {
+  tab = open_tab("/")
+  expect tab.count(css(".slice, .rim, .topping")) == 0
+  order(tab, ["Grande", "Calabresa", "Camarão", "Cheddar crust", "Olives"])
+  expect tab.count(css(".slice, .rim, .topping")) == 4
+  for part in [
+    ".slice[data-food=sausage] path",
+    ".slice[data-food=shrimp] path",
+    ".topping[data-food=olive]",
+  ] {
+    expect tab.count(css(part)) == 1
+  }
+
+  // What's advertised doesn't follow the order.
+  expect tab.texts(css(".advertised")) == ["from R$ 29,90"]
+}

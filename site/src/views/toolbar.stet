@@ -1,8 +1,8 @@
 // The bar along the top: which dish is open, and what can be done to the menu as a whole.
 import icons { Icon }
-import widgets/tabs { Tabs }
 import widgets/dialog { Dialog }
 import widgets/menus { Menu, MenuItem }
+import widgets/tabs { Tabs }
 import widgets/toasts
 import ../files
 import ../rules/dish { Dish }
@@ -73,10 +73,14 @@ view ImportDialog(on.close) {
     <h2>"Import dishes"</h2>
     <label>
       "A menu that was exported from this page"
-      <input type="file" accept=".json" on.change={
-        for file in event.files { files.import_menu(file) }
-        on.close()
-      }/>
+      <input
+        type="file"
+        accept=".json"
+        on.change={
+          for file in event.files { files.import_menu(file) }
+          on.close()
+        }
+      />
     </label>
     <footer><button on.click={on.close()}>"Cancel"</button></footer>
   </Dialog>

@@ -13,6 +13,8 @@ header { display: flex; align-items: center; justify-content: space-between; gap
 h2 { font: 600 0.75rem var(--font-sans); letter-spacing: 0.1em; text-transform: uppercase; color: var(--primary-text); }
 .dish-name { margin-block: 0.2rem; font: 700 1.35rem/1.2 var(--font-heading); }
 
+.advertised { margin-bottom: 0.35rem; font-weight: 600; color: var(--good); }
+
 .questions { position: relative; overflow-y: auto; }
 .closed { padding: 2.5rem 1.5rem; text-align: center; color: var(--muted-foreground); }
 

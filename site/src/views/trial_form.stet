@@ -3,17 +3,21 @@ import icons { Icon }
 import ../rules/dish { Dish, Group }
 import ../rules/money { reais }
 import ../rules/order { Order }
+import ../rules/search { Answer }
 import ../rules/trial { Offer, Trial, after_click, offers }
+import ../sketch { sketch }
 import ../wording
 import ../workspace
+import ./plate { Plate }
 import ./ticket { Ticket }
 
-pub view TrialForm(dish: Dish) {
+pub view TrialForm(dish: Dish, start: Answer) {
   <aside id="trial" class="trial" aria-label="Trial order" tabindex="-1">
     <header>
       <div>
         <h2>"Trial order"</h2>
         <p class="dish-name">{dish.name}</p>
+        if start is :cheapest(quote) { <p class="advertised">"from {reais(quote.price)}"</p> }
         <button
           class="link"
           disabled={workspace.wanted.is_empty()}
@@ -22,6 +26,7 @@ pub view TrialForm(dish: Dish) {
           "Start over"
         </button>
       </div>
+      <Plate picture={sketch(dish, workspace.trial_order?.picks else Order.empty())}/>
     </header>
     if workspace.trial_order is some(trial) {
       <div class="questions">
