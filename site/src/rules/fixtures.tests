@@ -129,3 +129,14 @@ pub fn puzzle() -> Dish {
 
   dish
 }
+
+// A platter with exactly `count` out of thirty items.
+pub fn platter(count: Int, pricing: Pricing) -> Dish {
+  limits = Limits { least: count, most: count }
+  Dish {
+    name: "Platter",
+    groups: [
+      Group { id: 0, name: "Items", limits, pricing, options: numbered("Item", 0, 30, 200) },
+    ],
+  }
+}

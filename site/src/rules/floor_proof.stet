@@ -19,25 +19,31 @@ proof fn group_is_above_floor(dish: Dish, group: Group, span: Span, order: Order
 
   claim group_floor(dish, group, span) <= group_charge(group, order)
 
-  sure = sure_prices(group, span)
-  chosen = chosen_prices(group, order)
-  added = cheapest_open_price(group, span)
   (least, most) = dish.limits_given(group, span.sure)
+  added = cheapest_open_price(group, span)
+  sure = sure_prices(group, span)
+  supposed = topped_up(sure, least, added)
+  chosen = chosen_prices(group, order)
   sums_compare(group, span, order)
-  prove least <= chosen.size <= most
+  prove supposed.size <= chosen.size <= most
+  prove supposed.sum() == sure.sum() + (supposed.size - sure.size) * added
+  prove chosen.sum() >= supposed.sum() + (chosen.size - supposed.size) * added
 
   match group.pricing {
-    :each => prove max(least - sure.size, 0) * added <= (chosen.size - sure.size) * added
+    :each => {}
     :dearest => dearest_compares(group, span, order)
-    :average => if not chosen.is_empty() {
-      averages_compare(sure.sum(), sure.size, chosen.sum(), chosen.size, added, most)
+    :average => if not supposed.is_empty() {
+      averages_compare(supposed.sum(), supposed.size, chosen.sum(), chosen.size, added, most)
     }
-    :cheapest_free(count) => if sure.size > count {
+    :cheapest_free(count) => if supposed.size > count {
       bar = chosen.sorted()[count]
       excesses_compare(group, span, order, bar)
-      paid_by_bar(sure, count, bar)
+      excess_of_top_up(sure, least, added, bar)
+      prove (supposed.size - sure.size) * max(added - bar, 0)
+        <= (chosen.size - sure.size) * max(added - bar, 0)
+      paid_by_bar(supposed, count, bar)
       paid_by_bar(chosen, count, bar)
-      prove (sure.size - count) * bar <= (chosen.size - count) * bar
+      prove (supposed.size - count) * bar <= (chosen.size - count) * bar
     }
   }
 }
@@ -101,50 +107,67 @@ proof fn averages_compare(
   added: Int,
   most: Int,
 ) {
-  require 0 <= sure_count <= count <= most and count > 0 and sure_sum >= 0 and added >= 0
+  require 0 < sure_count <= count <= most and sure_sum >= 0 and added >= 0
   require sum >= sure_sum + (count - sure_count) * added
 
-  claim if sure_count == 0 {
-    added <= sum / count
+  spec floor = min(sure_sum / sure_count, (sure_sum + (most - sure_count) * added) / most)
+  claim floor <= sum / count
+
+  prove floor * sure_count <= sure_sum
+  prove floor * most <= sure_sum + (most - sure_count) * added
+  if added >= floor {
+    prove (count - sure_count) * floor <= (count - sure_count) * added
   } else {
-    min(sure_sum / sure_count, (sure_sum + (most - sure_count) * added) / most) <= sum / count
+    prove (most - count) * added <= (most - count) * floor
   }
 
-  if sure_count > 0 {
-    floor = min(sure_sum / sure_count, (sure_sum + (most - sure_count) * added) / most)
-    prove floor * sure_count <= sure_sum
-    prove floor * most <= sure_sum + (most - sure_count) * added
-    if added >= floor {
-      prove (count - sure_count) * floor <= (count - sure_count) * added
-    } else {
-      prove (most - count) * added <= (most - count) * floor
-    }
-
-    prove floor * count <= sum
-  }
+  prove floor * count <= sum
 }
 
 // How much of the prices stands above a bar.
 spec fn excess(prices: [Cents], bar: Int) -> Int { prices.sum(price => max(price - bar, 0)) }
 
+proof fn excess_of_top_up(prices: [Cents], least: Count, added: Cents, bar: Int) {
+  require prices.size <= max_options
+
+  spec missing = max(least - prices.size, 0)
+  claim excess(topped_up(prices, least, added), bar)
+    == excess(prices, bar) + missing * max(added - bar, 0)
+
+  each_excess = max(added - bar, 0)
+  sum_bounds(List.filled(missing, added), price => max(price - bar, 0), each_excess, each_excess)
+}
+
 proof fn excesses_compare(group: Group, span: Span, order: Order, bar: Int) {
   require span.covers(order)
 
-  claim excess(sure_prices(group, span), bar) <= excess(chosen_prices(group, order), bar)
+  spec sure = sure_prices(group, span)
+  spec chosen = chosen_prices(group, order)
+  spec added = max(cheapest_open_price(group, span) - bar, 0)
+  claim excess(chosen, bar) >= excess(sure, bar) + (chosen.size - sure.size) * added
 
-  prove excess(sure_prices(group, span), bar)
+  prove sure.sum(price => max(price - bar, 0) - added)
     == group.options.sum(option => if span.sure.has(option.id) {
-      max(lowest_price(option, span) - bar, 0)
+      max(lowest_price(option, span) - bar, 0) - added
     } else {
       0
     })
 
-  prove excess(chosen_prices(group, order), bar)
+  prove chosen.sum(price => max(price - bar, 0) - added)
     == group.options.sum(option => if order.has(option.id) {
-      max(unit_price(option, order) - bar, 0)
+      max(unit_price(option, order) - bar, 0) - added
     } else {
       0
     })
+
+  prove sure.sum(price => max(price - bar, 0) - added)
+    <= chosen.sum(price => max(price - bar, 0) - added)
+  excess_of_differences(sure, bar, added)
+  excess_of_differences(chosen, bar, added)
+}
+
+proof fn excess_of_differences(prices: [Cents], bar: Int, base: Int) {
+  claim prices.sum(price => max(price - bar, 0) - base) == excess(prices, bar) - prices.size * base
 }
 
 // Each paid option costs at most the bar and its own excess. If the bar is the price of the

@@ -56,19 +56,16 @@ fn cheapest_open_price(group: Group, span: Span) -> Cents {
 
 // It supposes that any option that's still to be added costs as little as the cheapest open one.
 fn group_floor(dish: Dish, group: Group, span: Span) -> Int {
-  prices = sure_prices(group, span)
-  so_far = charge(group.pricing, prices)
-  added = cheapest_open_price(group, span)
   (least, most) = dish.limits_given(group, span.sure)
-  missing = max(least - prices.size, 0)
-  room = max(most - prices.size, 0)
+  added = cheapest_open_price(group, span)
+  prices = topped_up(sure_prices(group, span), least, added)
+  at_minimum = charge(group.pricing, prices)
+  if group.pricing is not :average or prices.is_empty() or prices.size >= most { return at_minimum }
 
-  match group.pricing {
-    :each => so_far + missing * added
-    :dearest => if missing > 0 { max(so_far, added) } else { so_far }
-    :average if prices.is_empty() => if missing > 0 { added } else { 0 }
-    // A cheaper half brings an average down, and does so most when the group is filled up.
-    :average => min(so_far, (prices.sum() + room * added) / (prices.size + room))
-    :cheapest_free(_) => so_far
-  }
+  // A cheaper half brings an average down, and does so most when the group is filled up.
+  min(at_minimum, (prices.sum() + (most - prices.size) * added) / most)
+}
+
+fn topped_up(prices: [Cents], least: Count, added: Cents) -> List<Cents> {
+  prices + List.filled(max(least - prices.size, 0), added)
 }

@@ -59,3 +59,8 @@ test "a large menu is settled well within one budget" {
 }
 
 test "a puzzle is given up on" { expect answer(fixtures.puzzle(), []) is :unsettled }
+
+test "a high minimum is settled well within one budget" {
+  dish = fixtures.platter(each(4, 10), each(Pricing.each, :dearest, :average, :cheapest_free(3)))
+  expect steps_for_every_option(dish) < Budget().steps / 2
+}

@@ -1,4 +1,4 @@
-import ./dish { Clause }
+import ./dish { Clause, Pricing }
 import ./fixtures { cheese, ham, large, pizza, shrimp, small, stuffed }
 import ./model
 
@@ -54,5 +54,16 @@ test "after any clicks, just the options that can be completed are enabled" (
 
     if found.get(click / 3 % 4)?.outlook is some(:open(next)) { trial = next }
     expect resume(dish, trial.picks) == trial
+  }
+}
+
+test "on a large menu, every option is still settled as an order fills up" {
+  dish = fixtures.large_pizzeria(each(Pricing.dearest, :average))
+  var picks = Order.empty()
+  for id in [80, 81, 30, 65, 82, 83, 84, 31, 90, 32, 99] {
+    picks = picks.plus(id)
+    for group in dish.groups {
+      expect offers(dish, group, picks).all(offer => offer.outlook is not :unsettled)
+    }
   }
 }
