@@ -35,6 +35,10 @@ html, body { background: var(--paper); }
 .workbench { display: grid; grid-template-columns: minmax(0, 1fr) 25rem; gap: 1.5rem; align-items: start; }
 .builder { display: grid; grid-template-columns: minmax(0, 1fr); gap: 1rem; }
 
+@media (min-width: 66.01rem) {
+  .to-trial { display: none; }
+}
+
 @media (max-width: 66rem) {
   .workbench { grid-template-columns: minmax(0, 1fr); }
 }

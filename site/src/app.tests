@@ -1,4 +1,5 @@
 import test_tabs { css, open_tab }
+import ./helpers { dead, enter }
 
 with test_tabs
 
@@ -31,4 +32,31 @@ test "each dish has its own findings" {
   // The feijoada is free, but needs a third side, and the dearest of its three costs R$ 3,50.
   tab.click("Marmita do dia")
   expect tab.texts(css(".start p"))[..2] == ["R$ 19,00", "Pequena + Chicken + Rice + Farofa"]
+}
+
+test "a long list of dead options shows the rest when it's asked to" {
+  tab = open_tab("/")
+  enter(tab, "Maximum for Toppings", "0")
+  expect tab.is_visible("7 options that nobody can order")
+  expect dead(tab) == ["Chocolate crust", "Olives", "Onion"]
+  tab.click("Show 4 more")
+  expect dead(tab).size == 7
+    and tab.texts(css(".causes span")).last() == "Toppings allows at most 0"
+}
+
+test "every part fits a phone, and the trial order is a tap away" {
+  tab = open_tab("/")
+  tab.resize(375, 800)
+  for name in ["Clauses 6", "Price check", "Choices"] {
+    tab.click(name)
+    expect not tab.overflows_horizontally(css("html"))
+  }
+
+  tab.click("Go to the trial order")
+  expect tab.is_focused(css("#trial"))
+}
+
+test "clicking and typing at random breaks nothing" {
+  set_time_limit(120s)
+  open_tab("/").run_random_steps(150)
 }

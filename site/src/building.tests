@@ -126,3 +126,10 @@ test "a saved menu that can't be read is owned up to" {
   tab.reload()
   expect tab.count(css(".alert")) == 1 and starting_price(tab) == "R$ 29,90"
 }
+
+test "an option can be moved with the keys" {
+  tab = open_tab("/")
+  tab.focus(css("[aria-label='Options in Size'] li:first-of-type button:not(.remove)"))
+  for key in ["space", "down", "space"] { tab.press(key) }
+  expect tab.texts(css(".choice .name"))[..3] == ["Média", "Broto", "Grande"]
+}

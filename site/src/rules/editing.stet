@@ -12,7 +12,7 @@ pub type Edit =
   | base_price(Cents)
   | add_group(Text)
   | group(GroupId, GroupEdit)
-  | move_group(GroupId, to: Size)
+  | move_group(GroupId, is_up: Bool)
   | remove_group(GroupId)
   | add_option(GroupId, name: Text, price: Cents)
   | option(OptionId, OptionEdit)
@@ -50,9 +50,9 @@ fn apply(edit dish: Dish, change: Edit) {
     :group(id, detail) => for edit group in dish.groups {
       if group.id == id { change_group(edit group, detail) }
     }
-    :move_group(id, to) => {
+    :move_group(id, is_up) => {
       from = dish.groups.find_where(group => group.id == id) else return
-      move(edit dish.groups, from, to)
+      move(edit dish.groups, from, if is_up { max(from - 1, 0) } else { from + 1 })
     }
     :remove_group(id) => remove_group(edit dish, id)
     :add_option(group_id, name, price) => add_option(edit dish, group_id, name, price)

@@ -26,7 +26,8 @@ test "removing an option leaves just the orders that didn't have it" (seed: u64)
 }
 
 test "groups and options can be moved" {
-  expect edited(pizza(), :move_group(0, 2)).groups.map(group => group.id) == [1, 2, 0]
+  expect edited(pizza(), :move_group(0, false)).groups.map(group => group.id) == [1, 0, 2]
+  expect edited(pizza(), :move_group(2, true)).groups.map(group => group.id) == [0, 2, 1]
   moved = edited(pizza(), :group(1, :move_option(shrimp, 0)))
   expect moved.groups[1].options.map(option => option.id) == [shrimp, cheese, ham]
 }

@@ -45,7 +45,7 @@ pub view Groups(dish: Dish, dead: List<OptionId>) {
     </div>
     for at, group in dish.groups key group.id {
       <section class="sheet" aria-label="Group {group.name}">
-        <Heading group={group} position={at} is_last={at == dish.groups.size - 1}/>
+        <Heading group={group} is_first={at == 0} is_last={at == dish.groups.size - 1}/>
         <Settings dish={dish} group={group}/>
         <Options dish={dish} group={group} dead={dead}/>
       </section>
@@ -60,7 +60,7 @@ pub view Groups(dish: Dish, dead: List<OptionId>) {
 
 fn change(group: Group, how: GroupEdit) { workspace.change(:group(group.id, how)) }
 
-view Heading(group: Group, position: Size, is_last: Bool) {
+view Heading(group: Group, is_first: Bool, is_last: Bool) {
   <header>
     <NameField
       label="Name of group {group.name}"
@@ -69,13 +69,10 @@ view Heading(group: Group, position: Size, is_last: Bool) {
     />
     <Menu aria-label="More for {group.name}" class="ghost icon">
       view label() { <Icon name={icons.ellipsis}/> }
-      <MenuItem
-        disabled={position == 0}
-        on.click={workspace.change(:move_group(group.id, position - 1))}
-      >
+      <MenuItem disabled={is_first} on.click={workspace.change(:move_group(group.id, true))}>
         "Move up"
       </MenuItem>
-      <MenuItem disabled={is_last} on.click={workspace.change(:move_group(group.id, position + 1))}>
+      <MenuItem disabled={is_last} on.click={workspace.change(:move_group(group.id, false))}>
         "Move down"
       </MenuItem>
       <MenuItem on.click={workspace.change(:remove_group(group.id))}>"Remove group"</MenuItem>

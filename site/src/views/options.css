@@ -21,3 +21,10 @@
 .option :global(.price-field) { border-color: transparent; background: var(--paper); box-shadow: none; }
 .option :global(.price-field:hover), .option :global(.price-field:focus) { border-color: var(--input); }
 .option :global(.price-field:placeholder-shown) { background: none; font-style: italic; }
+
+@media (max-width: 42rem) {
+  .headings, .option { gap: 0.15rem; }
+  .name { flex-basis: 7rem; width: 7rem; }
+  .price, .option :global(.price-field) { width: 4.75rem; }
+  .sale { width: 3rem; white-space: nowrap; }
+}

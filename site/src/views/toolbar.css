@@ -10,3 +10,9 @@ h1 :global(svg) { color: var(--primary-text); }
 @media (max-width: 66rem) {
   .dish-tabs { order: 1; flex-basis: 100%; }
 }
+
+@media (max-width: 42rem) {
+  .top { column-gap: 0; }
+  h1 { font-size: 0.95rem; }
+  .tools { gap: 0; }
+}

@@ -55,7 +55,9 @@ view NewDish() {
   var is_importing = false
 
   <Menu aria-label="New dish">
-    view label() { <Icon name={icons.plus}/>"New dish" }
+    view label() {
+      <Icon name={icons.plus}/><span class="wide-only">"New dish"</span>
+    }
     <MenuItem on.click={workspace.add([Dish { name: "Untitled dish" }])}>"Blank dish"</MenuItem>
     if workspace.open_dish is some(open) {
       <MenuItem on.click={workspace.add([open])}>"Copy of this dish"</MenuItem>

@@ -16,6 +16,7 @@ h2 { font: 600 0.75rem var(--font-sans); letter-spacing: 0.1em; text-transform: 
 .advertised { margin-bottom: 0.35rem; font-weight: 600; color: var(--good); }
 
 .questions { position: relative; overflow-y: auto; }
+.hint { padding: 0.45rem 1.25rem; font-size: 0.8rem; color: var(--muted-foreground); }
 .closed { padding: 2.5rem 1.5rem; text-align: center; color: var(--muted-foreground); }
 
 fieldset { display: block; margin: 0; padding: 0 0 0.4rem; border: 0; min-width: 0; }

@@ -81,13 +81,12 @@ view DeadOptions(dish: Dish, report: Report) {
         <button class="link" on.click={@shows_all = true}>"Show {@dead.size - @shown} more"</button>
       }
     } else if report.is_settled() {
-      on_sale = report.standings.count(standing => not standing.option.is_sold_out)
       <h2><Icon name={icons.circle_check}/>"No dead options"</h2>
       <p class="muted">
-        if on_sale == 0 {
+        if report.standings.is_empty() {
           "There's nothing to choose yet."
         } else {
-          "Each option on sale ({on_sale}) is in at least one order that can be placed."
+          "Every option on sale is in at least one order that can be placed."
         }
       </p>
     }
@@ -106,7 +105,11 @@ view Causes(dish: Dish, picks: Order) {
 
   if @found is some(causes) {
     <p class="muted">
-      if causes.size == 1 { "This rule is in the way:" } else { "These rules can't all be kept:" }
+      if causes.size == 1 {
+        "This rule is in the way:"
+      } else {
+        "Together, these rules are in the way:"
+      }
     </p>
     <ul class="causes">
       for at, cause in causes key at {
