@@ -26,8 +26,15 @@ test "prices, limits and free options all move the starting price" {
   expect starting_price(tab) == "R$ 29,40"
   enter(tab, "Base price", "1")
   expect starting_price(tab) == "R$ 30,40"
+}
+
+test "prices that stop varying by size go back to the usual ones" {
+  tab = open_tab("/")
+  order(tab, ["Grande", "Calabresa"])
+  expect sum(tab) == "Total R$ 52,90" and tab.value("Price of Calabresa with Grande") == "52,90"
   tab.type("Prices in Flavours vary by", "nothing")
-  expect not tab.is_visible("Price of Muçarela with Média")
+  expect sum(tab) == "Total R$ 31,90" and not tab.is_visible("Price of Calabresa with Grande")
+  expect tab.is_visible("Flavours went back to its usual prices. Undo brings back the others.")
 }
 
 test "nonsense in a field is refused, and the field goes back" {

@@ -80,7 +80,8 @@ test "another dish starts with an empty order" {
 
 test "the drawing has each half, the crust and the toppings that were picked" {
   tab = open_tab("/")
-  expect tab.count(css(".slice, .rim, .topping")) == 0
+  expect tab.count(css(".slice, .rim, .topping")) == 1
+  expect tab.count(css(".slice[data-food=basil] > circle")) == 1
   order(tab, ["Grande", "Calabresa", "Camarão", "Cheddar crust", "Olives"])
   expect tab.count(css(".slice, .rim, .topping")) == 4
   for part in [

@@ -1,7 +1,8 @@
 // The editor for a dish's groups: their limits, and how each is priced.
 import icons { Icon }
 import widgets/menus { Menu, MenuItem }
-import ../rules/dish { Dish, Group, Pricing, max_groups }
+import widgets/toasts
+import ../rules/dish { Dish, Group, GroupId, Pricing, max_groups }
 import ../rules/editing { GroupEdit }
 import ../rules/order { OptionId }
 import ../workspace
@@ -83,6 +84,14 @@ view Heading(group: Group, is_first: Bool, is_last: Bool) {
 view Settings(dish: Dish, group: Group) {
   live others = dish.groups.filter(other => other.id != group.id)
 
+  fn vary_by(sizes: GroupId?) {
+    if group.options.any(option => not option.special_prices.is_empty()) {
+      toasts.show("{group.name} went back to its usual prices. Undo brings back the others.")
+    }
+
+    change(group, :priced_by(sizes))
+  }
+
   <div class="settings">
     <span class="setting">
       "Choose"
@@ -121,7 +130,7 @@ view Settings(dish: Dish, group: Group) {
         <select
           aria-label="Prices in {group.name} vary by"
           value={group.priced_by}
-          on.change={change(group, :priced_by(value))}
+          on.change={vary_by(value)}
         >
           <option value="">"nothing"</option>
           for other in @others { <option value="{other.id}">{other.name}</option> }

@@ -26,7 +26,7 @@ pub view TrialForm(dish: Dish, start: Answer) {
           "Start over"
         </button>
       </div>
-      <Plate picture={sketch(dish, workspace.trial_order?.picks else Order.empty())}/>
+      <Plate picture={sketch(dish, pictured(workspace.trial_order))}/>
     </header>
     if workspace.trial_order is some(trial) {
       <div class="questions">
@@ -40,6 +40,12 @@ pub view TrialForm(dish: Dish, start: Answer) {
       <p class="closed">"The form opens once there's an order that can be placed."</p>
     }
   </aside>
+}
+
+// Until something is picked, the drawing is of the order that's advertised.
+fn pictured(trial: Trial?) -> Order {
+  current = trial else return Order.empty()
+  if current.picks.is_empty() { current.quote.order } else { current.picks }
 }
 
 view Question(dish: Dish, group: Group, trial: Trial) {

@@ -25,7 +25,7 @@
 .dead { align-self: stretch; }
 .dead + .dead { margin-top: 0.5rem; }
 .dead h3 { display: inline; margin-inline-end: 0.5rem; font: 700 1rem var(--font-sans); }
-.dead > p { display: inline; font-size: 0.875rem; }
+.dead > p { display: inline-block; font-size: 0.875rem; }
 
 .causes { align-self: stretch; margin: 0.3rem 0 0; padding: 0; list-style: none; font-size: 0.875rem; }
 .causes button { flex: none; font-size: inherit; }
