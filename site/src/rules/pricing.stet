@@ -41,6 +41,15 @@ pub fn chosen_prices(group: Group, order: Order) -> List<Cents> {
 pub fn charge(pricing: Pricing, prices: [Cents]) -> Charge {
   require prices.size <= max_options
 
+  claim if pricing is :each { result == prices.sum() }
+  claim if pricing is :dearest {
+    every price in prices { result >= price }
+  }
+
+  claim if pricing is :average and not prices.is_empty() {
+    result * prices.size <= prices.sum() < (result + 1) * prices.size
+  }
+
   // No way of pricing makes the customer pay more than for each option in full.
   claim result <= prices.sum()
 

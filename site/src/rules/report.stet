@@ -44,6 +44,14 @@ pub fn report(dish: Dish) -> Report {
 
 // The options that are meant to be on sale, but that nobody can order.
 pub fn Report.dead_options(self) -> List<Option> {
+  claim every option in result {
+    any standing in @standings { standing.option == option and standing.answer is :impossible }
+  }
+
+  claim every standing in @standings {
+    if standing.answer is :impossible { standing.option.is_sold_out or result.has(standing.option) }
+  }
+
   dead = @standings.filter(
     standing => standing.answer is :impossible and not standing.option.is_sold_out
   )

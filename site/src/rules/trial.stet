@@ -104,6 +104,15 @@ pub fn offers(dish: Dish, group: Group, picks: Order) -> List<Offer> {
     }
   }
 
+  // And it's called a dead end only if the order can't be.
+  claim every offer in result {
+    if offer.outlook is :dead_end {
+      every order: Order {
+        not completes(dish, after_click(dish, group, picks, offer.option.id), order)
+      }
+    }
+  }
+
   var budget = Budget(), found = List<Offer>()
   for option in group.options {
     next = after_click(dish, group, picks, option.id)
