@@ -112,16 +112,6 @@ proof fn averages_compare(
 
   spec floor = min(sure_sum / sure_count, (sure_sum + (most - sure_count) * added) / most)
   claim floor <= sum / count
-
-  prove floor * sure_count <= sure_sum
-  prove floor * most <= sure_sum + (most - sure_count) * added
-  if added >= floor {
-    prove (count - sure_count) * floor <= (count - sure_count) * added
-  } else {
-    prove (most - count) * added <= (most - count) * floor
-  }
-
-  prove floor * count <= sum
 }
 
 // How much of the prices stands above a bar.
@@ -133,9 +123,6 @@ proof fn excess_of_top_up(prices: [Cents], least: Count, added: Cents, bar: Int)
   spec missing = max(least - prices.size, 0)
   claim excess(topped_up(prices, least, added), bar)
     == excess(prices, bar) + missing * max(added - bar, 0)
-
-  each_excess = max(added - bar, 0)
-  sum_bounds(List.filled(missing, added), price => max(price - bar, 0), each_excess, each_excess)
 }
 
 proof fn excesses_compare(group: Group, span: Span, order: Order, bar: Int) {
@@ -182,13 +169,8 @@ proof fn paid_by_bar(prices: [Cents], free: Count, bar: Int) {
 
   sorted = prices.sorted()
   paid = sorted[free..]
-  prove excess(prices, bar) == excess(sorted, bar)
   prove excess(sorted, bar) == excess(sorted[..free], bar) + excess(paid, bar)
-  prove excess(sorted[..free], bar) >= 0
   sum_of_differences(paid, bar)
   prove paid.sum(price => price - bar) <= excess(paid, bar)
-  if bar == sorted[free] {
-    prove excess(sorted[..free], bar) == 0
-    prove paid.sum(price => price - bar) == excess(paid, bar)
-  }
+  if bar == sorted[free] { prove excess(sorted[..free], bar) == 0 }
 }

@@ -22,10 +22,6 @@ pub fn unit_price(option: Option, order: Order) -> Cents {
       not order.has(seen.partner) or (dearest is some(price) and price >= seen.price)
     }
 
-    invariant if dearest is some(price) {
-      any seen in specials[..at] { order.has(seen.partner) and price == seen.price }
-    }
-
     if order.has(special.partner) { dearest = max(dearest else 0, special.price) }
   }
 
@@ -85,5 +81,6 @@ pub proof fn price_ignores_sequence(dish: Dish, first: [OptionId], second: [Opti
 
   claim total(dish, Order.of(first)) == total(dish, Order.of(second))
 
+  // The two orders are one value, so no function of an order could tell them apart.
   same_options_are_equal(Order.of(first), Order.of(second))
 }

@@ -2,7 +2,7 @@
 // and every disabled option on the page comes from `cheapest_with`.
 import ./branching { next_option }
 import ./dish { Dish }
-import ./order { Order, max_options, same_options_are_equal }
+import ./order { Order, max_options }
 import ./price_floor { price_floor }
 import ./pricing { total }
 import ./span { Span }
@@ -96,16 +96,7 @@ fn cheapest_below(take best: Quote?, dish: Dish, span: Span, edit budget: Budget
   }
 
   if best is some(rival) and rival.price <= price_floor(dish, span) { return best }
-  id = next_option(dish, span) else {
-    prove every order: Order {
-      if span.covers(order) { order == span.sure }
-    } by {
-      same_options_are_equal(order, span.sure)
-    }
-
-    return best
-  }
-
+  id = next_option(dish, span) else return best
   best = cheapest_below(best, dish, span.having(id), edit budget)
   cheapest_below(best, dish, span.lacking(id), edit budget)
 }

@@ -33,14 +33,6 @@ fn Span.must_exceed(self, group: Group, limits: Limits) -> Bool {
     every order: Order { not (@covers(order) and limits.allow(group.count_in(order))) }
   }
 
-  prove every order: Order {
-    if @covers(order) {
-      group.count_in(@sure) <= group.count_in(order) <= group.count_in(@allowed)
-    }
-  } by {
-    count_is_between(self, group, order)
-  }
-
   group.count_in(@sure) > limits.most or group.count_in(@allowed) < limits.least
 }
 
