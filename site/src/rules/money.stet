@@ -19,14 +19,11 @@ pub fn reais(cents: Int) -> Text { "R$ {amount(cents)}" }
 pub fn read(typed: Str) -> Cents? {
   number = (typed.trim().strip_prefix("R$") else typed).trim()
   (whole, fraction) = number.cut(if number.has(',') { ',' } else { '.' })
-  digits = fraction else "0"
-  if digits.size > 2 { return none }
+  decimals = fraction else ""
+  if whole.is_empty() or decimals.size > 2 { return none }
 
-  units = try Cents.of(try without_thousands_mark(whole).parse_digits(10))
-  Cents.of(
-    units * 100
-      + (try Cents.of(try digits.parse_digits(10))) * if digits.size == 1 { 10 } else { 1 }
-  )
+  digits = without_thousands_mark(whole) + decimals + "0".repeat(2 - decimals.size)
+  Cents.of(try digits.parse_digits(10))
 }
 
 fn without_thousands_mark(whole: Str) -> Text {
