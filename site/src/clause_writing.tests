@@ -106,3 +106,17 @@ test "an open clause is closed if another tab changes the menu under it" {
   open_clauses().click("Remove clause 3")
   expect not tab.is_visible("Save clause") and starting_price(tab) == "R$ 24,90"
 }
+
+test "opening a clause and saving it changes nothing, even if it's switched off" {
+  tab = open_clauses()
+  tab.click("Clause 1 is on")
+  before = tab.stored(:local, "menu")
+  for number in [1, 2, 6] {
+    tab.click("Edit clause {number}")
+    expect tab.is_visible("This clause is switched off, so it changes nothing yet.")
+      == (number == 1)
+    tab.click("Save clause")
+  }
+
+  expect tab.stored(:local, "menu") == before
+}

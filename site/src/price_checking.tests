@@ -13,6 +13,8 @@ test "each option is listed with the cheapest order that has it" {
   expect tab.texts(css(".amount"))[..7]
     == ["R$ 16,00", "R$ 21,00", "R$ 27,00", "R$ 16,00", "R$ 18,00", "R$ 24,50", "R$ 16,00"]
   expect tab.texts(css(".order"))[5] == "500 ml + Açaí + Pitaya"
+  expect tab.texts(css("tbody td:nth-child(2)"))[2..7]
+    == ["Bowl", "Cream", "Cream", "Cream", "Extras"]
   expect tab.count(css(`.bar[style*="100%"]`)) == 1
 
   tab.click("Try Pitaya")
