@@ -1,5 +1,16 @@
 // Steps and readings that the page's tests share.
-import test_tabs { BrowserTab, css }
+import json
+import test_tabs { BrowserTab, css, open_blank_tab }
+import ./rules/dish { Dish }
+import ./rules/menu { Menu }
+
+// Opens the page on a menu that has just this dish.
+pub fn open_with(dish: Dish) -> BrowserTab {
+  tab = open_blank_tab()
+  tab.store(:local, "menu", json.encode(Menu { dishes: [dish] }))
+  tab.visit("/")
+  tab
+}
 
 // Clicks options on the trial form.
 pub fn order(tab: BrowserTab, names: [Str]) {

@@ -130,6 +130,35 @@ pub fn puzzle() -> Dish {
   dish
 }
 
+pub const plain: OptionId = 100
+pub const rainbow: OptionId = 101
+
+// An easy dish with one tangled option. A rainbow cake needs a different one of seven colours in
+// each of its eight layers, and without that the layers can be left alone.
+pub fn cake() -> Dish {
+  var dish = Dish { name: "Cake", base_price: 3000 }
+  for id in 0..8 {
+    options = numbered("Colour", id * 7, 7, 0)
+    dish.groups.push(Group { id, name: "Layer {id}", options })
+    dish.clauses.push(Clause {
+      subjects: [rainbow],
+      demand: :limit(id, Limits { least: 1, most: 1 }),
+    })
+  }
+
+  for id in 0..49 {
+    later: List<OptionId> = List.filled_by(7 - id / 7, n => id + 7 * (n + 1))
+    dish.clauses.push(Clause { subjects: [id], demand: :none_of(later) })
+  }
+
+  styles: List<Option> = [
+    Option { id: plain, name: "Plain", price: 500 },
+    Option { id: rainbow, name: "Rainbow" },
+  ]
+  dish.groups.push(Group { id: 8, name: "Style", options: styles })
+  dish
+}
+
 // A platter with exactly `count` out of thirty items.
 pub fn platter(count: Int, pricing: Pricing) -> Dish {
   limits = Limits { least: count, most: count }

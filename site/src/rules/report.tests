@@ -35,6 +35,14 @@ test "a puzzle gets no starting price, and none of its options is called dead" {
   expect found.start is :unsettled and not found.is_settled() and found.dead_options().is_empty()
 }
 
+test "one tangled option leaves the report unsettled, though the starting price is known" {
+  found = report(fixtures.cake())
+  unsettled = found.standings.filter(standing => standing.answer is :unsettled)
+  expect unsettled.map(standing => standing.option.name) == ["Rainbow"]
+  expect found.start.quote()?.price == 3000
+  expect not found.is_settled() and found.dead_options().is_empty()
+}
+
 test "the dead options are those that no order has" (seed: u64) {
   dish = model.random_dish(seed)
   orders = model.all_orders(dish)

@@ -1,0 +1,47 @@
+// A dish whose starting price is settled while one of its options isn't. The page mustn't take that
+// option for a live one, or for a dead one.
+import test_tabs { css }
+import ./app
+import ./helpers { dead, disabled, note, open_with, order, starting_price, sum }
+import ./rules/dish { Clause }
+import ./rules/fixtures { cake, plain }
+
+with test_tabs
+
+test "the findings give the starting price, and a warning in place of the all-clear" {
+  set_time_limit(120s)
+  tab = open_with(cake())
+  expect starting_price(tab) == "R$ 30,00" and dead(tab).is_empty()
+  expect tab.texts(css(".findings.bad h2")) == ["Too tangled to check in full"]
+
+  tab.click("Remove Rainbow")
+  expect tab.texts(css(".findings:not(.bad) h2")) == ["No dead options"]
+}
+
+test "an option that's known to be dead is listed under the warning" {
+  set_time_limit(120s)
+  var dish = cake()
+  dish.clauses.push(Clause { subjects: [plain], demand: :one_of([]) })
+  tab = open_with(dish)
+  expect tab.texts(css(".findings.bad h2"))
+    == ["Too tangled to check in full", "1 option that nobody can order"]
+  expect dead(tab) == ["Plain"] and tab.count(css(".option .badge")) == 1
+}
+
+test "the form disables a tangled option without calling it dead, and takes other orders" {
+  set_time_limit(120s)
+  tab = open_with(cake())
+  expect disabled(tab) == ["Rainbow"] and note(tab, "Rainbow") == "Too tangled to check"
+  order(tab, ["Plain"])
+  expect disabled(tab) == ["Rainbow"] and sum(tab) == "Total R$ 35,00"
+}
+
+test "Price check gives a tangled option no price, and doesn't call it dead" {
+  set_time_limit(120s)
+  tab = open_with(cake())
+  tab.click("Price check")
+  tab.type("Search", "Style")
+  expect tab.texts(css(".order")) == ["Plain", "Too tangled to check"]
+  expect tab.texts(css(".amount")) == ["R$ 35,00"]
+  expect tab.is_visible("Try Plain") and not tab.is_visible("Try Rainbow")
+}
