@@ -33,6 +33,13 @@ pub fn chosen_prices(group: Group, order: Order) -> List<Cents> {
   group.options.filter(option => order.has(option.id)).map(option => unit_price(option, order))
 }
 
+// Whether each price is in one of the two lists, and none in `lower` is above any in `upper`.
+spec fn splits_by_price(prices: [Cents], lower: [Cents], upper: [Cents]) -> Bool {
+  is_permutation(lower + upper, prices) and every low in lower {
+    every high in upper { low <= high }
+  }
+}
+
 // What a group charges for options that have these prices. An average is rounded down.
 pub fn charge(pricing: Pricing, prices: [Cents]) -> Charge {
   require prices.size <= max_options
@@ -57,11 +64,29 @@ pub fn charge(pricing: Pricing, prices: [Cents]) -> Charge {
   // Free options are really free.
   claim if pricing is :cheapest_free(count) and prices.size <= count { result == 0 }
 
+  // Beyond that, just `count` of them are free, and those are the cheapest. The rest cost in full.
+  claim if pricing is :cheapest_free(count) and prices.size > count {
+    any free: List<Cents> {
+      any paid: List<Cents> {
+        splits_by_price(prices, free, paid) and free.size == count and result == paid.sum()
+      }
+    }
+  }
+
+  // So a fourth topping is never given away: the dearest one, at least, is paid for.
+  claim if pricing is :cheapest_free(count) and prices.size > count {
+    every price in prices { result >= price }
+  }
+
   match pricing {
     :each => prices.sum()
     :dearest => prices.max() else 0
     :average => if prices.is_empty() { 0 } else { prices.sum() / prices.size }
-    :cheapest_free(count) => prices.sorted()[min(count, prices.size)..].sum()
+    :cheapest_free(count) => {
+      paid = prices.sorted()[min(count, prices.size)..]
+      prove paid.is_empty() or paid[paid.size - 1] <= paid.sum()
+      paid.sum()
+    }
   }
 }
 
