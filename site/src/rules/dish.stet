@@ -60,6 +60,10 @@ pub fn read_count(typed: Str) -> Count? { Count.of(try typed.trim().to_int()) }
 
 pub fn Limits.allow(self, count: Int) -> Bool { @least <= count <= @most }
 
+pub spec fn Group.has(self, id: OptionId) -> Bool {
+  any option in @options { option.id == id }
+}
+
 pub fn Group.count_in(self, order: Order) -> Size { @options.count(option => order.has(option.id)) }
 
 pub fn Dish.sells(self, id: OptionId) -> Bool {
@@ -87,6 +91,13 @@ pub fn Dish.accepts(self, order: Order) -> Bool {
   @is_satisfied_by(order) and every id in 0..max_options { not order.has(id) or @sells(id) }
 }
 
+// Whether `limits` are the group's own, or those of a clause that `picks` sets off.
+spec fn Dish.sets_limits(self, group: Group, picks: Order, limits: Limits) -> Bool {
+  limits == group.limits or any clause in @clauses {
+    clause.applies_to(picks) and clause.demand == :limit(group.id, limits)
+  }
+}
+
 // The fewest and the most options that a group may have, once the clauses that `picks` sets off are
 // counted. The two cross if those clauses contradict each other.
 pub fn Dish.limits_given(self, group: Group, picks: Order) -> (Count, Count) {
@@ -94,6 +105,19 @@ pub fn Dish.limits_given(self, group: Group, picks: Order) -> (Count, Count) {
     if picks.is_within(order) and @groups.has(group) and @is_satisfied_by(order) {
       result.0 <= group.count_in(order) <= result.1
     }
+  }
+
+  // They're the tightest of the limits that apply.
+  claim every limits: Limits {
+    if @sets_limits(group, picks, limits) { limits.least <= result.0 and result.1 <= limits.most }
+  }
+
+  claim any limits: Limits {
+    @sets_limits(group, picks, limits) and limits.least == result.0
+  }
+
+  claim any limits: Limits {
+    @sets_limits(group, picks, limits) and limits.most == result.1
   }
 
   var least = group.limits.least, most = group.limits.most

@@ -24,6 +24,10 @@ pub spec fn completes(dish: Dish, picks: Order, order: Order) -> Bool {
   picks.is_within(order) and dish.accepts(order)
 }
 
+pub spec fn can_complete(dish: Dish, picks: Order) -> Bool {
+  any order: Order { completes(dish, picks, order) }
+}
+
 // What each answer promises about the ways to complete `picks`.
 pub spec fn Answer.is_true_of(self, dish: Dish, picks: Order) -> Bool {
   match self {

@@ -2,7 +2,7 @@
 import ./dish { Dish, Group, Option }
 import ./order { OptionId, Order }
 import ./pricing { total }
-import ./search { Budget, Quote, cheapest_with, completes }
+import ./search { Budget, Quote, can_complete, cheapest_with, completes }
 
 // `quote` is for the picks themselves once they're a complete order, and until then for the
 // cheapest way to complete them.
@@ -73,7 +73,21 @@ pub fn resume(dish: Dish, wanted: Order) -> Trial? {
 
 // A click flips an option. Where the group has room for only one, it also replaces the old choice.
 pub fn after_click(dish: Dish, group: Group, picks: Order, id: OptionId) -> Order {
+  spec replaces = not picks.has(id) and dish.limits_given(group, picks).1 == 1
   claim result.has(id) != picks.has(id)
+  claim every other: OptionId {
+    if other != id {
+      result.has(other) == (picks.has(other) and not (replaces and group.has(other)))
+    }
+  }
+
+  // A click never takes off another pick if some order could have had them all.
+  claim if dish.groups.has(group) and group.has(id) and can_complete(dish, picks.plus(id)) {
+    picks.minus(id).is_within(result)
+  }
+
+  // Unticking never leads to a dead end.
+  claim if picks.has(id) and can_complete(dish, picks) { can_complete(dish, result) }
 
   if picks.has(id) { return picks.minus(id) }
   var next = copy picks
