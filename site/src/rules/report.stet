@@ -2,12 +2,18 @@
 import ./dish { Dish, Option }
 import ./order { OptionId, Order }
 import ./pricing { total }
-import ./search { Answer, Budget, Quote, cheapest_with }
+import ./search { Answer, Budget, Quote, cheapest_with, full_budget, is_small, steps_needed }
 
 // An option, and the cheapest order that has it.
 pub data Standing { option: Option, answer: Answer }
 
 pub data Report { start: Answer, standings: List<Standing> }
+
+// The steps that it takes to settle the starting price, and then each of `options`.
+spec fn steps_to_report(dish: Dish, options: [Option]) -> Int {
+  steps_needed(dish, Order.empty())
+    + options.sum(option => steps_needed(dish, Order.of([option.id])))
+}
 
 pub fn report(dish: Dish) -> Report {
   claim result.start.is_true_of(dish, Order.empty())
@@ -30,9 +36,23 @@ pub fn report(dish: Dish) -> Report {
     }
   }
 
+  // It gives up on nothing until a whole budget has gone on searching, from the top down.
+  claim (result.start is :unsettled) == (steps_needed(dish, Order.empty()) > full_budget)
+  claim every at, standing in result.standings {
+    if standing.answer is :unsettled {
+      steps_to_report(dish, dish.options()[..at + 1]) > full_budget
+    }
+  }
+
+  claim if is_small(dish) { result.is_settled() }
+
   var budget = Budget(), standings = List<Standing>()
   start = cheapest_with(dish, Order.empty(), edit budget)
-  for option in dish.options() {
+  options = dish.options()
+  for at, option in options {
+    invariant budget.steps == max(full_budget - steps_to_report(dish, options[..at]), 0)
+    invariant if is_small(dish) { budget.steps >= full_budget - 1024 * (at + 1) }
+
     standings.push(Standing {
       option,
       answer: cheapest_with(dish, Order.of([option.id]), edit budget),

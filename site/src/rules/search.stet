@@ -2,10 +2,12 @@
 // and every disabled option on the page comes from `cheapest_with`.
 import ./branching { next_option }
 import ./dish { Dish }
-import ./order { Order, max_options }
+import ./order { OptionId, Order, max_options }
 import ./price_floor { price_floor }
 import ./pricing { total }
 import ./span { Span }
+
+part search_steps
 
 pub data Quote { order: Order, price: Int }
 
@@ -15,7 +17,9 @@ pub type Answer = cheapest(Quote) | impossible | unsettled
 // Limits can be combined into puzzles that would take years to solve, so searches share a budget.
 pub type Budget { pub readonly steps: Size }
 
-pub fn Budget.new(steps: Size = 20_000) -> Budget { Budget { steps } }
+pub const full_budget = 20_000
+
+pub fn Budget.new(steps: Size = full_budget) -> Budget { Budget { steps } }
 
 type OutOfSteps {}
 
@@ -47,7 +51,8 @@ pub fn Answer.quote(self) -> Quote? {
 
 pub fn cheapest_with(dish: Dish, picks: Order, edit budget: Budget) -> Answer {
   claim result.is_true_of(dish, picks)
-  claim if result is :unsettled { budget.steps == 0 }
+  claim (result is :unsettled) == (steps_needed(dish, picks) > old budget.steps)
+  claim budget.steps == max(old budget.steps - steps_needed(dish, picks), 0)
 
   span = Span { sure: picks, allowed: on_sale(dish) }
   if not picks.is_within(span.allowed) { return :impossible }
@@ -70,8 +75,11 @@ spec fn is_at_most(found: Quote?, price: Int) -> Bool {
 // the orders that have one option and those that don't, and looks in each.
 fn cheapest_below(take best: Quote?, dish: Dish, span: Span, edit budget: Budget) -> Quote?
     fails OutOfSteps {
-  proved require span.sure.is_within(span.allowed)
-  claim if fails { budget.steps == 0 }
+  proved require span.sure.is_within(span.allowed) and is_on_menu(dish, span)
+  spec walk = unhurried(old best, dish, span)
+  claim fails == (walk.steps > old budget.steps)
+  claim budget.steps == max(old budget.steps - walk.steps, 0)
+  claim if succeeds { result == walk.best }
   claim if succeeds and result != old best {
     result is some(quote)
       and span.covers(quote.order)

@@ -2,7 +2,9 @@
 import ./dish { Dish, Group, Option }
 import ./order { OptionId, Order }
 import ./pricing { total }
-import ./search { Budget, Quote, can_complete, cheapest_with, completes }
+import ./search {
+  Budget, Quote, can_complete, cheapest_with, completes, full_budget, is_small, steps_needed,
+}
 
 // `quote` is for the picks themselves once they're a complete order, and until then for the
 // cheapest way to complete them.
@@ -34,9 +36,15 @@ pub spec fn Outlook.is_true_of(self, dish: Dish, picks: Order) -> Bool {
   }
 }
 
+// A complete order needs no search.
+spec fn steps_for(dish: Dish, picks: Order) -> Int {
+  if dish.accepts(picks) { 0 } else { steps_needed(dish, picks) }
+}
+
 fn outlook(dish: Dish, picks: Order, edit budget: Budget) -> Outlook {
   claim result.is_true_of(dish, picks)
-  claim if result is :unsettled { budget.steps == 0 }
+  claim (result is :unsettled) == (steps_for(dish, picks) > old budget.steps)
+  claim budget.steps == max(old budget.steps - steps_for(dish, picks), 0)
 
   if dish.accepts(picks) {
     return :open(Trial { picks, quote: Quote { order: picks, price: total(dish, picks) } })
@@ -103,6 +111,11 @@ pub data Offer { option: Option, outlook: Outlook }
 
 pub fn Offer.is_enabled(self) -> Bool { @outlook is :open(_) }
 
+// The steps that it takes to settle a click on each of `options`.
+spec fn steps_to_offer(dish: Dish, group: Group, picks: Order, options: [Option]) -> Int {
+  options.sum(option => steps_for(dish, after_click(dish, group, picks, option.id)))
+}
+
 pub fn offers(dish: Dish, group: Group, picks: Order) -> List<Offer> {
   claim result.map(offer => offer.option) == group.options
   claim every offer in result {
@@ -127,8 +140,27 @@ pub fn offers(dish: Dish, group: Group, picks: Order) -> List<Offer> {
     }
   }
 
+  // It gives up on no option until a whole budget has gone on this group, from the top down.
+  claim every at, offer in result {
+    if offer.outlook is :unsettled {
+      steps_to_offer(dish, group, picks, group.options[..at + 1]) > full_budget
+    }
+  }
+
+  claim if is_small(dish) and dish.groups.has(group) {
+    every offer in result { offer.outlook is not :unsettled }
+  }
+
+  prove if dish.groups.has(group) { group.options.size <= dish.options().size }
   var budget = Budget(), found = List<Offer>()
-  for option in group.options {
+  for at, option in group.options {
+    invariant budget.steps
+      == max(full_budget - steps_to_offer(dish, group, picks, group.options[..at]), 0)
+    invariant if is_small(dish) { budget.steps >= full_budget - 1024 * at }
+    invariant if is_small(dish) and dish.groups.has(group) {
+      every offer in found { offer.outlook is not :unsettled }
+    }
+
     next = after_click(dish, group, picks, option.id)
     found.push(Offer { option, outlook: outlook(dish, next, edit budget) })
   }

@@ -1,0 +1,51 @@
+// How many steps a search needs, so that a claim can say when it may give up. None of this runs.
+part of search
+
+// The steps that it takes to find the cheapest order with `picks`, or to show that there's none.
+pub spec fn steps_needed(dish: Dish, picks: Order) -> Int {
+  claim result >= 0
+  claim if is_small(dish) { result < 1024 }
+
+  span = Span { sure: picks, allowed: on_sale(dish) }
+  if picks.is_within(span.allowed) { unhurried(none, dish, span).steps } else { 0 }
+}
+
+spec data Walk { best: Quote?, steps: Int }
+
+// The walk that `cheapest_below` would take if it had no budget.
+spec fn unhurried(best: Quote?, dish: Dish, span: Span) -> Walk {
+  require is_on_menu(dish, span)
+  decreases open_count(dish, span)
+  claim 1 <= result.steps < pow2(open_count(dish, span) + 1)
+
+  if span.is_hopeless(dish) { return Walk { best, steps: 1 } }
+  price = total(dish, span.sure)
+  is_better = dish.is_satisfied_by(span.sure) and not is_at_most(best, price)
+  so_far: Quote? = if is_better { Quote { order: span.sure, price } } else { best }
+  if is_at_most(so_far, price_floor(dish, span)) { return Walk { best: so_far, steps: 1 } }
+
+  id = next_option(dish, span) else return Walk { best: so_far, steps: 1 }
+  proof deciding_closes_an_option(dish, span, id)
+  having = unhurried(so_far, dish, span.having(id))
+  lacking = unhurried(having.best, dish, span.lacking(id))
+  Walk { best: lacking.best, steps: 1 + having.steps + lacking.steps }
+}
+
+spec fn is_on_menu(dish: Dish, span: Span) -> Bool {
+  every id: OptionId { not span.allowed.has(id) or dish.sells(id) }
+}
+
+spec fn open_count(dish: Dish, span: Span) -> Int {
+  dish.options().count(option => span.is_open(option.id))
+}
+
+proof fn deciding_closes_an_option(dish: Dish, span: Span, id: OptionId) {
+  require is_on_menu(dish, span) and span.is_open(id)
+
+  claim open_count(dish, span.having(id)) < open_count(dish, span)
+  claim open_count(dish, span.lacking(id)) < open_count(dish, span)
+}
+
+// A dish this small is never given up on, whatever its clauses. That doesn't depend on how well the
+// search guesses, since there are steps enough to try every order.
+pub spec fn is_small(dish: Dish) -> Bool { dish.options().size <= 9 }
