@@ -2,9 +2,9 @@
 // option for a live one, or for a dead one.
 import test_tabs { css }
 import ./app
-import ./helpers { dead, disabled, note, open_with, order, starting_price, sum }
+import ./helpers { dead, disabled, note, open_with, order, picked, starting_price, sum }
 import ./rules/dish { Clause }
-import ./rules/fixtures { cake, plain }
+import ./rules/fixtures { birthday_cake, cake, plain }
 
 with test_tabs
 
@@ -34,6 +34,14 @@ test "the form disables a tangled option without calling it dead, and takes othe
   expect disabled(tab) == ["Rainbow"] and note(tab, "Rainbow") == "Too tangled to check"
   order(tab, ["Plain"])
   expect disabled(tab) == ["Rainbow"] and sum(tab) == "Total R$ 35,00"
+}
+
+test "an untick that leaves a tangled pick loses only that one, and doesn't blame a change of rules" {
+  set_time_limit(120s)
+  tab = open_with(birthday_cake())
+  order(tab, ["Plain", "Candles", "Card", "Plain"])
+  expect picked(tab) == ["Card"]
+  expect tab.texts(css(".dropped")) == ["This order was too tangled to check, so it lost Candles."]
 }
 
 test "Price check gives a tangled option no price, and doesn't call it dead" {

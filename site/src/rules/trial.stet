@@ -57,11 +57,62 @@ fn outlook(dish: Dish, picks: Order, edit budget: Budget) -> Outlook {
   }
 }
 
-// The trial that has what's wanted. If the rules have changed so that it can't have all of that, it
-// keeps what it can, from the top of the menu down. It's none if no order at all could be found.
+// A pick gets this many steps even after a tangled one above it has used up the budget.
+const spare_steps = 1024
+
+spec fn is_among(picks: Order, options: [Option]) -> Bool {
+  every id: OptionId {
+    not picks.has(id) or any option in options { option.id == id }
+  }
+}
+
+// Whether the pick at this place on the menu can't join some picks that were kept above it, or it
+// would take more than the spare steps to tell.
+spec fn is_crowded_out(dish: Dish, at: Int, kept: Order) -> Bool {
+  require 0 <= at < dish.options().size
+
+  options = dish.options()
+  any above: Order {
+    above.is_within(kept)
+      and is_among(above, options[..at])
+      and (not can_complete(dish, above.plus(options[at].id))
+        or steps_for(dish, above.plus(options[at].id)) > spare_steps)
+  }
+}
+
+// The trial that has what's wanted. If it can't have all of that, or that's too tangled to check,
+// it keeps what it can, from the top of the menu down. It's none if no order at all could be found.
 pub fn resume(dish: Dish, wanted: Order) -> Trial? {
   claim if result is some(trial) { trial.is_honest(dish) and trial.picks.is_within(wanted) }
   claim if dish.accepts(wanted) { result is some(trial) and trial.picks == wanted }
+
+  // Picks that can be completed are all kept, unless a whole budget isn't enough to show that.
+  claim if can_complete(dish, wanted) and steps_for(dish, wanted) <= full_budget {
+    result is some(trial) and trial.picks == wanted
+  }
+
+  // The form closes only if nothing can be ordered, or the starting price is too tangled as well.
+  claim if result is none {
+    not can_complete(dish, Order.empty()) or steps_needed(dish, Order.empty()) > full_budget
+  }
+
+  // No pick is lost without a reason.
+  claim if result is some(trial) {
+    every at, option in dish.options() {
+      if wanted.has(option.id) and not trial.picks.has(option.id) {
+        is_crowded_out(dish, at, trial.picks)
+      }
+    }
+  }
+
+  // So on a small dish, a pick that's lost is one that no order has together with those kept.
+  claim if is_small(dish) and result is some(trial) {
+    every option in dish.options() {
+      if wanted.has(option.id) and not trial.picks.has(option.id) {
+        not can_complete(dish, trial.picks.plus(option.id))
+      }
+    }
+  }
 
   var budget = Budget()
   if outlook(dish, wanted, edit budget) is :open(whole) { return whole }
@@ -69,14 +120,29 @@ pub fn resume(dish: Dish, wanted: Order) -> Trial? {
   budget = Budget()
   :open(empty) = outlook(dish, Order.empty(), edit budget) else return none
   var kept = empty
-  for option in dish.options() {
-    if wanted.has(option.id)
-        and outlook(dish, (copy kept.picks).plus(option.id), edit budget) is :open(more) {
-      kept = more
+  options = dish.options()
+  for at, option in options {
+    invariant is_among(kept.picks, options[..at])
+    invariant every seen in 0..at {
+      not wanted.has(options[seen].id)
+        or kept.picks.has(options[seen].id)
+        or is_crowded_out(dish, seen, kept.picks)
     }
+
+    if not wanted.has(option.id) { continue }
+    budget = Budget(steps: max(budget.steps, spare_steps))
+    if outlook(dish, (copy kept.picks).plus(option.id), edit budget) is :open(more) { kept = more }
   }
 
   kept
+}
+
+// Whether `resume` can't tell if these picks can be completed.
+pub fn is_too_tangled(dish: Dish, picks: Order) -> Bool {
+  claim result == (steps_for(dish, picks) > full_budget)
+
+  var budget = Budget()
+  outlook(dish, picks, edit budget) is :unsettled
 }
 
 // A click flips an option. Where the group has room for only one, it also replaces the old choice.
@@ -147,6 +213,13 @@ pub fn offers(dish: Dish, group: Group, picks: Order) -> List<Offer> {
     }
   }
 
+  // What it did settle, `resume` will settle too.
+  claim every offer in result {
+    if offer.is_enabled() {
+      steps_for(dish, after_click(dish, group, picks, offer.option.id)) <= full_budget
+    }
+  }
+
   claim if is_small(dish) and dish.groups.has(group) {
     every offer in result { offer.outlook is not :unsettled }
   }
@@ -166,4 +239,23 @@ pub fn offers(dish: Dish, group: Group, picks: Order) -> List<Offer> {
   }
 
   found
+}
+
+// A click on an enabled option leads to just the picks and the price that the form promised.
+pub proof fn offer_is_kept(dish: Dish, group: Group, picks: Order, at: Int) {
+  require 0 <= at < group.options.size
+
+  spec offer = offers(dish, group, picks)[at]
+  claim if offer.outlook is :open(promised) {
+    resume(dish, after_click(dish, group, picks, offer.option.id)) is some(trial)
+      and trial.picks == promised.picks
+      and trial.quote.price == promised.quote.price
+  }
+}
+
+// However the picks were reached, the form shows one price for them.
+pub proof fn same_picks_have_one_price(dish: Dish, first: Trial, second: Trial) {
+  require first.is_honest(dish) and second.is_honest(dish) and first.picks == second.picks
+
+  claim first.quote.price == second.quote.price
 }

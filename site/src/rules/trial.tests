@@ -1,5 +1,5 @@
 import ./dish { Clause, Pricing }
-import ./fixtures { cheese, ham, large, pizza, shrimp, small, stuffed }
+import ./fixtures { candles, card, cheese, ham, large, pizza, shrimp, small, stuffed }
 import ./model
 
 fn enabled(dish: Dish, picks: [OptionId]) -> List<OptionId> {
@@ -30,6 +30,10 @@ test "when the rules change, the order loses only what it has to" {
   var dish = pizza()
   dish.clauses.push(Clause { subjects: [ham], demand: :none_of([stuffed]) })
   expect resume(dish, Order.of([large, ham, stuffed, 77]))?.picks == Order.of([large, ham])
+}
+
+test "a pick that's too tangled to check doesn't take the later ones with it" {
+  expect resume(fixtures.birthday_cake(), Order.of([candles, card]))?.picks == Order.of([card])
 }
 
 test "after any clicks, just the options that can be completed are enabled" (

@@ -4,7 +4,7 @@ import ../rules/dish { Dish, Group }
 import ../rules/money { reais }
 import ../rules/order { Order }
 import ../rules/search { Answer }
-import ../rules/trial { Offer, Trial, after_click, offers }
+import ../rules/trial { Offer, Trial, after_click, is_too_tangled, offers }
 import ../sketch { sketch }
 import ../wording
 import ../workspace
@@ -108,8 +108,13 @@ view Checkout(dish: Dish, trial: Trial) {
 
   <footer>
     if not @dropped.is_empty() {
+      lost = wording.option_list(dish, @dropped, "and")
       <p class="dropped" role="status">
-        "The rules changed, so this order lost {wording.option_list(dish, @dropped, "and")}."
+        if is_too_tangled(dish, workspace.wanted) {
+          "This order was too tangled to check, so it lost {lost}."
+        } else {
+          "The rules changed, so this order lost {lost}."
+        }
       </p>
     }
     <p class="sum" aria-live="polite">
