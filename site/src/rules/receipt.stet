@@ -1,17 +1,57 @@
-// An order's price, set out a group at a time.
+// Places an order, and sets out its price a group at a time.
 import ./dish { Dish, Group, Pricing }
 import ./money { Cents }
 import ./order { Order }
-import ./pricing { group_charge, total, unit_price }
+import ./pricing { chosen_prices, group_charge, total, unit_price }
+import ./trial { Trial }
 
 // `is_waived` says that the item's price adds nothing to its group's charge.
 pub data Item { name: Text, price: Cents, is_waived: Bool = false }
 
 pub data Section { name: Text, pricing: Pricing, items: List<Item>, charge: Int }
 
-// There's a section for every group, which has no items if nothing in the group is chosen.
-pub fn receipt(dish: Dish, order: Order) -> List<Section> {
+// Only `place` makes one, so a view can't have a receipt for an order that can't be placed. There's
+// a section for every group, which has no items if nothing in the group is chosen.
+pub type Receipt {
+  pub readonly base_price: Cents,
+  pub readonly sections: List<Section>,
+  pub readonly total: Int,
+}
+  claim @base_price + @sections.sum(section => section.charge) == @total
+
+pub fn place(dish: Dish, order: Order) -> Receipt? {
+  claim (result is not none) == dish.accepts(order)
+  claim if result is some(receipt) {
+    receipt.total == total(dish, order)
+      and receipt.base_price == dish.base_price
+      and receipt.sections == sections(dish, order)
+  }
+
+  if not dish.accepts(order) { return none }
+  Receipt {
+    base_price: dish.base_price,
+    sections: sections(dish, order),
+    total: total(dish, order),
+  }
+}
+
+// The form says "Total" just when its order can be placed, and the receipt has that very total.
+pub proof fn receipt_matches_form(dish: Dish, trial: Trial) {
+  require trial.is_honest(dish)
+
+  claim trial.is_complete() == (place(dish, trial.picks) is not none)
+  claim if place(dish, trial.picks) is some(receipt) { receipt.total == trial.quote.price }
+}
+
+fn sections(dish: Dish, order: Order) -> List<Section> {
   claim dish.base_price + result.sum(section => section.charge) == total(dish, order)
+
+  // Each group's charge follows from the prices that are listed under it.
+  claim result.size == dish.groups.size
+  claim every at, section in result {
+    section.items.map(item => item.price) == chosen_prices(dish.groups[at], order)
+      and section.charge == group_charge(dish.groups[at], order)
+  }
 
   dish.groups.map(group => Section {
     name: group.name,
@@ -22,6 +62,8 @@ pub fn receipt(dish: Dish, order: Order) -> List<Section> {
 }
 
 fn items(group: Group, order: Order) -> List<Item> {
+  claim result.map(item => item.price) == chosen_prices(group, order)
+
   chosen = group.options.filter(option => order.has(option.id))
   var found = chosen.map(option => Item { name: option.name, price: unit_price(option, order) })
   waived = match group.pricing {

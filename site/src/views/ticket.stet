@@ -1,24 +1,22 @@
 // The receipt for a trial order, which shows how each group's charge came about.
 import widgets/dialog
-import ../rules/dish { Dish }
 import ../rules/money { amount, reais }
-import ../rules/receipt { Section, receipt }
-import ../rules/search { Quote }
+import ../rules/receipt { Receipt, Section }
 import ../wording
 
-pub view Ticket(dish: Dish, quote: Quote, on.close) {
+pub view Ticket(name: Str, receipt: Receipt, on.close) {
   <dialog.Dialog class="ticket" aria-label="Receipt" on.close={on.close()}>
-    <h2>{dish.name}</h2>
+    <h2>{name}</h2>
     <p class="muted">"A trial order. Nothing is sent to the kitchen."</p>
-    if dish.base_price > 0 {
+    if receipt.base_price > 0 {
       <div class="part">
-        <p class="line charge"><span>"Base price"</span><span>{amount(dish.base_price)}</span></p>
+        <p class="line charge"><span>"Base price"</span><span>{amount(receipt.base_price)}</span></p>
       </div>
     }
-    for at, section in receipt(dish, quote.order) key at {
+    for at, section in receipt.sections key at {
       if not section.items.is_empty() { <Part section={section}/> }
     }
-    <p class="line total"><span>"Total"</span><span>{reais(quote.price)}</span></p>
+    <p class="line total"><span>"Total"</span><span>{reais(receipt.total)}</span></p>
     <button class="primary" on.click={on.close()}>"Close"</button>
   </dialog.Dialog>
 }

@@ -3,6 +3,7 @@ import icons { Icon }
 import ../rules/dish { Dish, Group }
 import ../rules/money { reais }
 import ../rules/order { Order }
+import ../rules/receipt { place }
 import ../rules/search { Answer }
 import ../rules/trial { Offer, Trial, after_click, is_too_tangled, offers }
 import ../sketch { sketch }
@@ -102,6 +103,7 @@ view Choice(dish: Dish, group: Group, trial: Trial, offer: Offer) {
 
 view Checkout(dish: Dish, trial: Trial) {
   var is_placed = false
+  live receipt = place(dish, trial.picks)
   live dropped = dish.options()
     .map(option => option.id)
     .filter(id => workspace.wanted.has(id) and not trial.picks.has(id))
@@ -132,12 +134,12 @@ view Checkout(dish: Dish, trial: Trial) {
           <Icon name={icons.wand_sparkles}/>"Finish cheaply"
         </button>
       }
-      <button class="primary" disabled={not trial.is_complete()} on.click={@is_placed = true}>
+      <button class="primary" disabled={@receipt is none} on.click={@is_placed = true}>
         "Place order"
       </button>
     </div>
   </footer>
-  if @is_placed and trial.is_complete() {
-    <Ticket dish={dish} quote={trial.quote} on.close={@is_placed = false}/>
+  if @is_placed and @receipt is some(receipt) {
+    <Ticket name={dish.name} receipt={receipt} on.close={@is_placed = false}/>
   }
 }
