@@ -29,6 +29,21 @@ pub fn random_dish(seed: u64) -> Dish {
   dish
 }
 
+// The same, but one that the page can load: only the first group's options set special prices.
+pub fn random_menu_dish(seed: u64) -> Dish {
+  var dish = random_dish(seed)
+  sizes = dish.groups[0].options.size
+  for edit group in dish.groups {
+    is_sized = group.id > 0
+    if is_sized { group.priced_by = 0 }
+    for edit option in group.options {
+      option.special_prices.retain(special => is_sized and special.partner < sizes)
+    }
+  }
+
+  dish
+}
+
 fn random_limits(edit rng: random.Rng) -> Limits {
   least = [0, 0, 1, 1, 2][rng.below(5)]
   Limits { least, most: max(least, 1 + rng.below(4)) }
@@ -75,6 +90,41 @@ pub fn all_orders(dish: Dish) -> List<(List<OptionId>, Int)> {
 // The least price among the orders that have all of `picks`.
 pub fn least_price(orders: [(List<OptionId>, Int)], picks: [OptionId]) -> Int? {
   orders.filter(order => picks.all(id => order.0.has(id))).map(order => order.1).min()
+}
+
+// What the form should charge for some picks, or none if they can't be completed.
+pub fn quote(orders: [(List<OptionId>, Int)], picks: [OptionId]) -> Int? {
+  if orders.first_where(order => order.0 == picks) is some(complete) { return complete.1 }
+  least_price(orders, picks)
+}
+
+// The picks after a click, in the order of the menu.
+pub fn click(dish: Dish, picks: [OptionId], id: OptionId) -> List<OptionId> {
+  if picks.has(id) { return picks.filter(other => other != id) }
+  group = dish.groups.first_where(group => group.options.any(option => option.id == id))
+    else panic("only an option on the menu can be clicked")
+
+  var maximums: List<Int> = [group.limits.most]
+  for clause in dish.clauses {
+    if clause.demand is :limit(limited, limits) and limited == group.id {
+      if clause.is_on and clause.subjects.any(subject => picks.has(subject)) {
+        maximums.push(limits.most)
+      }
+    }
+  }
+
+  replaced = if maximums.min() == 1 { group.options.map(option => option.id) } else { [] }
+  (picks.filter(other => not replaced.has(other)) + [id]).sorted()
+}
+
+// What's left of some picks after the rules have changed.
+pub fn keep(orders: [(List<OptionId>, Int)], wanted: [OptionId]) -> List<OptionId> {
+  var kept = List<OptionId>()
+  for id in wanted {
+    if least_price(orders, kept + [id]) is not none { kept.push(id) }
+  }
+
+  kept
 }
 
 fn is_allowed(dish: Dish, ids: [OptionId]) -> Bool {
