@@ -1,8 +1,8 @@
 // Explains why something can't be ordered. It lifts the dish's rules one at a time, and blames
 // those without which the order would be possible.
-import ./dish { Dish, GroupId, Limits }
+import ./dish { Dish, GroupId, Limits, is_among }
 import ./order { OptionId, Order, max_options }
-import ./search { Answer, Budget, cheapest_with }
+import ./search { Answer, Budget, can_complete, cheapest_with }
 
 // One rule of a dish. A clause is known by its position.
 pub type Cause = minimum(GroupId) | maximum(GroupId) | sold_out(OptionId) | clause(Size)
@@ -30,6 +30,8 @@ pub fn causes(dish: Dish, picks: Order) -> List<Cause>? {
 
 // When every order is free, a search can stop at the first that it finds.
 pub fn without_prices(take dish: Dish) -> Dish {
+  claim every order: Order { result.accepts(order) == (old dish).accepts(order) }
+
   for edit group in dish.groups {
     for edit option in group.options { (option.price, option.special_prices) = (0, []) }
   }
@@ -68,9 +70,23 @@ fn without_rule(take dish: Dish, rule: Cause) -> Dish {
 // Returns those of the other picks that stand in the way of `id`, without any that play no part.
 // There are none if `id` can't be ordered at all.
 pub fn rivals(dish: Dish, picks: Order, id: OptionId) -> List<OptionId> {
+  claim every rival in result { rival != id and picks.has(rival) }
+
+  // So "Not with Ham" is true, and so is "Nobody can order this" when there are none.
+  claim if is_among(picks, dish.options()) and not can_complete(dish, picks.plus(id)) {
+    not can_complete(dish, Order.of(result).plus(id))
+  }
+
   free = without_prices(dish)
   var budget = Budget(steps: steps_to_explain), rest = picks.plus(id), blamed = List<OptionId>()
-  for option in dish.options() {
+  options = dish.options()
+  for at, option in options {
+    invariant can_complete(dish, picks.plus(id)) or not can_complete(dish, rest)
+    invariant rest.is_within(picks.plus(id))
+    invariant every seen in options[..at] {
+      seen.id == id or not rest.has(seen.id) or blamed.has(seen.id)
+    }
+
     if option.id == id or not picks.has(option.id) { continue }
     if cheapest_with(free, (copy rest).minus(option.id), edit budget) is :impossible {
       rest = rest.minus(option.id)

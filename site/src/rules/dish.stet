@@ -64,6 +64,12 @@ pub spec fn Group.has(self, id: OptionId) -> Bool {
   any option in @options { option.id == id }
 }
 
+pub spec fn is_among(picks: Order, options: [Option]) -> Bool {
+  every id: OptionId {
+    not picks.has(id) or any option in options { option.id == id }
+  }
+}
+
 pub fn Group.count_in(self, order: Order) -> Size { @options.count(option => order.has(option.id)) }
 
 pub fn Dish.sells(self, id: OptionId) -> Bool {

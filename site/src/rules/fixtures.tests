@@ -165,9 +165,24 @@ pub const card: OptionId = 103
 // Candles need a style, so they're tangled unless the cake is plain. A card goes with anything.
 pub fn birthday_cake() -> Dish {
   var dish = cake()
-  extras: List<Option> = [Option { id: candles, name: "Candles" }, Option { id: card, name: "Card" }]
-  dish.groups.push(Group { id: 9, name: "Extras", limits: Limits { least: 0, most: 2 }, options: extras })
-  dish.groups.push(Group { id: 10, name: "Box", limits: Limits { least: 1, most: 1 }, options: numbered("Box", 104, 1, 0) })
+  extras: List<Option> = [
+    Option { id: candles, name: "Candles" },
+    Option { id: card, name: "Card" },
+  ]
+  dish.groups.push(Group {
+    id: 9,
+    name: "Extras",
+    limits: Limits { least: 0, most: 2 },
+    options: extras,
+  })
+
+  dish.groups.push(Group {
+    id: 10,
+    name: "Box",
+    limits: Limits { least: 1, most: 1 },
+    options: numbered("Box", 104, 1, 0),
+  })
+
   dish.clauses.push(Clause { subjects: [candles], demand: :one_of([rainbow, plain]) })
   dish
 }

@@ -2,7 +2,9 @@
 import ./dish { Dish, Option }
 import ./order { OptionId, Order }
 import ./pricing { total }
-import ./search { Answer, Budget, Quote, cheapest_with, full_budget, is_small, steps_needed }
+import ./search {
+  Answer, Budget, Quote, can_complete, cheapest_with, full_budget, is_small, steps_needed,
+}
 
 // An option, and the cheapest order that has it.
 pub data Standing { option: Option, answer: Answer }
@@ -68,6 +70,7 @@ pub fn Report.dead_options(self) -> List<Option> {
     any standing in @standings { standing.option == option and standing.answer is :impossible }
   }
 
+  claim every option in result { not option.is_sold_out }
   claim every standing in @standings {
     if standing.answer is :impossible { standing.option.is_sold_out or result.has(standing.option) }
   }
@@ -84,8 +87,28 @@ pub fn Report.is_settled(self) -> Bool {
   @start is not :unsettled and @standings.all(standing => standing.answer is not :unsettled)
 }
 
+// The findings list only options that nobody can order. Unless they warn that the dish is too
+// tangled, they list every one, so "No dead options" is true.
+pub proof fn findings_are_true(dish: Dish, option: Option) {
+  require dish.options().has(option)
+
+  spec found = report(dish)
+  spec is_dead = not option.is_sold_out and not can_complete(dish, Order.of([option.id]))
+  claim if found.dead_options().has(option) { is_dead }
+  claim if found.is_settled() and is_dead { found.dead_options().has(option) }
+  claim if found.is_settled() {
+    (found.start is :cheapest(_)) == can_complete(dish, Order.empty())
+  }
+}
+
 // The lower price that someone would advertise if they overlooked the clauses, if there is one.
 pub fn misleading_start(dish: Dish, honest_price: Int) -> Quote? {
+  claim if result is some(quote) {
+    Dish { ..dish, clauses: [] }.accepts(quote.order)
+      and quote.price == total(dish, quote.order)
+      and quote.price < honest_price
+  }
+
   var budget = Budget()
   quote = try cheapest_with(Dish { ..dish, clauses: [] }, Order.empty(), edit budget).quote()
   if quote.price < honest_price { quote } else { none }

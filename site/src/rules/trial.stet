@@ -1,5 +1,5 @@
 // The trial order: what it costs so far, and which options may be clicked next.
-import ./dish { Dish, Group, Option }
+import ./dish { Dish, Group, Option, is_among }
 import ./order { OptionId, Order }
 import ./pricing { total }
 import ./search {
@@ -59,12 +59,6 @@ fn outlook(dish: Dish, picks: Order, edit budget: Budget) -> Outlook {
 
 // A pick gets this many steps even after a tangled one above it has used up the budget.
 const spare_steps = 1024
-
-spec fn is_among(picks: Order, options: [Option]) -> Bool {
-  every id: OptionId {
-    not picks.has(id) or any option in options { option.id == id }
-  }
-}
 
 // Whether the pick at this place on the menu can't join some picks that were kept above it, or it
 // would take more than the spare steps to tell.

@@ -10,7 +10,9 @@ pub view Ticket(name: Str, receipt: Receipt, on.close) {
     <p class="muted">"A trial order. Nothing is sent to the kitchen."</p>
     if receipt.base_price > 0 {
       <div class="part">
-        <p class="line charge"><span>"Base price"</span><span>{amount(receipt.base_price)}</span></p>
+        <p class="line charge">
+          <span>"Base price"</span><span>{amount(receipt.base_price)}</span>
+        </p>
       </div>
     }
     for at, section in receipt.sections key at {
