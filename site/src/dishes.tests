@@ -1,7 +1,7 @@
 import json
 import test_tabs { BrowserTab, css, open_tab }
 import ./app
-import ./helpers { dead, enter, order, starting_price, sum }
+import ./helpers { dead, enter, open_with, order, starting_price, sum }
 import ./rules/fixtures
 import ./rules/menu { Menu }
 
@@ -77,4 +77,10 @@ test "a dish that's too tangled to check has no price and no form" {
   import_text(tab, json.encode(Menu { dishes: [fixtures.puzzle()] }))
   expect starting_price(tab) == "None" and tab.is_visible("Too tangled to check in full")
   expect not tab.is_visible("Place order")
+}
+
+// The search goes one call deeper for each option, and no proof says that the stack has room.
+test "the deepest search, at the highest prices, gives the right starting price" {
+  set_time_limit(120s)
+  expect starting_price(open_with(fixtures.banquet())) == "R$ 2.009.997,99"
 }

@@ -197,3 +197,15 @@ pub fn platter(count: Int, pricing: Pricing) -> Dish {
     ],
   }
 }
+
+// As many groups and options as a dish can have, all required and all at the highest price.
+pub fn banquet() -> Dish {
+  groups = List.filled_by(20, id => Group {
+    id,
+    name: "Course {id}",
+    limits: Limits { least: 10, most: 10 },
+    options: numbered("Item", id * 10, 10, 0).map(option => Option { ..option, price: 999_999 }),
+  })
+
+  Dish { name: "Banquet", base_price: 999_999, groups }
+}

@@ -18,6 +18,9 @@ spec fn steps_to_report(dish: Dish, options: [Option]) -> Int {
 }
 
 pub fn report(dish: Dish) -> Report {
+  claim terminates
+  claim never panics except ["deep recursion"]
+
   claim result.start.is_true_of(dish, Order.empty())
   claim result.standings.map(standing => standing.option) == dish.options()
   claim every standing in result.standings {

@@ -76,6 +76,7 @@ spec fn is_at_most(found: Quote?, price: Int) -> Bool {
 fn cheapest_below(take best: Quote?, dish: Dish, span: Span, edit budget: Budget) -> Quote?
     fails OutOfSteps {
   proved require span.sure.is_within(span.allowed) and is_on_menu(dish, span)
+  decreases open_count(dish, span)
   spec walk = unhurried(old best, dish, span)
   claim fails == (walk.steps > old budget.steps)
   claim budget.steps == max(old budget.steps - walk.steps, 0)
@@ -109,6 +110,7 @@ fn cheapest_below(take best: Quote?, dish: Dish, span: Span, edit budget: Budget
 
   if best is some(rival) and rival.price <= price_floor(dish, span) { return best }
   id = next_option(dish, span) else return best
+  proof deciding_closes_an_option(dish, span, id)
   best = cheapest_below(best, dish, span.having(id), edit budget)
   cheapest_below(best, dish, span.lacking(id), edit budget)
 }

@@ -77,6 +77,9 @@ spec fn is_crowded_out(dish: Dish, at: Int, kept: Order) -> Bool {
 // The trial that has what's wanted. If it can't have all of that, or that's too tangled to check,
 // it keeps what it can, from the top of the menu down. It's none if no order at all could be found.
 pub fn resume(dish: Dish, wanted: Order) -> Trial? {
+  claim terminates
+  claim never panics except ["deep recursion"]
+
   claim if result is some(trial) { trial.is_honest(dish) and trial.picks.is_within(wanted) }
   claim if dish.accepts(wanted) { result is some(trial) and trial.picks == wanted }
 
@@ -177,6 +180,9 @@ spec fn steps_to_offer(dish: Dish, group: Group, picks: Order, options: [Option]
 }
 
 pub fn offers(dish: Dish, group: Group, picks: Order) -> List<Offer> {
+  claim terminates
+  claim never panics except ["deep recursion"]
+
   claim result.map(offer => offer.option) == group.options
   claim every offer in result {
     offer.outlook.is_true_of(dish, after_click(dish, group, picks, offer.option.id))
