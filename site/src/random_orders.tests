@@ -118,3 +118,26 @@ test "the page agrees with the model, whatever is clicked or changed" with test_
     picks = model.keep(orders, picks)
   }
 }
+
+test "Price check gives each option the model's least price" with test_tabs {
+  set_time_limit(120s)
+  dish = model.random_menu_dish(u64(each(0..8)))
+  orders = model.all_orders(dish)
+  tab = open_with(dish)
+  tab.click("Price check")
+
+  prices = ids_of(dish).map(id => model.least_price(orders, [id]))
+  expect tab.texts(css(".amount")) == prices.filter_map(price => price.map(cents => reais(cents)))
+  texts = tab.texts(css(".order"))
+  for id, option in dish.options() {
+    if prices[id] is some(price) {
+      expect orders.any(
+        order => order.0.has(option.id)
+          and order.1 == price
+          and names(order.0).join(" + ") == texts[id]
+      )
+    } else {
+      expect texts[id] == if option.is_sold_out { "Sold out" } else { "Nobody can order this" }
+    }
+  }
+}

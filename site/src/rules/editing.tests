@@ -70,3 +70,20 @@ test "anything can be removed" {
     expect edited(dish, :remove_group(group.id)).group(group.id) is none
   }
 }
+
+// `edited` drops a change that would spoil the dish, which could hide a reference left behind.
+test "on any dish, a removal takes effect and leaves the other options where they were" (
+  seed: u64,
+) {
+  dish = model.random_menu_dish(seed)
+  ids = dish.options().map(option => option.id)
+  for id in ids {
+    left = edited(dish, :remove_option(id)).options().map(option => option.id)
+    expect left == ids.filter(other => other != id)
+  }
+
+  for group in dish.groups {
+    left = edited(dish, :remove_group(group.id)).options().map(option => option.id)
+    expect left == ids.filter(id => not group.options.any(option => option.id == id))
+  }
+}

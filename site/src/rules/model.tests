@@ -29,7 +29,7 @@ pub fn random_dish(seed: u64) -> Dish {
   dish
 }
 
-// The same, but one that the page can load: only the first group's options set special prices.
+// A random dish that the page can load, since only the first group's options set special prices.
 pub fn random_menu_dish(seed: u64) -> Dish {
   var dish = random_dish(seed)
   sizes = dish.groups[0].options.size
@@ -39,6 +39,25 @@ pub fn random_menu_dish(seed: u64) -> Dish {
     for edit option in group.options {
       option.special_prices.retain(special => is_sized and special.partner < sizes)
     }
+  }
+
+  dish
+}
+
+// A random dish with one of the odd things that an edit can leave behind.
+pub fn odd_dish(seed: u64) -> Dish {
+  var dish = random_dish(seed), rng = random.new(seed)
+  edit group = dish.groups[rng.below(3)]
+  match rng.below(6) {
+    0 => group.options.clear()
+    1 => group.limits = Limits { least: 0, most: 0 }
+    2 => (group.limits, group.pricing) = (Limits { least: 0, most: 200 }, :cheapest_free(3))
+    3 => for edit option in group.options { (option.price, option.special_prices) = (999_999, []) }
+    4 => dish.clauses.push(Clause { subjects: [rng.below(6)], demand: :one_of([]) })
+    else => dish.clauses.push(Clause {
+      subjects: [rng.below(6)],
+      demand: :limit(rng.below(3), Limits { least: 0, most: 0 }),
+    })
   }
 
   dish

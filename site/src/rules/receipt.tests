@@ -1,4 +1,5 @@
 import ./model
+import ./order { OptionId }
 
 test "the items that aren't waived add up to their group's charge" (seed: u64) {
   dish = model.random_dish(seed)
@@ -6,5 +7,15 @@ test "the items that aren't waived add up to their group's charge" (seed: u64) {
     paid = section.items.filter(item => not item.is_waived).sum(item => item.price)
     shares = if section.pricing is :average { max(section.items.size, 1) } else { 1 }
     expect section.charge == paid / shares
+  }
+}
+
+// Every proof rests on `accepts` and `total`, so this tries them on more than the cheapest orders.
+test "of all the ways to choose, just the model's orders can be placed, at its prices" (seed: u64) {
+  for dish in [model.random_dish(seed), model.odd_dish(seed)] {
+    var choices: List<List<OptionId>> = [[]]
+    for id in 0..9 { choices += choices.map(ids => ids + [id]) }
+    placed = choices.filter_map(ids => place(dish, Order.of(ids)).map(found => (ids, found.total)))
+    expect placed == model.all_orders(dish)
   }
 }
