@@ -32,35 +32,67 @@ The menu is saved in this browser, and can be exported and imported as JSON. Ctr
 
 An order *can be placed* if it keeps every group's limits and every clause that's switched on, and
 has only options that are on sale. That's `Dish.accepts`, in
-[dish.stet](site/src/rules/dish.stet). These are proved for every dish:
+[dish.stet](site/src/rules/dish.stet).
+
+### Proved, for every dish
 
 1. **The starting price belongs to an order that can be placed,** and no such order costs less. The
    same goes for each option's price under Price check. ([report.stet](site/src/rules/report.stet))
-2. **An option is called dead only if no order that can be placed has it.**
+2. **An option is called dead only if no order that can be placed has it.** Unless the dish is too
+   tangled to check, every dead option is found.
 3. **An option is offered only if the order can still be completed after a click on it,** and is
-   called a dead end only if it can't be. The order on the form can always be completed, even after
-   the rules change. ([trial.stet](site/src/rules/trial.stet))
-4. **The price never depends on the order of clicks.** The same options, chosen in any order, are
+   called a dead end only if it can't be. The click then gives the price that was offered. The picks
+   that are named as being in an option's way really do rule it out.
+   ([trial.stet](site/src/rules/trial.stet), [blame.stet](site/src/rules/blame.stet))
+4. **A click changes no other pick,** except to replace the old choice in a group with room for one.
+5. **The order that's worked out for the form can always be completed,** even after the rules change.
+   It loses an option that's still on the menu only if that can't go with the picks kept above it, or
+   is too tangled to check.
+6. **An order gets a receipt if it can be placed, and only then.** The receipt's total is the price
+   that was worked out for the form, and its charges and the base price add up to that.
+   ([receipt.stet](site/src/rules/receipt.stet))
+7. **The price never depends on the order of clicks.** The same options, chosen in any order, are
    the same value and have the same total. ([pricing.stet](site/src/rules/pricing.stet))
-5. **Two halves never cost more than the dearer one or less than the cheaper,** when they're priced
-   by the dearest or the average. No group charges more than its options would cost in full, and a
-   receipt's charges and the base price add up to its total.
+8. **Two halves cost the dearer one, or their average rounded down,** whichever the group says.
+   **With three free toppings, the three cheapest are free and the rest cost in full,** and likewise
+   for any other number. No group charges more than its options would cost in full.
 
 The search doesn't try every order. It rules out whole ranges of them, and it's proved never to skip
 a cheaper one. It does have a budget of steps, since clauses can be made into a puzzle that would
-take years. If that runs out, the page says "too tangled to check", and gives no price and enables no
-option that it hasn't settled. That ordinary menus fit the budget is only tested, on the samples,
-random small dishes and a pizzeria with 105 options.
+take years. If that runs out, the answer is "too tangled to check". It's proved when that may be:
 
-These are also only tested:
+- Never, for a dish with up to nine options.
+- For the findings, only once 20,000 steps have gone on the starting price and then on the options,
+  from the top down. Each group on the form has 20,000 of its own. So a tangled option can leave
+  those below it unsettled too.
+- For the form's order, only if it needs more than 20,000 steps. When it's rebuilt a pick at a time,
+  each pick gets at least 1,024.
 
-- That `accepts` and the prices mean what this page says, including which options are the free ones.
-  They're compared with a separate, slow model on random dishes.
-- The explanations: which rules are blamed for a dead option, why an option is disabled, and the
-  lower price that the clauses rule out.
-- Editing, undo, saving, files, and reading and writing amounts. That a dish refers only to its own
-  options is checked on every change and every load.
-- All that's drawn. The page's tests compare its figures and lists with answers worked out by hand.
+Working out the findings, the form's order and its offers is proved to end, and not to panic unless
+the stack runs out.
+
+### Where the proofs stop
+
+The proofs are about the functions in site/src/rules/, and none is about what's drawn. These are only
+tested:
+
+- **That the page shows what those functions return,** which includes that the form shows that
+  order, and that Place order is enabled for just a complete one. A test clicks through 40 random
+  dishes while their rules change, and compares the findings, ticks, disabled options, prices and
+  receipt with a separate, slow model. Price check is compared on 8. Other tests have answers worked
+  out by hand.
+- That the page gives an unsettled option no price, doesn't enable it or call it dead, and warns of it.
+- That ordinary menus fit the budget. The proofs count the steps of the search as it's written, and
+  don't say that it's quick. It's tested on the samples and a pizzeria with 105 options. The deepest
+  search, of 200 options, is tested to fit the stack.
+- That `accepts` and an order's total mean what this page says. They're compared with the model on
+  every way of choosing from random dishes.
+- The other explanations: which rules are blamed for a dead option, that no more picks are named than
+  need be, what's still to choose, and a clause's preview. So are the receipt's names, and which of its
+  items are struck out.
+- Editing, undo, saving, files, and reading and writing amounts.
+
+That a dish refers only to its own options is checked at run time, on every change and every load.
 
 ## Where the brief was silent
 
@@ -73,14 +105,16 @@ These are also only tested:
 - A sold-out option isn't called dead, but one that depends on it is.
 - Removing an option never allows a new order. A clause that needed it stays, and shows what it kills.
 - If a change to the rules spoils the trial order, that keeps what it can from the top down, and
-  names the options still on the menu that it lost.
+  names the options still on the menu that it lost. So does an untick that leaves the order too
+  tangled to check.
 - A dish has up to 20 groups and 200 options, and a price is at most R$ 9.999,99.
 - The picture of the dish is a guess from the names of its groups and options.
 
 ## The code
 
 site/src/rules/ has the rules and their proofs, with no page in them. site/src/workspace.stet has the
-state, and site/src/views/ draws it.
+state, and site/src/views/ draws it. [search_steps.stet](site/src/rules/search_steps.stet) follows the
+search in order to count its steps, so a change to `cheapest_below` has to be made there too.
 
 It uses Stet's look, icons, tabs, menus, dialogs, toasts, tooltips, shortcuts, MultiSelect, undo,
 sortable and data_table. The rows of options are a sortable list and not a data_table, because they're
