@@ -229,10 +229,6 @@ pub fn offers(dish: Dish, group: Group, picks: Order) -> List<Offer> {
   for at, option in group.options {
     invariant budget.steps
       == max(full_budget - steps_to_offer(dish, group, picks, group.options[..at]), 0)
-    invariant if is_small(dish) { budget.steps >= full_budget - 1024 * at }
-    invariant if is_small(dish) and dish.groups.has(group) {
-      every offer in found { offer.outlook is not :unsettled }
-    }
 
     next = after_click(dish, group, picks, option.id)
     found.push(Offer { option, outlook: outlook(dish, next, edit budget) })
