@@ -1,10 +1,12 @@
-// A dish whose starting price is settled while one of its options isn't. The page mustn't take that
-// option for a live one, or for a dead one.
+// When the page gives up on an option, and when it mustn't. It may not take an unsettled option for
+// a live one, or for a dead one.
 import test_tabs { css }
 import ./app
 import ./helpers { dead, disabled, note, open_with, order, picked, starting_price, sum }
 import ./rules/dish { Clause }
+import ./rules/editing { edited }
 import ./rules/fixtures { birthday_cake, cake, plain }
+import ./samples
 
 with test_tabs
 
@@ -52,4 +54,21 @@ test "Price check gives a tangled option no price, and doesn't call it dead" {
   expect tab.texts(css(".order")) == ["Plain", "Too tangled to check"]
   expect tab.texts(css(".amount")) == ["R$ 35,00"]
   expect tab.is_visible("Try Plain") and not tab.is_visible("Try Rainbow")
+}
+
+test "free choices that no clause mentions don't make the sample pizza too tangled" {
+  set_time_limit(120s)
+  var dish = samples.pizza()
+  for (name, count) in [("Dough", 4), ("Sauce", 4), ("Bake", 3), ("Drink", 5), ("Cut", 3)] {
+    id = dish.groups.size
+    dish = edited(edited(dish, :add_group(name)), :group(id, :least(1)))
+    for n in 0..count { dish = edited(dish, :add_option(id, "{name} {n}", 0)) }
+  }
+
+  tab = open_with(dish)
+  expect tab.texts(css(".findings h2")) == ["1 option that nobody can order"]
+  expect dead(tab) == ["Chocolate crust"] and tab.count(css(".causes li")) == 4
+  expect disabled(tab) == ["Chocolate crust"] and starting_price(tab) == "R$ 29,90"
+  order(tab, ["Bacon"])
+  expect sum(tab) == "From R$ 29,90"
 }
