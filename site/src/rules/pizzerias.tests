@@ -1,0 +1,129 @@
+// Random dishes of the size and shape that a real pizzeria has. They're far too large for the slow
+// model, but they aren't puzzles, so the page should settle them.
+import random
+import ./blame { causes }
+import ./dish { Clause, Demand, Dish, Group, Limits, Option, SpecialPrice }
+import ./order { OptionId, Order }
+import ./report { report }
+import ./trial { offers }
+
+test "a pizzeria's findings are all settled, and its dead options are explained" {
+  set_time_limit(120s)
+  dish = random_pizzeria(u64(each(0..100)))
+  found = report(dish)
+  expect found.is_settled()
+
+  dead = found.dead_options()
+  for option in dead[..min(dead.size, 3)] { expect causes(dish, Order.of([option.id])) is not none }
+}
+
+test "every option on a pizzeria's form is settled, as an order fills up" {
+  set_time_limit(120s)
+  seed = u64(each(100..130))
+  dish = random_pizzeria(seed)
+  var picks = Order.empty(), rng = random.new(seed)
+  for _ in 0..5 {
+    all = dish.groups.flat_map(group => offers(dish, group, picks))
+    expect all.count(offer => offer.outlook is :unsettled) == 0
+    if all[rng.below(all.size)].outlook is :open(next) { picks = next.picks }
+  }
+}
+
+const one = Limits { least: 1, most: 1 }
+
+fn random_pizzeria(seed: u64) -> Dish {
+  var rng = random.new(seed), dish = Dish { name: "Pizzeria" }
+  sizes = Group { id: 0, name: "Size", limits: one }
+  add(edit dish, sizes, prices(3 + rng.below(2), 0, 1, edit rng), edit rng)
+
+  flavours = Group {
+    id: 1,
+    name: "Flavour",
+    limits: Limits { least: 1, most: 2 + rng.below(3) },
+    pricing: if rng.below(2) == 0 { :dearest } else { :average },
+  }
+
+  add(edit dish, flavours, prices(8 + rng.below(53), 30, 30, edit rng), edit rng)
+  price_by_size(edit dish, 1, edit rng)
+
+  toppings = Group {
+    id: 2,
+    name: "Topping",
+    limits: Limits { least: max(rng.below(8) - 4, 0), most: 5 + rng.below(5) },
+    pricing: :cheapest_free(rng.below(4)),
+  }
+
+  add(edit dish, toppings, prices(5 + rng.below(20), 2, 6, edit rng), edit rng)
+
+  for name in ["Crust", "Dough", "Sauce", "Bake", "Cut", "Drink"][..2 + rng.below(5)] {
+    limits = Limits { least: min(rng.below(4), 1), most: 1 }
+    group = Group { id: dish.groups.size, name, limits }
+    add(edit dish, group, prices(2 + rng.below(7), 0, 1 + rng.below(10), edit rng), edit rng)
+  }
+
+  if rng.below(2) == 0 { price_by_size(edit dish, 3, edit rng) }
+  dish.clauses.push(Clause { subjects: [0], demand: :limit(1, one) })
+  for _ in 0..rng.below(13) { dish.clauses.push(random_clause(dish, edit rng)) }
+  dish
+}
+
+// Whole reais, so that many are tied.
+fn prices(count: Int, lowest: Int, spread: Int, edit rng: random.Rng) -> List<Int> {
+  var found = List<Int>()
+  for _ in 0..count { found.push(100 * (lowest + rng.below(spread))) }
+  found
+}
+
+fn add(edit dish: Dish, take group: Group, cents: [Int], edit rng: random.Rng) {
+  first_id = dish.options().size
+  for n, price in cents {
+    is_sold_out = rng.below(25) == 0
+    group.options.push(Option { id: first_id + n, name: "{group.name} {n}", price, is_sold_out })
+  }
+
+  dish.groups.push(group)
+}
+
+// The usual price is that of any one size, or is left at nothing.
+fn price_by_size(edit dish: Dish, at: Int, edit rng: random.Rng) {
+  sizes = dish.groups[0].options.size
+  usual = rng.below(sizes + 1)
+  dish.groups[at].priced_by = 0
+  for edit option in dish.groups[at].options {
+    smallest = copy option.price
+    option.price = 0
+    for size in 0..sizes {
+      price = smallest + smallest * size / 4
+      if size == usual {
+        option.price = price
+      } else {
+        option.special_prices.push(SpecialPrice { partner: size, price })
+      }
+    }
+  }
+}
+
+// Within one group, it keeps two kinds apart, as with sweet and savoury halves.
+fn random_clause(dish: Dish, edit rng: random.Rng) -> Clause {
+  (from, to) = (dish.groups[rng.below(dish.groups.size)], dish.groups[rng.below(dish.groups.size)])
+  subjects = some_of(from, edit rng)
+  if from.id == to.id {
+    rest = from.options.map(option => option.id).filter(id => not subjects.has(id))
+    return Clause { subjects, demand: :none_of(rest) }
+  }
+
+  most = 1 + rng.below(to.limits.most)
+  demand: Demand = match rng.below(5) {
+    0 | 1 => :one_of(some_of(to, edit rng))
+    2 | 3 => :none_of(some_of(to, edit rng))
+    else => :limit(to.id, Limits { least: rng.below(min(most, 4) + 1), most })
+  }
+
+  Clause { subjects, demand }
+}
+
+fn some_of(group: Group, edit rng: random.Rng) -> List<OptionId> {
+  var ids = group.options.map(option => option.id)
+  rng.shuffle(edit ids)
+  ids[..1 + rng.below(ids.size - 1)].sorted()
+}
