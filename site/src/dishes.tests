@@ -82,5 +82,6 @@ test "a dish that's too tangled to check has no price and no form" {
 // The search goes one call deeper for each option, and no proof says that the stack has room.
 test "the deepest search, at the highest prices, gives the right starting price" {
   set_time_limit(120s)
-  expect starting_price(open_with(fixtures.banquet())) == "R$ 2.009.997,99"
+  dish = each(fixtures.banquet(), fixtures.chained_banquet())
+  expect starting_price(open_with(dish)) == "R$ 2.009.997,99"
 }

@@ -1,19 +1,59 @@
-// Which option the search should decide next. A poor choice here makes the search slow, but can't
-// make it wrong.
+// Where the search should look next. A poor choice here makes the search slow, but can't make it
+// wrong.
 import ./dish { Dish, Group }
-import ./order { OptionId, max_options }
-import ./price_floor { lowest_price }
+import ./money { Cents }
+import ./order { OptionId, Order, max_options }
+import ./price_floor { group_floor, lowest_price, sure_prices }
 import ./pricing { group_charge }
 import ./span { Span }
 
-// Something that's still to be settled, by adding `missing` of the candidates.
-type Question { missing: Int, candidates: List<OptionId> }
+// Fills each group as cheaply as it can, with no thought for the others. Often that's the answer.
+// Where it isn't, what's wrong with it shows which option is worth deciding.
+pub fn cheap_guess(dish: Dish, span: Span) -> Order {
+  claim if span.sure.is_within(span.allowed) { span.covers(result) }
+
+  var guess = copy span.sure
+  for id in dish.groups.flat_map(group => worth_adding(dish, group, span)) {
+    if span.is_open(id) { guess = guess.plus(id) }
+  }
+
+  guess
+}
+
+// The options that would bring the group up to its minimum, or bring its average down.
+fn worth_adding(dish: Dish, group: Group, span: Span) -> List<OptionId> {
+  (least, most) = dish.limits_given(group, span.sure)
+  sure = sure_prices(group, span)
+  if sure.size >= least and group.pricing is not :average { return [] }
+
+  var sum: Int = sure.sum(), added = List<OptionId>()
+  for (price, id) in open_by_price(group, span) {
+    count = sure.size + added.size
+    lowers_average = group.pricing is :average and count < most and price * count < sum
+    if count >= least and not lowers_average { break }
+    sum += price
+    added.push(id)
+  }
+
+  added
+}
+
+// The group's open options with their lowest prices, from the cheapest up.
+fn open_by_price(group: Group, span: Span) -> List<(Cents, OptionId)> {
+  var priced = List<(Cents, OptionId)>()
+  for option in group.options {
+    if span.is_open(option.id) { priced.push((lowest_price(option, span), option.id)) }
+  }
+
+  priced.sort_by(entry => entry.0)
+  priced
+}
 
 // Returns an open option, or none if the span is down to one order.
-pub fn next_option(dish: Dish, span: Span) -> OptionId? {
+pub fn next_option(dish: Dish, span: Span, guess: Order) -> OptionId? {
   claim if result is some(id) { span.is_open(id) } else { span.allowed.is_within(span.sure) }
 
-  if suggestion(dish, span) is some(id) and span.is_open(id) { return id }
+  if suggestion(dish, span, guess) is some(id) and span.is_open(id) { return id }
   for id in 0..max_options {
     if span.is_open(id) { return id }
   }
@@ -21,74 +61,29 @@ pub fn next_option(dish: Dish, span: Span) -> OptionId? {
   none
 }
 
-// The question with the fewest answers goes first, since it's the quickest to show a dead end.
-fn suggestion(dish: Dish, span: Span) -> OptionId? {
-  var questions = unmet_needs(dish, span)
-  for group in dish.groups {
-    questions.extend(open_partners(group, span))
-    if worth_adding(dish, group, span) is some(question) { questions.push(question) }
-  }
-
-  questions.retain(question => not question.candidates.is_empty())
-  narrowest = try questions.min_by(question => (question.missing, question.candidates.size))
-  narrowest.candidates.first()
+// The doubt with the fewest open options goes first, since it's the quickest to settle.
+fn suggestion(dish: Dish, span: Span, guess: Order) -> OptionId? {
+  open = doubts(dish, span, guess).map(ids => ids.filter(id => span.is_open(id)))
+  narrowest = try open.filter(ids => not ids.is_empty()).min_by(ids => ids.size)
+  narrowest.first_where(id => guess.has(id)) else narrowest[0]
 }
 
-// The clauses that still need one of their options.
-fn unmet_needs(dish: Dish, span: Span) -> List<Question> {
-  var questions = List<Question>()
+// The options that have a part in each clause that the guess breaks, and in each charge that's
+// above its floor. Nothing else is worth deciding, since the search would only meet the same
+// trouble again with every dough and every drink.
+fn doubts(dish: Dish, span: Span, guess: Order) -> List<List<OptionId>> {
+  var found = List<List<OptionId>>()
   for clause in dish.clauses {
-    if clause.demand is :one_of(ids)
-        and clause.applies_to(span.sure)
-        and not span.sure.has_any(ids) {
-      questions.push(Question { missing: 1, candidates: ids.filter(id => span.is_open(id)) })
-    }
+    if not clause.applies_to(guess) or clause.demand.is_met(dish.groups, guess) { continue }
+    if not clause.applies_to(span.sure) { found.push(clause.subjects) }
+    if clause.demand is :one_of(ids) | :none_of(ids) { found.push(ids) }
   }
 
-  questions
-}
-
-// The partners that could still change the price of an option that's chosen.
-fn open_partners(group: Group, span: Span) -> List<Question> {
-  var questions = List<Question>()
-  for option in group.options {
-    if not span.sure.has(option.id) { continue }
-    partners = option.special_prices.map(special => special.partner)
-    if not span.sure.has_any(partners) {
-      questions.push(Question { missing: 1, candidates: partners.filter(id => span.is_open(id)) })
-    }
+  for group in dish.groups {
+    if group_charge(group, guess) <= group_floor(dish, group, span) { continue }
+    found.push(dish.partners(group).map(partner => partner.id))
+    found.push(open_by_price(group, span).map(entry => entry.1))
   }
 
-  questions
-}
-
-// The options that would bring the group up to its minimum, or bring its average down.
-fn worth_adding(dish: Dish, group: Group, span: Span) -> Question? {
-  (least, most) = dish.limits_given(group, span.sure)
-  count = group.count_in(span.sure)
-  if count < least {
-    return Question {
-      missing: least - count,
-      candidates: open_options_below(Int.max_value(), group, span),
-    }
-  }
-
-  if group.pricing is not :average or count >= most { return none }
-  Question {
-    missing: 1,
-    candidates: open_options_below(group_charge(group, span.sure), group, span),
-  }
-}
-
-// The cheapest come first, so that the first order to be found is usually the best.
-fn open_options_below(ceiling: Int, group: Group, span: Span) -> List<OptionId> {
-  var priced = List<(Int, OptionId)>()
-  for option in group.options {
-    if not span.is_open(option.id) { continue }
-    price = lowest_price(option, span)
-    if price < ceiling { priced.push((price, option.id)) }
-  }
-
-  priced.sort_by(entry => entry.0)
-  priced.map(entry => entry.1)
+  found
 }

@@ -209,3 +209,16 @@ pub fn banquet() -> Dish {
 
   Dish { name: "Banquet", base_price: 999_999, groups }
 }
+
+// Each item is only needed because the one before it is, so a search has to decide all 200 in turn.
+pub fn chained_banquet() -> Dish {
+  items = banquet().options()
+  Dish {
+    ..banquet(),
+    groups: [
+      Group { id: 0, name: "Starter", limits: Limits { least: 1, most: 1 }, options: items[..1] },
+      Group { id: 1, name: "Rest", limits: Limits { least: 0, most: 199 }, options: items[1..] },
+    ],
+    clauses: List.filled_by(199, id => Clause { subjects: [id], demand: :one_of([id + 1]) }),
+  }
+}

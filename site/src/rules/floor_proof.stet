@@ -19,7 +19,8 @@ proof fn group_is_above_floor(dish: Dish, group: Group, span: Span, order: Order
 
   claim group_floor(dish, group, span) <= group_charge(group, order)
 
-  (least, most) = dish.limits_given(group, span.sure)
+  (least, limit) = dish.limits_given(group, span.sure)
+  most = min(limit, group.count_in(span.allowed))
   added = cheapest_open_price(group, span)
   sure = sure_prices(group, span)
   supposed = topped_up(sure, least, added)

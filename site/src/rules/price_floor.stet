@@ -41,7 +41,7 @@ pub fn lowest_price(option: Option, span: Span) -> Cents {
   lowest
 }
 
-fn sure_prices(group: Group, span: Span) -> List<Cents> {
+pub fn sure_prices(group: Group, span: Span) -> List<Cents> {
   group.options.filter(option => span.sure.has(option.id)).map(option => lowest_price(option, span))
 }
 
@@ -55,8 +55,9 @@ fn cheapest_open_price(group: Group, span: Span) -> Cents {
 }
 
 // It supposes that any option that's still to be added costs as little as the cheapest open one.
-fn group_floor(dish: Dish, group: Group, span: Span) -> Int {
-  (least, most) = dish.limits_given(group, span.sure)
+pub fn group_floor(dish: Dish, group: Group, span: Span) -> Int {
+  (least, limit) = dish.limits_given(group, span.sure)
+  most = min(limit, group.count_in(span.allowed))
   added = cheapest_open_price(group, span)
   prices = topped_up(sure_prices(group, span), least, added)
   at_minimum = charge(group.pricing, prices)

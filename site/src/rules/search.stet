@@ -1,6 +1,6 @@
 // Finds the cheapest order that has some given options, or shows that there's none. Every figure
 // and every disabled option on the page comes from `cheapest_with`.
-import ./branching { next_option }
+import ./branching { cheap_guess, next_option }
 import ./dish { Dish }
 import ./order { OptionId, Order, max_options }
 import ./price_floor { price_floor }
@@ -71,19 +71,20 @@ spec fn is_at_most(found: Quote?, price: Int) -> Bool {
   found is some(quote) and quote.price <= price
 }
 
-// Returns the cheapest order in the span that beats `best`, or else `best`. It splits the span into
-// the orders that have one option and those that don't, and looks in each.
-fn cheapest_below(take best: Quote?, dish: Dish, span: Span, edit budget: Budget) -> Quote?
+// Returns the cheapest order in the span that beats `best`, or else `best`. Unless a guess settles
+// that, it splits the span into the orders that have one option and those that don't, and looks in
+// each.
+fn cheapest_below(take best: Quote?, dish: Dish, wide: Span, edit budget: Budget) -> Quote?
     fails OutOfSteps {
-  proved require span.sure.is_within(span.allowed) and is_on_menu(dish, span)
-  decreases open_count(dish, span)
-  spec walk = unhurried(old best, dish, span)
+  proved require wide.sure.is_within(wide.allowed) and is_on_menu(dish, wide)
+  decreases open_count(dish, wide)
+  spec walk = unhurried(old best, dish, wide)
   claim fails == (walk.steps > old budget.steps)
   claim budget.steps == max(old budget.steps - walk.steps, 0)
   claim if succeeds { result == walk.best }
   claim if succeeds and result != old best {
     result is some(quote)
-      and span.covers(quote.order)
+      and wide.covers(quote.order)
       and dish.is_satisfied_by(quote.order)
       and quote.price == total(dish, quote.order)
   }
@@ -91,7 +92,7 @@ fn cheapest_below(take best: Quote?, dish: Dish, span: Span, edit budget: Budget
   claim if succeeds and old best is some(rival) { is_at_most(result, rival.price) }
   claim if succeeds {
     every order: Order {
-      if span.covers(order) and dish.is_satisfied_by(order) {
+      if wide.covers(order) and dish.is_satisfied_by(order) {
         is_at_most(result, total(dish, order))
       }
     }
@@ -100,16 +101,18 @@ fn cheapest_below(take best: Quote?, dish: Dish, span: Span, edit budget: Budget
   if budget.steps == 0 { fail OutOfSteps {} }
   budget.steps -= 1
 
+  span = wide.narrowed(dish)
   if span.is_hopeless(dish) { return best }
-  if dish.is_satisfied_by(span.sure) {
-    price = total(dish, span.sure)
+  guess = cheap_guess(dish, span)
+  if dish.is_satisfied_by(guess) {
+    price = total(dish, guess)
     if best is none or (best is some(rival) and price < rival.price) {
-      best = Quote { order: span.sure, price }
+      best = Quote { order: guess, price }
     }
   }
 
   if best is some(rival) and rival.price <= price_floor(dish, span) { return best }
-  id = next_option(dish, span) else return best
+  id = next_option(dish, span, guess) else return best
   proof deciding_closes_an_option(dish, span, id)
   best = cheapest_below(best, dish, span.having(id), edit budget)
   cheapest_below(best, dish, span.lacking(id), edit budget)

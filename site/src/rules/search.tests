@@ -1,5 +1,5 @@
 import ./dish { Clause, Group, Limits, Option, Pricing }
-import ./fixtures { cheese, ham, large, pizza, shrimp, small, stuffed }
+import ./fixtures { cheese, large, pizza, shrimp, small, stuffed }
 import ./model
 import ./order { OptionId }
 
@@ -27,7 +27,7 @@ test "a dish with nothing to choose costs its base price" {
 
 test "a search that runs out of steps doesn't guess" {
   var budget = Budget(steps: 2)
-  expect cheapest_with(pizza(), Order.of([ham]), edit budget) is :unsettled
+  expect cheapest_with(pizza(), Order.of([stuffed]), edit budget) is :unsettled
 }
 
 test "the search agrees with trying every order" (seed: u64) {
@@ -63,4 +63,10 @@ test "a puzzle is given up on" { expect answer(fixtures.puzzle(), []) is :unsett
 test "a high minimum is settled well within one budget" {
   dish = fixtures.platter(each(4, 10), each(Pricing.each, :dearest, :average, :cheapest_free(3)))
   expect steps_for_every_option(dish) < Budget().steps / 2
+}
+
+test "two limits with no count in common are a dead end, however large the group" {
+  var dish = fixtures.platter(10, :each)
+  dish.clauses.push(Clause { subjects: [0], demand: :limit(0, Limits { least: 0, most: 8 }) })
+  expect answer(dish, [0]) is :impossible
 }

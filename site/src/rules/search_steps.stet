@@ -13,18 +13,20 @@ pub spec fn steps_needed(dish: Dish, picks: Order) -> Int {
 spec data Walk { best: Quote?, steps: Int }
 
 // The walk that `cheapest_below` would take if it had no budget.
-spec fn unhurried(best: Quote?, dish: Dish, span: Span) -> Walk {
-  require is_on_menu(dish, span)
-  decreases open_count(dish, span)
-  claim 1 <= result.steps < pow2(open_count(dish, span) + 1)
+spec fn unhurried(best: Quote?, dish: Dish, wide: Span) -> Walk {
+  require is_on_menu(dish, wide)
+  decreases open_count(dish, wide)
+  claim 1 <= result.steps < pow2(open_count(dish, wide) + 1)
 
+  span = wide.narrowed(dish)
   if span.is_hopeless(dish) { return Walk { best, steps: 1 } }
-  price = total(dish, span.sure)
-  is_better = dish.is_satisfied_by(span.sure) and not is_at_most(best, price)
-  so_far: Quote? = if is_better { Quote { order: span.sure, price } } else { best }
+  guess = cheap_guess(dish, span)
+  price = total(dish, guess)
+  is_better = dish.is_satisfied_by(guess) and not is_at_most(best, price)
+  so_far: Quote? = if is_better { Quote { order: guess, price } } else { best }
   if is_at_most(so_far, price_floor(dish, span)) { return Walk { best: so_far, steps: 1 } }
 
-  id = next_option(dish, span) else return Walk { best: so_far, steps: 1 }
+  id = next_option(dish, span, guess) else return Walk { best: so_far, steps: 1 }
   proof deciding_closes_an_option(dish, span, id)
   having = unhurried(so_far, dish, span.having(id))
   lacking = unhurried(having.best, dish, span.lacking(id))

@@ -16,6 +16,76 @@ pub fn Span.having(self, id: OptionId) -> Span { Span { ..self, sure: @sure.plus
 
 pub fn Span.lacking(self, id: OptionId) -> Span { Span { ..self, allowed: @allowed.minus(id) } }
 
+// Whether this span is part of `wide`, and lacks only orders that break a rule.
+pub spec fn Span.narrows(self, wide: Span, dish: Dish) -> Bool {
+  @sure == wide.sure
+    and @allowed.is_within(wide.allowed)
+    and (not wide.sure.is_within(wide.allowed) or @sure.is_within(@allowed))
+    and every order: Order {
+      not (wide.covers(order) and dish.is_satisfied_by(order)) or @covers(order)
+    }
+}
+
+// The same span without the open options that are plainly ruled out: those in a full group, those
+// that a sure option never comes with, and those whose own clause can't be kept.
+pub fn Span.narrowed(self, dish: Dish) -> Span {
+  claim result.narrows(self, dish)
+
+  var span = copy self
+  for group in dish.groups {
+    invariant span.narrows(self, dish)
+
+    span = span.closing_if_full(group, group.limits)
+  }
+
+  for clause in dish.clauses {
+    invariant span.narrows(self, dish)
+
+    if not clause.applies_to(@sure) { continue }
+    match clause.demand {
+      :one_of(_) => {}
+      :none_of(ids) => span = span.closing(ids)
+      :limit(id, limits) => if dish.group(id) is some(group) {
+        span = span.closing_if_full(group, limits)
+      }
+    }
+  }
+
+  for clause in dish.clauses {
+    invariant span.narrows(self, dish)
+
+    if clause.is_on and span.must_fail(clause.demand, dish.groups) {
+      span = span.closing(clause.subjects)
+    }
+  }
+
+  span
+}
+
+fn Span.closing_if_full(take self, group: Group, limits: Limits) -> Span {
+  claim every order: Order {
+    if (old self).covers(order) and limits.allow(group.count_in(order)) { result.covers(order) }
+  }
+
+  if group.count_in(@sure) < limits.most { return self }
+  @closing(group.options.map(option => option.id))
+}
+
+// Takes out those of `ids` that are open.
+fn Span.closing(take self, ids: [OptionId]) -> Span {
+  claim result.sure == old @sure
+  claim every id: OptionId {
+    result.allowed.has(id)
+      == ((old self).allowed.has(id) and ((old self).sure.has(id) or not ids.has(id)))
+  }
+
+  for id in ids {
+    if @is_open(id) { @allowed = @allowed.minus(id) }
+  }
+
+  self
+}
+
 // Whether some rule is broken by every order in the span. It may miss that, but is never wrong.
 pub fn Span.is_hopeless(self, dish: Dish) -> Bool {
   claim if result {
@@ -24,8 +94,17 @@ pub fn Span.is_hopeless(self, dish: Dish) -> Bool {
 
   dish.groups.any(group => @must_exceed(group, group.limits))
     or dish.clauses.any(
-      clause => clause.applies_to(@sure) and @must_fail(clause.demand, dish.groups)
+      clause => clause.applies_to(@sure)
+        and (@must_fail(clause.demand, dish.groups) or @crosses_a_limit(clause.demand, dish))
     )
+}
+
+// Limits that could each be kept may still have no count in common.
+fn Span.crosses_a_limit(self, demand: Demand, dish: Dish) -> Bool {
+  :limit(id, _) = demand else return false
+  group = dish.group(id) else return false
+  (least, most) = dish.limits_given(group, @sure)
+  least > most
 }
 
 fn Span.must_exceed(self, group: Group, limits: Limits) -> Bool {

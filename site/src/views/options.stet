@@ -10,7 +10,7 @@ import ../workspace
 import ./fields { NameField, PriceField, price_advice }
 
 pub view Options(dish: Dish, group: Group, dead: List<OptionId>) {
-  live partners = if group.priced_by is some(id) { dish.group(id)?.options else [] } else { [] }
+  live partners = dish.partners(group)
 
   if not group.options.is_empty() {
     <div class="options">
