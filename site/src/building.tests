@@ -28,6 +28,20 @@ test "prices, limits and free options all move the starting price" {
   expect starting_price(tab) == "R$ 30,40"
 }
 
+test "a price left blank counts as the usual one when the dearer half sets a crust's price" {
+  tab = open_tab("/")
+  tab.type("Prices in Stuffed crust vary by", "Flavours")
+  enter(tab, "Price of Catupiry crust with Muçarela", "5")
+  expect tab.attribute("Price of Catupiry crust with Camarão", "placeholder") == "9,00"
+
+  order(tab, ["Grande", "Muçarela", "Catupiry crust"])
+  expect sum(tab) == "Total R$ 49,90"
+  order(tab, ["Camarão"])
+  expect sum(tab) == "Total R$ 88,90"
+  enter(tab, "Price of Catupiry crust with Camarão", "9")
+  expect sum(tab) == "Total R$ 88,90"
+}
+
 test "prices that stop varying by size go back to the usual ones" {
   tab = open_tab("/")
   order(tab, ["Grande", "Calabresa"])
