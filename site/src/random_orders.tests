@@ -83,7 +83,7 @@ fn fill_in(tab: BrowserTab, button: Str, orders: Orders, picks: [OptionId]) -> L
 test "the page agrees with the model, whatever is clicked or changed" with test_tabs {
   set_time_limit(120s)
   seed = u64(each(0..40))
-  var dish = model.random_menu_dish(seed), picks = List<OptionId>(), rng = random.new(seed + 1000)
+  var dish = model.random_dish(seed), picks = List<OptionId>(), rng = random.new(seed + 1000)
   var orders = model.all_orders(dish)
   tab = open_with(dish)
 
@@ -121,7 +121,7 @@ test "the page agrees with the model, whatever is clicked or changed" with test_
 
 test "Price check gives each option the model's least price" with test_tabs {
   set_time_limit(120s)
-  dish = model.random_menu_dish(u64(each(0..8)))
+  dish = model.random_dish(u64(each(0..8)))
   orders = model.all_orders(dish)
   tab = open_with(dish)
   tab.click("Price check")

@@ -70,6 +70,13 @@ pub spec fn is_among(picks: Order, options: [Option]) -> Bool {
   }
 }
 
+pub fn Option.special_price(self, partner: OptionId) -> Cents? {
+  @special_prices.first_where(special => special.partner == partner)?.price
+}
+
+// What the editor shows in the partner's column, where a blank stands for the usual price.
+pub fn Option.price_with(self, partner: OptionId) -> Cents { @special_price(partner) else @price }
+
 pub fn Group.count_in(self, order: Order) -> Size { @options.count(option => order.has(option.id)) }
 
 pub fn Dish.sells(self, id: OptionId) -> Bool {

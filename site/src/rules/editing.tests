@@ -75,7 +75,7 @@ test "anything can be removed" {
 test "on any dish, a removal takes effect and leaves the other options where they were" (
   seed: u64,
 ) {
-  dish = model.random_menu_dish(seed)
+  dish = model.random_dish(seed)
   ids = dish.options().map(option => option.id)
   for id in ids {
     left = edited(dish, :remove_option(id)).options().map(option => option.id)

@@ -18,29 +18,17 @@ pub fn random_dish(seed: u64) -> Dish {
     }
 
     for _ in 0..min(2 + rng.below(3), 9 - count) {
-      group.options.push(random_option(count, edit rng))
+      price = rng.below(30)
+      is_sold_out = rng.below(15) == 0
+      group.options.push(Option { id: count, name: "O{count}", price, is_sold_out })
       count += 1
     }
 
     dish.groups.push(group)
   }
 
+  for at in 0..3 { vary_prices(edit dish, at, edit rng) }
   for _ in 0..rng.below(5) { dish.clauses.push(random_clause(count, edit rng)) }
-  dish
-}
-
-// A random dish that the page can load, since only the first group's options set special prices.
-pub fn random_menu_dish(seed: u64) -> Dish {
-  var dish = random_dish(seed)
-  sizes = dish.groups[0].options.size
-  for edit group in dish.groups {
-    is_sized = group.id > 0
-    if is_sized { group.priced_by = 0 }
-    for edit option in group.options {
-      option.special_prices.retain(special => is_sized and special.partner < sizes)
-    }
-  }
-
   dish
 }
 
@@ -68,15 +56,19 @@ fn random_limits(edit rng: random.Rng) -> Limits {
   Limits { least, most: max(least, 1 + rng.below(4)) }
 }
 
-fn random_option(id: OptionId, edit rng: random.Rng) -> Option {
-  var option = Option { id, name: "O{id}", price: rng.below(30), is_sold_out: rng.below(15) == 0 }
-  for partner in 0..6 {
-    if rng.below(6) == 0 {
-      option.special_prices.push(SpecialPrice { partner, price: rng.below(30) })
+// The other group may have room for several options, and about half of the prices are left blank.
+fn vary_prices(edit dish: Dish, at: Int, edit rng: random.Rng) {
+  other = rng.below(3)
+  if other == at { return }
+  partners = dish.groups[other].options.map(option => option.id)
+  dish.groups[at].priced_by = other
+  for edit option in dish.groups[at].options {
+    for partner in partners {
+      if rng.below(2) == 0 {
+        option.special_prices.push(SpecialPrice { partner, price: rng.below(30) })
+      }
     }
   }
-
-  option
 }
 
 fn random_clause(count: Int, edit rng: random.Rng) -> Clause {
@@ -169,10 +161,14 @@ fn is_allowed(dish: Dish, ids: [OptionId]) -> Bool {
 pub fn price(dish: Dish, ids: [OptionId]) -> Int {
   var sum: Int = dish.base_price
   for group in dish.groups {
+    sizes =
+      dish.groups.filter(other => other.id == group.priced_by).flat_map(other => other.options)
     var prices = List<Int>()
     for option in group.options.filter(option => ids.has(option.id)) {
-      specials = option.special_prices.filter(special => ids.has(special.partner))
-      prices.push(specials.map(special => special.price).max() else option.price)
+      typed = Map.of(option.special_prices, special => (special.partner, special.price))
+      shown =
+        sizes.filter(size => ids.has(size.id)).map(size => typed.get(size.id) else option.price)
+      prices.push(shown.max() else option.price)
     }
 
     if prices.is_empty() { continue }

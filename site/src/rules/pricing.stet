@@ -109,3 +109,10 @@ pub proof fn price_ignores_sequence(dish: Dish, first: [OptionId], second: [Opti
   // The two orders are one value, so no function of an order could tell them apart.
   same_options_are_equal(Order.of(first), Order.of(second))
 }
+
+// No option is sold for less than the editor shows under any partner that's in the order.
+pub proof fn no_column_is_undercut(dish: Dish, group: Group, option: Option, order: Order) {
+  claim every partner in dish.partners(group) {
+    not order.has(partner.id) or unit_price(option, order) >= option.price_with(partner.id)
+  }
+}

@@ -68,7 +68,7 @@ view Row(option: Option, label: Str, partners: List<Option>, is_dead: Bool) {
       <span class="price">
         <PriceField
           label="Price of {label} with {partner.name}"
-          price={option.special_prices.first_where(special => special.partner == partner.id)?.price}
+          price={option.special_price(partner.id)}
           fallback={option.price}
           on.save={change(:special_price(partner.id, value))}
         />
