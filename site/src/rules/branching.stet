@@ -23,11 +23,11 @@ pub fn cheap_guess(dish: Dish, span: Span) -> Order {
 // The options that would bring the group up to its minimum, or bring its average down.
 fn worth_adding(dish: Dish, group: Group, span: Span) -> List<OptionId> {
   (least, most) = dish.limits_given(group, span.sure)
-  sure = sure_prices(group, span)
+  sure = sure_prices(dish, group, span)
   if sure.size >= least and group.pricing is not :average { return [] }
 
   var sum: Int = sure.sum(), added = List<OptionId>()
-  for (price, id) in open_by_price(group, span) {
+  for (price, id) in open_by_price(dish, group, span) {
     count = sure.size + added.size
     lowers_average = group.pricing is :average and count < most and price * count < sum
     if count >= least and not lowers_average { break }
@@ -39,10 +39,12 @@ fn worth_adding(dish: Dish, group: Group, span: Span) -> List<OptionId> {
 }
 
 // The group's open options with their lowest prices, from the cheapest up.
-fn open_by_price(group: Group, span: Span) -> List<(Cents, OptionId)> {
+fn open_by_price(dish: Dish, group: Group, span: Span) -> List<(Cents, OptionId)> {
   var priced = List<(Cents, OptionId)>()
   for option in group.options {
-    if span.is_open(option.id) { priced.push((lowest_price(option, span), option.id)) }
+    if span.is_open(option.id) {
+      priced.push((lowest_price(option, dish.partners(group), span), option.id))
+    }
   }
 
   priced.sort_by(entry => entry.0)
@@ -80,9 +82,9 @@ fn doubts(dish: Dish, span: Span, guess: Order) -> List<List<OptionId>> {
   }
 
   for group in dish.groups {
-    if group_charge(group, guess) <= group_floor(dish, group, span) { continue }
+    if group_charge(dish, group, guess) <= group_floor(dish, group, span) { continue }
     found.push(dish.partners(group).map(partner => partner.id))
-    found.push(open_by_price(group, span).map(entry => entry.1))
+    found.push(open_by_price(dish, group, span).map(entry => entry.1))
   }
 
   found

@@ -152,6 +152,8 @@ pub fn Dish.option(self, id: OptionId) -> Option? {
 pub fn Dish.group(self, id: GroupId) -> Group? { @groups.first_where(group => group.id == id) }
 
 // The options that the group's prices vary by, such as the sizes.
-pub fn Dish.partners(self, group: Group) -> List<Option> {
-  if group.priced_by is some(id) { @group(id)?.options else [] } else { [] }
+pub fn Dish.partners(self, group: Group) -> [Option] {
+  id = group.priced_by else return []
+  at = @groups.find_where(other => other.id == id) else return []
+  @groups[at].options
 }

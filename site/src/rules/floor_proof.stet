@@ -5,10 +5,10 @@ proof fn floors_add_up(dish: Dish, span: Span, order: Order) {
   require span.covers(order) and dish.is_satisfied_by(order)
 
   claim dish.groups.sum(group => group_floor(dish, group, span))
-    <= dish.groups.sum(group => group_charge(group, order))
+    <= dish.groups.sum(group => group_charge(dish, group, order))
 
   prove every group in dish.groups {
-    group_floor(dish, group, span) <= group_charge(group, order)
+    group_floor(dish, group, span) <= group_charge(dish, group, order)
   } by {
     group_is_above_floor(dish, group, span, order)
   }
@@ -17,28 +17,28 @@ proof fn floors_add_up(dish: Dish, span: Span, order: Order) {
 proof fn group_is_above_floor(dish: Dish, group: Group, span: Span, order: Order) {
   require span.covers(order) and dish.is_satisfied_by(order) and dish.groups.has(group)
 
-  claim group_floor(dish, group, span) <= group_charge(group, order)
+  claim group_floor(dish, group, span) <= group_charge(dish, group, order)
 
   (least, limit) = dish.limits_given(group, span.sure)
   most = min(limit, group.count_in(span.allowed))
-  added = cheapest_open_price(group, span)
-  sure = sure_prices(group, span)
+  added = cheapest_open_price(dish, group, span)
+  sure = sure_prices(dish, group, span)
   supposed = topped_up(sure, least, added)
-  chosen = chosen_prices(group, order)
-  sums_compare(group, span, order)
+  chosen = chosen_prices(dish, group, order)
+  sums_compare(dish, group, span, order)
   prove supposed.size <= chosen.size <= most
   prove supposed.sum() == sure.sum() + (supposed.size - sure.size) * added
   prove chosen.sum() >= supposed.sum() + (chosen.size - supposed.size) * added
 
   match group.pricing {
     :each => {}
-    :dearest => dearest_compares(group, span, order)
+    :dearest => dearest_compares(dish, group, span, order)
     :average => if not supposed.is_empty() {
       averages_compare(supposed.sum(), supposed.size, chosen.sum(), chosen.size, added, most)
     }
     :cheapest_free(count) => if supposed.size > count {
       bar = chosen.sorted()[count]
-      excesses_compare(group, span, order, bar)
+      excesses_compare(dish, group, span, order, bar)
       excess_of_top_up(sure, least, added, bar)
       prove (supposed.size - sure.size) * max(added - bar, 0)
         <= (chosen.size - sure.size) * max(added - bar, 0)
@@ -50,25 +50,25 @@ proof fn group_is_above_floor(dish: Dish, group: Group, span: Span, order: Order
 }
 
 // Each sure option costs at least its lowest price, and each other at least the cheapest open one.
-proof fn sums_compare(group: Group, span: Span, order: Order) {
+proof fn sums_compare(dish: Dish, group: Group, span: Span, order: Order) {
   require span.covers(order)
 
-  spec sure = sure_prices(group, span)
-  spec chosen = chosen_prices(group, order)
-  spec added = cheapest_open_price(group, span)
+  spec sure = sure_prices(dish, group, span)
+  spec chosen = chosen_prices(dish, group, order)
+  spec added = cheapest_open_price(dish, group, span)
   claim sure.size <= chosen.size and chosen.size == group.count_in(order)
   claim chosen.sum() >= sure.sum() + (chosen.size - sure.size) * added
 
   options = group.options
   count_is_between(span, group, order)
   prove sure.sum(price => price - added) == options.sum(option => if span.sure.has(option.id) {
-    lowest_price(option, span) - added
+    lowest_price(option, dish.partners(group), span) - added
   } else {
     0
   })
 
   prove chosen.sum(price => price - added) == options.sum(option => if order.has(option.id) {
-    unit_price(option, order) - added
+    unit_price(option, dish.partners(group), order) - added
   } else {
     0
   })
@@ -82,16 +82,18 @@ proof fn sum_of_differences(prices: [Cents], base: Int) {
   claim prices.sum(price => price - base) == prices.sum() - prices.size * base
 }
 
-proof fn dearest_compares(group: Group, span: Span, order: Order) {
+proof fn dearest_compares(dish: Dish, group: Group, span: Span, order: Order) {
   require span.covers(order)
 
-  spec sure = sure_prices(group, span)
-  spec chosen = chosen_prices(group, order)
+  spec sure = sure_prices(dish, group, span)
+  spec chosen = chosen_prices(dish, group, order)
   claim charge(:dearest, sure) <= charge(:dearest, chosen)
-  claim chosen.size <= sure.size or cheapest_open_price(group, span) <= charge(:dearest, chosen)
+  claim chosen.size <= sure.size
+    or cheapest_open_price(dish, group, span) <= charge(:dearest, chosen)
 
   prove every option in group.options {
-    not order.has(option.id) or unit_price(option, order) <= charge(:dearest, chosen)
+    not order.has(option.id)
+      or unit_price(option, dish.partners(group), order) <= charge(:dearest, chosen)
   }
 
   prove chosen.size <= sure.size
@@ -126,24 +128,24 @@ proof fn excess_of_top_up(prices: [Cents], least: Count, added: Cents, bar: Int)
     == excess(prices, bar) + missing * max(added - bar, 0)
 }
 
-proof fn excesses_compare(group: Group, span: Span, order: Order, bar: Int) {
+proof fn excesses_compare(dish: Dish, group: Group, span: Span, order: Order, bar: Int) {
   require span.covers(order)
 
-  spec sure = sure_prices(group, span)
-  spec chosen = chosen_prices(group, order)
-  spec added = max(cheapest_open_price(group, span) - bar, 0)
+  spec sure = sure_prices(dish, group, span)
+  spec chosen = chosen_prices(dish, group, order)
+  spec added = max(cheapest_open_price(dish, group, span) - bar, 0)
   claim excess(chosen, bar) >= excess(sure, bar) + (chosen.size - sure.size) * added
 
   prove sure.sum(price => max(price - bar, 0) - added)
     == group.options.sum(option => if span.sure.has(option.id) {
-      max(lowest_price(option, span) - bar, 0) - added
+      max(lowest_price(option, dish.partners(group), span) - bar, 0) - added
     } else {
       0
     })
 
   prove chosen.sum(price => max(price - bar, 0) - added)
     == group.options.sum(option => if order.has(option.id) {
-      max(unit_price(option, order) - bar, 0) - added
+      max(unit_price(option, dish.partners(group), order) - bar, 0) - added
     } else {
       0
     })

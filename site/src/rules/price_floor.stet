@@ -16,7 +16,7 @@ pub fn price_floor(dish: Dish, span: Span) -> Int {
   prove every order: Order {
     if span.covers(order) and dish.is_satisfied_by(order) {
       dish.groups.sum(group => group_floor(dish, group, span))
-        <= dish.groups.sum(group => group_charge(group, order))
+        <= dish.groups.sum(group => group_charge(dish, group, order))
     }
   } by {
     floors_add_up(dish, span, order)
@@ -26,40 +26,42 @@ pub fn price_floor(dish: Dish, span: Span) -> Int {
 }
 
 // The least that an option can cost, whichever of its partners turn out to be chosen.
-pub fn lowest_price(option: Option, span: Span) -> Cents {
+pub fn lowest_price(option: Option, partners: [Option], span: Span) -> Cents {
   claim every order: Order {
-    not span.covers(order) or result <= unit_price(option, order)
+    not span.covers(order) or result <= unit_price(option, partners, order)
   }
 
-  var lowest = unit_price(option, span.sure)
-  if option.special_prices.any(special => span.sure.has(special.partner)) { return lowest }
+  var lowest = unit_price(option, partners, span.sure)
+  if partners.any(partner => span.sure.has(partner.id)) { return lowest }
 
-  for special in option.special_prices {
-    if span.allowed.has(special.partner) { lowest = min(lowest, special.price) }
+  for partner in partners {
+    if span.allowed.has(partner.id) { lowest = min(lowest, option.price_with(partner.id)) }
   }
 
   lowest
 }
 
-pub fn sure_prices(group: Group, span: Span) -> List<Cents> {
-  group.options.filter(option => span.sure.has(option.id)).map(option => lowest_price(option, span))
+pub fn sure_prices(dish: Dish, group: Group, span: Span) -> List<Cents> {
+  group.options
+    .filter(option => span.sure.has(option.id))
+    .map(option => lowest_price(option, dish.partners(group), span))
 }
 
-fn cheapest_open_price(group: Group, span: Span) -> Cents {
+fn cheapest_open_price(dish: Dish, group: Group, span: Span) -> Cents {
   claim every option in group.options {
-    not span.is_open(option.id) or result <= lowest_price(option, span)
+    not span.is_open(option.id) or result <= lowest_price(option, dish.partners(group), span)
   }
 
   open = group.options.filter(option => span.is_open(option.id))
-  open.map(option => lowest_price(option, span)).min() else 0
+  open.map(option => lowest_price(option, dish.partners(group), span)).min() else 0
 }
 
 // It supposes that any option that's still to be added costs as little as the cheapest open one.
 pub fn group_floor(dish: Dish, group: Group, span: Span) -> Int {
   (least, limit) = dish.limits_given(group, span.sure)
   most = min(limit, group.count_in(span.allowed))
-  added = cheapest_open_price(group, span)
-  prices = topped_up(sure_prices(group, span), least, added)
+  added = cheapest_open_price(dish, group, span)
+  prices = topped_up(sure_prices(dish, group, span), least, added)
   at_minimum = charge(group.pricing, prices)
   if group.pricing is not :average or prices.is_empty() or prices.size >= most { return at_minimum }
 

@@ -6,31 +6,37 @@ import ./order { OptionId, Order, max_options, same_options_are_equal }
 // The most that one group can add to an order.
 pub type Charge = Int where 0 <= it <= max_options * max_cents
 
-// An option's special price replaces its usual one. If several apply, the dearest does.
-pub fn unit_price(option: Option, order: Order) -> Cents {
-  spec specials = option.special_prices
-  claim every special in specials { not order.has(special.partner) or result >= special.price }
-  claim if specials.any(special => order.has(special.partner)) {
-    any special in specials { order.has(special.partner) and result == special.price }
+// An option has a price with each of its group's partners. If the order has several of those, the
+// dearest price applies, and if it has none, the usual one does.
+pub fn unit_price(option: Option, partners: [Option], order: Order) -> Cents {
+  claim every partner in partners {
+    not order.has(partner.id) or result >= option.price_with(partner.id)
+  }
+
+  claim if partners.any(partner => order.has(partner.id)) {
+    any partner in partners {
+      order.has(partner.id) and result == option.price_with(partner.id)
+    }
   } else {
     result == option.price
   }
 
   var dearest: Cents? = none
-  for at, special in option.special_prices {
-    invariant every seen in specials[..at] {
-      not order.has(seen.partner) or (dearest is some(price) and price >= seen.price)
+  for at, partner in partners {
+    invariant every seen in partners[..at] {
+      not order.has(seen.id) or (dearest is some(price) and price >= option.price_with(seen.id))
     }
 
-    if order.has(special.partner) { dearest = max(dearest else 0, special.price) }
+    if order.has(partner.id) { dearest = max(dearest else 0, option.price_with(partner.id)) }
   }
 
   dearest else option.price
 }
 
 // The prices of the group's chosen options, in the order of the menu.
-pub fn chosen_prices(group: Group, order: Order) -> List<Cents> {
-  group.options.filter(option => order.has(option.id)).map(option => unit_price(option, order))
+pub fn chosen_prices(dish: Dish, group: Group, order: Order) -> List<Cents> {
+  chosen = group.options.filter(option => order.has(option.id))
+  chosen.map(option => unit_price(option, dish.partners(group), order))
 }
 
 // Whether each price is in one of the two lists, and none in `lower` is above any in `upper`.
@@ -90,14 +96,14 @@ pub fn charge(pricing: Pricing, prices: [Cents]) -> Charge {
   }
 }
 
-pub fn group_charge(group: Group, order: Order) -> Charge {
-  charge(group.pricing, chosen_prices(group, order))
+pub fn group_charge(dish: Dish, group: Group, order: Order) -> Charge {
+  charge(group.pricing, chosen_prices(dish, group, order))
 }
 
 pub fn total(dish: Dish, order: Order) -> Int {
   claim result >= dish.base_price
 
-  dish.base_price + dish.groups.sum(group => group_charge(group, order))
+  dish.base_price + dish.groups.sum(group => group_charge(dish, group, order))
 }
 
 // Choosing the same options in another order gives the same price.
@@ -108,11 +114,4 @@ pub proof fn price_ignores_sequence(dish: Dish, first: [OptionId], second: [Opti
 
   // The two orders are one value, so no function of an order could tell them apart.
   same_options_are_equal(Order.of(first), Order.of(second))
-}
-
-// No option is sold for less than the editor shows under any partner that's in the order.
-pub proof fn no_column_is_undercut(dish: Dish, group: Group, option: Option, order: Order) {
-  claim every partner in dish.partners(group) {
-    not order.has(partner.id) or unit_price(option, order) >= option.price_with(partner.id)
-  }
 }

@@ -14,14 +14,16 @@ test "a flavour has its usual price unless the size has a special one" {
   expect total(pizza(), Order.of([large, shrimp])) == 6600
 }
 
-test "of several special prices the dearest applies, even if it's below the usual price" {
+test "of several partners' prices the dearest applies, and that's the usual one only for a blank" {
   special_prices: List<SpecialPrice> = [
     SpecialPrice { partner: 1, price: 300 },
     SpecialPrice { partner: 2, price: 700 },
     SpecialPrice { partner: 3, price: 500 },
   ]
   option = Option { id: 0, name: "Bacon", price: 900, special_prices }
-  expect unit_price(option, Order.of([1, 2, 3])) == 700
+  partners = List.filled_by(4, n => Option { id: n + 1, name: "Flavour {n}" })
+  expect unit_price(option, partners, Order.of([1, 2, 3])) == 700
+  expect unit_price(option, partners, Order.of([1, 4])) == 900
 }
 
 test "the free options are the cheapest, wherever they come" {

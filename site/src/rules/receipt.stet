@@ -49,23 +49,27 @@ fn sections(dish: Dish, order: Order) -> List<Section> {
   // Each group's charge follows from the prices that are listed under it.
   claim result.size == dish.groups.size
   claim every at, section in result {
-    section.items.map(item => item.price) == chosen_prices(dish.groups[at], order)
-      and section.charge == group_charge(dish.groups[at], order)
+    section.items.map(item => item.price) == chosen_prices(dish, dish.groups[at], order)
+      and section.charge == group_charge(dish, dish.groups[at], order)
   }
 
   dish.groups.map(group => Section {
     name: group.name,
     pricing: group.pricing,
-    items: items(group, order),
-    charge: group_charge(group, order),
+    items: items(dish, group, order),
+    charge: group_charge(dish, group, order),
   })
 }
 
-fn items(group: Group, order: Order) -> List<Item> {
-  claim result.map(item => item.price) == chosen_prices(group, order)
+fn items(dish: Dish, group: Group, order: Order) -> List<Item> {
+  claim result.map(item => item.price) == chosen_prices(dish, group, order)
 
   chosen = group.options.filter(option => order.has(option.id))
-  var found = chosen.map(option => Item { name: option.name, price: unit_price(option, order) })
+  var found = chosen.map(option => Item {
+    name: option.name,
+    price: unit_price(option, dish.partners(group), order),
+  })
+
   waived = match group.pricing {
     :each | :average => 0
     :dearest => found.size - 1
