@@ -5,7 +5,7 @@ import ./app
 import ./helpers { dead, disabled, note, open_with, order, picked, starting_price, sum }
 import ./rules/dish { Clause }
 import ./rules/editing { edited }
-import ./rules/fixtures { birthday_cake, cake, plain }
+import ./rules/fixtures { birthday_cake, cake, card, plain }
 import ./samples
 
 with test_tabs
@@ -36,6 +36,16 @@ test "the form disables a tangled option without calling it dead, and takes othe
   expect disabled(tab) == ["Rainbow"] and note(tab, "Rainbow") == "Too tangled to check"
   order(tab, ["Plain"])
   expect disabled(tab) == ["Rainbow"] and sum(tab) == "Total R$ 35,00"
+}
+
+test "a tangled option doesn't take the easy ones below it with it" {
+  set_time_limit(120s)
+  var dish = birthday_cake()
+  dish.groups[8].options.reverse()
+  dish.clauses.push(Clause { subjects: [card], demand: :one_of([]) })
+  tab = open_with(dish)
+  expect note(tab, "Rainbow") == "Too tangled to check" and note(tab, "Plain") == "+ R$ 5,00"
+  expect dead(tab) == ["Card"]
 }
 
 test "an untick that leaves a tangled pick loses only that one, and doesn't blame a change of rules" {
