@@ -4,6 +4,7 @@ import ./order { OptionId, Order }
 import ./pricing { total }
 import ./search {
   Answer, Budget, Quote, can_complete, cheapest_with, full_budget, is_small, steps_needed,
+  steps_per_option,
 }
 
 // An option, and the cheapest order that has it.
@@ -46,6 +47,13 @@ pub fn report(dish: Dish) -> Report {
   claim every at, standing in result.standings {
     if standing.answer is :unsettled {
       steps_to_report(dish, dish.options()[..at + 1]) > full_budget
+    }
+  }
+
+  // An option that's easy to settle is settled, whatever is above it.
+  claim every standing in result.standings {
+    if standing.answer is :unsettled {
+      steps_needed(dish, Order.of([standing.option.id])) > steps_per_option
     }
   }
 

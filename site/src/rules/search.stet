@@ -19,6 +19,10 @@ pub type Budget { pub readonly steps: Size }
 
 pub const full_budget = 20_000
 
+// An option gets this many steps even after a tangled one above it has used up the budget. For the
+// most options that a dish can have, that comes to one more budget.
+pub const steps_per_option = 100
+
 pub fn Budget.new(steps: Size = full_budget) -> Budget { Budget { steps } }
 
 type OutOfSteps {}

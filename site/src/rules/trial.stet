@@ -4,6 +4,7 @@ import ./order { OptionId, Order }
 import ./pricing { total }
 import ./search {
   Budget, Quote, can_complete, cheapest_with, completes, full_budget, is_small, steps_needed,
+  steps_per_option,
 }
 
 // `quote` is for the picks themselves once they're a complete order, and until then for the
@@ -210,6 +211,13 @@ pub fn offers(dish: Dish, group: Group, picks: Order) -> List<Offer> {
   claim every at, offer in result {
     if offer.outlook is :unsettled {
       steps_to_offer(dish, group, picks, group.options[..at + 1]) > full_budget
+    }
+  }
+
+  // An option that's easy to settle is settled, whatever is above it.
+  claim every offer in result {
+    if offer.outlook is :unsettled {
+      steps_for(dish, after_click(dish, group, picks, offer.option.id)) > steps_per_option
     }
   }
 
