@@ -63,9 +63,10 @@ pub fn report(dish: Dish) -> Report {
   start = cheapest_with(dish, Order.empty(), edit budget)
   options = dish.options()
   for at, option in options {
-    invariant budget.steps == max(full_budget - steps_to_report(dish, options[..at]), 0)
+    invariant budget.steps >= full_budget - steps_to_report(dish, options[..at])
     invariant if is_small(dish) { budget.steps >= full_budget - 1024 * (at + 1) }
 
+    budget.top_up_to(steps_per_option)
     standings.push(Standing {
       option,
       answer: cheapest_with(dish, Order.of([option.id]), edit budget),

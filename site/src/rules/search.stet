@@ -25,6 +25,8 @@ pub const steps_per_option = 100
 
 pub fn Budget.new(steps: Size = full_budget) -> Budget { Budget { steps } }
 
+pub fn Budget.top_up_to(edit self, steps: Size) { @steps = max(@steps, steps) }
+
 type OutOfSteps {}
 
 // Whether `order` can be placed, and has all of `picks`.

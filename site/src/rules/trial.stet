@@ -128,7 +128,7 @@ pub fn resume(dish: Dish, wanted: Order) -> Trial? {
     }
 
     if not wanted.has(option.id) { continue }
-    budget = Budget(steps: max(budget.steps, spare_steps))
+    budget.top_up_to(spare_steps)
     if outlook(dish, (copy kept.picks).plus(option.id), edit budget) is :open(more) { kept = more }
   }
 
@@ -235,9 +235,10 @@ pub fn offers(dish: Dish, group: Group, picks: Order) -> List<Offer> {
   prove if dish.groups.has(group) { group.options.size <= dish.options().size }
   var budget = Budget(), found = List<Offer>()
   for at, option in group.options {
-    invariant budget.steps
-      == max(full_budget - steps_to_offer(dish, group, picks, group.options[..at]), 0)
+    invariant budget.steps >= full_budget - steps_to_offer(dish, group, picks, group.options[..at])
+    invariant budget.steps <= full_budget
 
+    budget.top_up_to(steps_per_option)
     next = after_click(dish, group, picks, option.id)
     found.push(Offer { option, outlook: outlook(dish, next, edit budget) })
   }
