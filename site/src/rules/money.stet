@@ -39,6 +39,10 @@ test "a price can be typed with a comma or a point" {
   expect read("42") == 4200 and read("0,05") == 5 and read("9.999,99") == max_cents
 }
 
+test "a price can be pasted with the no-break space that sites and spreadsheets put after R$" {
+  expect read("R$\u{a0}42,90") == 4290 and read("R$\u{a0}1.234,50\u{a0}") == 123_450
+}
+
 test "what isn't plainly a price is refused" {
   for typed in ["", "abc", "-1", "1.234", "4,999", "1,2,3", "1.2,50", "10000", "1,-5", "1e3"] {
     expect read(typed) is none
