@@ -1,6 +1,7 @@
 // What a dish is made of, and which orders of it can be placed. Everything else in this folder is
 // held to `Dish.accepts`.
 import json { Json }
+import unicode
 import ./money { Cents }
 import ./order { OptionId, Order, max_options }
 
@@ -56,7 +57,7 @@ pub type Demand =
 
 pub Demand is Json
 
-pub fn read_count(typed: Str) -> Count? { Count.of(try typed.trim().to_int()) }
+pub fn read_count(typed: Str) -> Count? { Count.of(try unicode.trim(typed).to_int()) }
 
 pub fn Limits.allow(self, count: Int) -> Bool { @least <= count <= @most }
 

@@ -1,4 +1,5 @@
 // Sums of Brazilian reais, which are counted in centavos so that nothing is lost to rounding.
+import unicode
 
 // The most that one option or a dish's base can cost, which is R$ 9.999,99.
 pub const max_cents = 999_999
@@ -17,7 +18,7 @@ pub fn reais(cents: Int) -> Text { "R$ {amount(cents)}" }
 // Reads a price with either decimal mark, as in "42,90", "42.9" or "R$ 1.234,50". It refuses
 // "1.234", which could be two very different prices.
 pub fn read(typed: Str) -> Cents? {
-  number = (typed.trim().strip_prefix("R$") else typed).trim()
+  number = unicode.trim(unicode.trim(typed).strip_prefix("R$") else typed)
   (whole, fraction) = number.cut(if number.has(',') { ',' } else { '.' })
   decimals = fraction else ""
   if whole.is_empty() or decimals.size > 2 { return none }
