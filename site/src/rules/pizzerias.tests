@@ -29,6 +29,12 @@ test "every option on a pizzeria's form is settled, as an order fills up" {
   }
 }
 
+// Of the first 4,000, only these need more steps for their findings than the budget has.
+test "the hardest pizzerias still get a starting price" {
+  set_time_limit(120s)
+  expect report(random_pizzeria(each(132, 419, 1224, 3873))).start is :cheapest(_)
+}
+
 const one = Limits { least: 1, most: 1 }
 
 fn random_pizzeria(seed: u64) -> Dish {
