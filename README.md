@@ -12,6 +12,20 @@ only been tried in Chromium.
     stet test           # runs the tests, some of which need Chromium
     stet release        # writes the site to site/dist
 
+## Questions for the owner
+
+- **Should the search get more steps?** About one random, full-sized pizzeria in 1,000 is still partly
+  "too tangled to check". Three times the budget would cover those that were found, but a dish that's
+  really a puzzle already takes from one to ten seconds a change, and would take longer.
+- **Should removing a dish ask first?** Undo brings it back, but Undo is forgotten on a reload, and when
+  another tab changes the menu. The dish is then gone for good.
+- **Should two options in a group be allowed one name?** Adding the second is refused, but renaming
+  isn't, and the form and the clauses then can't tell them apart.
+- **Should an import refuse a field that it doesn't know?** It's ignored now, so a price whose field is
+  misspelt in a hand-edited file comes in as R$ 0,00.
+- **Should an unreadable saved menu be offered as a download?** The page warns, shows the samples, and at
+  the next change moves the old text to the browser's "menu.unread", which only a developer can reach.
+
 ## Using it
 
 It opens on a half-and-half pizza that has two traps in it: the cheapest flavour doesn't come in the
@@ -44,7 +58,8 @@ has only options that are on sale. That's `Dish.accepts`, in
    called a dead end only if it can't be. The click then gives the price that was offered. The picks
    that are named as being in an option's way really do rule it out.
    ([trial.stet](site/src/rules/trial.stet), [blame.stet](site/src/rules/blame.stet))
-4. **A click changes no other pick,** except to replace the old choice in a group with room for one.
+4. **A click changes no other pick,** except to replace the old choice in a group with room for one,
+   or if an untick leaves the rest too tangled to check.
 5. **The order that's worked out for the form can always be completed,** even after the rules change.
    It loses an option that's still on the menu only if that can't go with the picks kept above it, or
    is too tangled to check.
@@ -56,6 +71,8 @@ has only options that are on sale. That's `Dish.accepts`, in
 8. **Two halves cost the dearer one, or their average rounded down,** whichever the group says.
    **With three free toppings, the three cheapest are free and the rest cost in full,** and likewise
    for any other number. No group charges more than its options would cost in full.
+9. **If several of an option's prices by size apply at once, the dearest does.** One that's left blank
+   counts as the usual price. Finding the group that the prices vary by is only tested.
 
 The search doesn't try every order. It rules out whole ranges of them, and it's proved never to skip
 a cheaper one. It does have a budget of steps, since clauses can be made into a puzzle that would
@@ -63,8 +80,8 @@ take years. If that runs out, the answer is "too tangled to check". It's proved 
 
 - Never, for a dish with up to nine options.
 - For the findings, only once 20,000 steps have gone on the starting price and then on the options,
-  from the top down. Each group on the form has 20,000 of its own. So a tangled option can leave
-  those below it unsettled too.
+  from the top down. Each group on the form has 20,000 of its own. After that, each option still gets
+  100, so a tangled option can leave only other hard ones unsettled.
 - For the form's order, only if it needs more than 20,000 steps. When it's rebuilt a pick at a time,
   each pick gets at least 1,024.
 
@@ -83,8 +100,8 @@ tested:
   out by hand.
 - That the page gives an unsettled option no price, doesn't enable it or call it dead, and warns of it.
 - That ordinary menus fit the budget. The proofs count the steps of the search as it's written, and
-  don't say that it's quick. It's tested on the samples and a pizzeria with 105 options. The deepest
-  search, of 200 options, is tested to fit the stack.
+  don't say that it's quick. It's tested on the samples, a pizzeria with 105 options, and 130 random
+  ones with up to 60 flavours. The deepest search, of 200 options, is tested to fit the stack.
 - That `accepts` and an order's total mean what this page says. They're compared with the model on
   every way of choosing from random dishes.
 - The other explanations: which rules are blamed for a dead option, that no more picks are named than
@@ -101,7 +118,6 @@ That a dish refers only to its own options is checked at run time, on every chan
 - In a group with room for one, a click replaces the old choice. A ticked option can always be unticked.
 - Until an order is complete, its price is that of the cheapest way to complete it. With an average,
   that may include a cheaper second half.
-- If several of an option's prices by size apply at once, the dearest does.
 - A sold-out option isn't called dead, but one that depends on it is.
 - Removing an option never allows a new order. A clause that needed it stays, and shows what it kills.
 - If a change to the rules spoils the trial order, that keeps what it can from the top down, and
