@@ -14,17 +14,9 @@ only been tried in Chromium.
 
 ## Questions for the owner
 
-- **Should the search get more steps?** About one random, full-sized pizzeria in 1,000 is still partly
-  "too tangled to check". Three times the budget would cover those that were found, but a dish that's
-  really a puzzle already takes from one to ten seconds a change, and would take longer.
-- **Should removing a dish ask first?** Undo brings it back, but Undo is forgotten on a reload, and when
-  another tab changes the menu. The dish is then gone for good.
-- **Should two options in a group be allowed one name?** Adding the second is refused, but renaming
-  isn't, and the form and the clauses then can't tell them apart.
-- **Should an import refuse a field that it doesn't know?** It's ignored now, so a price whose field is
-  misspelt in a hand-edited file comes in as R$ 0,00.
-- **Should an unreadable saved menu be offered as a download?** The page warns, shows the samples, and at
-  the next change moves the old text to the browser's "menu.unread", which only a developer can reach.
+- **Should "Limit of 2 reached" give way to the picks that rule an option out?** With Grande, two
+  flavours and Olives ticked, Brigadeiro's group is full, and those picks would each rule it out too. It
+  says "Limit of 2 reached", since other explanations were to stay, and names them once there's room.
 
 ## Using it
 
@@ -41,6 +33,23 @@ cheapest size, and three sensible clauses leave the chocolate crust dead.
   why it's disabled. Placing the order shows a receipt, and sends nothing.
 
 The menu is saved in this browser, and can be exported and imported as JSON. Ctrl+Z undoes a change.
+
+- **A double click on a button that removes something removes one thing.** Two separate clicks remove two.
+- **Removing a dish asks first,** and names the dish. Cancel has the focus, and it or Escape changes
+  nothing. If another tab changes the menu meanwhile, the question closes and removes nothing. Undo
+  brings a removed dish back, until a reload. Removing a group, an option or a clause doesn't ask.
+- **Neither Add nor a rename may give two options in one group the same name.** Spaces at the ends don't
+  count, and capitals and accents do. Two groups may share a name. A saved menu or a file that already has
+  such twins opens, and can be edited in every other way.
+- **An import refuses a file that has a field that the page doesn't know,** at any depth, and names one
+  such field. A field that's left out takes its default, if it has one.
+- **A saved menu that can't be read is offered as a download,** exactly as it was stored. The offer stays
+  through edits and reloads until it's discarded, which asks first and can't be undone.
+- **An edit or an import that's refused or cancelled changes nothing,** and adds no step to Undo. Text
+  that's still being typed may be lost on a reload.
+- **Where several picks would each rule an option out alone, the form names them all,** in its own order,
+  as in "Not with Olives, Onion or Corn". Picks that only do so together are joined by "and".
+- **On a phone, going to the trial order lands on its header.**
 
 ## The rules that it keeps
 
@@ -76,7 +85,9 @@ has only options that are on sale. That's `Dish.accepts`, in
 
 The search doesn't try every order. It rules out whole ranges of them, and it's proved never to skip
 a cheaper one. It does have a budget of steps, since clauses can be made into a puzzle that would
-take years. If that runs out, the answer is "too tangled to check". It's proved when that may be:
+take years. If that runs out, the answer is "too tangled to check". About one full-sized pizzeria in
+1,000 is partly too tangled to check, and the budget is meant to stay as it is. It's proved when that
+answer may be given:
 
 - Never, for a dish with up to nine options.
 - For the findings, only once 20,000 steps have gone on the starting price and then on the options,
