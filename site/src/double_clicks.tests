@@ -1,0 +1,68 @@
+// A double click may do no more to the menu than a single one. These tests find the buttons on the
+// screen, so they also try any that are added later.
+import json
+import test_tabs { BrowserTab, css, open_tab, role }
+import ./app
+import ./helpers { open_with }
+import ./rules/dish { Dish }
+import ./rules/menu { Menu }
+import ./rules/model
+import ./samples
+
+with test_tabs
+
+// The screen has each control in square brackets, as in "[Remove clause 1]".
+fn buttons(tab: BrowserTab) -> List<Text> {
+  screen = tab.screen()
+  labels: List<Text> = screen.split('[').list()[1..].map(piece => piece.cut(']').0)
+  labels.filter(label => tab.count(role(:button, label)) == 1)
+}
+
+fn open_afresh(tab: BrowserTab, dish: Dish, part: Str) {
+  tab.store(:local, "menu", json.encode(Menu { dishes: [dish] }))
+  tab.reload()
+  tab.click(css("[role=tab]", showing: part))
+}
+
+// Each of these dishes has a dead option. With each clause written twice, the row that moves up
+// looks just like the one that went.
+test "a double click on any button leaves the menu as one click does" {
+  set_time_limit(5m)
+  (plain, part) = each(
+    (samples.pizza(), "Clauses"),
+    (model.random_dish(10), "Clauses"),
+    (model.random_dish(10), "Choices"),
+  )
+  dish = Dish { ..plain, clauses: plain.clauses.flat_map(clause => [clause, clause]) }
+  tab = open_with(dish)
+  open_afresh(tab, dish, part)
+  labels = buttons(tab)
+  expect labels.has(if part == "Choices" { "Remove O0" } else { "Remove clause 1" })
+  expect labels.any(label => label.starts_with("Switch off"))
+
+  var overdone = List<Text>()
+  for label in labels {
+    open_afresh(tab, dish, part)
+    tab.click(role(:button, label))
+    after_one = tab.stored(:local, "menu")
+    open_afresh(tab, dish, part)
+    tab.double_click(role(:button, label))
+    if tab.stored(:local, "menu") != after_one { overdone.push(label) }
+  }
+
+  expect overdone == []
+}
+
+test "a double click in a menu or a dialog removes one thing too" {
+  tab = open_tab("/")
+  tab.click("More for Flavours")
+  tab.double_click("Remove group")
+  expect tab.texts(css("legend strong")) == ["Size", "Stuffed crust", "Toppings"]
+  tab.click("Undo")
+  expect tab.is_disabled("Undo")
+
+  tab.click("Clauses 6")
+  tab.click("Edit clause 6")
+  tab.double_click("Remove: Olives")
+  expect tab.texts(css(".sentence")) == ["Brigadeiro never comes with Onion, Corn or Palm heart"]
+}
