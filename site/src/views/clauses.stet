@@ -48,6 +48,11 @@ view Row(dish: Dish, clause: Clause, position: Size, on.open) {
   live parts = wording.clause_parts(dish, clause)
   live number = position + 1
 
+  fn remove() {
+    workspace.change(:remove_clause(position))
+    Window.focus("remove-clause-{@number}")
+  }
+
   <li class="clause" class.off={not clause.is_on}>
     <input
       type="checkbox"
@@ -77,11 +82,15 @@ view Row(dish: Dish, clause: Clause, position: Size, on.open) {
     >
       <Icon name={icons.pencil}/>
     </button>
+    // The next clause moves up into this row. The key gives it a new button, and the page drops the
+    // rest of a double click that lands on a new one.
     <button
+      key={dish.clauses.size}
+      id="remove-clause-{@number}"
       class="ghost icon small"
       aria-label="Remove clause {@number}"
       data-tip="Remove"
-      on.click={workspace.change(:remove_clause(position))}
+      on.click={remove()}
     >
       <Icon name={icons.x}/>
     </button>

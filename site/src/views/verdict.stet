@@ -112,7 +112,8 @@ view Causes(dish: Dish, picks: Order) {
       }
     </p>
     <ul class="causes">
-      for at, cause in causes key at {
+      // Each rule has a button of its own, so a double click can't switch off the next one too.
+      for cause in causes key cause {
         <li>
           <span>{wording.cause_text(dish, cause)}</span>
           if cause is :clause(position) {
