@@ -37,7 +37,7 @@ The menu is saved in this browser, and can be exported and imported as JSON. Ctr
 - **A double click on a button that removes something removes one thing.** Two separate clicks remove two.
 - **Removing a dish asks first,** and names the dish. Cancel has the focus, and it or Escape changes
   nothing. If another tab changes the menu meanwhile, the question closes and removes nothing. Undo
-  brings a removed dish back, until a reload. Removing a group, an option or a clause doesn't ask.
+  brings a removed dish back. Removing a group, an option or a clause doesn't ask.
 - **Neither Add nor a rename may give two options in one group the same name.** Spaces at the ends don't
   count, and capitals and accents do. Two groups may share a name. A saved menu or a file that already has
   such twins opens, and can be edited in every other way.

@@ -1,4 +1,5 @@
 // Builds the choice and pricing rules of a dish, and checks them as they change.
+import widgets/dialog
 import widgets/shortcuts { Command, Listener }
 import widgets/tabs
 import widgets/toasts { ToastList }
@@ -12,6 +13,9 @@ import ./views/toolbar { Toolbar }
 import ./views/trial_form { TrialForm }
 import ./views/verdict { Verdict }
 import ./workspace
+
+// No handler removes a dish without a yes.
+claim before workspace.remove_open_dish() { dialog.confirm returned true }
 
 type Shortcut = undo | redo
 
@@ -53,6 +57,7 @@ view Page() {
         </p>
       }
     </main>
+    <dialog.ConfirmDialog/>
     <ToastList/>
     <Tooltips/>
   </div>

@@ -1,5 +1,5 @@
 import json
-import test_tabs { BrowserTab, css, open_tab }
+import test_tabs { BrowserTab, css, open_tab, role }
 import ./app
 import ./helpers { dead, enter, open_with, order, starting_price, sum }
 import ./rules/fixtures
@@ -45,11 +45,59 @@ test "a copy gets its own name, and changing it leaves the original alone" {
 test "every dish can be removed, and Undo brings one back" {
   tab = open_tab("/")
   tab.click("Marmita do dia")
-  for _ in 0..3 { from_menu(tab, "More", "Remove this dish") }
+  for _ in 0..3 {
+    from_menu(tab, "More", "Remove this dish")
+    tab.click("Remove")
+  }
+
   expect names(tab).is_empty() and tab.count(css("main .empty")) == 1
   tab.click("Undo")
   tab.click("Undo")
   expect names(tab).size == 2 and tab.value("Dish name") == "Açaí na tigela"
+}
+
+test "removing a dish asks first, and Escape or Cancel changes nothing" {
+  tab = open_tab("/")
+  for key in ["escape", "enter"] {
+    from_menu(tab, "More", "Remove this dish")
+    expect tab.is_visible("Remove Pizza meio a meio?") and tab.is_focused("Cancel")
+    tab.press(key)
+    expect tab.count(css("dialog")) == 0 and names(tab).size == 3 and tab.is_disabled("Undo")
+  }
+
+  expect tab.stored(:local, "menu") is none
+  from_menu(tab, "More", "Remove this dish")
+  tab.click("Remove")
+  expect names(tab) == ["Açaí na tigela", "Marmita do dia"]
+  expect tab.is_visible("Removed Pizza meio a meio. Undo brings it back.")
+  tab.click("Undo")
+  expect names(tab).size == 3 and tab.value("Dish name") == "Pizza meio a meio"
+}
+
+test "a double click neither answers the question nor removes two dishes" {
+  tab = open_tab("/")
+  tab.click("More")
+  tab.double_click("Remove this dish")
+  expect tab.is_visible("Remove Pizza meio a meio?")
+  tab.double_click("Remove")
+  expect names(tab) == ["Açaí na tigela", "Marmita do dia"]
+  tab.click("Undo")
+  expect tab.is_disabled("Undo")
+}
+
+test "the question closes, and removes nothing, if another tab changes the menu" {
+  (tab, other) = (open_tab("/"), open_tab("/"))
+  from_menu(tab, "More", "Remove this dish")
+  other.click("Marmita do dia")
+  expect tab.is_visible("Remove Pizza meio a meio?")
+  enter(other, "Base price", "5")
+  expect tab.count(css("dialog")) == 0 and names(tab).size == 3 and names(other).size == 3
+
+  // Both tabs ask about the pizza, and only the pizza goes.
+  other.click("Pizza meio a meio")
+  for asking in [tab, other] { from_menu(asking, "More", "Remove this dish") }
+  other.click("Remove")
+  expect tab.count(css("dialog")) == 0 and names(tab) == ["Açaí na tigela", "Marmita do dia"]
 }
 
 test "an exported menu can be imported in another browser" {

@@ -1,6 +1,8 @@
 // The saved menu with its history, which dish is open, and that dish's trial order.
 import storage
 import extra/undo
+import widgets/dialog
+import widgets/toasts
 import ./rules/dish { Dish }
 import ./rules/editing { Edit, edited }
 import ./rules/menu { Menu }
@@ -34,6 +36,8 @@ pub fn open(at: Size) {
 fn switch_to(at: Size) {
   (@chosen_position, @wanted) = (at, Order.empty())
   @sitting += 1
+  // The question was about the dish that was open, so it closes unanswered.
+  ask_to_remove_dish.stop()
 }
 
 // Another tab has changed the menu, and Undo here would erase that.
@@ -74,6 +78,17 @@ fn unused_name(name: Str, taken: [Dish]) -> Text {
   }
 
   candidate
+}
+
+pub action ask_to_remove_dish() {
+  skip if running
+
+  name = copy (@open_dish else return).name
+  detail = "Undo can bring it back, until you reload or another tab changes the menu."
+  if await dialog.confirm("Remove {name}?", detail, accept: "Remove", is_destructive: true) {
+    remove_open_dish()
+    toasts.show("Removed {name}. Undo brings it back.")
+  }
 }
 
 pub fn remove_open_dish() {

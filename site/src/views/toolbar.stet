@@ -3,7 +3,6 @@ import icons { Icon }
 import widgets/dialog { Dialog }
 import widgets/menus { Menu, MenuItem }
 import widgets/tabs { Tabs }
-import widgets/toasts
 import ../files
 import ../rules/dish { Dish }
 import ../samples
@@ -89,15 +88,9 @@ view ImportDialog(on.close) {
 }
 
 view More() {
-  fn remove() {
-    removed = copy (workspace.open_dish else return)
-    workspace.remove_open_dish()
-    toasts.show("Removed {removed.name}. Undo brings it back.")
-  }
-
   <Menu aria-label="More" class="ghost icon" disabled={workspace.dishes.is_empty()}>
     view label() { <Icon name={icons.ellipsis_vertical}/> }
     <MenuItem on.click={files.export_menu()}>"Export the menu"</MenuItem>
-    <MenuItem on.click={remove()}>"Remove this dish"</MenuItem>
+    <MenuItem on.click={workspace.ask_to_remove_dish()}>"Remove this dish"</MenuItem>
   </Menu>
 }
