@@ -61,6 +61,21 @@ test "nonsense in a field is refused, and the field goes back" {
   expect tab.is_visible("Write a price such as 12,50, up to R$ 9.999,99.")
 }
 
+test "a rename can't give two options in one group the same name" {
+  tab = open_tab("/")
+  enter(tab, "Name of Média", " Broto ")
+  expect tab.is_visible("Size already has Broto.")
+  expect tab.value("Name of Média") == "Média" and tab.is_disabled("Undo")
+
+  enter(tab, "Name of Grande", "Grande ")
+  expect tab.texts(css(".toasts [data-kind]")).size == 1 and tab.is_disabled("Undo")
+
+  enter(tab, "Name of Catupiry crust", "Olives")
+  enter(tab, "Name of Grande", "broto")
+  expect tab.texts(css(".choice .name")).count(name => name == "Olives") == 2
+  expect tab.texts(css(".choice .name"))[..3] == ["Broto", "Média", "broto"]
+}
+
 test "a sold-out option leaves the starting price and the trial order" {
   tab = open_tab("/")
   order(tab, ["Broto", "Margherita"])

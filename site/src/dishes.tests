@@ -20,6 +20,14 @@ fn import_text(tab: BrowserTab, text: Str) {
   tab.type("A menu that was exported from this page", "menu.json")
 }
 
+// A file with one dish, whose one group takes exactly one of these options.
+fn pastel(options: Str) -> Text {
+  `{"dishes":[{"name":"Pastel","groups":[{"id":0,"name":"Filling",`
+    + `"limits":{"least":1,"most":1},"options":[`
+    + options
+    + `]}]}]}`
+}
+
 test "a dish can be built from nothing" {
   tab = open_tab("/")
   from_menu(tab, "New dish", "Blank dish")
@@ -110,6 +118,22 @@ test "an exported menu can be imported in another browser" {
   import_text(other, file.text())
   expect other.is_visible("Added 3 dishes.") and names(other).size == 6
   expect starting_price(other) == "R$ 34,90" and dead(other) == ["Chocolate crust"]
+}
+
+test "twins from a file are added and saved, and can be edited and renamed" {
+  tab = open_tab("/")
+  import_text(
+    tab,
+    pastel(`{"id":0,"name":"Carne","price":900},{"id":1,"name":"Carne","price":800}`),
+  )
+  expect tab.is_visible("Added 1 dish.") and starting_price(tab) == "R$ 8,00"
+  enter(tab, css(".options li:nth-of-type(2) .price-field"), "7,00")
+  expect starting_price(tab) == "R$ 7,00"
+
+  tab.reload()
+  tab.click("Pastel")
+  enter(tab, css(".options li:nth-of-type(2) .name-field"), "Queijo")
+  expect tab.texts(css(".start p")) == ["R$ 7,00", "Queijo"]
 }
 
 test "a file that isn't a menu changes nothing" {

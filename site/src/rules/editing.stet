@@ -42,6 +42,11 @@ pub fn edited(dish: Dish, change: Edit) -> Dish {
   if is_well_formed(next) { next } else { dish }
 }
 
+// Whether one of the group's options already has the name that was typed.
+pub fn is_name_taken(group: Group, typed: Str) -> Bool {
+  group.options.any(option => option.name == typed.trim())
+}
+
 fn apply(edit dish: Dish, change: Edit) {
   match change {
     :rename(name) => dish.name = name.trim()
@@ -57,6 +62,7 @@ fn apply(edit dish: Dish, change: Edit) {
     :remove_group(id) => remove_group(edit dish, id)
     :add_option(group_id, name, price) => add_option(edit dish, group_id, name, price)
     :option(id, detail) => for edit group in dish.groups {
+      if detail is :rename(name) and is_name_taken(group, name) { continue }
       for edit option in group.options {
         if option.id == id { change_option(edit option, detail) }
       }
@@ -112,6 +118,7 @@ fn add_group(edit dish: Dish, name: Str) {
 
 fn add_option(edit dish: Dish, group_id: GroupId, name: Str, price: Cents) {
   at = dish.groups.find_where(group => group.id == group_id) else return
+  if is_name_taken(dish.groups[at], name) { return }
   used = dish.options().map(option => option.id)
   for id in 0..max_options {
     if not used.has(id) {

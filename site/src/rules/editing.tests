@@ -60,6 +60,30 @@ test "no run of changes panics or spoils a dish" (changes: List<Edit>) {
   expect is_well_formed(dish)
 }
 
+type Name = ham | spaced_ham | shrimp | corn
+type Slot = Int where 0 <= it < 8
+
+// The dish starts with twins, which no edit may add to, and which hold up no other edit.
+test "an option takes a name just if no other in its group has it" (steps: List<(Slot, Name)>) {
+  var dish = pizza()
+  dish.groups[1].options[0].name = "Ham"
+  for (slot, name) in steps {
+    typed = ["Ham", " Ham ", "Shrimp", "Corn"][Int(name)]
+    var wanted = dish.groups.map(group => group.options.map(option => option.name))
+    (at, place) = [(0, 0), (0, 1), (1, 0), (1, 1), (1, 2), (2, 0), (1, -1), (2, -1)][slot]
+    is_free = not wanted[at].has(typed.trim())
+    if place < 0 {
+      dish = edited(dish, :add_option(at, typed, 0))
+      if is_free { wanted[at].push(typed.trim()) }
+    } else {
+      dish = edited(dish, :option(slot, :rename(typed)))
+      if is_free { wanted[at][place] = typed.trim() }
+    }
+
+    expect dish.groups.map(group => group.options.map(option => option.name)) == wanted
+  }
+}
+
 test "anything can be removed" {
   dish = pizza()
   for option in dish.options() {

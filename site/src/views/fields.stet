@@ -50,4 +50,4 @@ pub view CountField(label: Str, count: Count, on.save: Count) {
   />
 }
 
-fn refuse(advice: Str) { toasts.show(advice, kind: :warning) }
+pub fn refuse(advice: Str) { toasts.show(advice, kind: :warning) }

@@ -2,12 +2,12 @@
 import icons { Icon }
 import extra/sortable { Sortable }
 import ../rules/dish { Dish, Group, Option }
-import ../rules/editing { OptionEdit }
+import ../rules/editing { OptionEdit, is_name_taken }
 import ../rules/money { Cents }
 import ../rules/order { OptionId, max_options }
 import ../wording
 import ../workspace
-import ./fields { NameField, PriceField, price_advice }
+import ./fields { NameField, PriceField, price_advice, refuse }
 
 pub view Options(dish: Dish, group: Group, dead: List<OptionId>) {
   live partners = dish.partners(group)
@@ -33,6 +33,7 @@ pub view Options(dish: Dish, group: Group, dead: List<OptionId>) {
       >
         view row(option) {
           <Row
+            group={group}
             option={option}
             label={wording.option_name(dish, option.id)}
             partners={@partners}
@@ -49,12 +50,20 @@ pub view Options(dish: Dish, group: Group, dead: List<OptionId>) {
   }
 }
 
-view Row(option: Option, label: Str, partners: List<Option>, is_dead: Bool) {
+view Row(group: Group, option: Option, label: Str, partners: List<Option>, is_dead: Bool) {
   fn change(how: OptionEdit) { workspace.change(:option(option.id, how)) }
+
+  fn rename(typed: Str) {
+    if typed.trim() != option.name and is_name_taken(group, typed) {
+      return refuse(wording.name_taken_text(group, typed))
+    }
+
+    change(:rename(typed))
+  }
 
   <div class="option" class.sold-out={option.is_sold_out}>
     <span class="name">
-      <NameField label="Name of {label}" name={option.name} on.save={change(:rename(value))}/>
+      <NameField label="Name of {label}" name={option.name} on.save={rename(value)}/>
       if is_dead { <span class="badge danger">"Dead"</span> }
     </span>
     <span class="price">
@@ -101,8 +110,8 @@ view NewOption(group: Group) {
   fn add() {
     if @name.is_blank() { return }
     cents: Cents? = if @price.is_blank() { 0 } else { money.read(@price) }
-    if group.options.any(option => option.name == @name.trim()) {
-      @problem = "{group.name} already has {@name.trim()}."
+    if is_name_taken(group, @name) {
+      @problem = wording.name_taken_text(group, @name)
     } else if cents is some(valid) {
       workspace.change(:add_option(group.id, @name, valid))
       (@name, @price, @problem) = ("", "", none)
