@@ -136,6 +136,40 @@ test "twins from a file are added and saved, and can be edited and renamed" {
   expect tab.texts(css(".start p")) == ["R$ 7,00", "Queijo"]
 }
 
+test "a file with an unknown field is refused whole, and the field is named" {
+  tab = open_tab("/")
+  misspelt = pastel(`{"id":0,"name":"Carne","prise":900},{"id":1,"name":"Queijo","price":800}`)
+  (text, field) = each(
+    (misspelt, "prise"),
+    (misspelt.replace(`"prise":900`, `"prise":900,"prise":900`), "prise"),
+    (`{"dishes":[{"name":"Coxinha"},{"nome":"Pastel"}]}`, "nome"),
+  )
+  import_text(tab, text)
+  expect tab.is_visible(
+    "That file has a field called “{field}” that this page doesn't know, so nothing was added."
+  )
+  expect names(tab).size == 3 and tab.is_disabled("Undo") and tab.stored(:local, "menu") is none
+
+  import_text(tab, misspelt.replace("prise", "price"))
+  expect names(tab).last() == "Pastel" and starting_price(tab) == "R$ 8,00"
+}
+
+test "an import takes a field that's left out or null, and a whole number with a point" {
+  tab = open_tab("/")
+  import_text(
+    tab,
+    pastel(`{"id":0,"name":"Carne","price":900.0,"special_prices":null},{"id":1,"name":"Queijo"}`),
+  )
+  expect tab.value("Price of Carne") == "9,00" and tab.value("Price of Queijo") == "0,00"
+}
+
+test "a saved menu with an unknown field still opens" {
+  tab = open_tab("/")
+  tab.store(:local, "menu", pastel(`{"id":0,"name":"Carne","price":900,"note":"hot"}`))
+  tab.reload()
+  expect names(tab) == ["Pastel"] and starting_price(tab) == "R$ 9,00"
+}
+
 test "a file that isn't a menu changes nothing" {
   tab = open_tab("/")
   import_text(tab, each("hello", `{"dishes":[]}`, `{"dishes":[{"name":""}]}`))

@@ -3,7 +3,10 @@ import browser
 import json
 import widgets/toasts
 import ./rules/menu { Menu }
+import ./rules/menu_fields { unknown_field }
 import ./workspace
+
+const no_dishes = "That file has no dishes that this page can read."
 
 pub fn export_menu() {
   Files.download(File([json.pretty(json.encode(Menu { dishes: workspace.dishes }))], "menu.json"))
@@ -13,12 +16,19 @@ pub fn export_menu() {
 pub action import_menu(file: File) {
   queue if running
 
-  text = await Files.read_text(file)
-  found = text.map(contents => json.try_decode<Menu>(contents))
-  if found is some(some(menu)) and not menu.dishes.is_empty() {
-    workspace.add(menu.dishes)
-    toasts.show("Added {menu.dishes.size.with_noun("dish", "dishes")}.", kind: :success)
-  } else {
-    toasts.show("That file has no dishes that this page can read.", kind: :error)
+  text = await Files.read_text(file) else return refuse(no_dishes)
+  parsed = json.parse_with(text, json.Options { allow_duplicates: true }) catch _ {
+    return refuse(no_dishes)
   }
+
+  if unknown_field(parsed.root()) is some(name) {
+    return refuse("That file has a field called “{name}” that this page doesn't know, so nothing was added.")
+  }
+
+  menu = json.try_decode<Menu>(text) else return refuse(no_dishes)
+  if menu.dishes.is_empty() { return refuse(no_dishes) }
+  workspace.add(menu.dishes)
+  toasts.show("Added {menu.dishes.size.with_noun("dish", "dishes")}.", kind: :success)
 }
+
+fn refuse(reason: Str) { toasts.show(reason, kind: :error) }
