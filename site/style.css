@@ -31,6 +31,7 @@ html, body { background: var(--paper); }
 
 .app { max-width: 90rem; margin-inline: auto; padding: 0 clamp(0.75rem, 2vw, 1.75rem) 2rem; }
 
+.unreadable { display: flex; flex-flow: row wrap; align-items: center; justify-content: space-between; gap: 0.5rem 1rem; margin-bottom: 1rem; }
 
 .workbench { display: grid; grid-template-columns: minmax(0, 1fr) 25rem; gap: 1.5rem; align-items: start; }
 .builder { display: grid; grid-template-columns: minmax(0, 1fr); gap: 1rem; }

@@ -6,6 +6,7 @@ import widgets/toasts { ToastList }
 import widgets/tooltips { Tooltips }
 import ./rules/dish { Dish }
 import ./rules/report
+import ./unreadable
 import ./views/clauses { Clauses }
 import ./views/groups { Groups }
 import ./views/price_check { PriceCheck }
@@ -14,8 +15,9 @@ import ./views/trial_form { TrialForm }
 import ./views/verdict { Verdict }
 import ./workspace
 
-// No handler removes a dish without a yes.
+// No handler removes a dish, or discards an unreadable menu, without a yes.
 claim before workspace.remove_open_dish() { dialog.confirm returned true }
+claim before unreadable.discard(_) { dialog.confirm returned true }
 
 type Shortcut = undo | redo
 
@@ -44,11 +46,7 @@ view Page() {
   >
     <Toolbar/>
     <main>
-      if workspace.is_unreadable {
-        <p class="alert warning" role="alert">
-          "The menu saved in this browser couldn't be read, so these are the samples."
-        </p>
-      }
+      for text in unreadable.texts { <UnreadableMenu text={text}/> }
       if workspace.open_dish is some(open) {
         <tabs.Panel id="dishes"><Workbench key={workspace.sitting} dish={open}/></tabs.Panel>
       } else {
@@ -60,6 +58,16 @@ view Page() {
     <dialog.ConfirmDialog/>
     <ToastList/>
     <Tooltips/>
+  </div>
+}
+
+view UnreadableMenu(text: Text) {
+  <div class="alert warning unreadable" role="alert">
+    <p>"A menu that was saved in this browser couldn't be read. You can download it as it was."</p>
+    <div class="row">
+      <button class="small" on.click={unreadable.download(text)}>"Download"</button>
+      <button class="small" on.click={unreadable.ask_to_discard(text)}>"Discard"</button>
+    </div>
   </div>
 }
 

@@ -10,7 +10,9 @@ import ./rules/order { Order }
 import ./rules/trial { resume }
 import ./samples
 
-live store = storage.slot("menu", Menu { dishes: samples.all() }, on.outside_change: start_afresh())
+pub const storage_key = "menu"
+
+live store = storage.slot(storage_key, Menu { dishes: samples.all() }, on.outside_change: start_afresh())
 var history = undo.History<Menu>.new(max_steps: 200)
 var chosen_position: Size = 0
 
@@ -22,7 +24,6 @@ pub var wanted = Order.empty()
 pub var sitting = 0
 
 pub live dishes = @store.value.dishes
-pub live is_unreadable = @store.is_unreadable
 pub live position = max(min(@chosen_position, @dishes.size - 1), 0)
 pub live open_dish = @dishes.get(@position)
 pub live trial_order = if @open_dish is some(open) { resume(open, @wanted) } else { none }
@@ -105,6 +106,13 @@ fn save(take next: List<Dish>) {
   if next == @dishes { return }
   @history.record(@store.value)
   @store.set(Menu { dishes: next })
+}
+
+// Saves the dishes in place of a text that can't be read, without the slot's keeping a copy of that.
+pub fn save_over_unreadable() {
+  shown = copy @store.value
+  _ = Storage.set(:local, storage_key, none)
+  @store.set(shown)
 }
 
 pub fn go_back() {
