@@ -23,6 +23,28 @@ test "an option is disabled by a dead end that's two steps away" {
   expect disabled(tab) == ["Chocolate crust"]
 }
 
+test "every pick that would rule an option out alone is named, in the form's order" {
+  tab = open_tab("/")
+  order(tab, ["Corn", "Basil", "Olives", "Grande", "Onion"])
+  expect tab.is_disabled("Order Brigadeiro")
+  expect note(tab, "Brigadeiro") == "Not with Grande, Olives, Onion or Corn"
+  expect note(tab, "Chocolate crust") == "Nobody can order this"
+  order(tab, ["Broto", "Olives", "Onion"])
+  expect note(tab, "Brigadeiro") == "Not with Corn"
+  order(tab, ["Corn"])
+  expect tab.is_enabled("Order Brigadeiro")
+}
+
+test "the picks that are named follow the form when it's rearranged, and a full group still says so" {
+  tab = open_tab("/")
+  tab.click("More for Toppings")
+  tab.click("Move up")
+  order(tab, ["Cheddar crust", "Olives"])
+  expect note(tab, "Brigadeiro") == "Not with Olives or Cheddar crust"
+  order(tab, ["Calabresa", "Portuguesa"])
+  expect note(tab, "Brigadeiro") == "Limit of 2 reached"
+}
+
 test "a small pizza has one flavour, which a click replaces, and a large one has two" {
   tab = open_tab("/")
   order(tab, ["Broto", "Calabresa", "Portuguesa"])

@@ -53,11 +53,25 @@ fn expect_form(tab: BrowserTab, dish: Dish, orders: Orders, picks: [OptionId]) {
       expect (notes[id] == "Sold out") == is_sold_out
       expect (notes[id] == "Nobody can order this")
         == (not is_sold_out and model.least_price(orders, [id]) is none)
+      if notes[id].starts_with("Not with") {
+        expect_rivals(notes[id], orders, model.click(dish, picks, id), id)
+      }
     }
   }
 
   expect disabled(tab) == names(dead_ends)
   if is_complete { expect_receipt(tab, picks, price) }
+}
+
+// `next` is the picks after a click on `id`.
+fn expect_rivals(note: Str, orders: Orders, next: [OptionId], id: OptionId) {
+  lone = names(model.lone_rivals(orders, next, id))
+  if lone.size > 1 {
+    expect note == "Not with {lone[..lone.size - 1].join(", ")} or {lone[lone.size - 1]}"
+  } else {
+    named = next.filter(pick => note.contains("O{pick}"))
+    expect not note.contains(" or ") and model.least_price(orders, named + [id]) is none
+  }
 }
 
 fn expect_receipt(tab: BrowserTab, picks: [OptionId], price: Int) {

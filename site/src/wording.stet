@@ -111,6 +111,9 @@ pub fn obstacle_text(dish: Dish, group: Group, option: Option, next: Order) -> T
 
   most = dish.limits_given(group, next.minus(option.id)).1
   if most > 0 and group.count_in(next) > most { return "Limit of {most} reached" }
+
+  lone = blame.lone_rivals(dish, next, option.id)
+  if lone.size > 1 { return "Not with {option_list(dish, lone, "or")}" }
   "Not with {option_list(dish, rivals, "and")}"
 }
 

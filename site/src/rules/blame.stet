@@ -2,7 +2,7 @@
 // those without which the order would be possible.
 import ./dish { Dish, GroupId, Limits, is_among }
 import ./order { OptionId, Order, max_options }
-import ./search { Answer, Budget, can_complete, cheapest_with }
+import ./search { Answer, Budget, can_complete, cheapest_with, steps_needed, steps_per_option }
 
 // One rule of a dish. A clause is known by its position.
 pub type Cause = minimum(GroupId) | maximum(GroupId) | sold_out(OptionId) | clause(Size)
@@ -91,6 +91,34 @@ pub fn rivals(dish: Dish, picks: Order, id: OptionId) -> List<OptionId> {
     if cheapest_with(free, (copy rest).minus(option.id), edit budget) is :impossible {
       rest = rest.minus(option.id)
     } else {
+      blamed.push(option.id)
+    }
+  }
+
+  blamed
+}
+
+// Returns those of the other picks that would each rule `id` out alone, in the order of the menu.
+pub fn lone_rivals(dish: Dish, picks: Order, id: OptionId) -> List<OptionId> {
+  // So "Not with Ham or Corn" is true of each, whatever else is unticked.
+  claim every rival in result {
+    rival != id and picks.has(rival) and not can_complete(dish, Order.of([id, rival]))
+  }
+
+  // None is left out, unless it's hard to tell whether it's in the way.
+  claim every option in dish.options() {
+    if option.id != id and picks.has(option.id) and not result.has(option.id) {
+      can_complete(dish, Order.of([id, option.id]))
+        or steps_needed(without_prices(dish), Order.of([id, option.id])) > steps_per_option
+    }
+  }
+
+  free = without_prices(dish)
+  var budget = Budget(steps: steps_to_explain), blamed = List<OptionId>()
+  for option in dish.options() {
+    if option.id == id or not picks.has(option.id) { continue }
+    budget.top_up_to(steps_per_option)
+    if cheapest_with(free, Order.of([id, option.id]), edit budget) is :impossible {
       blamed.push(option.id)
     }
   }

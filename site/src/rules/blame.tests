@@ -1,5 +1,5 @@
 import ./dish { Clause }
-import ./fixtures { cheese, ham, large, pizza, shrimp, small, stuffed }
+import ./fixtures { candles, card, cheese, ham, large, pizza, rainbow, shrimp, small, stuffed }
 import ./model
 
 test "only the rules that play a part are blamed" {
@@ -39,4 +39,19 @@ test "the blamed rules are enough, and each is needed" (seed: u64) {
 test "only the picks that are in the way are an option's rivals" {
   expect rivals(pizza(), Order.of([large, ham, stuffed]), shrimp) == [ham]
   expect rivals(pizza(), Order.of([cheese, ham]), small) == [cheese, ham]
+}
+
+test "the picks that would each rule an option out are the model's" (seed: u64) {
+  dish = model.random_dish(seed)
+  orders = model.all_orders(dish)
+  ids = dish.options().map(option => option.id)
+  for id in ids {
+    expect lone_rivals(dish, Order.of(ids), id) == model.lone_rivals(orders, ids, id)
+  }
+}
+
+test "a pick that's too tangled to check isn't named, and doesn't hide those below it" {
+  var dish = fixtures.birthday_cake()
+  dish.clauses.push(Clause { subjects: [rainbow], demand: :none_of([candles, card]) })
+  expect lone_rivals(dish, Order.of([0, candles, card]), rainbow) == [candles, card]
 }

@@ -128,6 +128,11 @@ pub fn click(dish: Dish, picks: [OptionId], id: OptionId) -> List<OptionId> {
   (picks.filter(other => not replaced.has(other)) + [id]).sorted()
 }
 
+// The picks that no order has together with `id`, in the order that they're given.
+pub fn lone_rivals(orders: [(List<OptionId>, Int)], picks: [OptionId], id: OptionId) -> List<OptionId> {
+  picks.filter(pick => pick != id and least_price(orders, [pick, id]) is none)
+}
+
 // What's left of some picks after the rules have changed.
 pub fn keep(orders: [(List<OptionId>, Int)], wanted: [OptionId]) -> List<OptionId> {
   var kept = List<OptionId>()
