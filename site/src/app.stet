@@ -77,7 +77,7 @@ view Workbench(dish: Dish) {
   <div class="workbench">
     <div class="builder">
       <Verdict dish={dish} report={@findings}/>
-      <button class="to-trial" on.click={Window.focus("trial")}>"Go to the trial order"</button>
+      <button class="to-trial" on.click={workspace.go_to_trial()}>"Go to the trial order"</button>
       <tabs.Tabs
         id="parts"
         aria-label="Parts of the dish"

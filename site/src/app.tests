@@ -56,6 +56,23 @@ test "every part fits a phone, and the trial order is a tap away" {
   expect tab.is_focused(css("#trial"))
 }
 
+test "on a phone, each way to the trial order lands on its header" {
+  tab = open_tab("/")
+  tab.resize(390, 800)
+  tab.click(each("Go to the trial order", "Try this order"))
+  header = tab.bounding_box(css("#trial > header"))
+  expect 0.0 <= header.y and header.y + header.height <= 800.0
+  expect tab.has_text(css("#trial > header"), "Pizza meio a meio")
+  expect tab.has_text(css("#trial > header"), "Start over")
+}
+
+test "on a wide screen, where the form is in sight already, trying an order doesn't scroll" {
+  tab = open_tab("/")
+  before = tab.bounding_box(css("#trial"))
+  tab.click("Try this order")
+  expect tab.bounding_box(css("#trial")).y == before.y
+}
+
 test "clicking and typing at random breaks nothing" {
   set_time_limit(120s)
   open_tab("/").run_random_steps(150)

@@ -1,5 +1,4 @@
 import test_tabs { BrowserTab, css, open_blank_tab, open_tab }
-import ./app
 import ./helpers { enter, order, picked, starting_price }
 
 with test_tabs

@@ -49,10 +49,16 @@ fn start_afresh() {
 
 pub fn pick(picks: Order) { @wanted = picks }
 
-// On a phone the trial form is further down the page, and the focus brings it into sight.
 pub fn try_out(picks: Order) {
   pick(picks)
+  go_to_trial()
+}
+
+// On a phone the trial form is further down the page, and the focus alone would bring its middle
+// into sight.
+pub fn go_to_trial() {
   Window.focus("trial")
+  Window.scroll_into_view("trial-header")
 }
 
 pub fn change(how: Edit) {

@@ -9,7 +9,7 @@
   overflow-wrap: anywhere;
 }
 
-header { display: flex; align-items: center; justify-content: space-between; gap: 1rem; padding: 0.75rem 1.25rem; background: var(--crust); }
+header { display: flex; align-items: center; justify-content: space-between; gap: 1rem; padding: 0.75rem 1.25rem; background: var(--crust); scroll-margin-top: 0.75rem; }
 h2 { font: 600 0.75rem var(--font-sans); letter-spacing: 0.1em; text-transform: uppercase; color: var(--primary-text); }
 .dish-name { margin-block: 0.2rem; font: 700 1.35rem/1.2 var(--font-heading); }
 

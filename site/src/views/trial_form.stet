@@ -14,7 +14,7 @@ import ./ticket { Ticket }
 
 pub view TrialForm(dish: Dish, start: Answer) {
   <aside id="trial" class="trial" aria-label="Trial order" tabindex="-1">
-    <header>
+    <header id="trial-header">
       <div>
         <h2>"Trial order"</h2>
         <p class="dish-name">{dish.name}</p>
