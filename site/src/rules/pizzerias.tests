@@ -1,10 +1,11 @@
 // Random dishes of the size and shape that a real pizzeria has. They're far too large for the slow
 // model, but they aren't puzzles, so the page should settle them.
 import random
-import ./blame { causes }
+import ./blame { causes, lone_rivals }
 import ./dish { Clause, Demand, Dish, Group, Limits, Option, SpecialPrice }
 import ./order { OptionId, Order }
 import ./report { report }
+import ./search { Budget, cheapest_with }
 import ./trial { offers }
 
 test "a pizzeria's findings are all settled, and its dead options are explained" {
@@ -26,6 +27,24 @@ test "every option on a pizzeria's form is settled, as an order fills up" {
     all = dish.groups.flat_map(group => offers(dish, group, picks))
     expect all.count(offer => offer.outlook is :unsettled) == 0
     if all[rng.below(all.size)].outlook is :open(next) { picks = next.picks }
+  }
+}
+
+test "on a pizzeria, no pick that rules an option out alone goes unnamed for want of steps" {
+  set_time_limit(120s)
+  dish = random_pizzeria(u64(each(100..130)))
+  ids = dish.options().map(option => option.id)
+  picks = ids.filter(id => id % 8 == 0)
+  for id in ids.filter(id => id % 8 == 1) {
+    var in_the_way = List<OptionId>()
+    for pick in picks {
+      var budget = Budget()
+      answer = cheapest_with(dish, Order.of([id, pick]), edit budget)
+      expect answer is not :unsettled
+      if answer is :impossible { in_the_way.push(pick) }
+    }
+
+    expect lone_rivals(dish, Order.of(picks), id) == in_the_way
   }
 }
 
