@@ -44,7 +44,8 @@ The menu is saved in this browser, and can be exported and imported as JSON. Ctr
 - **An import refuses a file that has a field that the page doesn't know,** at any depth, and names one
   such field. A field that's left out takes its default, if it has one.
 - **A saved menu that can't be read is offered as a download,** exactly as it was stored. The offer stays
-  through edits and reloads until it's discarded, which asks first and can't be undone.
+  through edits and reloads until it's discarded, which asks first and can't be undone. If there are
+  several, each has its own offer.
 - **An edit or an import that's refused or cancelled changes nothing,** and adds no step to Undo. Text
   that's still being typed may be lost on a reload.
 - **Where several picks would each rule an option out alone, the form names them all,** in its own order,
@@ -65,7 +66,8 @@ has only options that are on sale. That's `Dish.accepts`, in
    tangled to check, every dead option is found.
 3. **An option is offered only if the order can still be completed after a click on it,** and is
    called a dead end only if it can't be. The click then gives the price that was offered. The picks
-   that are named as being in an option's way really do rule it out.
+   that are named as being in an option's way really do rule it out, and those in "Not with Ham or
+   Corn" each do so alone. That list leaves out no such pick, unless telling takes over 100 steps.
    ([trial.stet](site/src/rules/trial.stet), [blame.stet](site/src/rules/blame.stet))
 4. **A click changes no other pick,** except to replace the old choice in a group with room for one,
    or if an untick leaves the rest too tangled to check.
@@ -82,6 +84,9 @@ has only options that are on sale. That's `Dish.accepts`, in
    for any other number. No group charges more than its options would cost in full.
 9. **If several of an option's prices by size apply at once, the dearest does.** One that's left blank
    counts as the usual price. Finding the group that the prices vary by is only tested.
+10. **The steps that remove a dish and discard an unreadable menu are only taken after a yes.** That the
+    buttons use those steps, and that the question is about what then goes, is only tested.
+    ([app.stet](site/src/app.stet))
 
 The search doesn't try every order. It rules out whole ranges of them, and it's proved never to skip
 a cheaper one. It does have a budget of steps, since clauses can be made into a puzzle that would
@@ -101,8 +106,8 @@ the stack runs out.
 
 ### Where the proofs stop
 
-The proofs are about the functions in site/src/rules/, and none is about what's drawn. These are only
-tested:
+Apart from rule 10, the proofs are about the functions in site/src/rules/, and none is about what's
+drawn. These are only tested:
 
 - **That the page shows what those functions return,** which includes that the form shows that
   order, and that Place order is enabled for just a complete one. A test clicks through 40 random
@@ -115,10 +120,11 @@ tested:
   ones with up to 60 flavours. The deepest search, of 200 options, is tested to fit the stack.
 - That `accepts` and an order's total mean what this page says. They're compared with the model on
   every way of choosing from random dishes.
-- The other explanations: which rules are blamed for a dead option, that no more picks are named than
-  need be, what's still to choose, and a clause's preview. So are the receipt's names, and which of its
-  items are struck out.
-- Editing, undo, saving, files, and reading and writing amounts.
+- The other explanations: which rules are blamed for a dead option, which wording a disabled option
+  gets, that no pick is named that plays no part, what's still to choose, and a clause's preview. So are
+  the receipt's names, and which of its items are struck out.
+- Editing, undo, saving, files, and reading and writing amounts. That includes the refusal of twin names
+  and unknown fields, the offer of an unreadable menu, and double clicks.
 
 That a dish refers only to its own options is checked at run time, on every change and every load.
 
@@ -141,7 +147,8 @@ That a dish refers only to its own options is checked at run time, on every chan
 
 site/src/rules/ has the rules and their proofs, with no page in them. site/src/workspace.stet has the
 state, and site/src/views/ draws it. [search_steps.stet](site/src/rules/search_steps.stet) follows the
-search in order to count its steps, so a change to `cheapest_below` has to be made there too.
+search in order to count its steps, so a change to `cheapest_below` has to be made there too. A new
+field in a dish's JSON has to be listed in [menu_fields.stet](site/src/rules/menu_fields.stet).
 
 It uses Stet's look, icons, tabs, menus, dialogs, toasts, tooltips, shortcuts, MultiSelect, undo,
 sortable and data_table. The rows of options are a sortable list and not a data_table, because they're

@@ -15,7 +15,7 @@ import ./views/trial_form { TrialForm }
 import ./views/verdict { Verdict }
 import ./workspace
 
-// No handler removes a dish, or discards an unreadable menu, without a yes.
+// Nothing calls either of these without a yes.
 claim before workspace.remove_open_dish() { dialog.confirm returned true }
 claim before unreadable.discard(_) { dialog.confirm returned true }
 

@@ -22,7 +22,9 @@ pub action import_menu(file: File) {
   }
 
   if unknown_field(parsed.root()) is some(name) {
-    return refuse("That file has a field called “{name}” that this page doesn't know, so nothing was added.")
+    return refuse(
+      "That file has a field called “{name}” that this page doesn't know, so nothing was added."
+    )
   }
 
   menu = json.try_decode<Menu>(text) else return refuse(no_dishes)

@@ -24,7 +24,9 @@ pub fn option_list(dish: Dish, ids: [OptionId], last_joint: Str) -> Text {
   if names.size == 1 { last } else { "{names[..names.size - 1].join(", ")} {last_joint} {last}" }
 }
 
-pub fn name_taken_text(group: Group, typed: Str) -> Text { "{group.name} already has {typed.trim()}." }
+pub fn name_taken_text(group: Group, typed: Str) -> Text {
+  "{group.name} already has {typed.trim()}."
+}
 
 pub fn order_text(dish: Dish, order: Order) -> Text {
   chosen = dish.options().filter(option => order.has(option.id))

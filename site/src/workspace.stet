@@ -12,7 +12,9 @@ import ./samples
 
 pub const storage_key = "menu"
 
-live store = storage.slot(storage_key, Menu { dishes: samples.all() }, on.outside_change: start_afresh())
+live store =
+  storage.slot(storage_key, Menu { dishes: samples.all() }, on.outside_change: start_afresh())
+
 var history = undo.History<Menu>.new(max_steps: 200)
 var chosen_position: Size = 0
 
@@ -37,6 +39,7 @@ pub fn open(at: Size) {
 fn switch_to(at: Size) {
   (@chosen_position, @wanted) = (at, Order.empty())
   @sitting += 1
+
   // The question was about the dish that was open, so it closes unanswered.
   ask_to_remove_dish.stop()
 }
@@ -114,7 +117,8 @@ fn save(take next: List<Dish>) {
   @store.set(Menu { dishes: next })
 }
 
-// Saves the dishes in place of a text that can't be read, without the slot's keeping a copy of that.
+// Saves the dishes in place of a text that can't be read, without the slot's keeping a copy of
+// that.
 pub fn save_over_unreadable() {
   shown = copy @store.value
   _ = Storage.set(:local, storage_key, none)

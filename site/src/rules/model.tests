@@ -129,7 +129,11 @@ pub fn click(dish: Dish, picks: [OptionId], id: OptionId) -> List<OptionId> {
 }
 
 // The picks that no order has together with `id`, in the order that they're given.
-pub fn lone_rivals(orders: [(List<OptionId>, Int)], picks: [OptionId], id: OptionId) -> List<OptionId> {
+pub fn lone_rivals(
+  orders: [(List<OptionId>, Int)],
+  picks: [OptionId],
+  id: OptionId,
+) -> List<OptionId> {
   picks.filter(pick => pick != id and least_price(orders, [pick, id]) is none)
 }
 
