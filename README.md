@@ -12,12 +12,6 @@ only been tried in Chromium.
     stet test           # runs the tests, some of which need Chromium
     stet release        # writes the site to site/dist
 
-## Questions for the owner
-
-- **Should "Limit of 2 reached" give way to the picks that rule an option out?** With Grande, two
-  flavours and Olives ticked, Brigadeiro's group is full, and those picks would each rule it out too. It
-  says "Limit of 2 reached", since other explanations were to stay, and names them once there's room.
-
 ## Using it
 
 It opens on a half-and-half pizza that has two traps in it: the cheapest flavour doesn't come in the
@@ -50,7 +44,36 @@ The menu is saved in this browser, and can be exported and imported as JSON. Ctr
   that's still being typed may be lost on a reload.
 - **Where several picks would each rule an option out alone, the form names them all,** in its own order,
   as in "Not with Olives, Onion or Corn". Picks that only do so together are joined by "and".
-- **On a phone, going to the trial order lands on its header.**
+- **A full group says "Limit of 2 reached",** even if some picks would also rule the option out. They're
+  named once there's room.
+- **On a phone, going to the trial order lands on its header,** and every field under Choices can be
+  reached without scrolling sideways.
+
+### Ordering an option more than once
+
+- **Up to is the most portions of an option in one order.** It's a whole number from 1 to 20, and anything
+  else is refused, typed or imported. It's 1 for a new option, and in a menu that has no `up_to`. A group
+  can set it for all its options, as one step of Undo.
+- **Limits count portions,** both a group's and a clause's. Otherwise clauses, and prices by size, ask only
+  whether there's at least one.
+- **Each portion is priced like a separate option.** An average is over all the portions, and is rounded
+  down once. The free ones are the cheapest portions.
+- **Completing an order may add portions of what's already picked.** The starting price, Price check and
+  Finish cheaply all use repeats.
+- **The findings report an option that can be ordered, but never as often as Up to says,** with the most
+  that any order has and the rules in the way of one more. These are listed apart from the dead options,
+  three at first, and leave out what's dead or sold out. If it's too tangled to tell, there's a warning
+  and no figure.
+- **An option with Up to above 1 has −, its count and + on the form.** Every press counts, however quick.
+  − is enabled whenever there's a portion, and + only if the order can still be completed after it. Where a
+  group has room for one, + on another option replaces the old choice.
+- **A disabled + says why.** That's "No more than 2" if the option is picked and no order at all has one
+  more. Otherwise it's a reason that a disabled tick could have, and is true of that next portion.
+- **Several portions read "2 × Bacon"** wherever an order or a pick is named. The receipt lists an option's
+  free portions apart from its paid ones, struck out.
+- **A trial order that a change of rules spoils keeps as many portions as it can,** from the top down, and
+  says how many it lost.
+- **A box of 20 from 30 flavours is ordinary,** and isn't too tangled to check.
 
 ## The rules that it keeps
 
@@ -131,7 +154,6 @@ That a dish refers only to its own options is checked at run time, on every chan
 ## Where the brief was silent
 
 - An average is rounded down to the centavo. The free options are always the cheapest.
-- An option is chosen once or not at all, so one flavour is a whole pizza, and there's no double bacon.
 - In a group with room for one, a click replaces the old choice. A ticked option can always be unticked.
 - Until an order is complete, its price is that of the cheapest way to complete it. With an average,
   that may include a cheaper second half.
