@@ -1,24 +1,13 @@
 import json
 import test_tabs { BrowserTab, css, open_tab, role }
 import ./app
-import ./helpers { dead, enter, open_with, order, starting_price, sum }
+import ./helpers { dead, enter, from_menu, import_text, open_with, order, starting_price, sum }
 import ./rules/fixtures
 import ./rules/menu { Menu }
 
 with test_tabs
 
 fn names(tab: BrowserTab) -> List<Text> { tab.texts(css(".dish-tabs [role=tab]")) }
-
-fn from_menu(tab: BrowserTab, button: Str, item: Str) {
-  tab.click(button)
-  tab.click(item)
-}
-
-fn import_text(tab: BrowserTab, text: Str) {
-  tab.add_file("menu.json", "application/json", text.bytes)
-  from_menu(tab, "New dish", "From a file…")
-  tab.type("A menu that was exported from this page", "menu.json")
-}
 
 // A file with one dish, whose one group takes exactly one of these options.
 fn pastel(options: Str) -> Text {

@@ -38,3 +38,22 @@ pub fn enter(tab: BrowserTab, field: Str, text: Str) {
   tab.type(field, text)
   tab.press_in(field, "enter")
 }
+
+pub fn from_menu(tab: BrowserTab, button: Str, item: Str) {
+  tab.click(button)
+  tab.click(item)
+}
+
+pub fn import_text(tab: BrowserTab, text: Str) {
+  tab.add_file("menu.json", "application/json", text.bytes)
+  from_menu(tab, "New dish", "From a file…")
+  tab.type("A menu that was exported from this page", "menu.json")
+}
+
+// A file with a box of ten esfihas in three flavours.
+pub fn box_file() -> Text {
+  `{"dishes":[{"name":"Caixa de esfihas","groups":[{"id":0,"name":"Esfihas",`
+    + `"limits":{"least":10,"most":10},"options":[{"id":0,"name":"Carne","price":450,"up_to":6},`
+    + `{"id":1,"name":"Queijo","price":500,"up_to":6},`
+    + `{"id":2,"name":"Camarão","price":900,"up_to":2}]}]}]}`
+}

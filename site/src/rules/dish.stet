@@ -3,12 +3,13 @@
 import json { Json }
 import unicode
 import ./money { Cents }
-import ./order { OptionId, Order, max_options }
+import ./order { OptionId, Order, max_options, max_up_to }
 
 pub const max_groups = 20
 
 pub type GroupId = Int where 0 <= it < max_groups
 pub type Count = Int where 0 <= it <= max_options
+pub type UpTo = Int where 1 <= it <= max_up_to
 
 pub data Dish is Json {
   name: Text,
@@ -41,6 +42,8 @@ pub data Option is Json {
   price: Cents = 0,
   special_prices: List<SpecialPrice> = [],
   is_sold_out: Bool = false,
+  // The most portions of it in one order.
+  up_to: UpTo = 1,
 }
 
 // What an option costs in an order that also has `partner`, as a flavour does in a large pizza.
@@ -58,6 +61,8 @@ pub type Demand =
 pub Demand is Json
 
 pub fn read_count(typed: Str) -> Count? { Count.of(try unicode.trim(typed).to_int()) }
+
+pub fn read_up_to(typed: Str) -> UpTo? { UpTo.of(try read_count(typed)) }
 
 pub fn Limits.allow(self, count: Int) -> Bool { @least <= count <= @most }
 

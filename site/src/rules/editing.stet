@@ -1,7 +1,7 @@
 // The changes that can be made to a dish. Each keeps it well formed, and one that can't be made,
 // such as a change to an option that has gone, does nothing.
 import ./dish {
-  Clause, Count, Dish, Group, GroupId, Limits, Option, Pricing, SpecialPrice, max_groups,
+  Clause, Count, Dish, Group, GroupId, Limits, Option, Pricing, SpecialPrice, UpTo, max_groups,
 }
 import ./menu { is_well_formed }
 import ./money { Cents }
@@ -28,6 +28,7 @@ pub type GroupEdit =
   | most(Count)
   | pricing(Pricing)
   | priced_by(GroupId?)
+  | up_to_for_all(UpTo)
   | move_option(OptionId, to: Size)
 
 pub type OptionEdit =
@@ -35,6 +36,7 @@ pub type OptionEdit =
   | price(Cents)
   | special_price(partner: OptionId, price: Cents?)
   | sold_out(Bool)
+  | up_to(UpTo)
 
 pub fn edited(dish: Dish, change: Edit) -> Dish {
   var next = copy dish
@@ -86,6 +88,7 @@ fn change_group(edit group: Group, change: GroupEdit) {
       group.priced_by = sizes
       for edit option in group.options { option.special_prices.clear() }
     }
+    :up_to_for_all(up_to) => for edit option in group.options { option.up_to = up_to }
     :move_option(id, to) => {
       from = group.options.find_where(option => option.id == id) else return
       move(edit group.options, from, to)
@@ -102,6 +105,7 @@ fn change_option(edit option: Option, change: OptionEdit) {
       if wanted is some(price) { option.special_prices.push(SpecialPrice { partner, price }) }
     }
     :sold_out(is_sold_out) => option.is_sold_out = is_sold_out
+    :up_to(up_to) => option.up_to = up_to
   }
 }
 

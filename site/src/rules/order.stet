@@ -4,6 +4,9 @@
 // The most options that a dish can have.
 pub const max_options = 200
 
+// The most portions of one option that a dish can offer.
+pub const max_up_to = 20
+
 pub type OptionId = Int where 0 <= it < max_options
 
 pub type Order { is_chosen: List<Bool> } where is_chosen.size == max_options

@@ -1,9 +1,9 @@
 // Fields that save when they're left. One that's given nonsense says so, and goes back to its
 // value.
 import widgets/toasts
-import ../rules/dish { Count, read_count }
+import ../rules/dish { Count, UpTo, read_count, read_up_to }
 import ../rules/money { Cents, amount, max_cents, reais }
-import ../rules/order { max_options }
+import ../rules/order { max_options, max_up_to }
 
 pub fn price_advice() -> Text { "Write a price such as 12,50, up to {reais(max_cents)}." }
 
@@ -46,6 +46,23 @@ pub view CountField(label: Str, count: Count, on.save: Count) {
     aria-label={label}
     inputmode="numeric"
     value="{count}"
+    on.change={save(value)}
+  />
+}
+
+// It's blank where it stands for several options whose figures differ.
+pub view UpToField(label: Str, up_to: UpTo?, on.save: UpTo) {
+  fn save(typed: Str) {
+    number = read_up_to(typed) else return refuse("Write a whole number from 1 to {max_up_to}.")
+    on.save(number)
+  }
+
+  <input
+    class="count-field"
+    aria-label={label}
+    inputmode="numeric"
+    placeholder="–"
+    value={up_to.map(number => "{number}") else ""}
     on.change={save(value)}
   />
 }

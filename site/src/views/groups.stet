@@ -6,7 +6,7 @@ import ../rules/dish { Dish, Group, GroupId, Pricing, max_groups }
 import ../rules/editing { GroupEdit }
 import ../rules/order { OptionId }
 import ../workspace
-import ./fields { CountField, NameField, PriceField }
+import ./fields { CountField, NameField, PriceField, UpToField }
 import ./options { Options }
 
 // The ways of pricing, as a select offers them.
@@ -135,6 +135,18 @@ view Settings(dish: Dish, group: Group) {
           <option value="">"nothing"</option>
           for other in @others { <option value="{other.id}">{other.name}</option> }
         </select>
+      </span>
+    }
+    if group.options.first() is some(first) {
+      is_shared = group.options.all(option => option.up_to == first.up_to)
+      <span class="setting">
+        "Up to"
+        <UpToField
+          label="Up to for all of {group.name}"
+          up_to={if is_shared { first.up_to } else { none }}
+          on.save={change(group, :up_to_for_all(value))}
+        />
+        "of each"
       </span>
     }
   </div>

@@ -10,6 +10,7 @@
 
 .name { display: flex; flex: 1 0 8.5rem; align-items: center; gap: 0.4rem; width: 8.5rem; }
 .price { flex: none; width: 5.5rem; text-align: end; }
+.up-to { flex: none; width: 3rem; text-align: center; }
 .sale { display: flex; flex: none; justify-content: center; width: 3.5rem; }
 .remove { flex: none; width: 2rem; }
 .sold-out :global(.name-field) { color: var(--muted-foreground); text-decoration: line-through; }
@@ -18,8 +19,8 @@
 .new-option > :first-child { flex: 1 1 6rem; width: 6rem; }
 .new-option p { flex-basis: 100%; font-size: 0.875rem; }
 
-.option :global(.price-field) { border-color: transparent; background: var(--paper); box-shadow: none; }
-.option :global(.price-field:hover), .option :global(.price-field:focus) { border-color: var(--input); }
+.option :global(.price-field), .option :global(.count-field) { border-color: transparent; background: var(--paper); box-shadow: none; }
+.option :global(:is(.price-field, .count-field):is(:hover, :focus)) { border-color: var(--input); }
 .option :global(.price-field:placeholder-shown) { background: none; font-style: italic; }
 
 @media (max-width: 42rem) {

@@ -7,7 +7,7 @@ import ../rules/money { Cents }
 import ../rules/order { OptionId, max_options }
 import ../wording
 import ../workspace
-import ./fields { NameField, PriceField, price_advice, refuse }
+import ./fields { NameField, PriceField, UpToField, price_advice, refuse }
 
 pub view Options(dish: Dish, group: Group, dead: List<OptionId>) {
   live partners = dish.partners(group)
@@ -20,6 +20,7 @@ pub view Options(dish: Dish, group: Group, dead: List<OptionId>) {
           if @partners.is_empty() { "Price R$" } else { "Usual R$" }
         </span>
         for partner in @partners { <span class="price">{partner.name}</span> }
+        <span class="up-to">"Up to"</span>
         <span class="sale">"On sale"</span>
         <span class="remove"></span>
       </div>
@@ -83,6 +84,9 @@ view Row(group: Group, option: Option, label: Str, partners: List<Option>, is_de
         />
       </span>
     }
+    <span class="up-to">
+      <UpToField label="Up to for {label}" up_to={option.up_to} on.save={change(:up_to(value))}/>
+    </span>
     <span class="sale">
       <input
         type="checkbox"
