@@ -56,6 +56,30 @@ test "every part fits a phone, and the trial order is a tap away" {
   expect tab.is_focused(css("#trial"))
 }
 
+test "on a phone, every field of an option can be reached without scrolling sideways" {
+  tab = open_tab("/")
+  width = each(320, 390)
+  tab.resize(width, 800)
+  tab.type("Prices in Toppings vary by", "Flavours")
+  for field in [
+    "Price of Camarão with Grande",
+    "Up to for Camarão",
+    "Camarão is on sale",
+    "Remove Camarão",
+    "Price of Bacon with Brigadeiro",
+    "Up to for all of Toppings",
+  ] {
+    box = tab.bounding_box(field)
+    expect box.width > 20.0 and 0.0 <= box.x and box.x + box.width <= F64(width)
+  }
+
+  for group in ["Size", "Flavours", "Toppings"] {
+    expect not tab.overflows_horizontally(css("[aria-label='Group {group}'] .options"))
+  }
+
+  expect not tab.overflows_horizontally(css("html"))
+}
+
 test "on a phone, each way to the trial order lands on its header" {
   tab = open_tab("/")
   tab.resize(390, 800)

@@ -12,6 +12,8 @@
 .price { flex: none; width: 5.5rem; text-align: end; }
 .up-to { flex: none; width: 3rem; text-align: center; }
 .sale { display: flex; flex: none; justify-content: center; width: 3.5rem; }
+.fields { display: contents; }
+.caption { display: none; }
 .remove { flex: none; width: 2rem; }
 .sold-out :global(.name-field) { color: var(--muted-foreground); text-decoration: line-through; }
 
@@ -23,9 +25,16 @@
 .option :global(:is(.price-field, .count-field):is(:hover, :focus)) { border-color: var(--input); }
 .option :global(.price-field:placeholder-shown) { background: none; font-style: italic; }
 
-@media (max-width: 42rem) {
-  .headings, .option { gap: 0.15rem; }
-  .name { flex-basis: 7rem; width: 7rem; }
-  .price, .option :global(.price-field) { width: 4.75rem; }
-  .sale { width: 3rem; white-space: nowrap; }
+/* A narrow window, or a phone on its side. The fields go below the name, on as many lines as they need. */
+@media (max-width: 50rem), (max-width: 66rem) and (pointer: coarse) {
+  .options > :global(*) { min-width: 0; }
+  .headings { display: none; }
+  .option { display: grid; grid-template-columns: minmax(0, 1fr) auto; gap: 0 0.4rem; min-width: 0; padding-bottom: 0.35rem; }
+  .name { width: auto; }
+  .remove { grid-area: 1 / 2; }
+  .fields { display: flex; flex-wrap: wrap; grid-column: 1 / -1; gap: 0.35rem 0.5rem; padding-inline-start: 0.6rem; }
+  .caption { display: block; overflow: hidden; font-size: 0.7rem; font-weight: 600; color: var(--muted-foreground); text-overflow: ellipsis; white-space: nowrap; }
+  .price .caption { padding-inline-end: 0.6rem; }
+  .sale { flex-direction: column; align-items: center; justify-content: start; }
+  .sale input { margin-block: auto; }
 }

@@ -16,9 +16,7 @@ pub view Options(dish: Dish, group: Group, dead: List<OptionId>) {
     <div class="options">
       <div class="headings" aria-hidden="true">
         <span class="name">"Option"</span>
-        <span class="price">
-          if @partners.is_empty() { "Price R$" } else { "Usual R$" }
-        </span>
+        <span class="price">{price_heading(@partners)}</span>
         for partner in @partners { <span class="price">{partner.name}</span> }
         <span class="up-to">"Up to"</span>
         <span class="sale">"On sale"</span>
@@ -51,6 +49,13 @@ pub view Options(dish: Dish, group: Group, dead: List<OptionId>) {
   }
 }
 
+fn price_heading(partners: [Option]) -> Text {
+  if partners.is_empty() { "Price R$" } else { "Usual R$" }
+}
+
+// On a phone a row's fields wrap, so each has a caption in place of its column's heading.
+view Caption(text: Str) { <small class="caption" aria-hidden="true">{text}</small> }
+
 view Row(group: Group, option: Option, label: Str, partners: List<Option>, is_dead: Bool) {
   fn change(how: OptionEdit) { workspace.change(:option(option.id, how)) }
 
@@ -67,34 +72,40 @@ view Row(group: Group, option: Option, label: Str, partners: List<Option>, is_de
       <NameField label="Name of {label}" name={option.name} on.save={rename(value)}/>
       if is_dead { <span class="badge danger">"Dead"</span> }
     </span>
-    <span class="price">
-      <PriceField
-        label="Price of {label}"
-        price={option.price}
-        on.save={if value is some(price) { change(:price(price)) }}
-      />
-    </span>
-    for partner in partners {
+    <span class="fields">
       <span class="price">
+        <Caption text={price_heading(partners)}/>
         <PriceField
-          label="Price of {label} with {partner.name}"
-          price={option.special_price(partner.id)}
-          fallback={option.price}
-          on.save={change(:special_price(partner.id, value))}
+          label="Price of {label}"
+          price={option.price}
+          on.save={if value is some(price) { change(:price(price)) }}
         />
       </span>
-    }
-    <span class="up-to">
-      <UpToField label="Up to for {label}" up_to={option.up_to} on.save={change(:up_to(value))}/>
-    </span>
-    <span class="sale">
-      <input
-        type="checkbox"
-        role="switch"
-        aria-label="{label} is on sale"
-        checked={not option.is_sold_out}
-        on.change={change(:sold_out(not checked))}
-      />
+      for partner in partners {
+        <span class="price">
+          <Caption text={partner.name}/>
+          <PriceField
+            label="Price of {label} with {partner.name}"
+            price={option.special_price(partner.id)}
+            fallback={option.price}
+            on.save={change(:special_price(partner.id, value))}
+          />
+        </span>
+      }
+      <span class="up-to">
+        <Caption text="Up to"/>
+        <UpToField label="Up to for {label}" up_to={option.up_to} on.save={change(:up_to(value))}/>
+      </span>
+      <span class="sale">
+        <Caption text="On sale"/>
+        <input
+          type="checkbox"
+          role="switch"
+          aria-label="{label} is on sale"
+          checked={not option.is_sold_out}
+          on.change={change(:sold_out(not checked))}
+        />
+      </span>
     </span>
     <button
       class="remove ghost icon small"
