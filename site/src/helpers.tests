@@ -1,6 +1,6 @@
 // Steps and readings that the page's tests share.
 import json
-import test_tabs { BrowserTab, css, open_blank_tab }
+import test_tabs { BrowserTab, css, open_blank_tab, open_tab }
 import ./rules/dish { Dish }
 import ./rules/menu { Menu }
 
@@ -56,4 +56,10 @@ pub fn box_file() -> Text {
     + `"limits":{"least":10,"most":10},"options":[{"id":0,"name":"Carne","price":450,"up_to":6},`
     + `{"id":1,"name":"Queijo","price":500,"up_to":6},`
     + `{"id":2,"name":"Camarão","price":900,"up_to":2}]}]}]}`
+}
+
+pub fn open_box() -> BrowserTab {
+  tab = open_tab("/")
+  import_text(tab, box_file())
+  tab
 }

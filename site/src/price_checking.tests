@@ -1,6 +1,6 @@
 import test_tabs { css, open_tab }
 import ./app
-import ./helpers { picked, sum }
+import ./helpers { open_box, picked, starting_price, sum }
 
 with test_tabs
 
@@ -37,4 +37,17 @@ test "the starting price can be put to the test" {
   tab = open_tab("/")
   tab.click("Try this order")
   expect sum(tab) == "Total R$ 29,90" and not tab.is_disabled("Place order")
+}
+
+test "the starting price and Price check use repeats" {
+  tab = open_box()
+  expect tab.texts(css(".start p")) == ["R$ 47,00", "6 × Carne + 4 × Queijo"]
+  tab.click("Price check")
+  expect tab.texts(css(".amount")) == ["R$ 47,00", "R$ 47,00", "R$ 51,00"]
+  expect tab.texts(css(".order"))[2] == "6 × Carne + 3 × Queijo + Camarão"
+
+  tab.click("Choices")
+  tab.click("Queijo is on sale")
+  expect starting_price(tab) == "None" and tab.is_visible("Nobody can order this dish")
+  expect tab.texts(css(".causes span")) == ["Esfihas needs at least 10", "Queijo is sold out"]
 }

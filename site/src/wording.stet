@@ -19,7 +19,19 @@ pub fn group_name(dish: Dish, id: GroupId) -> Text { dish.group(id)?.name else "
 
 // Lists options as in "Ham, Corn or Onion", where `last_joint` is "or".
 pub fn option_list(dish: Dish, ids: [OptionId], last_joint: Str) -> Text {
-  names = ids.map(id => option_name(dish, id))
+  listed(ids.map(id => option_name(dish, id)), last_joint)
+}
+
+// Lists some of an order's picks, as in "2 × Ham or Corn".
+fn pick_list(dish: Dish, picks: Order, ids: [OptionId], last_joint: Str) -> Text {
+  listed(ids.map(id => portions_text(option_name(dish, id), picks.portions(id))), last_joint)
+}
+
+pub fn portions_text(name: Str, portions: Int) -> Text {
+  if portions == 1 { name } else { "{portions} × {name}" }
+}
+
+fn listed(names: [Text], last_joint: Str) -> Text {
   last = names.last() else return "a removed option"
   if names.size == 1 { last } else { "{names[..names.size - 1].join(", ")} {last_joint} {last}" }
 }
@@ -31,7 +43,9 @@ pub fn name_taken_text(group: Group, typed: Str) -> Text {
 pub fn order_text(dish: Dish, order: Order) -> Text {
   chosen = dish.options().filter(option => order.has(option.id))
   if chosen.is_empty() { return "Nothing added" }
-  chosen.map(option => option_name(dish, option.id)).join(" + ")
+  chosen
+    .map(option => portions_text(option_name(dish, option.id), order.portions(option.id)))
+    .join(" + ")
 }
 
 pub fn limits_text(least: Count, most: Count) -> Text {
@@ -76,10 +90,13 @@ pub fn cause_text(dish: Dish, cause: Cause) -> Text {
     :maximum(id) => "{group_name(dish, id)} allows at most {dish.group(id)?.limits.most else 0}"
     :minimum(id) => {
       group = dish.group(id) else return group_name(dish, id)
-      shortfall = if group.options.size < group.limits.least {
-        ", and has {group.options.size.with_noun("option", "options")}"
-      } else {
+      offered = group.options.sum(option => option.up_to)
+      shortfall = if offered >= group.limits.least {
         ""
+      } else if offered == group.options.size {
+        ", and has {offered.with_noun("option", "options")}"
+      } else {
+        ", and offers {offered} portions"
       }
 
       "{group.name} needs at least {group.limits.least}{shortfall}"
@@ -115,8 +132,8 @@ pub fn obstacle_text(dish: Dish, group: Group, option: Option, next: Order) -> T
   if most > 0 and group.count_in(next) > most { return "Limit of {most} reached" }
 
   lone = blame.lone_rivals(dish, next, option.id)
-  if lone.size > 1 { return "Not with {option_list(dish, lone, "or")}" }
-  "Not with {option_list(dish, rivals, "and")}"
+  if lone.size > 1 { return "Not with {pick_list(dish, next, lone, "or")}" }
+  "Not with {pick_list(dish, next, rivals, "and")}"
 }
 
 pub fn change_text(cents: Int) -> Text {

@@ -21,3 +21,12 @@ test "a minimum that a group has too few options for says so" {
   expect cause_text(dish, :minimum(2)) == "Crust needs at least 2, and has 1 option"
   expect cause_text(dish, :minimum(1)) == "Flavours needs at least 1"
 }
+
+test "a minimum is held against the portions that a group offers" {
+  var dish = pizza()
+  dish.groups[2].limits = Limits { least: 3, most: 3 }
+  dish.groups[2].options[0].up_to = 2
+  expect cause_text(dish, :minimum(2)) == "Crust needs at least 3, and offers 2 portions"
+  dish.groups[2].options[0].up_to = 3
+  expect cause_text(dish, :minimum(2)) == "Crust needs at least 3"
+}

@@ -147,5 +147,5 @@ fn restore(menu: Menu) {
   if first_changed != @position or menu.dishes.size != @dishes.size { switch_to(first_changed) }
   @store.set(menu)
   options = @open_dish?.options() else []
-  @wanted = Order.of(options.map(option => option.id).filter(id => @wanted.has(id)))
+  @wanted = @wanted.only(options.map(option => option.id))
 }

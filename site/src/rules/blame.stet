@@ -67,29 +67,29 @@ fn without_rule(take dish: Dish, rule: Cause) -> Dish {
   dish
 }
 
-// Returns those of the other picks that stand in the way of `id`, without any that play no part.
-// There are none if `id` can't be ordered at all.
+// Returns those of the other picks that stand in the way of the portions of `id` in `picks`,
+// without any that play no part. There are none if no order at all has that many.
 pub fn rivals(dish: Dish, picks: Order, id: OptionId) -> List<OptionId> {
   claim every rival in result { rival != id and picks.has(rival) }
 
   // So "Not with Ham" is true, and so is "Nobody can order this" when there are none.
-  claim if is_among(picks, dish.options()) and not can_complete(dish, picks.plus(id)) {
-    not can_complete(dish, Order.of(result).plus(id))
+  claim if is_among(picks, dish.options()) and not can_complete(dish, picks) {
+    not can_complete(dish, picks.only(result).with_portions(id, picks.portions(id)))
   }
 
   free = without_prices(dish)
-  var budget = Budget(steps: steps_to_explain), rest = picks.plus(id), blamed = List<OptionId>()
+  var budget = Budget(steps: steps_to_explain), rest = copy picks, blamed = List<OptionId>()
   options = dish.options()
   for at, option in options {
-    invariant can_complete(dish, picks.plus(id)) or not can_complete(dish, rest)
-    invariant rest.is_within(picks.plus(id))
+    invariant can_complete(dish, picks) or not can_complete(dish, rest)
+    invariant rest.is_within(picks)
     invariant every seen in options[..at] {
       seen.id == id or not rest.has(seen.id) or blamed.has(seen.id)
     }
 
     if option.id == id or not picks.has(option.id) { continue }
-    if cheapest_with(free, (copy rest).minus(option.id), edit budget) is :impossible {
-      rest = rest.minus(option.id)
+    if cheapest_with(free, (copy rest).without(option.id), edit budget) is :impossible {
+      rest = rest.without(option.id)
     } else {
       blamed.push(option.id)
     }
@@ -98,18 +98,19 @@ pub fn rivals(dish: Dish, picks: Order, id: OptionId) -> List<OptionId> {
   blamed
 }
 
-// Returns those of the other picks that would each rule `id` out alone, in the order of the menu.
+// Returns those of the other picks that would each rule those portions out alone, in the order of
+// the menu.
 pub fn lone_rivals(dish: Dish, picks: Order, id: OptionId) -> List<OptionId> {
   // So "Not with Ham or Corn" is true of each, whatever else is unticked.
   claim every rival in result {
-    rival != id and picks.has(rival) and not can_complete(dish, Order.of([id, rival]))
+    rival != id and picks.has(rival) and not can_complete(dish, picks.only([id, rival]))
   }
 
   // None is left out, unless it's hard to tell whether it's in the way.
   claim every option in dish.options() {
     if option.id != id and picks.has(option.id) and not result.has(option.id) {
-      can_complete(dish, Order.of([id, option.id]))
-        or steps_needed(without_prices(dish), Order.of([id, option.id])) > steps_per_option
+      can_complete(dish, picks.only([id, option.id]))
+        or steps_needed(without_prices(dish), picks.only([id, option.id])) > steps_per_option
     }
   }
 
@@ -118,7 +119,7 @@ pub fn lone_rivals(dish: Dish, picks: Order, id: OptionId) -> List<OptionId> {
   for option in dish.options() {
     if option.id == id or not picks.has(option.id) { continue }
     budget.top_up_to(steps_per_option)
-    if cheapest_with(free, Order.of([id, option.id]), edit budget) is :impossible {
+    if cheapest_with(free, picks.only([id, option.id]), edit budget) is :impossible {
       blamed.push(option.id)
     }
   }

@@ -37,8 +37,8 @@ test "the blamed rules are enough, and each is needed" (seed: u64) {
 }
 
 test "only the picks that are in the way are an option's rivals" {
-  expect rivals(pizza(), Order.of([large, ham, stuffed]), shrimp) == [ham]
-  expect rivals(pizza(), Order.of([cheese, ham]), small) == [cheese, ham]
+  expect rivals(pizza(), Order.of([large, ham, stuffed, shrimp]), shrimp) == [ham]
+  expect rivals(pizza(), Order.of([cheese, ham, small]), small) == [cheese, ham]
 }
 
 test "the picks that would each rule an option out are the model's" (seed: u64) {
@@ -53,5 +53,5 @@ test "the picks that would each rule an option out are the model's" (seed: u64) 
 test "a pick that's too tangled to check isn't named, and doesn't hide those below it" {
   var dish = fixtures.birthday_cake()
   dish.clauses.push(Clause { subjects: [rainbow], demand: :none_of([candles, card]) })
-  expect lone_rivals(dish, Order.of([0, candles, card]), rainbow) == [candles, card]
+  expect lone_rivals(dish, Order.of([0, candles, card, rainbow]), rainbow) == [candles, card]
 }

@@ -14,13 +14,13 @@ pub fn cheap_guess(dish: Dish, span: Span) -> Order {
 
   var guess = copy span.sure
   for id in dish.groups.flat_map(group => worth_adding(dish, group, span)) {
-    if span.is_open(id) { guess = guess.plus(id) }
+    if guess.portions(id) < span.allowed.portions(id) { guess = guess.plus(id) }
   }
 
   guess
 }
 
-// The options that would bring the group up to its minimum, or bring its average down.
+// The portions that would bring the group up to its minimum, or bring its average down.
 fn worth_adding(dish: Dish, group: Group, span: Span) -> List<OptionId> {
   (least, most) = dish.limits_given(group, span.sure)
   sure = sure_prices(dish, group, span)
@@ -38,12 +38,14 @@ fn worth_adding(dish: Dish, group: Group, span: Span) -> List<OptionId> {
   added
 }
 
-// The group's open options with their lowest prices, from the cheapest up.
+// The group's open portions with their lowest prices, from the cheapest up.
 fn open_by_price(dish: Dish, group: Group, span: Span) -> List<(Cents, OptionId)> {
   var priced = List<(Cents, OptionId)>()
   for option in group.options {
-    if span.is_open(option.id) {
-      priced.push((lowest_price(option, dish.partners(group), span), option.id))
+    if not span.is_open(option.id) { continue }
+    price = lowest_price(option, dish.partners(group), span)
+    for _ in span.sure.portions(option.id)..span.allowed.portions(option.id) {
+      priced.push((price, option.id))
     }
   }
 

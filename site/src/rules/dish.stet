@@ -3,7 +3,7 @@
 import json { Json }
 import unicode
 import ./money { Cents }
-import ./order { OptionId, Order, max_options, max_up_to }
+import ./order { OptionId, Order, Portions, max_options, max_up_to }
 
 pub const max_groups = 20
 
@@ -29,10 +29,10 @@ pub data Group is Json {
   options: List<Option> = [],
 } where options.size <= max_options
 
-// How many of a group's options an order may have.
+// How many portions from a group an order may have.
 pub data Limits is Json { least: Count, most: Count } where least <= most
 
-// How the prices of a group's chosen options make the group's charge.
+// How the prices of a group's chosen portions make the group's charge.
 pub type Pricing = each | dearest | average | cheapest_free(Count)
 pub Pricing is Json
 
@@ -83,10 +83,17 @@ pub fn Option.special_price(self, partner: OptionId) -> Cents? {
 // What the editor shows in the partner's column, where a blank stands for the usual price.
 pub fn Option.price_with(self, partner: OptionId) -> Cents { @special_price(partner) else @price }
 
-pub fn Group.count_in(self, order: Order) -> Size { @options.count(option => order.has(option.id)) }
+pub fn Group.count_in(self, order: Order) -> Size {
+  @options.sum(option => order.portions(option.id))
+}
 
-pub fn Dish.sells(self, id: OptionId) -> Bool {
-  @groups.any(group => group.options.any(option => option.id == id and not option.is_sold_out))
+// Whether the option is on sale, and is offered that many times.
+pub fn Dish.sells(self, id: OptionId, portions: Portions) -> Bool {
+  @groups.any(
+    group => group.options.any(
+      option => option.id == id and not option.is_sold_out and portions <= option.up_to
+    )
+  )
 }
 
 pub fn Clause.applies_to(self, order: Order) -> Bool { @is_on and order.has_any(@subjects) }
@@ -107,7 +114,8 @@ pub fn Dish.is_satisfied_by(self, order: Order) -> Bool {
 
 // Whether the order can really be placed.
 pub fn Dish.accepts(self, order: Order) -> Bool {
-  @is_satisfied_by(order) and every id in 0..max_options { not order.has(id) or @sells(id) }
+  @is_satisfied_by(order)
+    and every id in 0..max_options { not order.has(id) or @sells(id, order.portions(id)) }
 }
 
 // Whether `limits` are the group's own, or those of a clause that `picks` sets off.
@@ -117,8 +125,8 @@ spec fn Dish.sets_limits(self, group: Group, picks: Order, limits: Limits) -> Bo
   }
 }
 
-// The fewest and the most options that a group may have, once the clauses that `picks` sets off are
-// counted. The two cross if those clauses contradict each other.
+// The fewest and the most portions that a group may have, once the clauses that `picks` sets off
+// are counted. The two cross if those clauses contradict each other.
 pub fn Dish.limits_given(self, group: Group, picks: Order) -> (Count, Count) {
   claim every order: Order {
     if picks.is_within(order) and @groups.has(group) and @is_satisfied_by(order) {

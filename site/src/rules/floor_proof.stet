@@ -121,7 +121,7 @@ proof fn averages_compare(
 spec fn excess(prices: [Cents], bar: Int) -> Int { prices.sum(price => max(price - bar, 0)) }
 
 proof fn excess_of_top_up(prices: [Cents], least: Count, added: Cents, bar: Int) {
-  require prices.size <= max_options
+  require prices.size <= max_portions
 
   spec missing = max(least - prices.size, 0)
   claim excess(topped_up(prices, least, added), bar)
@@ -164,7 +164,7 @@ proof fn excess_of_differences(prices: [Cents], bar: Int, base: Int) {
 // cheapest paid one, that's exact. This lets two lists be compared without lining up their sorted
 // items.
 proof fn paid_by_bar(prices: [Cents], free: Count, bar: Int) {
-  require free < prices.size <= max_options
+  require free < prices.size <= max_portions
 
   spec estimate = (prices.size - free) * bar + excess(prices, bar)
   claim charge(:cheapest_free(free), prices) <= estimate

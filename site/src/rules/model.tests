@@ -1,5 +1,6 @@
 // Random small dishes, and a slow, plain reading of the rules to compare the real code with. It
-// shares only the types with that code, and an order here is just a list of ids.
+// shares only the types with that code, and an order here is just a list of ids, with one for each
+// portion.
 import random
 import ./dish { Clause, Demand, Dish, Group, Limits, Option, Pricing, SpecialPrice }
 import ./order { OptionId }
@@ -29,6 +30,23 @@ pub fn random_dish(seed: u64) -> Dish {
 
   for at in 0..3 { vary_prices(edit dish, at, edit rng) }
   for _ in 0..rng.below(5) { dish.clauses.push(random_clause(count, edit rng)) }
+  dish
+}
+
+// A random dish in which three options may be repeated, and whose groups may have more room.
+pub fn repeating_dish(seed: u64) -> Dish {
+  var dish = random_dish(seed), rng = random.new(seed +% 1)
+  for _ in 0..3 {
+    edit group = dish.groups[rng.below(3)]
+    at = rng.below(group.options.size)
+    group.options[at].up_to = 2 + rng.below(3)
+    more = rng.below(3)
+    group.limits = Limits {
+      least: group.limits.least + rng.below(more + 1),
+      most: group.limits.most + more,
+    }
+  }
+
   dish
 }
 
@@ -91,16 +109,26 @@ pub fn all_orders(dish: Dish) -> List<(List<OptionId>, Int)> {
   var subsets: List<List<OptionId>> = [[]]
   for group in dish.groups {
     for option in group.options {
-      if not option.is_sold_out { subsets += subsets.map(ids => ids + [option.id]) }
+      if option.is_sold_out { continue }
+      before = copy subsets
+      for count in 1..=option.up_to {
+        subsets += before.map(ids => ids + List.filled(count, option.id))
+      }
     }
   }
 
   subsets.filter(ids => is_allowed(dish, ids)).map(ids => (ids, price(dish, ids)))
 }
 
+pub fn portions(ids: [OptionId], id: OptionId) -> Int { ids.count(other => other == id) }
+
+pub fn includes(ids: [OptionId], picks: [OptionId]) -> Bool {
+  picks.all(id => portions(picks, id) <= portions(ids, id))
+}
+
 // The least price among the orders that have all of `picks`.
 pub fn least_price(orders: [(List<OptionId>, Int)], picks: [OptionId]) -> Int? {
-  orders.filter(order => picks.all(id => order.0.has(id))).map(order => order.1).min()
+  orders.filter(order => includes(order.0, picks)).map(order => order.1).min()
 }
 
 // What the form should charge for some picks, or none if they can't be completed.
@@ -150,7 +178,7 @@ pub fn keep(orders: [(List<OptionId>, Int)], wanted: [OptionId]) -> List<OptionI
 fn is_allowed(dish: Dish, ids: [OptionId]) -> Bool {
   clauses = dish.clauses.filter(clause => clause.is_on and ids.any(id => clause.subjects.has(id)))
   for group in dish.groups {
-    count = group.options.count(option => ids.has(option.id))
+    count = ids.count(id => group.options.any(option => option.id == id))
     if count < group.limits.least or count > group.limits.most { return false }
     for clause in clauses {
       if clause.demand is :limit(id, limits) and id == group.id {
@@ -173,7 +201,8 @@ pub fn price(dish: Dish, ids: [OptionId]) -> Int {
     sizes =
       dish.groups.filter(other => other.id == group.priced_by).flat_map(other => other.options)
     var prices = List<Int>()
-    for option in group.options.filter(option => ids.has(option.id)) {
+    for id in ids {
+      option = group.options.first_where(option => option.id == id) else continue
       typed = Map.of(option.special_prices, special => (special.partner, special.price))
       shown =
         sizes.filter(size => ids.has(size.id)).map(size => typed.get(size.id) else option.price)

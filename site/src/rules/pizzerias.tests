@@ -44,7 +44,7 @@ test "on a pizzeria, no pick that rules an option out alone goes unnamed for wan
       if answer is :impossible { in_the_way.push(pick) }
     }
 
-    expect lone_rivals(dish, Order.of(picks), id) == in_the_way
+    expect lone_rivals(dish, Order.of(picks).plus(id), id) == in_the_way
   }
 }
 

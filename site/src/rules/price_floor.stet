@@ -2,7 +2,7 @@
 // than an order that it has already found. The nearer a floor is to the truth, the more it skips.
 import ./dish { Count, Dish, Group, Option }
 import ./money { Cents }
-import ./order { Order, max_options }
+import ./order { Order, max_portions }
 import ./pricing { charge, chosen_prices, group_charge, total, unit_price }
 import ./span { Span, count_is_between }
 
@@ -44,7 +44,12 @@ pub fn lowest_price(option: Option, partners: [Option], span: Span) -> Cents {
 pub fn sure_prices(dish: Dish, group: Group, span: Span) -> List<Cents> {
   group.options
     .filter(option => span.sure.has(option.id))
-    .map(option => lowest_price(option, dish.partners(group), span))
+    .flat_map(
+      option => List.filled(
+        span.sure.portions(option.id),
+        lowest_price(option, dish.partners(group), span),
+      )
+    )
 }
 
 fn cheapest_open_price(dish: Dish, group: Group, span: Span) -> Cents {

@@ -1,10 +1,10 @@
 // What an order costs.
 import ./dish { Dish, Group, Option, Pricing }
 import ./money { Cents, max_cents }
-import ./order { OptionId, Order, max_options, same_options_are_equal }
+import ./order { OptionId, Order, max_portions, same_options_are_equal }
 
 // The most that one group can add to an order.
-pub type Charge = Int where 0 <= it <= max_options * max_cents
+pub type Charge = Int where 0 <= it <= max_portions * max_cents
 
 // An option has a price with each of its group's partners. If the order has several of those, the
 // dearest price applies, and if it has none, the usual one does.
@@ -33,10 +33,15 @@ pub fn unit_price(option: Option, partners: [Option], order: Order) -> Cents {
   dearest else option.price
 }
 
-// The prices of the group's chosen options, in the order of the menu.
+// The prices of the group's chosen portions, in the order of the menu.
 pub fn chosen_prices(dish: Dish, group: Group, order: Order) -> List<Cents> {
   chosen = group.options.filter(option => order.has(option.id))
-  chosen.map(option => unit_price(option, dish.partners(group), order))
+  chosen.flat_map(
+    option => List.filled(
+      order.portions(option.id),
+      unit_price(option, dish.partners(group), order),
+    )
+  )
 }
 
 // Whether each price is in one of the two lists, and none in `lower` is above any in `upper`.
@@ -46,9 +51,9 @@ spec fn splits_by_price(prices: [Cents], lower: [Cents], upper: [Cents]) -> Bool
   }
 }
 
-// What a group charges for options that have these prices. An average is rounded down.
+// What a group charges for portions that have these prices. An average is rounded down.
 pub fn charge(pricing: Pricing, prices: [Cents]) -> Charge {
-  require prices.size <= max_options
+  require prices.size <= max_portions
 
   claim if pricing is :each { result == prices.sum() }
   claim if pricing is :dearest {
@@ -106,7 +111,7 @@ pub fn total(dish: Dish, order: Order) -> Int {
   dish.base_price + dish.groups.sum(group => group_charge(dish, group, order))
 }
 
-// Choosing the same options in another order gives the same price.
+// Choosing the same portions in another order gives the same price.
 pub proof fn price_ignores_sequence(dish: Dish, first: [OptionId], second: [OptionId]) {
   require is_permutation(first, second)
 

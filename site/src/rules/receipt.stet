@@ -5,7 +5,7 @@ import ./order { Order }
 import ./pricing { chosen_prices, group_charge, total, unit_price }
 import ./trial { Trial }
 
-// `is_waived` says that the item's price adds nothing to its group's charge.
+// One portion. `is_waived` says that its price adds nothing to its group's charge.
 pub data Item { name: Text, price: Cents, is_waived: Bool = false }
 
 pub data Section { name: Text, pricing: Pricing, items: List<Item>, charge: Int }
@@ -65,10 +65,10 @@ fn items(dish: Dish, group: Group, order: Order) -> List<Item> {
   claim result.map(item => item.price) == chosen_prices(dish, group, order)
 
   chosen = group.options.filter(option => order.has(option.id))
-  var found = chosen.map(option => Item {
+  var found = chosen.flat_map(option => List.filled(order.portions(option.id), Item {
     name: option.name,
     price: unit_price(option, dish.partners(group), order),
-  })
+  }))
 
   waived = match group.pricing {
     :each | :average => 0

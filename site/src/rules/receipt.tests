@@ -19,3 +19,19 @@ test "of all the ways to choose, just the model's orders can be placed, at its p
     expect placed == model.all_orders(dish)
   }
 }
+
+test "with repeats too, just the model's orders can be placed, at its prices" {
+  set_time_limit(120s)
+  dish = model.repeating_dish(u64(each(0..40)))
+  var choices: List<List<OptionId>> = [[]]
+  for option in dish.options() {
+    // An option that repeats is also tried once too often.
+    before = copy choices
+    for portions in 1..=if option.up_to == 1 { 1 } else { option.up_to + 1 } {
+      choices += before.map(ids => ids + List.filled(portions, option.id))
+    }
+  }
+
+  placed = choices.filter_map(ids => place(dish, Order.of(ids)).map(found => (ids, found.total)))
+  expect placed == model.all_orders(dish)
+}

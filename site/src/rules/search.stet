@@ -1,8 +1,8 @@
-// Finds the cheapest order that has some given options, or shows that there's none. Every figure
+// Finds the cheapest order that has some given portions, or shows that there's none. Every figure
 // and every disabled option on the page comes from `cheapest_with`.
 import ./branching { cheap_guess, next_option }
 import ./dish { Dish }
-import ./order { OptionId, Order, max_options }
+import ./order { OptionId, Order, too_many }
 import ./price_floor { price_floor }
 import ./pricing { total }
 import ./span { Span }
@@ -67,10 +67,22 @@ pub fn cheapest_with(dish: Dish, picks: Order, edit budget: Budget) -> Answer {
   if found is some(quote) { :cheapest(quote) } else { :impossible }
 }
 
+// As many portions of each option as are offered.
 fn on_sale(dish: Dish) -> Order {
-  claim every id in 0..max_options { result.has(id) == dish.sells(id) }
+  claim every id: OptionId {
+    every portions in 1..=too_many {
+      (portions <= result.portions(id)) == dish.sells(id, portions)
+    }
+  }
 
-  Order.of(dish.options().filter(option => not option.is_sold_out).map(option => option.id))
+  var offered = Order.empty()
+  for option in dish.options() {
+    if not option.is_sold_out and option.up_to > offered.portions(option.id) {
+      offered = offered.with_portions(option.id, option.up_to)
+    }
+  }
+
+  offered
 }
 
 spec fn is_at_most(found: Quote?, price: Int) -> Bool {
@@ -78,8 +90,8 @@ spec fn is_at_most(found: Quote?, price: Int) -> Bool {
 }
 
 // Returns the cheapest order in the span that beats `best`, or else `best`. Unless a guess settles
-// that, it splits the span into the orders that have one option and those that don't, and looks in
-// each.
+// that, it splits the span into the orders that have another portion of one option and those that
+// don't, and looks in each.
 fn cheapest_below(take best: Quote?, dish: Dish, wide: Span, edit budget: Budget) -> Quote?
     fails OutOfSteps {
   proved require wide.sure.is_within(wide.allowed) and is_on_menu(dish, wide)

@@ -31,10 +31,20 @@ test "a search that runs out of steps doesn't guess" {
 }
 
 test "the search agrees with trying every order" (seed: u64) {
-  dish = model.random_dish(seed)
+  expect_model_answers(model.random_dish(seed))
+}
+
+test "with repeats, the search agrees with trying every order" (seed: u64) {
+  set_time_limit(120s)
+  expect_model_answers(model.repeating_dish(seed))
+}
+
+fn expect_model_answers(dish: Dish) {
   orders = model.all_orders(dish)
   var tries: List<List<OptionId>> = [[], [0, 5], [2, 3]]
-  for option in dish.options() { tries.push([option.id]) }
+  for option in dish.options() {
+    for portions in 1..=option.up_to + 1 { tries.push(List.filled(portions, option.id)) }
+  }
 
   for picks in tries {
     match answer(dish, picks) {

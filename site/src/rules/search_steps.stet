@@ -34,11 +34,19 @@ spec fn unhurried(best: Quote?, dish: Dish, wide: Span) -> Walk {
 }
 
 spec fn is_on_menu(dish: Dish, span: Span) -> Bool {
-  every id: OptionId { not span.allowed.has(id) or dish.sells(id) }
+  every id: OptionId {
+    not span.allowed.has(id) or dish.sells(id, span.allowed.portions(id))
+  }
 }
 
+// The portions on the menu that are still to be decided.
 spec fn open_count(dish: Dish, span: Span) -> Int {
-  dish.options().count(option => span.is_open(option.id))
+  dish.options().sum(
+    option => max(
+      min(span.allowed.portions(option.id), option.up_to) - span.sure.portions(option.id),
+      0,
+    )
+  )
 }
 
 proof fn deciding_closes_an_option(dish: Dish, span: Span, id: OptionId) {
@@ -50,4 +58,4 @@ proof fn deciding_closes_an_option(dish: Dish, span: Span, id: OptionId) {
 
 // A dish this small is never given up on, whatever its clauses. That doesn't depend on how well the
 // search guesses, since there are steps enough to try every order.
-pub spec fn is_small(dish: Dish) -> Bool { dish.options().size <= 9 }
+pub spec fn is_small(dish: Dish) -> Bool { dish.options().sum(option => option.up_to) <= 9 }

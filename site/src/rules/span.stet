@@ -2,19 +2,23 @@
 import ./dish { Demand, Dish, Group, Limits }
 import ./order { OptionId, Order }
 
-// The orders that have everything in `sure`, and nothing that isn't in `allowed`.
+// The orders that have every portion in `sure`, and none that isn't in `allowed`.
 pub data Span { sure: Order, allowed: Order }
 
 pub spec fn Span.covers(self, order: Order) -> Bool {
   @sure.is_within(order) and order.is_within(@allowed)
 }
 
-// An open option is one that the search hasn't yet decided.
-pub fn Span.is_open(self, id: OptionId) -> Bool { @allowed.has(id) and not @sure.has(id) }
+// An open option has portions that the search hasn't yet decided.
+pub fn Span.is_open(self, id: OptionId) -> Bool { @sure.portions(id) < @allowed.portions(id) }
 
+// The orders that have more of the option than is sure.
 pub fn Span.having(self, id: OptionId) -> Span { Span { ..self, sure: @sure.plus(id) } }
 
-pub fn Span.lacking(self, id: OptionId) -> Span { Span { ..self, allowed: @allowed.minus(id) } }
+// The orders that have no more of it.
+pub fn Span.lacking(self, id: OptionId) -> Span {
+  Span { ..self, allowed: @allowed.with_portions(id, @sure.portions(id)) }
+}
 
 // Whether this span is part of `wide`, and lacks only orders that break a rule.
 pub spec fn Span.narrows(self, wide: Span, dish: Dish) -> Bool {
@@ -26,7 +30,7 @@ pub spec fn Span.narrows(self, wide: Span, dish: Dish) -> Bool {
     }
 }
 
-// The same span without the open options that are plainly ruled out: those in a full group, those
+// The same span without the open portions that are plainly ruled out: those in a full group, those
 // that a sure option never comes with, and those whose own clause can't be kept.
 pub fn Span.narrowed(self, dish: Dish) -> Span {
   claim result.narrows(self, dish)
@@ -71,16 +75,20 @@ fn Span.closing_if_full(take self, group: Group, limits: Limits) -> Span {
   @closing(group.options.map(option => option.id))
 }
 
-// Takes out those of `ids` that are open.
+// Takes out the open portions of `ids`.
 fn Span.closing(take self, ids: [OptionId]) -> Span {
   claim result.sure == old @sure
   claim every id: OptionId {
-    result.allowed.has(id)
-      == ((old self).allowed.has(id) and ((old self).sure.has(id) or not ids.has(id)))
+    result.allowed.portions(id)
+      == if ids.has(id) and (old self).is_open(id) {
+        (old self).sure.portions(id)
+      } else {
+        (old self).allowed.portions(id)
+      }
   }
 
   for id in ids {
-    if @is_open(id) { @allowed = @allowed.minus(id) }
+    if @is_open(id) { @allowed = @allowed.with_portions(id, @sure.portions(id)) }
   }
 
   self

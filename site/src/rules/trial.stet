@@ -161,10 +161,10 @@ pub fn after_click(dish: Dish, group: Group, picks: Order, id: OptionId) -> Orde
   // Unticking never leads to a dead end.
   claim if picks.has(id) and can_complete(dish, picks) { can_complete(dish, result) }
 
-  if picks.has(id) { return picks.minus(id) }
+  if picks.has(id) { return picks.without(id) }
   var next = copy picks
   if dish.limits_given(group, picks).1 == 1 {
-    for option in group.options { next = next.minus(option.id) }
+    for option in group.options { next = next.without(option.id) }
   }
 
   next.plus(id)
