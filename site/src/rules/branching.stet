@@ -4,7 +4,7 @@ import ./dish { Dish, Group }
 import ./money { Cents }
 import ./order { OptionId, Order, max_options }
 import ./price_floor { group_floor, lowest_price, sure_prices }
-import ./pricing { group_charge }
+import ./pricing { charge, group_charge }
 import ./span { Span }
 
 // Fills each group as cheaply as it can, with no thought for the others. Often that's the answer.
@@ -44,9 +44,7 @@ fn open_by_price(dish: Dish, group: Group, span: Span) -> List<(Cents, OptionId)
   for option in group.options {
     if not span.is_open(option.id) { continue }
     price = lowest_price(option, dish.partners(group), span)
-    for _ in span.sure.portions(option.id)..span.allowed.portions(option.id) {
-      priced.push((price, option.id))
-    }
+    for _ in 0..span.open_portions(option.id) { priced.push((price, option.id)) }
   }
 
   priced.sort_by(entry => entry.0)
@@ -65,9 +63,10 @@ pub fn next_option(dish: Dish, span: Span, guess: Order) -> OptionId? {
   none
 }
 
-// The doubt with the fewest open options goes first, since it's the quickest to settle.
+// The doubt with the fewest open options goes first, since it's the quickest to settle. Only an
+// option's first portion can settle one.
 fn suggestion(dish: Dish, span: Span, guess: Order) -> OptionId? {
-  open = doubts(dish, span, guess).map(ids => ids.filter(id => span.is_open(id)))
+  open = doubts(dish, span, guess).map(ids => ids.filter(id => span.is_open(id) and not span.sure.has(id)))
   narrowest = try open.filter(ids => not ids.is_empty()).min_by(ids => ids.size)
   narrowest.first_where(id => guess.has(id)) else narrowest[0]
 }
@@ -84,10 +83,29 @@ fn doubts(dish: Dish, span: Span, guess: Order) -> List<List<OptionId>> {
   }
 
   for group in dish.groups {
-    if group_charge(dish, group, guess) <= group_floor(dish, group, span) { continue }
+    has_repeats = group.options.any(option => option.up_to > 1)
+    floor = if has_repeats { group_floor(dish, group, span) } else { rough_floor(dish, group, span) }
+    if group_charge(dish, group, guess) <= floor { continue }
     found.push(dish.partners(group).map(partner => partner.id))
-    found.push(open_by_price(dish, group, span).map(entry => entry.1))
+
+    // Once its partners are decided, the guess fills a group as cheaply as it can be filled.
+    if not has_repeats { found.push(open_by_price(dish, group, span).map(entry => entry.1)) }
   }
 
   found
+}
+
+// The charge if all that's still to be added cost as little as the cheapest open option. The order
+// of the doubts decides which of several equally cheap orders is shown, so a menu without repeats
+// has to go by this floor if it's to show the orders that it always has.
+fn rough_floor(dish: Dish, group: Group, span: Span) -> Int {
+  (least, limit) = dish.limits_given(group, span.sure)
+  most = min(limit, group.count_in(span.allowed))
+  added = open_by_price(dish, group, span).first()?.0 else 0
+  sure = sure_prices(dish, group, span)
+  prices = sure + List.filled(max(least - sure.size, 0), added)
+  at_minimum = charge(group.pricing, prices)
+  if group.pricing is not :average or prices.is_empty() or prices.size >= most { return at_minimum }
+
+  min(at_minimum, (prices.sum() + (most - prices.size) * added) / most)
 }

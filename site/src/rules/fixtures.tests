@@ -1,5 +1,5 @@
 // A small pizza for the tests of the rules.
-import ./dish { Clause, Dish, Group, Limits, Option, Pricing, SpecialPrice }
+import ./dish { Clause, Dish, Group, Limits, Option, Pricing, SpecialPrice, UpTo }
 import ./order { OptionId }
 
 pub const small: OptionId = 0
@@ -221,4 +221,11 @@ pub fn chained_banquet() -> Dish {
     ],
     clauses: List.filled_by(199, id => Clause { subjects: [id], demand: :one_of([id + 1]) }),
   }
+}
+
+// A box of exactly twenty from thirty flavours, which cost R$ 4,00, R$ 4,25 and so on.
+pub fn box(up_to: UpTo, pricing: Pricing = :each) -> Dish {
+  options = List.filled_by(30, id => Option { id, name: "Flavour {id}", price: 400 + 25 * id, up_to })
+  limits = Limits { least: 20, most: 20 }
+  Dish { name: "Box", groups: [Group { id: 0, name: "Flavours", limits, pricing, options }] }
 }

@@ -2,7 +2,7 @@
 // model, but they aren't puzzles, so the page should settle them.
 import random
 import ./blame { causes, lone_rivals }
-import ./dish { Clause, Demand, Dish, Group, Limits, Option, SpecialPrice }
+import ./dish { Clause, Demand, Dish, Group, Limits, Option, Pricing, SpecialPrice }
 import ./order { OptionId, Order }
 import ./report { report }
 import ./search { Budget, cheapest_with }
@@ -54,6 +54,23 @@ test "the hardest pizzerias still get a starting price" {
   expect report(random_pizzeria(each(132, 419, 1224, 3873))).start is :cheapest(_)
 }
 
+test "a box's findings are all settled, and so is its form as it fills up" {
+  set_time_limit(120s)
+  seed = u64(each(0..60))
+  dish = random_box(seed)
+  expect report(dish).is_settled()
+
+  var picks = Order.empty(), rng = random.new(seed)
+  for _ in 0..22 {
+    all = dish.groups.flat_map(group => offers(dish, group, picks))
+    expect all.count(offer => offer.outlook is :unsettled) == 0
+    open = all.filter(
+      offer => offer.is_enabled() and picks.portions(offer.option.id) < offer.option.up_to
+    )
+    if not open.is_empty() { picks = picks.plus(open[rng.below(open.size)].option.id) }
+  }
+}
+
 const one = Limits { least: 1, most: 1 }
 
 fn random_pizzeria(seed: u64) -> Dish {
@@ -89,6 +106,39 @@ fn random_pizzeria(seed: u64) -> Dish {
   if rng.below(2) == 0 { price_by_size(edit dish, 3, edit rng) }
   dish.clauses.push(Clause { subjects: [0], demand: :limit(1, one) })
   for _ in 0..rng.below(13) { dish.clauses.push(random_clause(dish, edit rng)) }
+  dish
+}
+
+// A box of twenty from thirty flavours, in a few sizes and with a few clauses.
+fn random_box(seed: u64) -> Dish {
+  var rng = random.new(seed), dish = Dish { name: "Box" }
+  add(edit dish, Group { id: 0, name: "Size", limits: one }, prices(3, 0, 3, edit rng), edit rng)
+
+  pricings: List<Pricing> = [:each, :dearest, :average, :cheapest_free(2)]
+  flavours = Group {
+    id: 1,
+    name: "Flavour",
+    limits: Limits { least: [20, 20, 10][rng.below(3)], most: 20 },
+    pricing: pricings[rng.below(4)],
+  }
+
+  add(edit dish, flavours, prices(30, 4, 8, edit rng), edit rng)
+  if rng.below(2) == 0 { price_by_size(edit dish, 1, edit rng) }
+
+  drinks = Group { id: 2, name: "Drink", limits: Limits { least: rng.below(3), most: 4 } }
+  add(edit dish, drinks, prices(5, 5, 5, edit rng), edit rng)
+  for edit group in dish.groups[1..] {
+    up_to = [1, 2, 3, 6, 10, 20][rng.below(6)]
+    for edit option in group.options { option.up_to = up_to }
+  }
+
+  for _ in 0..rng.below(4) { dish.clauses.push(random_clause(dish, edit rng)) }
+  for _ in 0..rng.below(5) {
+    (first, second) = (3 + rng.below(30), 3 + rng.below(30))
+    demand: Demand = if rng.below(2) == 0 { :one_of([second]) } else { :none_of([second]) }
+    if first != second { dish.clauses.push(Clause { subjects: [first], demand }) }
+  }
+
   dish
 }
 

@@ -52,28 +52,37 @@ pub fn sure_prices(dish: Dish, group: Group, span: Span) -> List<Cents> {
     )
 }
 
-fn cheapest_open_price(dish: Dish, group: Group, span: Span) -> Cents {
-  claim every option in group.options {
-    not span.is_open(option.id) or result <= lowest_price(option, dish.partners(group), span)
+// The lowest prices of the group's open portions, from the cheapest up.
+fn open_prices(dish: Dish, group: Group, span: Span) -> List<Cents> {
+  group.options
+    .filter(option => span.is_open(option.id))
+    .flat_map(
+      option => List.filled(
+        span.open_portions(option.id),
+        lowest_price(option, dish.partners(group), span),
+      )
+    )
+    .sorted()
+}
+
+// It supposes that whatever is still to be added is the cheapest of the open portions.
+pub fn group_floor(dish: Dish, group: Group, span: Span) -> Int {
+  (least, most) = dish.limits_given(group, span.sure)
+  sure = sure_prices(dish, group, span)
+  if sure.size >= least and group.pricing is not :average { return charge(group.pricing, sure) }
+
+  open = open_prices(dish, group, span)
+  missing = min(max(least - sure.size, 0), open.size)
+  at_minimum = sure + open[..missing]
+  var floor: Int = charge(group.pricing, at_minimum)
+  if group.pricing is not :average { return floor }
+
+  // Cheaper portions bring an average down, for as long as there's room for them.
+  var sum: Int = at_minimum.sum()
+  for added in missing..min(open.size, most - sure.size) {
+    sum += open[added]
+    floor = min(floor, sum / (sure.size + added + 1))
   }
 
-  open = group.options.filter(option => span.is_open(option.id))
-  open.map(option => lowest_price(option, dish.partners(group), span)).min() else 0
-}
-
-// It supposes that any option that's still to be added costs as little as the cheapest open one.
-pub fn group_floor(dish: Dish, group: Group, span: Span) -> Int {
-  (least, limit) = dish.limits_given(group, span.sure)
-  most = min(limit, group.count_in(span.allowed))
-  added = cheapest_open_price(dish, group, span)
-  prices = topped_up(sure_prices(dish, group, span), least, added)
-  at_minimum = charge(group.pricing, prices)
-  if group.pricing is not :average or prices.is_empty() or prices.size >= most { return at_minimum }
-
-  // A cheaper half brings an average down, and does so most when the group is filled up.
-  min(at_minimum, (prices.sum() + (most - prices.size) * added) / most)
-}
-
-fn topped_up(prices: [Cents], least: Count, added: Cents) -> List<Cents> {
-  prices + List.filled(max(least - prices.size, 0), added)
+  floor
 }

@@ -80,3 +80,11 @@ test "two limits with no count in common are a dead end, however large the group
   dish.clauses.push(Clause { subjects: [0], demand: :limit(0, Limits { least: 0, most: 8 }) })
   expect answer(dish, [0]) is :impossible
 }
+
+test "a box of twenty from thirty takes one step for each option, however it's priced" {
+  dish = fixtures.box(
+    each(1, 2, 6, 20),
+    pricing: each(Pricing.each, :dearest, :average, :cheapest_free(3)),
+  )
+  expect steps_for_every_option(dish) == 30
+}

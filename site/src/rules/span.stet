@@ -1,6 +1,6 @@
 // A span stands for many orders at once, so that the search can rule them all out together.
 import ./dish { Demand, Dish, Group, Limits }
-import ./order { OptionId, Order }
+import ./order { OptionId, Order, Portions }
 
 // The orders that have every portion in `sure`, and none that isn't in `allowed`.
 pub data Span { sure: Order, allowed: Order }
@@ -11,6 +11,10 @@ pub spec fn Span.covers(self, order: Order) -> Bool {
 
 // An open option has portions that the search hasn't yet decided.
 pub fn Span.is_open(self, id: OptionId) -> Bool { @sure.portions(id) < @allowed.portions(id) }
+
+pub fn Span.open_portions(self, id: OptionId) -> Portions {
+  max(@allowed.portions(id) - @sure.portions(id), 0)
+}
 
 // The orders that have more of the option than is sure.
 pub fn Span.having(self, id: OptionId) -> Span { Span { ..self, sure: @sure.plus(id) } }
