@@ -1,6 +1,6 @@
 import test_tabs { BrowserTab, css, open_tab, role }
 import ./app
-import ./helpers { dead, disabled, enter, order, starting_price }
+import ./helpers { choose, dead, disabled, enter, order, starting_price }
 
 with test_tabs
 
@@ -11,11 +11,6 @@ fn open_clauses() -> BrowserTab {
 }
 
 fn preview(tab: BrowserTab) -> List<Text> { tab.texts(css(".preview p")) }
-
-fn choose(tab: BrowserTab, field: Str, name: Str) {
-  tab.type(field, name)
-  tab.click(role(:option, name))
-}
 
 test "switching off a blamed clause brings the dead option back" {
   tab = open_tab("/")

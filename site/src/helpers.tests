@@ -1,6 +1,6 @@
 // Steps and readings that the page's tests share.
 import json
-import test_tabs { BrowserTab, css, open_blank_tab, open_tab }
+import test_tabs { BrowserTab, css, open_blank_tab, open_tab, role }
 import ./rules/dish { Dish }
 import ./rules/menu { Menu }
 
@@ -61,5 +61,25 @@ pub fn box_file() -> Text {
 pub fn open_box() -> BrowserTab {
   tab = open_tab("/")
   import_text(tab, box_file())
+  tab
+}
+
+pub fn shortfalls(tab: BrowserTab) -> List<Text> { tab.texts(css(".shortfall h3")) }
+
+// Chooses an option in the clause editor.
+pub fn choose(tab: BrowserTab, field: Str, name: Str) {
+  tab.type(field, name)
+  tab.click(role(:option, name))
+}
+
+// The box with room for ten Carne, which only comes with Queijo.
+pub fn open_box_with_clause() -> BrowserTab {
+  tab = open_box()
+  enter(tab, "Up to for Carne", "10")
+  tab.click("Clauses 0")
+  tab.click("Add clause")
+  choose(tab, "Each of these options", "Carne")
+  choose(tab, "At least one of these", "Queijo")
+  tab.click("Save clause")
   tab
 }

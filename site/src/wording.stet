@@ -3,6 +3,7 @@ import ./rules/blame { Cause }
 import ./rules/dish { Clause, Count, Dish, Group, GroupId, Option, Pricing }
 import ./rules/money { reais }
 import ./rules/order { OptionId, Order }
+import ./rules/report { Shortfall }
 
 // An option's name, with its group's if another option is called the same.
 pub fn option_name(dish: Dish, id: OptionId) -> Text {
@@ -102,6 +103,11 @@ pub fn cause_text(dish: Dish, cause: Cause) -> Text {
       "{group.name} needs at least {group.limits.least}{shortfall}"
     }
   }
+}
+
+pub fn shortfall_text(dish: Dish, shortfall: Shortfall) -> Text {
+  name = option_name(dish, shortfall.option.id)
+  "{name} is offered up to {shortfall.option.up_to}, but no order can have more than {shortfall.most}"
 }
 
 // What an incomplete order still lacks, as in "1 from Size".

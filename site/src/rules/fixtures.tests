@@ -229,3 +229,17 @@ pub fn box(up_to: UpTo, pricing: Pricing = :each) -> Dish {
   limits = Limits { least: 20, most: 20 }
   Dish { name: "Box", groups: [Group { id: 0, name: "Flavours", limits, pricing, options }] }
 }
+
+// Only a second candle is tangled. Candles need a card or else a colour in every layer, and two of
+// them leave no room for the card.
+pub fn cake_with_two_candles() -> Dish {
+  var dish = birthday_cake()
+  dish.groups[9].options[0].up_to = 2
+  dish.clauses.retain(clause => clause.subjects != [rainbow])
+  for layer in 0..8 {
+    colours = dish.groups[layer].options.map(option => option.id)
+    dish.clauses.push(Clause { subjects: [candles], demand: :one_of([card] + colours) })
+  }
+
+  dish
+}

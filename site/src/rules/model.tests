@@ -131,6 +131,12 @@ pub fn least_price(orders: [(List<OptionId>, Int)], picks: [OptionId]) -> Int? {
   orders.filter(order => includes(order.0, picks)).map(order => order.1).min()
 }
 
+// The options that some order has, though none has its Up to, each with the most that any has.
+pub fn shortfalls(dish: Dish, orders: [(List<OptionId>, Int)]) -> List<(Option, Int)> {
+  all = dish.options().map(option => (option, orders.map(order => portions(order.0, option.id)).max() else 0))
+  all.filter(((option, most)) => 0 < most < option.up_to)
+}
+
 // What the form should charge for some picks, or none if they can't be completed.
 pub fn quote(orders: [(List<OptionId>, Int)], picks: [OptionId]) -> Int? {
   if orders.first_where(order => order.0 == picks) is some(complete) { return complete.1 }

@@ -1,6 +1,8 @@
-// What the page says about a dish as a whole: its starting price, and which options are dead.
+// What the page says about a dish as a whole: its starting price, which options are dead, and which
+// can't be ordered as often as they're offered.
+import ./blame { without_prices }
 import ./dish { Dish, Option }
-import ./order { OptionId, Order }
+import ./order { OptionId, Order, Portions }
 import ./pricing { total }
 import ./search {
   Answer, Budget, Quote, can_complete, cheapest_with, full_budget, is_small, steps_needed,
@@ -10,12 +12,38 @@ import ./search {
 // An option, and the cheapest order that has it.
 pub data Standing { option: Option, answer: Answer }
 
-pub data Report { start: Answer, standings: List<Standing> }
+// The most portions of an option that any order has, or none if that's too tangled to tell.
+pub data Reach { option: Option, most: Portions? }
+
+pub data Report { start: Answer, standings: List<Standing>, reaches: List<Reach> }
+
+spec fn Reach.is_true_of(self, dish: Dish) -> Bool {
+  if @most is some(most) {
+    most <= @option.up_to
+      and (most == 0 or can_complete(dish, Order.just(@option.id, most)))
+      and (most == @option.up_to or not can_complete(dish, Order.just(@option.id, most + 1)))
+  } else {
+    true
+  }
+}
 
 // The steps that it takes to settle the starting price, and then each of `options`.
 spec fn steps_to_report(dish: Dish, options: [Option]) -> Int {
   steps_needed(dish, Order.empty())
     + options.sum(option => steps_needed(dish, Order.of([option.id])))
+}
+
+// The steps that it takes to try an option twice, three times and so on, as far as `portions`.
+spec fn steps_to_repeat(dish: Dish, id: OptionId, portions: Portions) -> Int {
+  claim result >= 0
+  claim if is_small(dish) { result <= 1024 * max(portions - 1, 0) }
+
+  if portions < 2 { return 0 }
+  steps_needed(dish, Order.just(id, portions)) + steps_to_repeat(dish, id, portions - 1)
+}
+
+spec fn steps_to_reach(dish: Dish, options: [Option]) -> Int {
+  options.sum(option => steps_to_repeat(without_prices(dish), option.id, option.up_to))
 }
 
 pub fn report(dish: Dish) -> Report {
@@ -57,6 +85,19 @@ pub fn report(dish: Dish) -> Report {
     }
   }
 
+  claim result.reaches.map(reach => reach.option) == dish.options()
+  claim every reach in result.reaches { reach.is_true_of(dish) }
+
+  // What's left of the budget goes on the repeats, from the top down, and the same holds of them.
+  claim every at, reach in result.reaches {
+    if reach.most is none and result.standings[at].answer is not :unsettled {
+      steps_to_report(dish, dish.options()) + steps_to_reach(dish, dish.options()[..at + 1])
+          > full_budget
+        and steps_to_repeat(without_prices(dish), reach.option.id, reach.option.up_to)
+          > steps_per_option
+    }
+  }
+
   claim if is_small(dish) { result.is_settled() }
 
   var budget = Budget(), standings = List<Standing>()
@@ -73,7 +114,48 @@ pub fn report(dish: Dish) -> Report {
     })
   }
 
-  Report { start, standings }
+  free = without_prices(dish)
+  var reaches = List<Reach>()
+  for standing in standings {
+    budget.top_up_to(steps_per_option)
+    reaches.push(Reach {
+      option: standing.option,
+      most: match standing.answer {
+        :cheapest(_) => most_portions(free, standing.option, edit budget)
+        :impossible => 0
+        :unsettled => none
+      },
+    })
+  }
+
+  Report { start, standings, reaches }
+}
+
+// The most that an order can have of an option that's known to be in some order.
+fn most_portions(dish: Dish, option: Option, edit budget: Budget) -> Portions? {
+  for portions in reverse 2..=option.up_to {
+    match cheapest_with(dish, Order.just(option.id, portions), edit budget) {
+      :cheapest(_) => return portions
+      :impossible => {}
+      :unsettled => return none
+    }
+  }
+
+  1
+}
+
+// An option that can be ordered, but never as often as it's offered.
+pub data Shortfall { option: Option, most: Portions }
+
+pub fn Report.shortfalls(self) -> List<Shortfall> {
+  var found = List<Shortfall>()
+  for reach in @reaches {
+    if reach.most is some(most) and 0 < most < reach.option.up_to and not reach.option.is_sold_out {
+      found.push(Shortfall { option: reach.option, most })
+    }
+  }
+
+  found
 }
 
 // The options that are meant to be on sale, but that nobody can order.
@@ -96,7 +178,9 @@ pub fn Report.dead_options(self) -> List<Option> {
 pub fn Report.dead_ids(self) -> List<OptionId> { @dead_options().map(option => option.id) }
 
 pub fn Report.is_settled(self) -> Bool {
-  @start is not :unsettled and @standings.all(standing => standing.answer is not :unsettled)
+  @start is not :unsettled
+    and @standings.all(standing => standing.answer is not :unsettled)
+    and @reaches.all(reach => reach.most is not none)
 }
 
 // The findings list only options that nobody can order. Unless they warn that the dish is too
@@ -111,6 +195,30 @@ pub proof fn findings_are_true(dish: Dish, option: Option) {
   claim if found.is_settled() {
     (found.start is :cheapest(_)) == can_complete(dish, Order.empty())
   }
+}
+
+// Where the findings give a figure, some order that can be placed has that many and none has more.
+pub proof fn shortfall_is_exact(dish: Dish, shortfall: Shortfall) {
+  require report(dish).shortfalls().has(shortfall)
+
+  spec id = shortfall.option.id
+  claim dish.options().has(shortfall.option) and not shortfall.option.is_sold_out
+  claim 0 < shortfall.most < shortfall.option.up_to
+  claim any order: Order { dish.accepts(order) and order.portions(id) == shortfall.most }
+  claim every order: Order {
+    not dish.accepts(order) or order.portions(id) <= shortfall.most
+  }
+}
+
+// Where they're settled, an option that can be ordered is listed just when no order reaches its Up
+// to.
+pub proof fn shortfalls_are_all_found(dish: Dish, option: Option) {
+  require dish.options().has(option) and report(dish).is_settled()
+
+  claim report(dish).shortfalls().any(shortfall => shortfall.option == option)
+    == (not option.is_sold_out
+      and can_complete(dish, Order.just(option.id, 1))
+      and not can_complete(dish, Order.just(option.id, option.up_to)))
 }
 
 // The lower price that someone would advertise if they overlooked the clauses, if there is one.

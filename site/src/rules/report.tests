@@ -50,3 +50,12 @@ test "the dead options are those that no order has" (seed: u64) {
   expect report(dish).dead_options() == unordered.filter(option => not option.is_sold_out)
   expect report(dish).start.quote()?.price == model.least_price(orders, [])
 }
+
+test "the options that fall short of their Up to are the model's, with its figures" (seed: u64) {
+  set_time_limit(120s)
+  dish = model.repeating_dish(seed)
+  found = report(dish)
+  expect found.is_settled()
+  expect found.shortfalls().map(shortfall => (shortfall.option, Int(shortfall.most)))
+    == model.shortfalls(dish, model.all_orders(dish))
+}

@@ -22,10 +22,13 @@
 .findings.bad { background: var(--bad-wash); }
 .findings.bad h2 { color: var(--bad); }
 
-.dead { align-self: stretch; }
-.dead + .dead { margin-top: 0.5rem; }
-.dead h3 { display: inline; margin-inline-end: 0.5rem; font: 700 1rem var(--font-sans); }
-.dead > p { display: inline-block; font-size: 0.875rem; }
+.shortfalls { grid-column: 1 / -1; background: var(--crust); }
+.shortfalls h2 { color: var(--foreground); }
+
+.dead, .shortfall { align-self: stretch; }
+.dead + .dead, .shortfall + .shortfall { margin-top: 0.5rem; }
+.dead h3, .shortfall h3 { display: inline; margin-inline-end: 0.5rem; font: 700 1rem var(--font-sans); }
+.dead > p, .shortfall > p { display: inline-block; font-size: 0.875rem; }
 
 .causes { align-self: stretch; margin: 0.3rem 0 0; padding: 0; list-style: none; font-size: 0.875rem; }
 .causes button { flex: none; font-size: inherit; }

@@ -9,8 +9,8 @@ import ../rules/search { Quote }
 import ../wording
 import ../workspace
 
-// Explaining a dead option takes many searches, so a long list waits until it's asked for.
-const dead_shown_at_first = 3
+// Explaining an option takes many searches, so a long list waits until it's asked for.
+const shown_at_first = 3
 
 pub view Verdict(dish: Dish, report: Report) {
   <section class="verdict" aria-label="Findings" tabindex="-1">
@@ -18,6 +18,7 @@ pub view Verdict(dish: Dish, report: Report) {
       :cheapest(quote) => {
         <StartingPrice dish={dish} quote={quote}/>
         <DeadOptions dish={dish} report={report}/>
+        <Shortfalls dish={dish} report={report}/>
       }
       :impossible => {
         <NoPrice/>
@@ -67,7 +68,7 @@ view NoPrice() {
 view DeadOptions(dish: Dish, report: Report) {
   var shows_all = false
   live dead = report.dead_options()
-  live shown = if @shows_all { @dead.size } else { min(@dead.size, dead_shown_at_first) }
+  live shown = if @shows_all { @dead.size } else { min(@dead.size, shown_at_first) }
 
   <div class="findings" class.bad={not @dead.is_empty() or not report.is_settled()}>
     if not report.is_settled() { <TooTangled/> }
@@ -98,6 +99,30 @@ view DeadOption(dish: Dish, option: Option) {
     <h3>{wording.option_name(dish, option.id)}</h3>
     <Causes dish={dish} picks={Order.of([option.id])}/>
   </div>
+}
+
+view Shortfalls(dish: Dish, report: Report) {
+  var shows_all = false
+  live all = report.shortfalls()
+  live shown = if @shows_all { @all.size } else { min(@all.size, shown_at_first) }
+
+  if not @all.is_empty() {
+    <div class="findings shortfalls">
+      <h2>
+        <Icon name={icons.triangle_alert}/>
+        "{@all.size.with_noun("option", "options")} that nobody can order as often as offered"
+      </h2>
+      for shortfall in @all[..@shown] key shortfall.option.id {
+        <div class="shortfall">
+          <h3>{wording.shortfall_text(dish, shortfall)}</h3>
+          <Causes dish={dish} picks={Order.just(shortfall.option.id, shortfall.most + 1)}/>
+        </div>
+      }
+      if @shown < @all.size {
+        <button class="link" on.click={@shows_all = true}>"Show {@all.size - @shown} more"</button>
+      }
+    </div>
+  }
 }
 
 view Causes(dish: Dish, picks: Order) {

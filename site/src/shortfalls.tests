@@ -1,0 +1,73 @@
+// The findings on options that can be ordered, but never as often as they're offered.
+import test_tabs { BrowserTab, css, open_tab }
+import ./app
+import ./helpers {
+  dead, enter, open_box, open_box_with_clause, open_with, shortfalls, starting_price,
+}
+import ./rules/fixtures
+
+with test_tabs
+
+fn causes(tab: BrowserTab) -> List<Text> { tab.texts(css(".shortfall .causes span")) }
+
+test "an option that falls short is listed apart from the dead, with the rules in the way of one more" {
+  tab = open_tab("/")
+  enter(tab, "Up to for Calabresa", "2")
+  enter(tab, "Up to for Brigadeiro", "2")
+  expect shortfalls(tab) == ["Brigadeiro is offered up to 2, but no order can have more than 1"]
+  expect causes(tab) == ["Broto limits Flavours to exactly 1", "Brigadeiro only comes with Broto"]
+  expect dead(tab) == ["Chocolate crust"] and tab.count(css(".option .badge")) == 1
+
+  tab.click("Switch off clause 1")
+  expect tab.count(css(".shortfalls")) == 0
+}
+
+test "a dead or sold-out option isn't said to fall short" {
+  tab = open_tab("/")
+  enter(tab, "Up to for all of Stuffed crust", "2")
+  tab.click("Cheddar crust is on sale")
+  expect shortfalls(tab) == ["Catupiry crust is offered up to 2, but no order can have more than 1"]
+  expect dead(tab) == ["Chocolate crust"]
+}
+
+test "three are listed at first, and the rest when they're asked for" {
+  tab = open_tab("/")
+  enter(tab, "Up to for all of Toppings", "6")
+  expect tab.is_visible("6 options that nobody can order as often as offered")
+  expect shortfalls(tab).size == 3
+  tab.click("Show 3 more")
+  expect shortfalls(tab) == ["Olives", "Onion", "Corn", "Basil", "Palm heart", "Bacon"].map(
+    name => "{name} is offered up to 6, but no order can have more than 5"
+  )
+  expect causes(tab) == List.filled(6, "Toppings allows at most 5")
+  tab.click("Undo")
+  expect shortfalls(tab).is_empty() and tab.is_disabled("Undo")
+}
+
+test "the box of ten has nothing to report" {
+  expect open_box().texts(css(".findings h2")) == ["No dead options"]
+}
+
+test "an option falls short if what it needs takes up its room" {
+  tab = open_box_with_clause()
+  expect starting_price(tab) == "R$ 45,50"
+  expect shortfalls(tab) == ["Carne is offered up to 10, but no order can have more than 9"]
+  expect causes(tab) == ["Esfihas allows at most 10", "Carne only comes with Queijo"]
+}
+
+test "a box of twenty from thirty has its prices, and nothing to report" {
+  set_time_limit(120s)
+  tab = open_with(fixtures.box(6))
+  expect starting_price(tab) == "R$ 86,00" and tab.texts(css(".findings h2")) == ["No dead options"]
+  tab.click("Price check")
+  tab.type("Search", "Flavour 29")
+  expect tab.texts(css(".amount")) == ["R$ 92,50"]
+}
+
+test "if it's too tangled to tell how many an order can have, there's a warning and no figure" {
+  set_time_limit(120s)
+  tab = open_with(fixtures.cake_with_two_candles())
+  expect tab.texts(css(".findings h2")) == ["Too tangled to check in full"]
+  enter(tab, "Up to for Candles", "1")
+  expect tab.texts(css(".findings h2")) == ["No dead options"]
+}
