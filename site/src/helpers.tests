@@ -19,13 +19,28 @@ pub fn order(tab: BrowserTab, names: [Str]) {
 
 pub fn sum(tab: BrowserTab) -> Text { tab.texts(css(".sum > *")).join(" ") }
 
-pub fn picked(tab: BrowserTab) -> List<Text> { tab.texts(css(".choice:has(:checked) .name")) }
+// Presses an option's + some number of times.
+pub fn add(tab: BrowserTab, name: Str, times: Int = 1) {
+  for _ in 0..times { tab.click("One more {name}") }
+}
 
-pub fn disabled(tab: BrowserTab) -> List<Text> { tab.texts(css(".choice:has(:disabled) .name")) }
+// The options that are ticked, or whose count isn't 0.
+pub fn picked(tab: BrowserTab) -> List<Text> {
+  tab.texts(css(".choice:has(:checked, button:first-child:enabled) .name"))
+}
+
+// The counts of the options that have one.
+pub fn counts(tab: BrowserTab) -> Text { tab.texts(css(".choice output")).join(" ") }
+
+// The options whose tick or + is disabled.
+pub fn disabled(tab: BrowserTab) -> List<Text> {
+  tab.texts(css(".choice:has(input:disabled, button:last-child:disabled) .name"))
+}
 
 // What the trial form says beside an option.
 pub fn note(tab: BrowserTab, name: Str) -> Text {
-  id = tab.attribute("Order {name}", "aria-describedby") else panic("every option has a note")
+  control = if tab.count("Order {name}") > 0 { "Order {name}" } else { "One more {name}" }
+  id = tab.attribute(control, "aria-describedby") else panic("every option has a note")
   tab.texts(css("#{id}")).join("")
 }
 

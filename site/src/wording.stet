@@ -128,13 +128,18 @@ pub fn still_needed(dish: Dish, picks: Order) -> List<Text> {
   needs
 }
 
-// Why an option is disabled on the trial form. `next` is the order that a click on it would make.
+// Why an option's tick or + is disabled on the trial form. `next` is the order that a click on it
+// would make.
 pub fn obstacle_text(dish: Dish, group: Group, option: Option, next: Order) -> Text {
   if option.is_sold_out { return "Sold out" }
   rivals = blame.rivals(dish, next, option.id)
-  if rivals.is_empty() { return "Nobody can order this" }
+  before = next.minus(option.id)
+  if rivals.is_empty() {
+    picked = before.portions(option.id)
+    return if picked > 0 { "No more than {picked}" } else { "Nobody can order this" }
+  }
 
-  most = dish.limits_given(group, next.minus(option.id)).1
+  most = dish.limits_given(group, before).1
   if most > 0 and group.count_in(next) > most { return "Limit of {most} reached" }
 
   lone = blame.lone_rivals(dish, next, option.id)

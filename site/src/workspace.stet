@@ -3,11 +3,11 @@ import storage
 import extra/undo
 import widgets/dialog
 import widgets/toasts
-import ./rules/dish { Dish }
+import ./rules/dish { Dish, Group, Option }
 import ./rules/editing { Edit, edited }
 import ./rules/menu { Menu }
-import ./rules/order { Order }
-import ./rules/trial { resume }
+import ./rules/order { OptionId, Order }
+import ./rules/trial { after_click, can_keep, is_untick, resume }
 import ./samples
 
 pub const storage_key = "menu"
@@ -51,6 +51,20 @@ fn start_afresh() {
 }
 
 pub fn pick(picks: Order) { @wanted = picks }
+
+// Where a click on a tick or a + would lead, if it's allowed. A quick one may come before the last
+// has been drawn, so this starts from the picks as they are now.
+pub fn clicked(dish: Dish, group: Group, option: Option) -> Order? {
+  picks = try @trial_order?.picks
+  next = after_click(dish, group, picks, option)
+  if is_untick(picks, option) or can_keep(dish, next) { next } else { none }
+}
+
+pub fn click(dish: Dish, group: Group, option: Option) {
+  pick(clicked(dish, group, option) else return)
+}
+
+pub fn take_off_portion(id: OptionId) { pick((@trial_order?.picks else return).minus(id)) }
 
 pub fn try_out(picks: Order) {
   pick(picks)

@@ -66,7 +66,8 @@ pub fn next_option(dish: Dish, span: Span, guess: Order) -> OptionId? {
 // The doubt with the fewest open options goes first, since it's the quickest to settle. Only an
 // option's first portion can settle one.
 fn suggestion(dish: Dish, span: Span, guess: Order) -> OptionId? {
-  open = doubts(dish, span, guess).map(ids => ids.filter(id => span.is_open(id) and not span.sure.has(id)))
+  open = doubts(dish, span, guess)
+    .map(ids => ids.filter(id => span.is_open(id) and not span.sure.has(id)))
   narrowest = try open.filter(ids => not ids.is_empty()).min_by(ids => ids.size)
   narrowest.first_where(id => guess.has(id)) else narrowest[0]
 }
@@ -84,12 +85,19 @@ fn doubts(dish: Dish, span: Span, guess: Order) -> List<List<OptionId>> {
 
   for group in dish.groups {
     has_repeats = group.options.any(option => option.up_to > 1)
-    floor = if has_repeats { group_floor(dish, group, span) } else { rough_floor(dish, group, span) }
+    floor = if has_repeats {
+      group_floor(dish, group, span)
+    } else {
+      rough_floor(dish, group, span)
+    }
+
     if group_charge(dish, group, guess) <= floor { continue }
     found.push(dish.partners(group).map(partner => partner.id))
 
     // Once its partners are decided, the guess fills a group as cheaply as it can be filled.
-    if not has_repeats { found.push(open_by_price(dish, group, span).map(entry => entry.1)) }
+    if not has_repeats {
+      found.push(open_by_price(dish, group, span).map(entry => entry.1))
+    }
   }
 
   found

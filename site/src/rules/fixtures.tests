@@ -225,7 +225,8 @@ pub fn chained_banquet() -> Dish {
 
 // A box of exactly twenty from thirty flavours, which cost R$ 4,00, R$ 4,25 and so on.
 pub fn box(up_to: UpTo, pricing: Pricing = :each) -> Dish {
-  options = List.filled_by(30, id => Option { id, name: "Flavour {id}", price: 400 + 25 * id, up_to })
+  options =
+    List.filled_by(30, id => Option { id, name: "Flavour {id}", price: 400 + 25 * id, up_to })
   limits = Limits { least: 20, most: 20 }
   Dish { name: "Box", groups: [Group { id: 0, name: "Flavours", limits, pricing, options }] }
 }

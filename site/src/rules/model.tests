@@ -133,7 +133,8 @@ pub fn least_price(orders: [(List<OptionId>, Int)], picks: [OptionId]) -> Int? {
 
 // The options that some order has, though none has its Up to, each with the most that any has.
 pub fn shortfalls(dish: Dish, orders: [(List<OptionId>, Int)]) -> List<(Option, Int)> {
-  all = dish.options().map(option => (option, orders.map(order => portions(order.0, option.id)).max() else 0))
+  all = dish.options()
+    .map(option => (option, orders.map(order => portions(order.0, option.id)).max() else 0))
   all.filter(((option, most)) => 0 < most < option.up_to)
 }
 
@@ -143,9 +144,11 @@ pub fn quote(orders: [(List<OptionId>, Int)], picks: [OptionId]) -> Int? {
   least_price(orders, picks)
 }
 
-// The picks after a click, in the order of the menu.
+// The picks after a click on a tick or a +, in the order of the menu.
 pub fn click(dish: Dish, picks: [OptionId], id: OptionId) -> List<OptionId> {
-  if picks.has(id) { return picks.filter(other => other != id) }
+  is_tick =
+    dish.groups.any(group => group.options.any(option => option.id == id and option.up_to == 1))
+  if picks.has(id) and is_tick { return picks.filter(other => other != id) }
   group = dish.groups.first_where(group => group.options.any(option => option.id == id))
     else panic("only an option on the menu can be clicked")
 
@@ -159,7 +162,7 @@ pub fn click(dish: Dish, picks: [OptionId], id: OptionId) -> List<OptionId> {
   }
 
   replaced = if maximums.min() == 1 { group.options.map(option => option.id) } else { [] }
-  (picks.filter(other => not replaced.has(other)) + [id]).sorted()
+  (picks.filter(other => other == id or not replaced.has(other)) + [id]).sorted()
 }
 
 // The picks that no order has together with `id`, in the order that they're given.

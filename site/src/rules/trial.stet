@@ -1,6 +1,6 @@
 // The trial order: what it costs so far, and which options may be clicked next.
 import ./dish { Dish, Group, Option, is_among }
-import ./order { OptionId, Order }
+import ./order { OptionId, Order, too_many }
 import ./pricing { total }
 import ./search {
   Budget, Quote, can_complete, cheapest_with, completes, full_budget, is_small, steps_needed,
@@ -143,31 +143,55 @@ pub fn is_too_tangled(dish: Dish, picks: Order) -> Bool {
   outlook(dish, picks, edit budget) is :unsettled
 }
 
-// A click flips an option. Where the group has room for only one, it also replaces the old choice.
-pub fn after_click(dish: Dish, group: Group, picks: Order, id: OptionId) -> Order {
+// Whether `resume` would keep all of these picks at once.
+pub fn can_keep(dish: Dish, picks: Order) -> Bool {
+  claim result == (can_complete(dish, picks) and steps_for(dish, picks) <= full_budget)
+
+  var budget = Budget()
+  outlook(dish, picks, edit budget) is :open(_)
+}
+
+// An option that's offered once has a tick, and any other has a count.
+pub fn is_untick(picks: Order, option: Option) -> Bool {
+  option.up_to == 1 and picks.has(option.id)
+}
+
+// A click on a tick flips it, and one on + adds a portion. Where the group has room for only one, a
+// click on another option also replaces the old choice.
+pub fn after_click(dish: Dish, group: Group, picks: Order, option: Option) -> Order {
+  spec id = option.id
   spec replaces = not picks.has(id) and dish.limits_given(group, picks).1 == 1
-  claim result.has(id) != picks.has(id)
+  claim result.portions(id)
+    == if option.up_to == 1 and picks.has(id) { 0 } else { min(picks.portions(id) + 1, too_many) }
   claim every other: OptionId {
     if other != id {
-      result.has(other) == (picks.has(other) and not (replaces and group.has(other)))
+      result.portions(other)
+        == if replaces and group.has(other) { 0 } else { picks.portions(other) }
     }
   }
 
   // A click never takes off another pick if some order could have had them all.
   claim if dish.groups.has(group) and group.has(id) and can_complete(dish, picks.plus(id)) {
-    picks.minus(id).is_within(result)
+    picks.without(id).is_within(result)
   }
 
   // Unticking never leads to a dead end.
-  claim if picks.has(id) and can_complete(dish, picks) { can_complete(dish, result) }
+  claim if is_untick(picks, option) and can_complete(dish, picks) { can_complete(dish, result) }
 
-  if picks.has(id) { return picks.without(id) }
+  if is_untick(picks, option) { return picks.without(option.id) }
   var next = copy picks
-  if dish.limits_given(group, picks).1 == 1 {
-    for option in group.options { next = next.without(option.id) }
+  if not picks.has(option.id) and dish.limits_given(group, picks).1 == 1 {
+    for replaced in group.options { next = next.without(replaced.id) }
   }
 
-  next.plus(id)
+  next.plus(option.id)
+}
+
+// Nor does taking off a portion, so − can be enabled whenever there is one.
+pub proof fn one_less_can_be_completed(dish: Dish, picks: Order, id: OptionId) {
+  require can_complete(dish, picks)
+
+  claim can_complete(dish, picks.minus(id))
 }
 
 // An option on the form, and where a click on it would lead.
@@ -177,7 +201,7 @@ pub fn Offer.is_enabled(self) -> Bool { @outlook is :open(_) }
 
 // The steps that it takes to settle a click on each of `options`.
 spec fn steps_to_offer(dish: Dish, group: Group, picks: Order, options: [Option]) -> Int {
-  options.sum(option => steps_for(dish, after_click(dish, group, picks, option.id)))
+  options.sum(option => steps_for(dish, after_click(dish, group, picks, option)))
 }
 
 pub fn offers(dish: Dish, group: Group, picks: Order) -> List<Offer> {
@@ -186,14 +210,14 @@ pub fn offers(dish: Dish, group: Group, picks: Order) -> List<Offer> {
 
   claim result.map(offer => offer.option) == group.options
   claim every offer in result {
-    offer.outlook.is_true_of(dish, after_click(dish, group, picks, offer.option.id))
+    offer.outlook.is_true_of(dish, after_click(dish, group, picks, offer.option))
   }
 
   // An option is enabled only if the order can still be completed after a click on it.
   claim every offer in result {
     if offer.is_enabled() {
       any order: Order {
-        completes(dish, after_click(dish, group, picks, offer.option.id), order)
+        completes(dish, after_click(dish, group, picks, offer.option), order)
       }
     }
   }
@@ -202,7 +226,7 @@ pub fn offers(dish: Dish, group: Group, picks: Order) -> List<Offer> {
   claim every offer in result {
     if offer.outlook is :dead_end {
       every order: Order {
-        not completes(dish, after_click(dish, group, picks, offer.option.id), order)
+        not completes(dish, after_click(dish, group, picks, offer.option), order)
       }
     }
   }
@@ -217,14 +241,14 @@ pub fn offers(dish: Dish, group: Group, picks: Order) -> List<Offer> {
   // An option that's easy to settle is settled, whatever is above it.
   claim every offer in result {
     if offer.outlook is :unsettled {
-      steps_for(dish, after_click(dish, group, picks, offer.option.id)) > steps_per_option
+      steps_for(dish, after_click(dish, group, picks, offer.option)) > steps_per_option
     }
   }
 
   // What it did settle, `resume` will settle too.
   claim every offer in result {
     if offer.is_enabled() {
-      steps_for(dish, after_click(dish, group, picks, offer.option.id)) <= full_budget
+      steps_for(dish, after_click(dish, group, picks, offer.option)) <= full_budget
     }
   }
 
@@ -239,7 +263,7 @@ pub fn offers(dish: Dish, group: Group, picks: Order) -> List<Offer> {
     invariant budget.steps <= full_budget
 
     budget.top_up_to(steps_per_option)
-    next = after_click(dish, group, picks, option.id)
+    next = after_click(dish, group, picks, option)
     found.push(Offer { option, outlook: outlook(dish, next, edit budget) })
   }
 
@@ -252,7 +276,7 @@ pub proof fn offer_is_kept(dish: Dish, group: Group, picks: Order, at: Int) {
 
   spec offer = offers(dish, group, picks)[at]
   claim if offer.outlook is :open(promised) {
-    resume(dish, after_click(dish, group, picks, offer.option.id)) is some(trial)
+    resume(dish, after_click(dish, group, picks, offer.option)) is some(trial)
       and trial.picks == promised.picks
       and trial.quote.price == promised.quote.price
   }

@@ -14,9 +14,9 @@ test "an option is disabled as soon as it would lead to a dead end" {
 
 test "where there's room for one, a click replaces the old choice" {
   dish = pizza()
-  expect after_click(dish, dish.groups[1], Order.of([small, ham]), shrimp)
+  expect after_click(dish, dish.groups[1], Order.of([small, ham]), dish.options()[shrimp])
     == Order.of([small, shrimp])
-  expect after_click(dish, dish.groups[1], Order.of([large, ham]), cheese)
+  expect after_click(dish, dish.groups[1], Order.of([large, ham]), dish.options()[cheese])
     == Order.of([large, ham, cheese])
 }
 
@@ -40,7 +40,22 @@ test "after any clicks, just the options that can be completed are enabled" (
   seed: u64,
   clicks: [u8; 6],
 ) {
-  dish = model.random_dish(seed)
+  expect_model_offers(model.random_dish(seed), clicks)
+}
+
+test "after any presses, just the portions that can be completed are enabled" (
+  seed: u64,
+  clicks: [u8; 8],
+) {
+  set_time_limit(120s)
+  expect_model_offers(model.repeating_dish(seed), clicks)
+}
+
+fn listed(dish: Dish, order: Order) -> List<OptionId> {
+  dish.options().flat_map(option => List.filled(order.portions(option.id), option.id))
+}
+
+fn expect_model_offers(dish: Dish, clicks: [u8]) {
   orders = model.all_orders(dish)
   var trial = resume(dish, Order.empty()) else {
     expect orders.is_empty()
@@ -51,8 +66,9 @@ test "after any clicks, just the options that can be completed are enabled" (
     group = dish.groups[click % 3]
     found = offers(dish, group, trial.picks)
     for offer in found {
-      next = after_click(dish, group, trial.picks, offer.option.id)
-      ids = dish.options().map(option => option.id).filter(id => next.has(id))
+      next = after_click(dish, group, trial.picks, offer.option)
+      ids = model.click(dish, listed(dish, trial.picks), offer.option.id)
+      expect listed(dish, next) == ids
       expect offer.is_enabled() == (model.least_price(orders, ids) is not none)
     }
 

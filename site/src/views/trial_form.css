@@ -24,15 +24,23 @@ legend { display: flex; align-items: center; justify-content: space-between; gap
 legend small { display: block; font-weight: 400; color: var(--muted-foreground); }
 .badge { flex: none; }
 
-.choice { display: flex; align-items: center; gap: 0.65rem; margin: 0; padding: 0.4rem 1.25rem; font-weight: 400; cursor: pointer; }
-.choice:hover { background: var(--paper); }
-.choice:has(:checked) { font-weight: 600; }
-.choice:has(:disabled) { background: none; color: var(--muted-foreground); cursor: not-allowed; }
-.choice:has(:disabled) .name { text-decoration: line-through; text-decoration-color: var(--border); }
-.choice small { margin-inline-start: auto; max-width: 55%; text-align: end; font-variant-numeric: tabular-nums; }
-.choice:has(:disabled) small { font-style: italic; }
+.choice { display: flex; align-items: center; gap: 0.65rem; margin: 0; padding: 0.4rem 1.25rem; font-weight: 400; }
+label.choice { cursor: pointer; }
+label.choice:hover { background: var(--paper); }
+.picked { font-weight: 600; }
+.barred, label.barred, label.barred:hover { background: none; color: var(--muted-foreground); cursor: not-allowed; }
+.barred .name { text-decoration: line-through; text-decoration-color: var(--border); }
+.choice small { margin-inline-start: auto; max-width: 55%; font-weight: 400; text-align: end; font-variant-numeric: tabular-nums; }
+.choice:has(input:disabled, button:last-child:disabled) small { font-style: italic; }
 .choice input { flex: none; margin: 0; }
 .single input { border-radius: 50%; }
+
+/* A row has room for a note of two lines, so that a press doesn't move the buttons from under the next. */
+.choice:has(.stepper) { min-height: 2.9rem; padding-block: 0.15rem; }
+.choice:has(.stepper) small { max-width: 42%; }
+.stepper { display: flex; flex: none; align-items: center; }
+.stepper button { font-size: 1.1rem; touch-action: manipulation; }
+.stepper output { width: 1.9rem; text-align: center; font-variant-numeric: tabular-nums; }
 
 footer { position: sticky; bottom: 0; display: grid; gap: 0.4rem; padding: 0.75rem 1.25rem 1rem; background: var(--sheet); border-top: 1px solid var(--border); }
 .sum { display: flex; align-items: baseline; justify-content: space-between; }

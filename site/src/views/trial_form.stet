@@ -5,7 +5,7 @@ import ../rules/money { reais }
 import ../rules/order { Order }
 import ../rules/receipt { place }
 import ../rules/search { Answer }
-import ../rules/trial { Offer, Trial, after_click, is_too_tangled, offers }
+import ../rules/trial { Offer, Trial, after_click, is_too_tangled, is_untick, offers }
 import ../sketch { sketch }
 import ../wording
 import ../workspace
@@ -77,28 +77,75 @@ view Question(dish: Dish, group: Group, trial: Trial) {
 
 // An option that's been picked can always be taken off, since that can't lead to a dead end.
 view Choice(dish: Dish, group: Group, trial: Trial, offer: Offer) {
-  live id = offer.option.id
-  live is_picked = trial.picks.has(@id)
-  live next = after_click(dish, group, trial.picks, @id)
+  live option = offer.option
+  live portions = trial.picks.portions(@option.id)
+  live is_barred = @portions == 0 and not offer.is_enabled()
   live note = match offer.outlook {
-    _ if @is_picked => ""
+    _ if is_untick(trial.picks, @option) => ""
     :open(after) => wording.change_text(after.quote.price - trial.quote.price)
-    :dead_end => wording.obstacle_text(dish, group, offer.option, @next)
+    :dead_end =>
+      wording.obstacle_text(dish, group, @option, after_click(dish, group, trial.picks, @option))
     :unsettled => "Too tangled to check"
   }
 
-  <label class="choice">
-    <input
-      type="checkbox"
-      aria-label="Order {wording.option_name(dish, @id)}"
+  if @option.up_to == 1 {
+    <label class="choice" class.picked={@portions > 0} class.barred={@is_barred}>
+      <input
+        type="checkbox"
+        aria-label="Order {wording.option_name(dish, @option.id)}"
+        aria-describedby="note-{@option.id}"
+        checked={@portions > 0}
+        disabled={@is_barred}
+        on.change={workspace.click(dish, group, @option)}
+      />
+      <span class="name">{@option.name}</span>
+      <small id="note-{@option.id}">{@note}</small>
+    </label>
+  } else {
+    <div class="choice" class.picked={@portions > 0} class.barred={@is_barred}>
+      <Stepper dish={dish} group={group} offer={offer} portions={@portions}/>
+      <span class="name">{@option.name}</span>
+      <small id="note-{@option.id}">{@note}</small>
+    </div>
+  }
+}
+
+// A button that's disabled by its own press loses the focus. That goes to the count, since on the
+// other button one key too many would undo the last.
+view Stepper(dish: Dish, group: Group, offer: Offer, portions: Int) {
+  live id = offer.option.id
+  live name = wording.option_name(dish, @id)
+
+  fn take_off() {
+    workspace.take_off_portion(@id)
+    if not workspace.wanted.has(@id) { Window.focus("count-{@id}") }
+  }
+
+  fn add() {
+    workspace.click(dish, group, offer.option)
+    if workspace.clicked(dish, group, offer.option) is none { Window.focus("count-{@id}") }
+  }
+
+  <span class="stepper">
+    <button
+      class="icon small"
+      aria-label="One less {@name}"
+      disabled={portions == 0}
+      on.click={take_off()}
+    >
+      "−"
+    </button>
+    <output id="count-{@id}" aria-label="Portions of {@name}" tabindex="-1">"{portions}"</output>
+    <button
+      class="icon small"
+      aria-label="One more {@name}"
       aria-describedby="note-{@id}"
-      checked={@is_picked}
-      disabled={not @is_picked and not offer.is_enabled()}
-      on.change={workspace.pick(@next)}
-    />
-    <span class="name">{offer.option.name}</span>
-    <small id="note-{@id}">{@note}</small>
-  </label>
+      disabled={not offer.is_enabled()}
+      on.click={add()}
+    >
+      "+"
+    </button>
+  </span>
 }
 
 view Checkout(dish: Dish, trial: Trial) {

@@ -1,0 +1,122 @@
+// Ordering an option more than once on the trial form.
+import test_tabs { css, open_tab }
+import ./app
+import ./helpers {
+  add, counts, disabled, enter, note, open_box, open_box_with_clause, open_with, order, picked,
+  starting_price, sum,
+}
+import ./rules/fixtures
+
+with test_tabs
+
+test "a second bacon is priced like another topping, and there's no third" {
+  tab = open_tab("/")
+  enter(tab, "Up to for Bacon", "2")
+  expect starting_price(tab) == "R$ 29,90" and tab.is_disabled("One less Bacon")
+  order(tab, ["Média", "Muçarela", "Olives", "Onion"])
+  add(tab, "Bacon")
+  expect sum(tab) == "Total R$ 36,90" and note(tab, "Bacon") == "+ R$ 6,00"
+  add(tab, "Bacon")
+  expect sum(tab) == "Total R$ 42,90" and tab.texts(css("legend .badge")).last() == "4/5"
+  expect tab.is_disabled("One more Bacon") and note(tab, "Bacon") == "No more than 2"
+
+  tab.click("One less Bacon")
+  expect counts(tab) == "1" and sum(tab) == "Total R$ 36,90"
+}
+
+test "an average is over all the portions, in whichever order they're pressed" {
+  tab = open_tab("/")
+  enter(tab, "Maximum for Flavours", "3")
+  tab.type("Pricing for Flavours", "the average")
+  enter(tab, "Up to for Muçarela", "2")
+  for button in ["Order Grande", "One more Muçarela", "Order Margherita"] { tab.click(button) }
+  expect sum(tab) == "Total R$ 47,40"
+  add(tab, "Muçarela")
+  expect sum(tab) == "Total R$ 46,56" and tab.is_disabled("Order Broto")
+
+  tab.click("Start over")
+  add(tab, "Muçarela", times: 2)
+  order(tab, ["Margherita", "Grande"])
+  expect sum(tab) == "Total R$ 46,56"
+  tab.type("Pricing for Flavours", "the dearest")
+  expect sum(tab) == "Total R$ 49,90"
+}
+
+test "where there's room for one, + replaces another option, and can't add to its own" {
+  tab = open_tab("/")
+  enter(tab, "Up to for Calabresa", "2")
+  enter(tab, "Up to for Brigadeiro", "2")
+  order(tab, ["Broto"])
+  add(tab, "Calabresa")
+  expect tab.is_disabled("One more Calabresa") and note(tab, "Calabresa") == "Limit of 1 reached"
+  order(tab, ["Margherita"])
+  expect picked(tab) == ["Broto", "Margherita"] and sum(tab) == "Total R$ 29,90"
+
+  add(tab, "Brigadeiro")
+  expect picked(tab) == ["Broto", "Brigadeiro"] and note(tab, "Brigadeiro") == "No more than 1"
+}
+
+test "both halves of a double click count, and Finish cheaply uses repeats" {
+  tab = open_box()
+  tab.double_click("One more Camarão")
+  expect counts(tab) == "0 0 2"
+  tab.click("Finish cheaply")
+  expect counts(tab) == "6 2 2" and sum(tab) == "Total R$ 55,00"
+  tab.double_click("One less Carne")
+  expect counts(tab) == "4 2 2"
+}
+
+test "− and + work from the keyboard, and a key too many does nothing" {
+  tab = open_box()
+  tab.focus("One more Camarão")
+  for key in ["enter", "space", "enter"] { tab.press(key) }
+  expect counts(tab) == "0 0 2" and tab.is_focused("Portions of Camarão")
+  for key in ["shift+tab", "space"] { tab.press(key) }
+  expect counts(tab) == "0 0 1" and tab.is_focused("One less Camarão")
+  for key in ["enter", "enter", "tab"] { tab.press(key) }
+  expect counts(tab) == "0 0 0" and tab.is_focused("One more Camarão")
+}
+
+test "a disabled + names what's in the way of that next portion" {
+  tab = open_box_with_clause()
+  add(tab, "Carne", times: 8)
+  add(tab, "Camarão")
+  expect sum(tab) == "From R$ 50,00" and disabled(tab) == ["Carne", "Camarão"]
+  expect note(tab, "Carne") == "Not with Camarão" and note(tab, "Camarão") == "Not with 8 × Carne"
+  expect note(tab, "Queijo") == "no extra"
+
+  tab.click("One less Camarão")
+  add(tab, "Carne")
+  expect note(tab, "Carne") == "No more than 9"
+}
+
+test "a twentieth portion is the last" {
+  tab = open_box()
+  enter(tab, "Maximum for Esfihas", "30")
+  enter(tab, "Up to for Carne", "20")
+  add(tab, "Carne", times: 20)
+  expect sum(tab) == "Total R$ 90,00" and disabled(tab) == ["Carne"]
+  expect note(tab, "Carne") == "No more than 20"
+}
+
+test "nothing in a box of twenty from thirty is too tangled, as it's filled" {
+  set_time_limit(120s)
+  tab = open_with(fixtures.box(6))
+  for n in 0..20 {
+    add(tab, "Flavour {if n < 6 { 29 } else { n }}")
+    expect not tab.is_visible("Too tangled to check") and tab.is_visible("No dead options")
+  }
+
+  // Six at R$ 11,25, and one each from R$ 5,50 to R$ 8,75.
+  expect sum(tab) == "Total R$ 167,25" and disabled(tab).size == 30
+  expect note(tab, "Flavour 29") == "No more than 6"
+    and note(tab, "Flavour 6") == "Limit of 20 reached"
+}
+
+test "a + that's too tangled to check is disabled, and says so" {
+  set_time_limit(120s)
+  tab = open_with(fixtures.cake_with_two_candles())
+  add(tab, "Candles")
+  expect tab.is_disabled("One more Candles") and note(tab, "Candles") == "Too tangled to check"
+  expect tab.is_enabled("One less Candles")
+}
