@@ -120,3 +120,29 @@ test "a + that's too tangled to check is disabled, and says so" {
   expect tab.is_disabled("One more Candles") and note(tab, "Candles") == "Too tangled to check"
   expect tab.is_enabled("One less Candles")
 }
+
+test "a lower Up to leaves the order as many portions as it can have, and it says what it lost" {
+  tab = open_box()
+  tab.click("Try this order")
+  enter(tab, "Up to for Carne", "3")
+  expect counts(tab) == "3 4 0" and sum(tab) == "From R$ 52,50"
+  expect tab.texts(css(".dropped, .needs"))
+    == ["The rules changed, so this order lost 3 × Carne.", "Still to choose: 3 from Esfihas"]
+
+  tab.click("Undo")
+  expect counts(tab) == "6 4 0" and tab.count(css(".dropped")) == 0
+  tab.click("Redo")
+  tab.reload()
+  tab.click("Caixa de esfihas")
+  expect tab.value("Up to for Carne") == "3"
+}
+
+test "a smaller box is filled from the top down" {
+  tab = open_box()
+  add(tab, "Camarão", times: 2)
+  tab.click("Finish cheaply")
+  enter(tab, "Maximum for Esfihas", "7")
+  expect counts(tab) == "6 1 0"
+  expect tab.texts(css(".dropped"))
+    == ["The rules changed, so this order lost 1 × Queijo and 2 × Camarão."]
+}

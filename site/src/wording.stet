@@ -49,6 +49,22 @@ pub fn order_text(dish: Dish, order: Order) -> Text {
     .join(" + ")
 }
 
+// The portions that were wanted and not kept, or none if all were. Where an option is still in the
+// order, even a single portion has its number.
+pub fn lost_text(dish: Dish, wanted: Order, kept: Order) -> Text? {
+  var lost = List<Text>()
+  for option in dish.options() {
+    portions = wanted.portions(option.id) - kept.portions(option.id)
+    if portions <= 0 { continue }
+    name = option_name(dish, option.id)
+    lost.push(
+      if kept.has(option.id) { "{portions} × {name}" } else { portions_text(name, portions) }
+    )
+  }
+
+  if lost.is_empty() { none } else { listed(lost, "and") }
+}
+
 pub fn limits_text(least: Count, most: Count) -> Text {
   if most == 0 { return "none" }
   if least == most { return "exactly {least}" }

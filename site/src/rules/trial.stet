@@ -1,6 +1,6 @@
 // The trial order: what it costs so far, and which options may be clicked next.
 import ./dish { Dish, Group, Option, is_among }
-import ./order { OptionId, Order, too_many }
+import ./order { OptionId, Order, Portions, too_many }
 import ./pricing { total }
 import ./search {
   Budget, Quote, can_complete, cheapest_with, completes, full_budget, is_small, steps_needed,
@@ -61,22 +61,24 @@ fn outlook(dish: Dish, picks: Order, edit budget: Budget) -> Outlook {
 // A pick gets this many steps even after a tangled one above it has used up the budget.
 const spare_steps = 1024
 
-// Whether the pick at this place on the menu can't join some picks that were kept above it, or it
-// would take more than the spare steps to tell.
+// Whether one more portion of the pick at this place on the menu can't join some picks that were
+// kept above it, or it would take more than the spare steps to tell.
 spec fn is_crowded_out(dish: Dish, at: Int, kept: Order) -> Bool {
   require 0 <= at < dish.options().size
 
   options = dish.options()
-  any above: Order {
-    above.is_within(kept)
-      and is_among(above, options[..at])
-      and (not can_complete(dish, above.plus(options[at].id))
-        or steps_for(dish, above.plus(options[at].id)) > spare_steps)
+  id = options[at].id
+  any tried: Order {
+    tried.has(id)
+      and tried.is_within(kept.plus(id))
+      and is_among(tried, options[..at + 1])
+      and (not can_complete(dish, tried) or steps_for(dish, tried) > spare_steps)
   }
 }
 
 // The trial that has what's wanted. If it can't have all of that, or that's too tangled to check,
-// it keeps what it can, from the top of the menu down. It's none if no order at all could be found.
+// it keeps as many portions as it can, from the top of the menu down. It's none if no order at all
+// could be found.
 pub fn resume(dish: Dish, wanted: Order) -> Trial? {
   claim terminates
   claim never panics except ["deep recursion"]
@@ -94,19 +96,19 @@ pub fn resume(dish: Dish, wanted: Order) -> Trial? {
     not can_complete(dish, Order.empty()) or steps_needed(dish, Order.empty()) > full_budget
   }
 
-  // No pick is lost without a reason.
+  // No portion is lost without a reason.
   claim if result is some(trial) {
     every at, option in dish.options() {
-      if wanted.has(option.id) and not trial.picks.has(option.id) {
+      if trial.picks.portions(option.id) < wanted.portions(option.id) {
         is_crowded_out(dish, at, trial.picks)
       }
     }
   }
 
-  // So on a small dish, a pick that's lost is one that no order has together with those kept.
+  // So on a small dish, a portion that's lost is one that no order has together with those kept.
   claim if is_small(dish) and result is some(trial) {
     every option in dish.options() {
-      if wanted.has(option.id) and not trial.picks.has(option.id) {
+      if trial.picks.portions(option.id) < wanted.portions(option.id) {
         not can_complete(dish, trial.picks.plus(option.id))
       }
     }
@@ -122,14 +124,29 @@ pub fn resume(dish: Dish, wanted: Order) -> Trial? {
   for at, option in options {
     invariant is_among(kept.picks, options[..at])
     invariant every seen in 0..at {
-      not wanted.has(options[seen].id)
-        or kept.picks.has(options[seen].id)
+      kept.picks.portions(options[seen].id) == wanted.portions(options[seen].id)
         or is_crowded_out(dish, seen, kept.picks)
     }
 
-    if not wanted.has(option.id) { continue }
+    kept = with_most(dish, kept, option.id, wanted.portions(option.id), edit budget)
+  }
+
+  kept
+}
+
+// Brings an option as near to the `wanted` portions as it can go.
+fn with_most(
+  dish: Dish,
+  take kept: Trial,
+  id: OptionId,
+  wanted: Portions,
+  edit budget: Budget,
+) -> Trial {
+  for portions in reverse kept.picks.portions(id) + 1..=wanted {
     budget.top_up_to(spare_steps)
-    if outlook(dish, (copy kept.picks).plus(option.id), edit budget) is :open(more) { kept = more }
+    if outlook(dish, (copy kept.picks).with_portions(id, portions), edit budget) is :open(more) {
+      return more
+    }
   }
 
   kept

@@ -87,3 +87,17 @@ test "on a large menu, every option is still settled as an order fills up" {
     }
   }
 }
+
+test "a spoilt order keeps the portions that the model does" (seed: u64, counts: [u8; 9]) {
+  set_time_limit(120s)
+  dish = model.repeating_dish(seed)
+  orders = model.all_orders(dish)
+  wanted = dish.options()
+    .flat_map(option => List.filled(counts[option.id] % (option.up_to + 2), option.id))
+  trial = resume(dish, Order.of(wanted)) else {
+    expect orders.is_empty()
+    return
+  }
+
+  expect listed(dish, trial.picks) == model.keep(orders, wanted)
+}

@@ -151,13 +151,9 @@ view Stepper(dish: Dish, group: Group, offer: Offer, portions: Int) {
 view Checkout(dish: Dish, trial: Trial) {
   var is_placed = false
   live receipt = place(dish, trial.picks)
-  live dropped = dish.options()
-    .map(option => option.id)
-    .filter(id => workspace.wanted.has(id) and not trial.picks.has(id))
 
   <footer>
-    if not @dropped.is_empty() {
-      lost = wording.option_list(dish, @dropped, "and")
+    if wording.lost_text(dish, workspace.wanted, trial.picks) is some(lost) {
       <p class="dropped" role="status">
         if is_too_tangled(dish, workspace.wanted) {
           "This order was too tangled to check, so it lost {lost}."
