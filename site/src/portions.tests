@@ -20,6 +20,12 @@ test "a second bacon is priced like another topping, and there's no third" {
   expect sum(tab) == "Total R$ 42,90" and tab.texts(css("legend .badge")).last() == "4/5"
   expect tab.is_disabled("One more Bacon") and note(tab, "Bacon") == "No more than 2"
 
+  tab.click("Place order")
+  expect tab.texts(css(".item:has(s) > *")) == ["Olives", "2,00", "Onion", "1,50", "Bacon", "6,00"]
+  expect tab.texts(css(".item:not(:has(s)) > *"))
+    == ["Média", "0,00", "Muçarela", "36,90", "Bacon", "6,00"]
+  tab.click("Close")
+
   tab.click("One less Bacon")
   expect counts(tab) == "1" and sum(tab) == "Total R$ 36,90"
 }
@@ -33,6 +39,7 @@ test "an average is over all the portions, in whichever order they're pressed" {
   expect sum(tab) == "Total R$ 47,40"
   add(tab, "Muçarela")
   expect sum(tab) == "Total R$ 46,56" and tab.is_disabled("Order Broto")
+  expect tab.count(css(".slice")) == 3 and tab.count(css(".slice[data-food=cheese]")) == 2
 
   tab.click("Start over")
   add(tab, "Muçarela", times: 2)
@@ -145,4 +152,16 @@ test "a smaller box is filled from the top down" {
   expect counts(tab) == "6 1 0"
   expect tab.texts(css(".dropped"))
     == ["The rules changed, so this order lost 1 × Queijo and 2 × Camarão."]
+}
+
+test "the receipt has one line for an option's free portions, and one for its paid ones" {
+  tab = open_box()
+  tab.type("Pricing for Esfihas", "all but the cheapest")
+  enter(tab, "Free options in Esfihas", "2")
+  tab.click("Try this order")
+  tab.click("Place order")
+  expect tab.texts(css(".item > *"))
+    == ["2 × Carne", "9,00", "4 × Carne", "18,00", "4 × Queijo", "20,00"]
+  expect tab.texts(css(".item s")) == ["9,00"]
+    and tab.texts(css(".total > *")) == ["Total", "R$ 38,00"]
 }

@@ -45,15 +45,15 @@ pub data Sketch {
 pub fn sketch(dish: Dish, order: Order) -> Sketch {
   var found = Sketch { is_pizza: mentions(dish.name, "pizza") }
   for group in dish.groups {
-    foods =
-      group.options.filter(option => order.has(option.id)).map(option => food_named(option.name))
+    chosen = group.options.filter(option => order.has(option.id))
+    foods = chosen.map(option => food_named(option.name))
     if mentions(group.name, "size tamanho bowl") {
       at = group.options.find_where(option => order.has(option.id)) else continue
       found.fullness = at * 100 / max(group.options.size - 1, 1)
     } else if mentions(group.name, "crust borda") {
       found.rim = foods.first()
     } else if is_shared_out(group) {
-      found.slices.extend(foods)
+      for at, option in chosen { found.slices.grow_by(order.portions(option.id), foods[at]) }
     } else if not mentions(group.name, "drink bebida") {
       found.scattered.extend(foods)
     }

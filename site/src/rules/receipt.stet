@@ -1,14 +1,33 @@
 // Places an order, and sets out its price a group at a time.
 import ./dish { Dish, Group, Pricing }
 import ./money { Cents }
-import ./order { Order }
+import ./order { OptionId, Order }
 import ./pricing { chosen_prices, group_charge, total, unit_price }
 import ./trial { Trial }
 
 // One portion. `is_waived` says that its price adds nothing to its group's charge.
-pub data Item { name: Text, price: Cents, is_waived: Bool = false }
+pub data Item { id: OptionId, name: Text, price: Cents, is_waived: Bool = false }
 
 pub data Section { name: Text, pricing: Pricing, items: List<Item>, charge: Int }
+
+// Portions of one option that are all paid for, or all waived.
+pub data Line { item: Item, portions: Size }
+
+pub fn Section.lines(self) -> List<Line> {
+  // Every portion is on the receipt once, as what it is.
+  claim result.flat_map(line => List.filled(line.portions, line.item)) == @items
+
+  var lines = List<Line>()
+  for item in @items {
+    if lines.last()?.item == item {
+      lines[lines.size - 1].portions += 1
+    } else {
+      lines.push(Line { item, portions: 1 })
+    }
+  }
+
+  lines
+}
 
 // Only `place` makes one, so a view can't have a receipt for an order that can't be placed. There's
 // a section for every group, which has no items if nothing in the group is chosen.
@@ -66,6 +85,7 @@ fn items(dish: Dish, group: Group, order: Order) -> List<Item> {
 
   chosen = group.options.filter(option => order.has(option.id))
   var found = chosen.flat_map(option => List.filled(order.portions(option.id), Item {
+    id: option.id,
     name: option.name,
     price: unit_price(option, dish.partners(group), order),
   }))

@@ -35,3 +35,19 @@ test "with repeats too, just the model's orders can be placed, at its prices" {
   placed = choices.filter_map(ids => place(dish, Order.of(ids)).map(found => (ids, found.total)))
   expect placed == model.all_orders(dish)
 }
+
+test "an option has at most two lines, and those that aren't waived add up to the charge" (
+  seed: u64,
+  counts: [u8; 9],
+) {
+  dish = model.repeating_dish(seed)
+  ids = dish.options().flat_map(option => List.filled(counts[option.id] % 5, option.id))
+  for section in sections(dish, Order.of(ids)) {
+    lines = section.lines()
+    expect Set.of(lines.map(line => (line.item.id, line.item.is_waived))).size == lines.size
+    paid =
+      lines.filter(line => not line.item.is_waived).sum(line => line.portions * line.item.price)
+    shares = if section.pricing is :average { max(lines.sum(line => line.portions), 1) } else { 1 }
+    expect section.charge == paid / shares
+  }
+}

@@ -28,10 +28,11 @@ view Part(section: Section) {
 
   <div class="part">
     <p class="line charge"><span>{section.name}</span><span>{amount(section.charge)}</span></p>
-    for at, item in section.items key at {
+    for at, line in section.lines() key at {
+      price = amount(line.portions * line.item.price)
       <p class="line item">
-        <span>{item.name}</span>
-        if item.is_waived { <s>{amount(item.price)}</s> } else { <span>{amount(item.price)}</span> }
+        <span>{wording.portions_text(line.item.name, line.portions)}</span>
+        if line.item.is_waived { <s>{price}</s> } else { <span>{price}</span> }
       </p>
     }
     if not @remark.is_empty() { <p class="remark">{@remark}</p> }
