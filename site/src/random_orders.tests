@@ -3,7 +3,9 @@
 import random
 import test_tabs { BrowserTab, css }
 import ./app
-import ./helpers { dead, disabled, enter, open_with, picked, starting_price, sum }
+import ./helpers {
+  counts, dead, disabled, enter, open_with, picked, shortfalls, starting_price, sum,
+}
 import ./rules/dish { Dish, Limits }
 import ./rules/model
 import ./rules/money { reais }
@@ -12,7 +14,30 @@ import ./rules/order { OptionId }
 type Orders = [(List<OptionId>, Int)]
 
 // A random dish's options are numbered from 0, and named after their numbers.
-fn names(ids: [OptionId]) -> List<Text> { ids.map(id => "O{id}") }
+fn names(ids: [OptionId]) -> List<Text> { distinct(ids).map(id => "O{id}") }
+
+fn distinct(ids: [OptionId]) -> List<OptionId> {
+  List.filled_by(9, id => OptionId(id)).filter(id => ids.has(id))
+}
+
+// The picks as the page should name them, as in "2 × O3".
+fn pick_names(picks: [OptionId]) -> List<Text> {
+  distinct(picks).map(id => match model.portions(picks, id) {
+    1 => "O{id}"
+    portions => "{portions} × O{id}"
+  })
+}
+
+fn shown_picks(tab: BrowserTab, dish: Dish) -> List<OptionId> {
+  ticked = picked(tab)
+  var picks = List<OptionId>()
+  for option in dish.options().filter(option => ticked.has(option.name)) {
+    count = if option.up_to == 1 { "1" } else { tab.texts("Portions of {option.name}")[0] }
+    picks.grow_by(count.to_int() else panic("a count is a number"), option.id)
+  }
+
+  picks
+}
 
 fn ids_of(dish: Dish) -> List<OptionId> { dish.options().map(option => option.id) }
 
@@ -31,18 +56,28 @@ fn expect_findings(tab: BrowserTab, dish: Dish, orders: Orders) {
   expect dead(tab) == unordered[..min(unordered.size, 3)]
   expect tab.count(css(".option .badge")) == unordered.size
   expect tab.is_visible("No dead options") == unordered.is_empty()
+
+  short = model.shortfalls(dish, orders).map(
+    ((
+      option,
+      most,
+    )) => "{option.name} is offered up to {option.up_to}, but no order can have more than {most}"
+  )
+  expect shortfalls(tab) == short[..min(short.size, 3)]
 }
 
 fn expect_form(tab: BrowserTab, dish: Dish, orders: Orders, picks: [OptionId]) {
   price = model.quote(orders, picks) else panic("the picks can always be completed")
   is_complete = orders.any(order => order.0 == picks)
+  repeated = dish.options().filter(option => option.up_to > 1).map(option => option.id)
   expect picked(tab) == names(picks)
+  expect counts(tab) == repeated.map(id => "{model.portions(picks, id)}").join(" ")
   expect sum(tab) == "{if is_complete { "Total" } else { "From" }} {reais(price)}"
   expect tab.is_disabled("Place order") == not is_complete
 
   notes = tab.texts(css(".choice small"))
   var dead_ends = List<OptionId>()
-  for id in ids_of(dish).filter(id => not picks.has(id)) {
+  for id in ids_of(dish).filter(id => not picks.has(id) or repeated.has(id)) {
     if model.quote(orders, model.click(dish, picks, id)) is some(next) {
       sign = if next > price { "+" } else { "−" }
       expect notes[id]
@@ -53,6 +88,15 @@ fn expect_form(tab: BrowserTab, dish: Dish, orders: Orders, picks: [OptionId]) {
       expect (notes[id] == "Sold out") == is_sold_out
       expect (notes[id] == "Nobody can order this")
         == (not is_sold_out and model.least_price(orders, [id]) is none)
+      portions = model.portions(picks, id)
+      expect (notes[id] == "No more than {portions}")
+        == (portions > 0 and model.least_price(orders, List.filled(portions + 1, id)) is none)
+      if notes[id].strip_prefix("Limit of ") is some(rest) {
+        group = dish.groups.first_where(group => group.options.has(dish.options()[id]))
+          else panic("it has a group")
+        expect rest == "{group.options.sum(option => model.portions(picks, option.id))} reached"
+      }
+
       if notes[id].starts_with("Not with") {
         expect_rivals(notes[id], orders, model.click(dish, picks, id), id)
       }
@@ -65,18 +109,30 @@ fn expect_form(tab: BrowserTab, dish: Dish, orders: Orders, picks: [OptionId]) {
 
 // `next` is the picks after a click on `id`.
 fn expect_rivals(note: Str, orders: Orders, next: [OptionId], id: OptionId) {
-  lone = names(model.lone_rivals(orders, next, id))
+  lone_ids = model.lone_rivals(orders, next, id)
+  lone = pick_names(next.filter(pick => lone_ids.has(pick)))
   if lone.size > 1 {
     expect note == "Not with {lone[..lone.size - 1].join(", ")} or {lone[lone.size - 1]}"
   } else {
     named = next.filter(pick => note.contains("O{pick}"))
-    expect not note.contains(" or ") and model.least_price(orders, named + [id]) is none
+    expect note.replace(" and ", ", ") == "Not with {pick_names(named).join(", ")}"
+    expect model.least_price(orders, named + next.filter(pick => pick == id)) is none
   }
 }
 
 fn expect_receipt(tab: BrowserTab, picks: [OptionId], price: Int) {
   tab.click("Place order")
-  expect tab.texts(css(".item > :first-child")) == names(picks)
+  var listed = List<Text>()
+  for line in tab.texts(css(".item > :first-child")) {
+    (first, rest) = line.cut_text(" × ")
+    if rest is some(name) {
+      listed.grow_by(first.to_int() else panic("a count is a number"), name)
+    } else {
+      listed.push(line)
+    }
+  }
+
+  expect listed == picks.map(id => "O{id}")
   expect tab.texts(css(".total > *")) == ["Total", reais(price)]
   charges = tab.texts(css(".charge > :last-child"))
   expect charges.sum(charge => money.read(charge) else panic("a charge is an amount")) == price
@@ -85,19 +141,35 @@ fn expect_receipt(tab: BrowserTab, picks: [OptionId], price: Int) {
 
 // Presses a button that fills in an order, which has to keep `picks` and cost the least that it
 // can.
-fn fill_in(tab: BrowserTab, button: Str, orders: Orders, picks: [OptionId]) -> List<OptionId> {
+fn fill_in(
+  tab: BrowserTab,
+  button: Str,
+  dish: Dish,
+  orders: Orders,
+  picks: [OptionId],
+) -> List<OptionId> {
   tab.click(button)
-  shown = picked(tab)
-  filled = orders.first_where(order => names(order.0) == shown)
-    else panic("{button} left {shown.join(", ")}")
-  expect picks.all(id => filled.0.has(id)) and filled.1 == model.least_price(orders, picks)
+  shown = shown_picks(tab, dish)
+  filled = orders.first_where(order => order.0 == shown)
+    else panic("{button} left {pick_names(shown).join(", ")}")
+  expect model.includes(filled.0, picks) and filled.1 == model.least_price(orders, picks)
   filled.0
 }
 
 test "the page agrees with the model, whatever is clicked or changed" with test_tabs {
   set_time_limit(120s)
   seed = u64(each(0..40))
-  var dish = model.random_dish(seed), picks = List<OptionId>(), rng = random.new(seed + 1000)
+  click_through(model.random_dish(seed), seed)
+}
+
+test "with repeats, the page agrees with the model, whatever is pressed or changed" with test_tabs {
+  set_time_limit(120s)
+  seed = u64(each(0..30))
+  click_through(model.repeating_dish(seed), seed, has_repeats: true)
+}
+
+fn click_through(take dish: Dish, seed: u64, has_repeats: Bool = false) {
+  var picks = List<OptionId>(), rng = random.new(seed + 1000)
   var orders = model.all_orders(dish)
   tab = open_with(dish)
 
@@ -108,7 +180,8 @@ test "the page agrees with the model, whatever is clicked or changed" with test_
     group_at = rng.below(3)
     option_at = rng.below(dish.groups[group_at].options.size)
     id = dish.groups[group_at].options[option_at].id
-    match rng.below(if orders.is_empty() { 2 } else { 9 }) {
+    is_tick = dish.groups[group_at].options[option_at].up_to == 1
+    match rng.below(if orders.is_empty() { 2 } else if has_repeats { 15 } else { 9 }) {
       0 => {
         tab.click("O{id} is on sale")
         edit option = dish.groups[group_at].options[option_at]
@@ -120,11 +193,24 @@ test "the page agrees with the model, whatever is clicked or changed" with test_
         enter(tab, "Maximum for G{group_at}", "{most}")
         limits = Limits { least: min(limits.least, most), most }
       }
-      2 => picks = fill_in(tab, "Try this order", orders, [])
-      3 if tab.is_visible("Finish cheaply") => picks = fill_in(tab, "Finish cheaply", orders, picks)
-      else => if not tab.is_disabled("Order O{id}") {
-        tab.click("Order O{id}")
-        picks = model.click(dish, picks, id)
+      2 => picks = fill_in(tab, "Try this order", dish, orders, [])
+      3 if tab.is_visible("Finish cheaply") =>
+        picks = fill_in(tab, "Finish cheaply", dish, orders, picks)
+      9 => {
+        up_to = 1 + rng.below(3)
+        enter(tab, "Up to for O{id}", "{up_to}")
+        dish.groups[group_at].options[option_at].up_to = up_to
+      }
+      10 | 11 if not is_tick and picks.find(id) is some(at) => {
+        tab.click("One less O{id}")
+        _ = picks.remove(at)
+      }
+      else => {
+        control = if is_tick { "Order O{id}" } else { "One more O{id}" }
+        if not tab.is_disabled(control) {
+          tab.click(control)
+          picks = model.click(dish, picks, id)
+        }
       }
     }
 
@@ -135,7 +221,8 @@ test "the page agrees with the model, whatever is clicked or changed" with test_
 
 test "Price check gives each option the model's least price" with test_tabs {
   set_time_limit(120s)
-  dish = model.random_dish(u64(each(0..8)))
+  seed = u64(each(0..12))
+  dish = if seed < 8 { model.random_dish(seed) } else { model.repeating_dish(seed) }
   orders = model.all_orders(dish)
   tab = open_with(dish)
   tab.click("Price check")
@@ -148,7 +235,7 @@ test "Price check gives each option the model's least price" with test_tabs {
       expect orders.any(
         order => order.0.has(option.id)
           and order.1 == price
-          and names(order.0).join(" + ") == texts[id]
+          and pick_names(order.0).join(" + ") == texts[id]
       )
     } else {
       expect texts[id] == if option.is_sold_out { "Sold out" } else { "Nobody can order this" }

@@ -16,8 +16,8 @@ test "a sold-out option is blamed for one that needs it" {
   expect causes(dish, Order.of([stuffed])) == [:sold_out(1), :clause(0)]
 }
 
-fn can_order(dish: Dish, id: OptionId) -> Bool {
-  model.all_orders(dish).any(order => order.0.has(id))
+fn can_order(dish: Dish, picks: [OptionId]) -> Bool {
+  model.all_orders(dish).any(order => model.includes(order.0, picks))
 }
 
 test "the blamed rules are enough, and each is needed" (seed: u64) {
@@ -25,15 +25,26 @@ test "the blamed rules are enough, and each is needed" (seed: u64) {
   orders = model.all_orders(dish)
   dead =
     dish.options().first_where(option => model.least_price(orders, [option.id]) is none) else return
-  blamed = causes(dish, Order.of([dead.id])) else panic("a small dish can always be explained")
+  expect_just_enough_blamed(dish, [dead.id])
+}
+
+test "the rules in the way of one more portion are enough, and each is needed" {
+  set_time_limit(120s)
+  dish = model.repeating_dish(u64(each(0..60)))
+  (option, most) = model.shortfalls(dish, model.all_orders(dish)).first() else return
+  expect_just_enough_blamed(dish, List.filled(most + 1, option.id))
+}
+
+fn expect_just_enough_blamed(dish: Dish, picks: [OptionId]) {
+  blamed = causes(dish, Order.of(picks)) else panic("a small dish can always be explained")
 
   var only_blamed = copy dish
   for rule in rules_of(dish) {
     if not blamed.has(rule) { only_blamed = without_rule(only_blamed, rule) }
   }
 
-  expect not can_order(only_blamed, dead.id)
-  for rule in blamed { expect can_order(without_rule(only_blamed, rule), dead.id) }
+  expect not can_order(only_blamed, picks)
+  for rule in blamed { expect can_order(without_rule(only_blamed, rule), picks) }
 }
 
 test "only the picks that are in the way are an option's rivals" {

@@ -165,13 +165,17 @@ pub fn click(dish: Dish, picks: [OptionId], id: OptionId) -> List<OptionId> {
   (picks.filter(other => other == id or not replaced.has(other)) + [id]).sorted()
 }
 
-// The picks that no order has together with `id`, in the order that they're given.
+// The other picks that no order has together with the portions of `id`, in the order that they're
+// given.
 pub fn lone_rivals(
   orders: [(List<OptionId>, Int)],
   picks: [OptionId],
   id: OptionId,
 ) -> List<OptionId> {
-  picks.filter(pick => pick != id and least_price(orders, [pick, id]) is none)
+  picks.filter(
+    pick => pick != id
+      and least_price(orders, picks.filter(other => other == pick or other == id)) is none
+  )
 }
 
 // What's left of some picks after the rules have changed.
