@@ -30,7 +30,7 @@ label.choice:hover { background: var(--paper); }
 .picked { font-weight: 600; }
 .barred, label.barred, label.barred:hover { background: none; color: var(--muted-foreground); cursor: not-allowed; }
 .barred .name { text-decoration: line-through; text-decoration-color: var(--border); }
-.choice small { margin-inline-start: auto; max-width: 55%; font-weight: 400; text-align: end; font-variant-numeric: tabular-nums; }
+.choice small { margin-inline-start: auto; max-width: 55%; font-weight: 400; color: var(--muted-foreground); text-align: end; font-variant-numeric: tabular-nums; }
 .choice:has(input:disabled, button:last-child:disabled) small { font-style: italic; }
 .choice input { flex: none; margin: 0; }
 .single input { border-radius: 50%; }
