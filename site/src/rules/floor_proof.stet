@@ -18,4 +18,211 @@ proof fn group_is_above_floor(dish: Dish, group: Group, span: Span, order: Order
   require span.covers(order) and dish.is_satisfied_by(order) and dish.groups.has(group)
 
   claim group_floor(dish, group, span) <= group_charge(dish, group, order)
+
+  (least, most) = dish.limits_given(group, span.sure)
+  sure = sure_prices(dish, group, span)
+  open = open_prices(dish, group, span)
+  chosen = chosen_prices(dish, group, order)
+  sizes_compare(dish, group, span, order)
+  added = chosen.size - sure.size
+  missing = max(least - sure.size, 0)
+  prove 0 <= missing <= added <= open.size and chosen.size <= most
+  supposed = sure + open[..missing]
+  prove every bar in 0..=max_cents { excess(supposed, bar) <= excess(chosen, bar) } by {
+    excesses_compare(dish, group, span, order, bar)
+    prove excess(open[..added], bar)
+      == excess(open[..missing], bar) + excess(open[missing..added], bar)
+  }
+
+  if group.pricing is :average {
+    excesses_compare(dish, group, span, order, 0)
+    prove sure.sum() + open[..added].sum() <= chosen.sum()
+    extra = open[missing..min(most - sure.size, open.size)]
+    prove open[..added].sum() == open[..missing].sum() + extra[..added - missing].sum()
+    prove lowest_average(supposed, extra) <= average(sure.sum() + open[..added].sum(), chosen.size)
+    prove average(sure.sum() + open[..added].sum(), chosen.size) <= charge(:average, chosen)
+  } else {
+    charges_compare(group.pricing, supposed, chosen)
+  }
+}
+
+spec fn average(sum: Int, count: Int) -> Int {
+  if count == 0 { 0 } else { sum / count }
+}
+
+// How much of the prices stands above a bar.
+spec fn excess(prices: [Cents], bar: Int) -> Int { prices.sum(price => max(price - bar, 0)) }
+
+// Except by an average, prices that are no more in number, and stand no higher above any bar, are
+// charged no more.
+proof fn charges_compare(pricing: Pricing, lower: [Cents], higher: [Cents]) {
+  require pricing is not :average and lower.size <= higher.size <= max_portions
+  require every bar in 0..=max_cents { excess(lower, bar) <= excess(higher, bar) }
+
+  claim charge(pricing, lower) <= charge(pricing, higher)
+
+  match pricing {
+    :each | :average => prove excess(lower, 0) <= excess(higher, 0)
+    :dearest => {
+      bar = higher.max() else 0
+      prove excess(higher, bar) == 0
+      prove excess(lower, bar) <= 0
+      prove every price in lower { price <= bar }
+    }
+    :cheapest_free(count) => if lower.size > count {
+      bar = higher.sorted()[count]
+      prove excess(lower, bar) <= excess(higher, bar)
+      paid_by_bar(lower, count, bar)
+      paid_by_bar(higher, count, bar)
+      prove (lower.size - count) * bar <= (higher.size - count) * bar
+    }
+  }
+}
+
+proof fn sizes_compare(dish: Dish, group: Group, span: Span, order: Order) {
+  require span.covers(order)
+
+  spec sure = sure_prices(dish, group, span)
+  spec chosen = chosen_prices(dish, group, order)
+  claim chosen.size == group.count_in(order)
+  claim sure.size <= chosen.size <= sure.size + open_prices(dish, group, span).size
+
+  count_is_between(span, group, order)
+  each_portion_has_a_price(dish, group, order)
+  sum_of_sure(dish, group, span, price => 1)
+  sum_of_open(dish, group, span, price => 1)
+}
+
+// A sum over each of the three lists of prices is one over the group's options.
+proof fn sum_of_sure(dish: Dish, group: Group, span: Span, f: fn(Cents) -> Int) {
+  claim sure_prices(dish, group, span).sum(f) == group.options.sum(
+    option => span.sure.portions(option.id) * f(lowest_price(option, dish.partners(group), span))
+  )
+
+  sum_per_portion(sure_servings(dish, group, span), f)
+}
+
+proof fn sum_of_open(dish: Dish, group: Group, span: Span, f: fn(Cents) -> Int) {
+  claim open_prices(dish, group, span).sum(f) == group.options.sum(
+    option => span.open_portions(option.id) * f(lowest_price(option, dish.partners(group), span))
+  )
+
+  servings = open_servings(dish, group, span)
+  sum_per_portion(servings, f)
+  permutation_sum(open_prices(dish, group, span), per_portion(servings), f)
+  prove open_prices(dish, group, span).sum(f) == per_portion(servings).sum(f)
+  prove servings.sum(serving => serving.portions * f(serving.price))
+    == group.options.sum(option => if span.is_open(option.id) {
+      span.open_portions(option.id) * f(lowest_price(option, dish.partners(group), span))
+    } else {
+      0
+    })
+}
+
+proof fn sum_of_chosen(dish: Dish, group: Group, order: Order, f: fn(Cents) -> Int) {
+  claim chosen_prices(dish, group, order).sum(f) == group.options.sum(
+    option => order.portions(option.id) * f(unit_price(option, dish.partners(group), order))
+  )
+
+  sum_per_portion(chosen_servings(dish, group, order), f)
+}
+
+// An order's prices stand at least as high as the sure ones and the cheapest open ones do. Each
+// price is measured from that of the last open one that's needed, so that those after it count for
+// nothing.
+proof fn excesses_compare(dish: Dish, group: Group, span: Span, order: Order, bar: Int) {
+  require span.covers(order)
+
+  spec sure = sure_prices(dish, group, span)
+  spec open = open_prices(dish, group, span)
+  spec chosen = chosen_prices(dish, group, order)
+  spec added = chosen.size - sure.size
+  claim 0 <= added <= open.size
+    and excess(sure, bar) + excess(open[..added], bar) <= excess(chosen, bar)
+
+  sizes_compare(dish, group, span, order)
+  last = if added == 0 { 0 } else { max(open[added - 1] - bar, 0) }
+  weights_compare(dish, group, span, order, bar, last)
+  cheapest_weigh_least(open, added, bar, last)
+  weight_is_excess(sure, bar, last)
+  weight_is_excess(open[..added], bar, last)
+  weight_is_excess(chosen, bar, last)
+}
+
+spec fn weight(price: Int, bar: Int, base: Int) -> Int { max(price - bar, 0) - base }
+
+proof fn weight_is_excess(prices: [Cents], bar: Int, base: Int) {
+  claim prices.sum(price => weight(price, bar, base)) == excess(prices, bar) - prices.size * base
+}
+
+proof fn cheapest_weigh_least(prices: [Cents], count: Int, bar: Int, base: Int) {
+  require 0 <= count <= prices.size
+  require every price in prices[..count] { weight(price, bar, base) <= 0 }
+  require every price in prices[count..] { weight(price, bar, base) >= 0 }
+
+  claim prices[..count].sum(price => weight(price, bar, base))
+    == prices.sum(price => min(weight(price, bar, base), 0))
+
+  prove prices[count..].sum(price => min(weight(price, bar, base), 0)) == 0
+  prove prices[..count].sum(price => min(weight(price, bar, base), 0))
+    == prices[..count].sum(price => weight(price, bar, base))
+}
+
+// An order weighs least if it has just those open portions whose weight is below nothing.
+proof fn weights_compare(dish: Dish, group: Group, span: Span, order: Order, bar: Int, base: Int) {
+  require span.covers(order)
+
+  spec sure = sure_prices(dish, group, span).sum(price => weight(price, bar, base))
+  spec open = open_prices(dish, group, span).sum(price => min(weight(price, bar, base), 0))
+  spec chosen = chosen_prices(dish, group, order).sum(price => weight(price, bar, base))
+  claim sure + open <= chosen
+
+  partners = dish.partners(group)
+  sum_of_sure(dish, group, span, price => weight(price, bar, base))
+  sum_of_chosen(dish, group, order, price => weight(price, bar, base))
+  sum_of_open(dish, group, span, price => min(weight(price, bar, base), 0))
+  prove every option in group.options {
+    span.sure.portions(option.id) * weight(lowest_price(option, partners, span), bar, base)
+        + span.open_portions(option.id) * min(
+          weight(lowest_price(option, partners, span), bar, base),
+          0,
+        )
+      <= order.portions(option.id) * weight(unit_price(option, partners, order), bar, base)
+  } by {
+    portions_compare(
+      span.sure.portions(option.id),
+      span.open_portions(option.id),
+      order.portions(option.id),
+      weight(lowest_price(option, partners, span), bar, base),
+      weight(unit_price(option, partners, order), bar, base),
+    )
+  }
+}
+
+proof fn portions_compare(sure: Int, open: Int, chosen: Int, lowest: Int, real: Int) {
+  require 0 <= sure <= chosen <= sure + open and lowest <= real
+
+  claim sure * lowest + open * min(lowest, 0) <= chosen * real
+}
+
+proof fn sum_of_differences(prices: [Cents], base: Int) {
+  claim prices.sum(price => price - base) == prices.sum() - prices.size * base
+}
+
+// Each paid portion costs at most the bar and its own excess. If the bar is the price of the
+// cheapest paid one, that's exact. This lets two lists be compared without lining up their sorted
+// items.
+proof fn paid_by_bar(prices: [Cents], free: dish.Count, bar: Int) {
+  require free < prices.size <= max_portions
+
+  spec estimate = (prices.size - free) * bar + excess(prices, bar)
+  claim charge(:cheapest_free(free), prices) <= estimate
+  claim if bar == prices.sorted()[free] { charge(:cheapest_free(free), prices) == estimate }
+
+  sorted = prices.sorted()
+  paid = sorted[free..]
+  prove excess(sorted, bar) == excess(sorted[..free], bar) + excess(paid, bar)
+  sum_of_differences(paid, bar)
+  prove paid.sum(price => price - bar) <= excess(paid, bar)
+  if bar == sorted[free] { prove excess(sorted[..free], bar) == 0 }
 }

@@ -1,9 +1,12 @@
 // A price that no order in a span can be below. The search skips a span whose floor is no lower
 // than an order that it has already found. The nearer a floor is to the truth, the more it skips.
-import ./dish { Count, Dish, Group, Option }
-import ./money { Cents }
+import ./dish { Dish, Group, Option, Pricing }
+import ./money { Cents, max_cents }
 import ./order { Order, max_portions }
-import ./pricing { charge, chosen_prices, group_charge, total, unit_price }
+import ./pricing {
+  Charge, Serving, charge, chosen_prices, chosen_servings, each_portion_has_a_price,
+  sum_per_portion, group_charge, per_portion, total, unit_price,
+}
 import ./span { Span, count_is_between }
 
 part floor_proof
@@ -41,32 +44,35 @@ pub fn lowest_price(option: Option, partners: [Option], span: Span) -> Cents {
   lowest
 }
 
+fn sure_servings(dish: Dish, group: Group, span: Span) -> List<Serving> {
+  sure = group.options.filter(option => span.sure.has(option.id))
+  sure.map(option => Serving {
+    portions: span.sure.portions(option.id),
+    price: lowest_price(option, dish.partners(group), span),
+  })
+}
+
+fn open_servings(dish: Dish, group: Group, span: Span) -> List<Serving> {
+  open = group.options.filter(option => span.is_open(option.id))
+  open.map(option => Serving {
+    portions: span.open_portions(option.id),
+    price: lowest_price(option, dish.partners(group), span),
+  })
+}
+
 pub fn sure_prices(dish: Dish, group: Group, span: Span) -> List<Cents> {
-  group.options
-    .filter(option => span.sure.has(option.id))
-    .flat_map(
-      option => List.filled(
-        span.sure.portions(option.id),
-        lowest_price(option, dish.partners(group), span),
-      )
-    )
+  per_portion(sure_servings(dish, group, span))
 }
 
 // The lowest prices of the group's open portions, from the cheapest up.
 fn open_prices(dish: Dish, group: Group, span: Span) -> List<Cents> {
-  group.options
-    .filter(option => span.is_open(option.id))
-    .flat_map(
-      option => List.filled(
-        span.open_portions(option.id),
-        lowest_price(option, dish.partners(group), span),
-      )
-    )
-    .sorted()
+  per_portion(open_servings(dish, group, span)).sorted()
 }
 
 // It supposes that whatever is still to be added is the cheapest of the open portions.
 pub fn group_floor(dish: Dish, group: Group, span: Span) -> Int {
+  claim 0 <= result <= max_portions * max_cents
+
   (least, most) = dish.limits_given(group, span.sure)
   sure = sure_prices(dish, group, span)
   if sure.size >= least and group.pricing is not :average { return charge(group.pricing, sure) }
@@ -74,15 +80,30 @@ pub fn group_floor(dish: Dish, group: Group, span: Span) -> Int {
   open = open_prices(dish, group, span)
   missing = min(max(least - sure.size, 0), open.size)
   at_minimum = sure + open[..missing]
-  var floor: Int = charge(group.pricing, at_minimum)
-  if group.pricing is not :average { return floor }
+  if group.pricing is not :average { return charge(group.pricing, at_minimum) }
 
-  // Cheaper portions bring an average down, for as long as there's room for them.
-  var sum: Int = at_minimum.sum()
-  for added in missing..min(open.size, most - sure.size) {
-    sum += open[added]
-    floor = min(floor, sum / (sure.size + added + 1))
+  room = min(max(most - sure.size, missing), open.size)
+  lowest_average(at_minimum, open[missing..room])
+}
+
+// Cheaper portions bring an average down, for as long as there's room for them.
+fn lowest_average(prices: [Cents], extra: [Cents]) -> Charge {
+  require prices.size <= max_portions and extra.size <= max_portions
+
+  claim every added in 0..=extra.size {
+    result <= average(prices.sum() + extra[..added].sum(), prices.size + added)
   }
 
-  floor
+  var sum: Int = prices.sum(), lowest = charge(:average, prices)
+  for at, price in extra {
+    invariant sum == prices.sum() + extra[..at].sum()
+    invariant every added in 0..=at {
+      lowest <= average(prices.sum() + extra[..added].sum(), prices.size + added)
+    }
+
+    sum += price
+    lowest = min(lowest, sum / (prices.size + at + 1))
+  }
+
+  lowest
 }

@@ -1,7 +1,9 @@
 // What an order costs.
 import ./dish { Dish, Group, Option, Pricing }
 import ./money { Cents, max_cents }
-import ./order { OptionId, Order, max_portions, same_options_are_equal }
+import ./order {
+  OptionId, Order, Portions, max_options, max_portions, same_options_are_equal, too_many,
+}
 
 // The most that one group can add to an order.
 pub type Charge = Int where 0 <= it <= max_portions * max_cents
@@ -33,15 +35,45 @@ pub fn unit_price(option: Option, partners: [Option], order: Order) -> Cents {
   dearest else option.price
 }
 
+// Some portions of one option, and the price of each.
+pub data Serving { portions: Portions, price: Cents }
+
+pub fn per_portion(servings: [Serving]) -> List<Cents> {
+  require servings.size <= max_options
+
+  var prices = List<Cents>()
+  for at, serving in servings {
+    invariant prices.size <= at * too_many
+
+    prices.grow_by(serving.portions, serving.price)
+  }
+
+  prices
+}
+
+pub fn chosen_servings(dish: Dish, group: Group, order: Order) -> List<Serving> {
+  chosen = group.options.filter(option => order.has(option.id))
+  chosen.map(option => Serving {
+    portions: order.portions(option.id),
+    price: unit_price(option, dish.partners(group), order),
+  })
+}
+
 // The prices of the group's chosen portions, in the order of the menu.
 pub fn chosen_prices(dish: Dish, group: Group, order: Order) -> List<Cents> {
-  chosen = group.options.filter(option => order.has(option.id))
-  chosen.flat_map(
-    option => List.filled(
-      order.portions(option.id),
-      unit_price(option, dish.partners(group), order),
-    )
-  )
+  per_portion(chosen_servings(dish, group, order))
+}
+
+pub proof fn each_portion_has_a_price(dish: Dish, group: Group, order: Order) {
+  claim chosen_prices(dish, group, order).size == group.count_in(order)
+
+  sum_per_portion(chosen_servings(dish, group, order), price => 1)
+}
+
+pub proof fn sum_per_portion(servings: [Serving], f: fn(Cents) -> Int) {
+  require servings.size <= max_options
+
+  claim per_portion(servings).sum(f) == servings.sum(serving => serving.portions * f(serving.price))
 }
 
 // Whether each price is in one of the two lists, and none in `lower` is above any in `upper`.

@@ -1,8 +1,8 @@
 // Places an order, and sets out its price a group at a time.
-import ./dish { Dish, Group, Pricing }
+import ./dish { Dish, Group, Option, Pricing }
 import ./money { Cents }
 import ./order { OptionId, Order }
-import ./pricing { chosen_prices, group_charge, total, unit_price }
+import ./pricing { chosen_prices, each_portion_has_a_price, group_charge, total }
 import ./trial { Trial }
 
 // One portion. `is_waived` says that its price adds nothing to its group's charge.
@@ -15,10 +15,20 @@ pub data Line { item: Item, portions: Size }
 
 pub fn Section.lines(self) -> List<Line> {
   // Every portion is on the receipt once, as what it is.
-  claim result.flat_map(line => List.filled(line.portions, line.item)) == @items
+  claim result.sum(line => line.portions) == @items.size
+  claim every item in @items {
+    result.sum(line => if line.item == item { line.portions } else { 0 })
+      == @items.count(other => other == item)
+  }
 
   var lines = List<Line>()
-  for item in @items {
+  for at, item in @items {
+    invariant lines.sum(line => line.portions) == at
+    invariant every one in @items {
+      lines.sum(line => if line.item == one { line.portions } else { 0 })
+        == @items[..at].count(other => other == one)
+    }
+
     if lines.last()?.item == item {
       lines[lines.size - 1].portions += 1
     } else {
@@ -83,12 +93,20 @@ fn sections(dish: Dish, order: Order) -> List<Section> {
 fn items(dish: Dish, group: Group, order: Order) -> List<Item> {
   claim result.map(item => item.price) == chosen_prices(dish, group, order)
 
-  chosen = group.options.filter(option => order.has(option.id))
-  var found = chosen.flat_map(option => List.filled(order.portions(option.id), Item {
-    id: option.id,
-    name: option.name,
-    price: unit_price(option, dish.partners(group), order),
-  }))
+  var chosen = List<Option>()
+  for at, option in group.options {
+    invariant chosen.size == group.options[..at].sum(seen => order.portions(seen.id))
+
+    chosen.grow_by(order.portions(option.id), option)
+  }
+
+  proof each_portion_has_a_price(dish, group, order)
+  prices = chosen_prices(dish, group, order)
+  var found = List.filled_by(prices.size, at => Item {
+    id: chosen[at].id,
+    name: chosen[at].name,
+    price: prices[at],
+  })
 
   waived = match group.pricing {
     :each | :average => 0

@@ -114,26 +114,69 @@ pub fn report(dish: Dish) -> Report {
     })
   }
 
-  free = without_prices(dish)
-  var reaches = List<Reach>()
-  for standing in standings {
-    budget.top_up_to(steps_per_option)
-    reaches.push(Reach {
-      option: standing.option,
-      most: match standing.answer {
-        :cheapest(_) => most_portions(free, standing.option, edit budget)
-        :impossible => 0
-        :unsettled => none
-      },
-    })
+  Report { start, standings, reaches: reaches(dish, standings, edit budget) }
+}
+
+fn reaches(dish: Dish, standings: [Standing], edit budget: Budget) -> List<Reach> {
+  proved require standings.map(standing => standing.option) == dish.options()
+  proved require every standing in standings {
+    standing.answer.is_true_of(dish, Order.of([standing.option.id]))
   }
 
-  Report { start, standings, reaches }
+  claim result.map(reach => reach.option) == dish.options()
+  claim every reach in result { reach.is_true_of(dish) }
+  claim if is_small(dish) and old budget.steps >= 1024 * (9 - standings.size) {
+    every at, reach in result { reach.most is not none or standings[at].answer is :unsettled }
+  }
+
+  claim every at, reach in result {
+    if reach.most is none and standings[at].answer is not :unsettled {
+      steps_to_reach(dish, dish.options()[..at + 1]) > old budget.steps
+        and steps_to_repeat(without_prices(dish), reach.option.id, reach.option.up_to)
+          > steps_per_option
+    }
+  }
+
+  free = without_prices(dish)
+  var found = List<Reach>()
+  for at, standing in standings {
+    invariant found.size == at
+    invariant budget.steps >= old budget.steps - steps_to_reach(dish, dish.options()[..at])
+    invariant if is_small(dish) {
+      steps_to_reach(dish, dish.options()[..at])
+        <= 1024 * (dish.options()[..at].sum(option => option.up_to) - at)
+    }
+
+    budget.top_up_to(steps_per_option)
+    most: Portions? = match standing.answer {
+      :cheapest(_) => most_portions(free, standing.option, edit budget)
+      :impossible => 0
+      :unsettled => none
+    }
+
+    found.push(Reach { option: standing.option, most })
+  }
+
+  found
 }
 
 // The most that an order can have of an option that's known to be in some order.
 fn most_portions(dish: Dish, option: Option, edit budget: Budget) -> Portions? {
+  spec steps = steps_to_repeat(dish, option.id, option.up_to)
+  claim budget.steps >= old budget.steps - steps
+  claim if result is some(most) {
+    1 <= most <= option.up_to
+      and (most == 1 or can_complete(dish, Order.just(option.id, most)))
+      and (most == option.up_to or not can_complete(dish, Order.just(option.id, most + 1)))
+  } else {
+    steps > old budget.steps
+  }
+
   for portions in reverse 2..=option.up_to {
+    invariant budget.steps - steps_to_repeat(dish, option.id, portions) >= old budget.steps - steps
+    invariant portions == option.up_to
+      or not can_complete(dish, Order.just(option.id, portions + 1))
+
     match cheapest_with(dish, Order.just(option.id, portions), edit budget) {
       :cheapest(_) => return portions
       :impossible => {}
@@ -148,6 +191,18 @@ fn most_portions(dish: Dish, option: Option, edit budget: Budget) -> Portions? {
 pub data Shortfall { option: Option, most: Portions }
 
 pub fn Report.shortfalls(self) -> List<Shortfall> {
+  claim every shortfall in result {
+    @reaches.has(Reach { option: shortfall.option, most: shortfall.most })
+      and 0 < shortfall.most < shortfall.option.up_to
+      and not shortfall.option.is_sold_out
+  }
+
+  claim every reach in @reaches {
+    if reach.most is some(most) and 0 < most < reach.option.up_to and not reach.option.is_sold_out {
+      result.has(Shortfall { option: reach.option, most })
+    }
+  }
+
   var found = List<Shortfall>()
   for reach in @reaches {
     if reach.most is some(most) and 0 < most < reach.option.up_to and not reach.option.is_sold_out {
@@ -208,6 +263,19 @@ pub proof fn shortfall_is_exact(dish: Dish, shortfall: Shortfall) {
   claim every order: Order {
     not dish.accepts(order) or order.portions(id) <= shortfall.most
   }
+
+  prove Reach { option: shortfall.option, most: shortfall.most }.is_true_of(dish)
+  prove every order: Order {
+    not dish.accepts(order) or not Order.just(id, shortfall.most + 1).is_within(order)
+  }
+
+  portions_decide(dish, id, shortfall.most)
+  portions_decide(dish, id, shortfall.most + 1)
+}
+
+proof fn portions_decide(dish: Dish, id: OptionId, portions: Portions) {
+  claim can_complete(dish, Order.just(id, portions))
+    == any order: Order { dish.accepts(order) and order.portions(id) >= portions }
 }
 
 // Where they're settled, an option that can be ordered is listed just when no order reaches its Up
@@ -219,6 +287,16 @@ pub proof fn shortfalls_are_all_found(dish: Dish, option: Option) {
     == (not option.is_sold_out
       and can_complete(dish, Order.just(option.id, 1))
       and not can_complete(dish, Order.just(option.id, option.up_to)))
+
+  found = report(dish)
+  prove any reach in found.reaches { reach.option == option }
+  prove every portions: Portions {
+    can_complete(dish, Order.just(option.id, portions)) == any order: Order {
+      dish.accepts(order) and order.portions(option.id) >= portions
+    }
+  } by {
+    portions_decide(dish, option.id, portions)
+  }
 }
 
 // The lower price that someone would advertise if they overlooked the clauses, if there is one.

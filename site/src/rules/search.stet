@@ -76,7 +76,13 @@ fn on_sale(dish: Dish) -> Order {
   }
 
   var offered = Order.empty()
-  for option in dish.options() {
+  options = dish.options()
+  for at, option in options {
+    invariant every id: OptionId { not offered.has(id) or dish.sells(id, offered.portions(id)) }
+    invariant every seen in options[..at] {
+      seen.is_sold_out or seen.up_to <= offered.portions(seen.id)
+    }
+
     if not option.is_sold_out and option.up_to > offered.portions(option.id) {
       offered = offered.with_portions(option.id, option.up_to)
     }

@@ -142,7 +142,21 @@ fn with_most(
   wanted: Portions,
   edit budget: Budget,
 ) -> Trial {
+  proved require kept.is_honest(dish)
+  spec reached = result.picks.portions(id)
+  claim result.is_honest(dish)
+  claim result.picks == (old kept).picks.with_portions(id, reached)
+  claim (old kept).picks.portions(id) <= reached <= max(wanted, (old kept).picks.portions(id))
+  claim if reached < wanted {
+    not can_complete(dish, result.picks.plus(id))
+      or steps_for(dish, result.picks.plus(id)) > spare_steps
+  }
+
   for portions in reverse kept.picks.portions(id) + 1..=wanted {
+    invariant portions >= wanted
+      or not can_complete(dish, kept.picks.with_portions(id, portions + 1))
+      or steps_for(dish, kept.picks.with_portions(id, portions + 1)) > spare_steps
+
     budget.top_up_to(spare_steps)
     if outlook(dish, (copy kept.picks).with_portions(id, portions), edit budget) is :open(more) {
       return more
