@@ -56,12 +56,7 @@ proof fn offered_by_group(groups: [Group]) {
   claim groups.flat_map(group => group.options).sum(option => option.up_to)
     == groups.sum(group => group.options.sum(option => option.up_to))
 
-  if groups.size > 0 {
-    offered_by_group(groups[..groups.size - 1])
-    prove groups.flat_map(group => group.options)
-      == groups[..groups.size - 1].flat_map(group => group.options)
-        + groups[groups.size - 1].options
-  }
+  if groups.size > 0 { offered_by_group(groups[..groups.size - 1]) }
 }
 
 // The groups' limits come first, so they're only blamed when the clauses aren't enough.

@@ -26,6 +26,8 @@ proof fn group_is_above_floor(dish: Dish, group: Group, span: Span, order: Order
   sizes_compare(dish, group, span, order)
   added = chosen.size - sure.size
   missing = max(least - sure.size, 0)
+
+  // The floor supposes no more portions than the order has.
   prove 0 <= missing <= added <= open.size and chosen.size <= most
   supposed = sure + open[..missing]
   prove every bar in 0..=max_cents { excess(supposed, bar) <= excess(chosen, bar) } by {
@@ -36,11 +38,9 @@ proof fn group_is_above_floor(dish: Dish, group: Group, span: Span, order: Order
 
   if group.pricing is :average {
     excesses_compare(dish, group, span, order, 0)
-    prove sure.sum() + open[..added].sum() <= chosen.sum()
     extra = open[missing..min(most - sure.size, open.size)]
     prove open[..added].sum() == open[..missing].sum() + extra[..added - missing].sum()
     prove lowest_average(supposed, extra) <= average(sure.sum() + open[..added].sum(), chosen.size)
-    prove average(sure.sum() + open[..added].sum(), chosen.size) <= charge(:average, chosen)
   } else {
     charges_compare(group.pricing, supposed, chosen)
   }
@@ -66,8 +66,6 @@ proof fn charges_compare(pricing: Pricing, lower: [Cents], higher: [Cents]) {
     :dearest => {
       bar = higher.max() else 0
       prove excess(higher, bar) == 0
-      prove excess(lower, bar) <= 0
-      prove every price in lower { price <= bar }
     }
     :cheapest_free(count) => if lower.size > count {
       bar = higher.sorted()[count]
@@ -162,10 +160,6 @@ proof fn cheapest_weigh_least(prices: [Cents], count: Int, bar: Int, base: Int) 
 
   claim prices[..count].sum(price => weight(price, bar, base))
     == prices.sum(price => min(weight(price, bar, base), 0))
-
-  prove prices[count..].sum(price => min(weight(price, bar, base), 0)) == 0
-  prove prices[..count].sum(price => min(weight(price, bar, base), 0))
-    == prices[..count].sum(price => weight(price, bar, base))
 }
 
 // An order weighs least if it has just those open portions whose weight is below nothing.

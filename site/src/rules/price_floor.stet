@@ -97,9 +97,6 @@ fn lowest_average(prices: [Cents], extra: [Cents]) -> Charge {
   var sum: Int = prices.sum(), lowest = charge(:average, prices)
   for at, price in extra {
     invariant sum == prices.sum() + extra[..at].sum()
-    invariant every added in 0..=at {
-      lowest <= average(prices.sum() + extra[..added].sum(), prices.size + added)
-    }
 
     sum += price
     lowest = min(lowest, sum / (prices.size + at + 1))

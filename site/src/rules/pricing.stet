@@ -42,11 +42,7 @@ pub fn per_portion(servings: [Serving]) -> List<Cents> {
   require servings.size <= max_options
 
   var prices = List<Cents>()
-  for at, serving in servings {
-    invariant prices.size <= at * too_many
-
-    prices.grow_by(serving.portions, serving.price)
-  }
+  for serving in servings { prices.grow_by(serving.portions, serving.price) }
 
   prices
 }

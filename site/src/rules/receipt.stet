@@ -23,7 +23,6 @@ pub fn Section.lines(self) -> List<Line> {
 
   var lines = List<Line>()
   for at, item in @items {
-    invariant lines.sum(line => line.portions) == at
     invariant every one in @items {
       lines.sum(line => if line.item == one { line.portions } else { 0 })
         == @items[..at].count(other => other == one)

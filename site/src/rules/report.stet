@@ -141,6 +141,7 @@ fn reaches(dish: Dish, standings: [Standing], edit budget: Budget) -> List<Reach
   var found = List<Reach>()
   for at, standing in standings {
     invariant found.size == at
+    invariant every reach in found { reach.is_true_of(dish) }
     invariant budget.steps >= old budget.steps - steps_to_reach(dish, dish.options()[..at])
     invariant if is_small(dish) {
       steps_to_reach(dish, dish.options()[..at])
@@ -154,6 +155,9 @@ fn reaches(dish: Dish, standings: [Standing], edit budget: Budget) -> List<Reach
       :unsettled => none
     }
 
+    prove Order.of([standing.option.id]).is_within(Order.just(standing.option.id, 1))
+    prove Order.just(standing.option.id, 1).is_within(Order.of([standing.option.id]))
+    prove Reach { option: standing.option, most }.is_true_of(dish)
     found.push(Reach { option: standing.option, most })
   }
 
@@ -174,8 +178,6 @@ fn most_portions(dish: Dish, option: Option, edit budget: Budget) -> Portions? {
 
   for portions in reverse 2..=option.up_to {
     invariant budget.steps - steps_to_repeat(dish, option.id, portions) >= old budget.steps - steps
-    invariant portions == option.up_to
-      or not can_complete(dish, Order.just(option.id, portions + 1))
 
     match cheapest_with(dish, Order.just(option.id, portions), edit budget) {
       :cheapest(_) => return portions
@@ -268,14 +270,6 @@ pub proof fn shortfall_is_exact(dish: Dish, shortfall: Shortfall) {
   prove every order: Order {
     not dish.accepts(order) or not Order.just(id, shortfall.most + 1).is_within(order)
   }
-
-  portions_decide(dish, id, shortfall.most)
-  portions_decide(dish, id, shortfall.most + 1)
-}
-
-proof fn portions_decide(dish: Dish, id: OptionId, portions: Portions) {
-  claim can_complete(dish, Order.just(id, portions))
-    == any order: Order { dish.accepts(order) and order.portions(id) >= portions }
 }
 
 // Where they're settled, an option that can be ordered is listed just when no order reaches its Up
@@ -294,8 +288,6 @@ pub proof fn shortfalls_are_all_found(dish: Dish, option: Option) {
     can_complete(dish, Order.just(option.id, portions)) == any order: Order {
       dish.accepts(order) and order.portions(option.id) >= portions
     }
-  } by {
-    portions_decide(dish, option.id, portions)
   }
 }
 

@@ -288,10 +288,12 @@ pub fn offers(dish: Dish, group: Group, picks: Order) -> List<Offer> {
   }
 
   prove if dish.groups.has(group) { group.options.size <= dish.options().size }
+  prove dish.options().size <= dish.options().sum(option => option.up_to)
   var budget = Budget(), found = List<Offer>()
   for at, option in group.options {
     invariant budget.steps >= full_budget - steps_to_offer(dish, group, picks, group.options[..at])
     invariant budget.steps <= full_budget
+    invariant if is_small(dish) { budget.steps >= full_budget - 1024 * at }
 
     budget.top_up_to(steps_per_option)
     next = after_click(dish, group, picks, option)
