@@ -66,3 +66,14 @@ test "a double click in a menu or a dialog removes one thing too" {
   tab.double_click("Remove: Olives")
   expect tab.texts(css(".sentence")) == ["Brigadeiro never comes with Onion, Corn or Palm heart"]
 }
+
+test "a double click switches off one of the rules in the way of another portion" {
+  var dish = samples.pizza()
+  dish.groups[1].options[5].up_to = 2
+  dish.clauses.push(copy dish.clauses[0])
+  tab = open_with(dish)
+  tab.double_click("Switch off clause 7")
+  expect tab.is_visible("Switch off clause 1")
+  tab.click("Undo")
+  expect tab.is_disabled("Undo")
+}

@@ -88,3 +88,9 @@ test "a box of twenty from thirty takes one step for each option, however it's p
   )
   expect steps_for_every_option(dish) == 30
 }
+
+// These are the answers from before there were repeats. Each dish has another order at that price.
+test "of equally cheap orders, a menu without repeats shows the one that it always has" {
+  expect answer(model.random_dish(3), [2]) == found([0, 2, 3, 6], 23)
+  expect answer(model.random_dish(44), [2]) == found([0, 2, 5, 7], 32)
+}
