@@ -12,6 +12,11 @@ only been tried in Chromium.
     stet test           # runs the tests, some of which need Chromium
     stet release        # writes the site to site/dist
 
+## Questions for the owner
+
+- **Should a clause's preview warn when it would keep an option from reaching its Up to?** It still tells
+  only what the clause would kill, and do to the starting price. The findings report the rest once it's saved.
+
 ## Using it
 
 It opens on a half-and-half pizza that has two traps in it: the cheapest flavour doesn't come in the
@@ -78,7 +83,7 @@ The menu is saved in this browser, and can be exported and imported as JSON. Ctr
 ## The rules that it keeps
 
 An order *can be placed* if it keeps every group's limits and every clause that's switched on, and
-has only options that are on sale. That's `Dish.accepts`, in
+has only options that are on sale, each no more often than its Up to. That's `Dish.accepts`, in
 [dish.stet](site/src/rules/dish.stet).
 
 ### Proved, for every dish
@@ -86,25 +91,29 @@ has only options that are on sale. That's `Dish.accepts`, in
 1. **The starting price belongs to an order that can be placed,** and no such order costs less. The
    same goes for each option's price under Price check. ([report.stet](site/src/rules/report.stet))
 2. **An option is called dead only if no order that can be placed has it.** Unless the dish is too
-   tangled to check, every dead option is found.
-3. **An option is offered only if the order can still be completed after a click on it,** and is
-   called a dead end only if it can't be. The click then gives the price that was offered. The picks
-   that are named as being in an option's way really do rule it out, and those in "Not with Ham or
-   Corn" each do so alone. That list leaves out no such pick, unless telling takes over 100 steps.
+   tangled to check, every dead option is found. **Where the findings are settled, an option that can be
+   ordered is reported just when no order reaches its Up to.** The figure is always exact: some order that
+   can be placed has that many, and none has more.
+3. **A tick or a + is offered only if the order can still be completed after a click on it,** and is
+   called a dead end only if it can't be. The click then gives the price that was offered. Unticking and −
+   never lead to a dead end. The picks that are named as being in the way really do rule out that next
+   portion, and those in "Not with Ham or Corn" each do so alone. That list leaves out no such pick, unless
+   telling takes over 100 steps. If none is found to be in the way, no order at all has that portion.
    ([trial.stet](site/src/rules/trial.stet), [blame.stet](site/src/rules/blame.stet))
 4. **A click changes no other pick,** except to replace the old choice in a group with room for one,
-   or if an untick leaves the rest too tangled to check.
+   or if an untick or − leaves the rest too tangled to check.
 5. **The order that's worked out for the form can always be completed,** even after the rules change.
-   It loses an option that's still on the menu only if that can't go with the picks kept above it, or
-   is too tangled to check.
+   It loses portions of an option that's still on the menu only if one more can't go with the picks kept
+   above it, or is too tangled to check.
 6. **An order gets a receipt if it can be placed, and only then.** The receipt's total is the price
    that was worked out for the form, and its charges and the base price add up to that.
    ([receipt.stet](site/src/rules/receipt.stet))
-7. **The price never depends on the order of clicks.** The same options, chosen in any order, are
+7. **The price never depends on the order of clicks.** The same portions, chosen in any order, are
    the same value and have the same total. ([pricing.stet](site/src/rules/pricing.stet))
 8. **Two halves cost the dearer one, or their average rounded down,** whichever the group says.
    **With three free toppings, the three cheapest are free and the rest cost in full,** and likewise
-   for any other number. No group charges more than its options would cost in full.
+   for any other number. No group charges more than its portions would cost in full. All of this counts
+   each portion by itself.
 9. **If several of an option's prices by size apply at once, the dearest does.** One that's left blank
    counts as the usual price. Finding the group that the prices vary by is only tested.
 10. **The steps that remove a dish and discard an unreadable menu are only taken after a yes.** That the
@@ -117,12 +126,12 @@ take years. If that runs out, the answer is "too tangled to check". About one fu
 1,000 is partly too tangled to check, and the budget is meant to stay as it is. It's proved when that
 answer may be given:
 
-- Never, for a dish with up to nine options.
-- For the findings, only once 20,000 steps have gone on the starting price and then on the options,
-  from the top down. Each group on the form has 20,000 of its own. After that, each option still gets
-  100, so a tangled option can leave only other hard ones unsettled.
+- Never, for a dish whose Up to figures add up to nine at most.
+- For the findings, only once 20,000 steps have gone on the starting price, then on the options from
+  the top down, and then on how often each can be ordered. Each group on the form has 20,000 of its own. After that, each option still gets
+  100, and 100 for its repeats, so a tangled option can leave only other hard ones unsettled.
 - For the form's order, only if it needs more than 20,000 steps. When it's rebuilt a pick at a time,
-  each pick gets at least 1,024.
+  each count that's tried gets at least 1,024.
 
 Working out the findings, the form's order and its offers is proved to end, and not to panic unless
 the stack runs out.
@@ -133,21 +142,24 @@ Apart from rule 10, the proofs are about the functions in site/src/rules/, and n
 drawn. These are only tested:
 
 - **That the page shows what those functions return,** which includes that the form shows that
-  order, and that Place order is enabled for just a complete one. A test clicks through 40 random
-  dishes while their rules change, and compares the findings, ticks, disabled options, prices and
-  receipt with a separate, slow model. Price check is compared on 8. Other tests have answers worked
+  order, and that Place order is enabled for just a complete one. A test clicks through 70 random
+  dishes, 30 of them with repeats, while their rules change. It compares the findings, ticks, counts, disabled
+  options, prices and receipt with a separate, slow model. Price check is compared on 12. Other tests have answers worked
   out by hand.
 - That the page gives an unsettled option no price, doesn't enable it or call it dead, and warns of it.
 - That ordinary menus fit the budget. The proofs count the steps of the search as it's written, and
-  don't say that it's quick. It's tested on the samples, a pizzeria with 105 options, and 130 random
-  ones with up to 60 flavours. The deepest search, of 200 options, is tested to fit the stack.
+  don't say that it's quick. It's tested on the samples, a pizzeria with 105 options, 130 random
+  ones with up to 60 flavours, and 60 random boxes of 20 from 30 with sizes and clauses. The deepest search, of 200 options, is tested to fit the stack.
 - That `accepts` and an order's total mean what this page says. They're compared with the model on
   every way of choosing from random dishes.
-- The other explanations: which rules are blamed for a dead option, which wording a disabled option
+- The other explanations: which rules are blamed for a dead option or one that falls short, which wording a disabled option
   gets, that no pick is named that plays no part, what's still to choose, and a clause's preview. So are
   the receipt's names, and which of its items are struck out.
-- Editing, undo, saving, files, and reading and writing amounts. That includes the refusal of twin names
-  and unknown fields, the offer of an unreadable menu, and double clicks.
+- That an older menu opens with Up to at 1. Of equally cheap orders, it's meant to show the one that it did,
+  which is tested on two dishes. One that was too tangled may now be settled.
+- That every press of − and + counts, that they work from the keyboard, and that the fields fit a phone.
+- Editing, undo, saving, files, and reading and writing amounts. That includes the refusal of twin names,
+  unknown fields and a bad Up to, the offer of an unreadable menu, and double clicks.
 
 That a dish refers only to its own options is checked at run time, on every change and every load.
 
@@ -160,9 +172,13 @@ That a dish refers only to its own options is checked at run time, on every chan
 - A sold-out option isn't called dead, but one that depends on it is.
 - Removing an option never allows a new order. A clause that needed it stays, and shows what it kills.
 - If a change to the rules spoils the trial order, that keeps what it can from the top down, and
-  names the options still on the menu that it lost. So does an untick that leaves the order too
-  tangled to check.
-- A dish has up to 20 groups and 200 options, and a price is at most R$ 9.999,99.
+  names the options still on the menu that it lost. So does an untick or − that leaves the order too
+  tangled to check. If it loses one portion of several, it says "1 × Carne".
+- A pick that's in the way is named with all its portions, even if fewer would be in the way too.
+- A receipt's line for several portions shows what they cost together.
+- When − or + is disabled by its own press, the focus goes to the count between them.
+- A group's Up to field is blank while its options' figures differ.
+- A dish has up to 20 groups and 200 options, a limit is at most 200 portions, and a price is at most R$ 9.999,99.
 - The picture of the dish is a guess from the names of its groups and options.
 
 ## The code
