@@ -58,12 +58,22 @@ pub fn Order.with_portions(take self, changed: OptionId, portions: Portions) -> 
 
 // The order with one more portion.
 pub fn Order.plus(take self, id: OptionId) -> Order {
+  claim result.portions(id) == min((old self).portions(id) + 1, too_many)
+  claim every other: OptionId {
+    other == id or result.portions(other) == (old self).portions(other)
+  }
+
   portions = min(@counts[id] + 1, too_many)
   @with_portions(id, portions)
 }
 
 // The order with one portion less, if it has any.
 pub fn Order.minus(take self, id: OptionId) -> Order {
+  claim result.portions(id) == max((old self).portions(id) - 1, 0)
+  claim every other: OptionId {
+    other == id or result.portions(other) == (old self).portions(other)
+  }
+
   portions = max(@counts[id] - 1, 0)
   @with_portions(id, portions)
 }
