@@ -14,8 +14,8 @@ only been tried in Chromium.
 
 ## Questions for the owner
 
-- **Should a clause's preview warn when it would keep an option from reaching its Up to?** It still tells
-  only what the clause would kill, and do to the starting price. The findings report the rest once it's saved.
+- **Should a clause's preview also warn when an option that's already short of its Up to would get shorter?**
+  It warns only of those that the findings don't yet list as short.
 
 ## Using it
 
@@ -26,10 +26,12 @@ cheapest size, and three sensible clauses leave the chocolate crust dead.
   in full, for the dearest, for the average, or for all but the cheapest few. Its prices can vary by
   another group, such as the size.
 - **Clauses** say that an option only comes with others, never comes with others, or narrows a
-  group's limits. You see what a clause would kill, and do to the starting price, before you save it.
+  group's limits. You see what a clause would kill, leave short of its Up to, and do to the starting
+  price, before you save it.
 - **Price check** lists the cheapest order that has each option.
 - **Trial order** is the customer's form. Each option shows what a click would do to the price, or
-  why it's disabled. Placing the order shows a receipt, and sends nothing.
+  why it's disabled. Its hint says that an amount includes whatever else the click calls for, such as a
+  larger size. Placing the order shows a receipt, and sends nothing.
 
 The menu is saved in this browser, and can be exported and imported as JSON. Ctrl+Z undoes a change.
 
@@ -69,6 +71,8 @@ The menu is saved in this browser, and can be exported and imported as JSON. Ctr
   that any order has and the rules in the way of one more. These are listed apart from the dead options,
   three at first, and leave out what's dead or sold out. If it's too tangled to tell, there's a warning
   and no figure.
+- **A clause's preview warns of each option that it would newly leave short of its Up to,** with the most
+  that an order could have. That includes a dead option that it would bring back, but not in full.
 - **An option with Up to above 1 has −, its count and + on the form.** Every press counts, however quick.
   − is enabled whenever there's a portion, and + only if the order can still be completed after it. Where a
   group has room for one, + on another option replaces the old choice.
@@ -80,11 +84,30 @@ The menu is saved in this browser, and can be exported and imported as JSON. Ctr
   says how many it lost.
 - **A box of 20 from 30 flavours is ordinary,** and isn't too tangled to check.
 
+### A dash for "not in this size"
+
+A *size* here is an option of whichever group the prices vary by.
+
+- **A size's cell holds a price, a dash or nothing,** and keeps it through a reload, and an export and import.
+  A price replaces a dash, a dash replaces a price, and an empty cell means the usual price. Each change is one
+  step of Undo.
+- **One hyphen, en dash or em dash will do,** with or without spaces around it, and shows as "—". Every other
+  price field refuses a dash. On a phone these cells bring up the full keyboard, since a number pad may have no dash.
+- **No order has an option together with a size in which it has a dash,** even if it has another size too.
+  Whichever is picked first, the other is disabled with the usual reasons, as in "Not with Grande".
+- **A dash isn't a clause,** and adds or changes none. The findings name an option's dashes as one rule, as in
+  "Camarão isn't sold with Média or Grande". The lower price that "the clauses rule out" never comes from a dashed cell.
+- **Dashes are saved as the option's `not_sold_with`,** a list of the sizes' ids. An import is refused if that
+  lists anything but one of its sizes, a size for which it also has a price, or a size twice.
+- **Removing a size removes its dashes.** Changing what a group's prices vary by clears them, with the same
+  notice as for prices.
+- **An older menu opens with no dashes,** and with the prices that it had. The samples have none.
+
 ## The rules that it keeps
 
 An order *can be placed* if it keeps every group's limits and every clause that's switched on, and
-has only options that are on sale, each no more often than its Up to. That's `Dish.accepts`, in
-[dish.stet](site/src/rules/dish.stet).
+has only options that are on sale, each no more often than its Up to, and none with a size in which it
+has a dash. That's `Dish.accepts`, in [dish.stet](site/src/rules/dish.stet).
 
 ### Proved, for every dish
 
