@@ -24,7 +24,7 @@ pub data Group is Json {
   name: Text,
   limits: Limits = Limits { least: 0, most: 1 },
   pricing: Pricing = :each,
-  // The group whose options are the partners in this one's special prices.
+  // The group whose options are the partners in this one's special prices and dashes.
   priced_by: GroupId? = none,
   options: List<Option> = [],
 } where options.size <= max_options
@@ -41,6 +41,8 @@ pub data Option is Json {
   name: Text,
   price: Cents = 0,
   special_prices: List<SpecialPrice> = [],
+  // The partners in whose columns it has a dash. No order has it together with any of them.
+  not_sold_with: List<OptionId> = [],
   is_sold_out: Bool = false,
   // The most portions of it in one order.
   up_to: UpTo = 1,
@@ -48,6 +50,10 @@ pub data Option is Json {
 
 // What an option costs in an order that also has `partner`, as a flavour does in a large pizza.
 pub data SpecialPrice is Json { partner: OptionId, price: Cents }
+
+// What an option has in a partner's column. A blank stands for the usual price, and a dash says that
+// the two aren't sold together.
+pub type Cell = blank | price(Cents) | dash
 
 // A clause applies to an order that has any of its subjects.
 pub data Clause is Json { subjects: List<OptionId>, demand: Demand, is_on: Bool = true }
@@ -80,7 +86,12 @@ pub fn Option.special_price(self, partner: OptionId) -> Cents? {
   @special_prices.first_where(special => special.partner == partner)?.price
 }
 
-// What the editor shows in the partner's column, where a blank stands for the usual price.
+pub fn Option.cell(self, partner: OptionId) -> Cell {
+  if @not_sold_with.has(partner) { return :dash }
+  if @special_price(partner) is some(price) { :price(price) } else { :blank }
+}
+
+// The price in the partner's column, or the usual one if there's none.
 pub fn Option.price_with(self, partner: OptionId) -> Cents { @special_price(partner) else @price }
 
 pub fn Group.count_in(self, order: Order) -> Size {

@@ -1,7 +1,8 @@
 // The changes that can be made to a dish. Each keeps it well formed, and one that can't be made,
 // such as a change to an option that has gone, does nothing.
 import ./dish {
-  Clause, Count, Dish, Group, GroupId, Limits, Option, Pricing, SpecialPrice, UpTo, max_groups,
+  Cell, Clause, Count, Dish, Group, GroupId, Limits, Option, Pricing, SpecialPrice, UpTo,
+  max_groups,
 }
 import ./menu { is_well_formed }
 import ./money { Cents }
@@ -34,7 +35,7 @@ pub type GroupEdit =
 pub type OptionEdit =
   | rename(Text)
   | price(Cents)
-  | special_price(partner: OptionId, price: Cents?)
+  | cell(partner: OptionId, Cell)
   | sold_out(Bool)
   | up_to(UpTo)
 
@@ -86,7 +87,7 @@ fn change_group(edit group: Group, change: GroupEdit) {
     :pricing(pricing) => group.pricing = pricing
     :priced_by(sizes) => if sizes != group.priced_by {
       group.priced_by = sizes
-      for edit option in group.options { option.special_prices.clear() }
+      for edit option in group.options { (option.special_prices, option.not_sold_with) = ([], []) }
     }
     :up_to_for_all(up_to) => for edit option in group.options { option.up_to = up_to }
     :move_option(id, to) => {
@@ -100,12 +101,22 @@ fn change_option(edit option: Option, change: OptionEdit) {
   match change {
     :rename(name) => option.name = name.trim()
     :price(price) => option.price = price
-    :special_price(partner, wanted) => {
-      option.special_prices.retain(special => special.partner != partner)
-      if wanted is some(price) { option.special_prices.push(SpecialPrice { partner, price }) }
-    }
+    :cell(partner, wanted) => set_cell(edit option, partner, wanted)
     :sold_out(is_sold_out) => option.is_sold_out = is_sold_out
     :up_to(up_to) => option.up_to = up_to
+  }
+}
+
+fn set_cell(edit option: Option, partner: OptionId, wanted: Cell) {
+  // Writing it again would reorder a list, and so add a step to Undo.
+  if option.cell(partner) == wanted { return }
+
+  option.special_prices.retain(special => special.partner != partner)
+  option.not_sold_with.retain(other => other != partner)
+  match wanted {
+    :blank => {}
+    :price(price) => option.special_prices.push(SpecialPrice { partner, price })
+    :dash => option.not_sold_with.push(partner)
   }
 }
 
@@ -147,9 +158,7 @@ fn remove_group(edit dish: Dish, id: GroupId) {
 fn remove_option(edit dish: Dish, id: OptionId) {
   for edit group in dish.groups {
     group.options.retain(option => option.id != id)
-    for edit option in group.options {
-      option.special_prices.retain(special => special.partner != id)
-    }
+    for edit option in group.options { set_cell(edit option, id, :blank) }
   }
 
   for edit clause in dish.clauses {

@@ -1,4 +1,6 @@
+import json
 import ./fixtures { cheese, ham, large, pizza, shrimp, small, stuffed }
+import ./menu { Menu }
 import ./model
 
 test "one limit pushes the other along" {
@@ -25,6 +27,34 @@ test "removing an option leaves just the orders that didn't have it" (seed: u64)
   expect model.all_orders(smaller) == model.all_orders(dish).filter(order => not order.0.has(3))
 }
 
+test "a size's dashes go when it does, or when the prices stop varying by its group" {
+  dish =
+    edited(edited(pizza(), :option(ham, :cell(small, :dash))), :option(ham, :cell(large, :dash)))
+  expect dish.option(ham)?.not_sold_with == [small, large] and dish.clauses == pizza().clauses
+  expect edited(dish, :remove_option(small)).option(ham)?.not_sold_with == [large]
+  expect edited(dish, :group(1, :priced_by(0))) == dish
+
+  change = each(Edit.remove_group(0), :group(1, :priced_by(none)), :group(1, :priced_by(2)))
+  expect edited(dish, change) == edited(pizza(), change)
+}
+
+type Column = Int where 0 <= it < 2
+
+test "a cell holds what was last put in it, and keeps that through a file" (
+  steps: List<(Column, Cell)>,
+) {
+  var dish = pizza(), wanted: List<Cell> = [:blank, :price(3501)]
+  for (size, cell) in steps {
+    next = edited(dish, :option(ham, :cell(size, cell)))
+    expect (next == dish) == (wanted[size] == cell)
+    (dish, wanted[size]) = (next, cell)
+    expect [small, large].map(id => dish.options()[ham].cell(id)) == wanted
+
+    saved = Menu { dishes: [dish] }
+    expect json.try_decode<Menu>(json.encode(saved)) == saved
+  }
+}
+
 test "groups and options can be moved" {
   expect edited(pizza(), :move_group(0, false)).groups.map(group => group.id) == [1, 0, 2]
   expect edited(pizza(), :move_group(2, true)).groups.map(group => group.id) == [0, 2, 1]
@@ -36,7 +66,9 @@ test "a change that makes no sense does nothing" {
   changes: List<Edit> = [
     :rename(" "),
     :option(small, :rename("")),
-    :option(ham, :special_price(stuffed, 100)),
+    :option(ham, :cell(stuffed, :price(100))),
+    :option(ham, :cell(stuffed, :dash)),
+    :option(stuffed, :cell(large, :dash)),
     :group(1, :priced_by(1)),
     :add_clause(Clause { subjects: [99], demand: :one_of([ham]) }),
     :remove_clause(3),

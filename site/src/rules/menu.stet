@@ -1,6 +1,6 @@
 // The dishes as they're saved, and what has to be true of each for the page to edit it.
 import json { Json }
-import ./dish { Clause, Dish, Group }
+import ./dish { Clause, Dish, Group, Option }
 import ./order { OptionId }
 
 // The `where` is tested whenever a menu is made, whether by an edit or from a file.
@@ -28,9 +28,12 @@ fn is_sound_group(dish: Dish, group: Group) -> Bool {
 
   not group.name.is_blank()
     and group.priced_by != group.id
-    and group.options.all(
-      option => are_among(option.special_prices.map(special => special.partner), partners)
-    )
+    and group.options.all(option => are_among(filled_columns(option), partners))
+}
+
+// A column that had both a price and a dash would be here twice.
+fn filled_columns(option: Option) -> List<OptionId> {
+  option.special_prices.map(special => special.partner) + option.not_sold_with
 }
 
 fn is_sound_clause(dish: Dish, clause: Clause, known: [OptionId]) -> Bool {

@@ -9,7 +9,7 @@ table known_fields(holder: Str) -> List<Str> {
   "groups"            => ["id", "name", "limits", "pricing", "priced_by", "options"]
   "limits" or "limit" => ["least", "most"]
   "pricing"           => ["cheapest_free"]
-  "options"           => ["id", "name", "price", "special_prices", "is_sold_out", "up_to"]
+  "options"           => ["id", "name", "price", "special_prices", "not_sold_with", "is_sold_out", "up_to"]
   "special_prices"    => ["partner", "price"]
   "clauses"           => ["subjects", "demand", "is_on"]
   "demand"            => ["one_of", "none_of", "limit"]

@@ -88,7 +88,7 @@ view Row(group: Group, option: Option, label: Str, partners: List<Option>, is_de
             label="Price of {label} with {partner.name}"
             price={option.special_price(partner.id)}
             fallback={option.price}
-            on.save={change(:special_price(partner.id, value))}
+            on.save={change(:cell(partner.id, if value is some(price) { :price(price) } else { :blank }))}
           />
         </span>
       }
