@@ -51,8 +51,8 @@ pub data Option is Json {
 // What an option costs in an order that also has `partner`, as a flavour does in a large pizza.
 pub data SpecialPrice is Json { partner: OptionId, price: Cents }
 
-// What an option has in a partner's column. A blank stands for the usual price, and a dash says that
-// the two aren't sold together.
+// What an option has in a partner's column. A blank stands for the usual price, and a dash says
+// that the two aren't sold together.
 pub type Cell = blank | price(Cents) | dash
 
 // A clause applies to an order that has any of its subjects.
@@ -117,10 +117,20 @@ pub fn Demand.is_met(self, groups: [Group], order: Order) -> Bool {
   }
 }
 
-// Whether the order keeps every group's limits and every clause.
+// Whether the order has the option together with a partner that it isn't sold with.
+pub fn Option.breaks_a_dash(self, order: Order) -> Bool {
+  order.has(@id) and order.has_any(@not_sold_with)
+}
+
+pub fn Dish.keeps_dashes(self, order: Order) -> Bool {
+  @groups.all(group => group.options.all(option => not option.breaks_a_dash(order)))
+}
+
+// Whether the order keeps every group's limits, every clause and every dash.
 pub fn Dish.is_satisfied_by(self, order: Order) -> Bool {
   @groups.all(group => group.limits.allow(group.count_in(order)))
     and @clauses.all(clause => not clause.applies_to(order) or clause.demand.is_met(@groups, order))
+    and @keeps_dashes(order)
 }
 
 // Whether the order can really be placed.

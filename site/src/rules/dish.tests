@@ -27,3 +27,13 @@ test "an order can't have what's sold out, or isn't on the menu" {
   expect not dish.accepts(Order.of([large, cheese, stuffed]))
   expect not dish.accepts(Order.of([large, cheese, 99]))
 }
+
+test "an order can't have an option with a size in which it has a dash, even beside another size" {
+  var dish = pizza()
+  dish.groups[0].limits.most = 2
+  expect dish.accepts(Order.of([small, large, shrimp]))
+  dish.groups[1].options[2].not_sold_with = [large]
+  expect dish.accepts(Order.of([small, shrimp])) and dish.accepts(Order.of([large, ham]))
+  expect not dish.accepts(Order.of([large, shrimp]))
+  expect not dish.accepts(Order.of([small, large, shrimp]))
+}

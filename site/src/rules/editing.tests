@@ -21,7 +21,7 @@ test "removing a group removes the clauses that limit it, and the prices that go
 }
 
 test "removing an option leaves just the orders that didn't have it" (seed: u64) {
-  dish = model.random_dish(seed)
+  dish = each(model.random_dish(seed), model.dashed_dish(seed))
   var smaller = copy dish
   remove_option(edit smaller, 3)
   expect model.all_orders(smaller) == model.all_orders(dish).filter(order => not order.0.has(3))
@@ -131,7 +131,7 @@ test "anything can be removed" {
 test "on any dish, a removal takes effect and leaves the other options where they were" (
   seed: u64,
 ) {
-  dish = model.random_dish(seed)
+  dish = each(model.random_dish(seed), model.dashed_dish(seed))
   ids = dish.options().map(option => option.id)
   for id in ids {
     left = edited(dish, :remove_option(id)).options().map(option => option.id)

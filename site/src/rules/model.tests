@@ -50,6 +50,30 @@ pub fn repeating_dish(seed: u64) -> Dish {
   dish
 }
 
+// A random dish, with repeats or without, in which about one cell in four is a dash.
+pub fn dashed_dish(seed: u64) -> Dish {
+  var dish = if seed % 2 == 0 { random_dish(seed) } else { repeating_dish(seed) }
+  var rng = random.new(seed +% 2)
+  for at in 0..3 {
+    for size in sizes_of(dish, dish.groups[at]) {
+      for edit option in dish.groups[at].options {
+        if rng.below(4) == 0 { put_dash(edit option, size.id) }
+      }
+    }
+  }
+
+  dish
+}
+
+pub fn put_dash(edit option: Option, size: OptionId) {
+  option.special_prices.retain(special => special.partner != size)
+  if not option.not_sold_with.has(size) { option.not_sold_with.push(size) }
+}
+
+pub fn sizes_of(dish: Dish, group: Group) -> List<Option> {
+  dish.groups.filter(other => other.id == group.priced_by).flat_map(other => other.options)
+}
+
 // A random dish with one of the odd things that an edit can leave behind.
 pub fn odd_dish(seed: u64) -> Dish {
   var dish = random_dish(seed), rng = random.new(seed)
@@ -193,6 +217,10 @@ fn is_allowed(dish: Dish, ids: [OptionId]) -> Bool {
   for group in dish.groups {
     count = ids.count(id => group.options.any(option => option.id == id))
     if count < group.limits.least or count > group.limits.most { return false }
+    for option in group.options {
+      if ids.has(option.id) and ids.any(id => option.not_sold_with.has(id)) { return false }
+    }
+
     for clause in clauses {
       if clause.demand is :limit(id, limits) and id == group.id {
         if count < limits.least or count > limits.most { return false }
@@ -211,8 +239,7 @@ fn is_allowed(dish: Dish, ids: [OptionId]) -> Bool {
 pub fn price(dish: Dish, ids: [OptionId]) -> Int {
   var sum: Int = dish.base_price
   for group in dish.groups {
-    sizes =
-      dish.groups.filter(other => other.id == group.priced_by).flat_map(other => other.options)
+    sizes = sizes_of(dish, group)
     var prices = List<Int>()
     for id in ids {
       option = group.options.first_where(option => option.id == id) else continue

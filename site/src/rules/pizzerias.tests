@@ -3,6 +3,7 @@
 import random
 import ./blame { causes, lone_rivals }
 import ./dish { Clause, Demand, Dish, Group, Limits, Option, Pricing, SpecialPrice }
+import ./model
 import ./order { OptionId, Order }
 import ./report { report }
 import ./search { Budget, cheapest_with }
@@ -10,7 +11,10 @@ import ./trial { offers }
 
 test "a pizzeria's findings are all settled, and its dead options are explained" {
   set_time_limit(120s)
-  dish = random_pizzeria(u64(each(0..100)))
+  expect_settled_findings(random_pizzeria(u64(each(0..100))))
+}
+
+fn expect_settled_findings(dish: Dish) {
   found = report(dish)
   expect found.is_settled()
 
@@ -21,7 +25,10 @@ test "a pizzeria's findings are all settled, and its dead options are explained"
 test "every option on a pizzeria's form is settled, as an order fills up" {
   set_time_limit(120s)
   seed = u64(each(100..130))
-  dish = random_pizzeria(seed)
+  expect_settled_form(random_pizzeria(seed), seed)
+}
+
+fn expect_settled_form(dish: Dish, seed: u64) {
   var picks = Order.empty(), rng = random.new(seed)
   for _ in 0..5 {
     all = dish.groups.flat_map(group => offers(dish, group, picks))
@@ -69,6 +76,29 @@ test "a box's findings are all settled, and so is its form as it fills up" {
     )
     if not open.is_empty() { picks = picks.plus(open[rng.below(open.size)].option.id) }
   }
+}
+
+test "with dashes in its price table, a pizzeria or a box is still settled" {
+  set_time_limit(120s)
+  seed = u64(each(0..30))
+  dish = with_dashes(each(random_pizzeria(seed), random_box(seed)), seed)
+  expect_settled_findings(dish)
+  expect_settled_form(dish, seed)
+}
+
+// From a tenth to a half of the cells get one.
+fn with_dashes(take dish: Dish, seed: u64) -> Dish {
+  var rng = random.new(seed)
+  tenths = 1 + rng.below(5)
+  for at in 0..dish.groups.size {
+    for size in model.sizes_of(dish, dish.groups[at]) {
+      for edit option in dish.groups[at].options {
+        if rng.below(10) < tenths { model.put_dash(edit option, size.id) }
+      }
+    }
+  }
+
+  dish
 }
 
 const one = Limits { least: 1, most: 1 }

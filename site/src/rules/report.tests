@@ -24,6 +24,12 @@ test "the starting price passes over a cheaper order that a clause forbids" {
   expect misleading_start(dish, 2600) == Quote { order: Order.of([small, cheese]), price: 2100 }
 }
 
+test "a dashed cell gives neither the starting price nor the lower one that clauses rule out" {
+  var dish = pizza()
+  dish.groups[1].options[0].not_sold_with = [small]
+  expect report(dish).start.quote()?.price == 2600 and misleading_start(dish, 2600) is none
+}
+
 test "a dish that can't be ordered has no starting price" {
   var dish = pizza()
   dish.groups[2].limits = Limits { least: 2, most: 2 }

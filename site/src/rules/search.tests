@@ -39,6 +39,11 @@ test "with repeats, the search agrees with trying every order" (seed: u64) {
   expect_model_answers(model.repeating_dish(seed))
 }
 
+test "with dashes, the search agrees with trying every order" (seed: u64) {
+  set_time_limit(120s)
+  expect_model_answers(model.dashed_dish(seed))
+}
+
 fn expect_model_answers(dish: Dish) {
   orders = model.all_orders(dish)
   var tries: List<List<OptionId>> = [[], [0, 5], [2, 3]]

@@ -35,7 +35,7 @@ pub spec fn Span.narrows(self, wide: Span, dish: Dish) -> Bool {
 }
 
 // The same span without the open portions that are plainly ruled out: those in a full group, those
-// that a sure option never comes with, and those whose own clause can't be kept.
+// that a sure option never comes with or isn't sold with, and those whose own clause can't be kept.
 pub fn Span.narrowed(self, dish: Dish) -> Span {
   claim result.narrows(self, dish)
 
@@ -43,7 +43,7 @@ pub fn Span.narrowed(self, dish: Dish) -> Span {
   for group in dish.groups {
     invariant span.narrows(self, dish)
 
-    span = span.closing_if_full(group, group.limits)
+    span = span.closing_if_full(group, group.limits).closing_dashed(group)
   }
 
   for clause in dish.clauses {
@@ -79,6 +79,17 @@ fn Span.closing_if_full(take self, group: Group, limits: Limits) -> Span {
   @closing(group.options.map(option => option.id))
 }
 
+// A dash works both ways: a sure size closes the option, and a sure option closes the size.
+fn Span.closing_dashed(take self, group: Group) -> Span {
+  for option in group.options {
+    if option.not_sold_with.is_empty() { continue }
+    if @sure.has(option.id) { self = @closing(option.not_sold_with) }
+    if @sure.has_any(option.not_sold_with) { self = @closing([option.id]) }
+  }
+
+  self
+}
+
 // Takes out the open portions of `ids`.
 fn Span.closing(take self, ids: [OptionId]) -> Span {
   claim result.sure == old @sure
@@ -105,6 +116,7 @@ pub fn Span.is_hopeless(self, dish: Dish) -> Bool {
   }
 
   dish.groups.any(group => @must_exceed(group, group.limits))
+    or not dish.keeps_dashes(@sure)
     or dish.clauses.any(
       clause => clause.applies_to(@sure)
         and (@must_fail(clause.demand, dish.groups) or @crosses_a_limit(clause.demand, dish))

@@ -51,6 +51,14 @@ test "after any presses, just the portions that can be completed are enabled" (
   expect_model_offers(model.repeating_dish(seed), clicks)
 }
 
+test "with dashes, just the portions that can be completed are enabled" (
+  seed: u64,
+  clicks: [u8; 8],
+) {
+  set_time_limit(120s)
+  expect_model_offers(model.dashed_dish(seed), clicks)
+}
+
 fn listed(dish: Dish, order: Order) -> List<OptionId> {
   dish.options().flat_map(option => List.filled(order.portions(option.id), option.id))
 }
