@@ -104,6 +104,7 @@ pub fn cause_text(dish: Dish, cause: Cause) -> Text {
   match cause {
     :clause(position) => clause_text(dish, dish.clauses[position])
     :sold_out(id) => "{option_name(dish, id)} is sold out"
+    :dashes(id) => dashes_text(dish, id)
     :maximum(id) => "{group_name(dish, id)} allows at most {dish.group(id)?.limits.most else 0}"
     :minimum(id) => {
       group = dish.group(id) else return group_name(dish, id)
@@ -119,6 +120,13 @@ pub fn cause_text(dish: Dish, cause: Cause) -> Text {
       "{group.name} needs at least {group.limits.least}{shortfall}"
     }
   }
+}
+
+// The sizes are in the order of their columns, whichever dash was typed first.
+fn dashes_text(dish: Dish, id: OptionId) -> Text {
+  dashed = dish.option(id)?.not_sold_with else []
+  sizes = dish.options().map(option => option.id).filter(size => dashed.has(size))
+  "{option_name(dish, id)} isn't sold with {option_list(dish, sizes, "or")}"
 }
 
 pub fn shortfall_text(dish: Dish, shortfall: Shortfall) -> Text {

@@ -30,3 +30,9 @@ test "a minimum is held against the portions that a group offers" {
   dish.groups[2].options[0].up_to = 3
   expect cause_text(dish, :minimum(2)) == "Crust needs at least 3"
 }
+
+test "an option's dashes read as one rule, in the order of the sizes" {
+  var dish = pizza()
+  dish.groups[1].options[2].not_sold_with = [1, 0]
+  expect cause_text(dish, :dashes(4)) == "Shrimp isn't sold with Small or Large"
+}

@@ -6,8 +6,13 @@ import ./search {
   Answer, Budget, can_complete, cheapest_with, is_small, steps_needed, steps_per_option,
 }
 
-// One rule of a dish. A clause is known by its position.
-pub type Cause = minimum(GroupId) | maximum(GroupId) | sold_out(OptionId) | clause(Size)
+// One rule of a dish. A clause is known by its position, and an option's dashes count as one rule.
+pub type Cause =
+  | minimum(GroupId)
+  | maximum(GroupId)
+  | sold_out(OptionId)
+  | dashes(OptionId)
+  | clause(Size)
 
 const steps_to_explain = 4000
 
@@ -68,6 +73,7 @@ fn rules_of(dish: Dish) -> List<Cause> {
 
   for option in dish.options() {
     if option.is_sold_out { rules.push(:sold_out(option.id)) }
+    if not option.not_sold_with.is_empty() { rules.push(:dashes(option.id)) }
   }
 
   for position in 0..dish.clauses.size { rules.push(:clause(position)) }
@@ -81,6 +87,7 @@ fn without_rule(take dish: Dish, rule: Cause) -> Dish {
     if rule == :maximum(group.id) { group.limits.most = max_options }
     for edit option in group.options {
       if rule == :sold_out(option.id) { option.is_sold_out = false }
+      if rule == :dashes(option.id) { option.not_sold_with.clear() }
     }
   }
 

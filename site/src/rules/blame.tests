@@ -16,12 +16,21 @@ test "a sold-out option is blamed for one that needs it" {
   expect causes(dish, Order.of([stuffed])) == [:sold_out(1), :clause(0)]
 }
 
+test "a dash is blamed only if it plays a part" {
+  var dish = pizza()
+  dish.groups[1].options[2].not_sold_with = [large]
+  dish.groups[1].options[0].not_sold_with = [small]
+  dish.clauses.push(Clause { subjects: [stuffed], demand: :one_of([shrimp]) })
+  expect causes(dish, Order.of([stuffed])) == [:dashes(shrimp), :clause(0), :clause(3)]
+}
+
 fn can_order(dish: Dish, picks: [OptionId]) -> Bool {
   model.all_orders(dish).any(order => model.includes(order.0, picks))
 }
 
 test "the blamed rules are enough, and each is needed" (seed: u64) {
-  dish = model.random_dish(seed)
+  set_time_limit(120s)
+  dish = each(model.random_dish(seed), model.dashed_dish(seed))
   orders = model.all_orders(dish)
   dead =
     dish.options().first_where(option => model.least_price(orders, [option.id]) is none) else return
@@ -53,7 +62,8 @@ test "only the picks that are in the way are an option's rivals" {
 }
 
 test "the picks that would each rule an option out are the model's" (seed: u64) {
-  dish = model.random_dish(seed)
+  set_time_limit(120s)
+  dish = each(model.random_dish(seed), model.dashed_dish(seed))
   orders = model.all_orders(dish)
   ids = dish.options().map(option => option.id)
   for id in ids {
