@@ -70,6 +70,14 @@ pub fn read_count(typed: Str) -> Count? { Count.of(try unicode.trim(typed).to_in
 
 pub fn read_up_to(typed: Str) -> UpTo? { UpTo.of(try read_count(typed)) }
 
+// The keyboard's hyphen, the two that are pasted from documents, an en dash and an em dash.
+const dashes: List<Text> = ["-", "\u{2010}", "\u{2011}", "–", "—"]
+
+pub fn read_cell(typed: Str) -> Cell? {
+  if typed.is_blank() { return :blank }
+  if dashes.has(unicode.trim(typed)) { :dash } else { :price(try money.read(typed)) }
+}
+
 pub fn Limits.allow(self, count: Int) -> Bool { @least <= count <= @most }
 
 pub spec fn Group.has(self, id: OptionId) -> Bool {

@@ -37,3 +37,15 @@ test "an order can't have an option with a size in which it has a dash, even bes
   expect not dish.accepts(Order.of([large, shrimp]))
   expect not dish.accepts(Order.of([small, large, shrimp]))
 }
+
+test "a cell is read as a price, nothing, or one hyphen, en dash or em dash" {
+  for typed in ["-", "–", "—", " - ", "\u{a0}–\t", "\u{2010}", "\u{2011}"] {
+    expect read_cell(typed) == :dash
+  }
+
+  expect read_cell("") == :blank and read_cell("  ") == :blank
+  expect read_cell("0") == :price(0) and read_cell("R$ 84,90") == :price(8490)
+  for typed in ["--", "- -", "-5", "5-", "—84,90", "R$ -", "_", "x"] {
+    expect read_cell(typed) is none
+  }
+}

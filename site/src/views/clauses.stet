@@ -11,12 +11,15 @@ type Editing = nothing | new_clause | clause(Size)
 pub view Clauses(dish: Dish, findings: Report) {
   var editing = Editing.nothing
   live has_options = not dish.options().is_empty()
+  live has_dashes = dish.options().any(option => not option.not_sold_with.is_empty())
 
   <section class="sheet" aria-label="Clauses" tabindex="-1">
     <header>
       <p class="muted">
         if not @has_options {
           "Clauses tie options to each other, so add some options under Choices first."
+        } else if dish.clauses.is_empty() and @has_dashes {
+          "There are no clauses yet, so only the dashes under Choices keep options apart."
         } else if dish.clauses.is_empty() {
           "There are no clauses yet, so anything goes with anything."
         } else {

@@ -1,7 +1,7 @@
 // Fields that save when they're left. One that's given nonsense says so, and goes back to its
 // value.
 import widgets/toasts
-import ../rules/dish { Count, UpTo, read_count, read_up_to }
+import ../rules/dish { Cell, Count, UpTo, read_cell, read_count, read_up_to }
 import ../rules/money { Cents, amount, max_cents, reais }
 import ../rules/order { max_options, max_up_to }
 
@@ -17,10 +17,8 @@ pub view NameField(label: Str, name: Text, on.save: Text) {
   />
 }
 
-// Where there's a `fallback`, the field may be left blank to mean that.
-pub view PriceField(label: Str, price: Cents?, fallback: Cents? = none, on.save: Cents?) {
+pub view PriceField(label: Str, price: Cents, on.save: Cents) {
   fn save(typed: Str) {
-    if typed.is_blank() and fallback is not none { return on.save(none) }
     cents = money.read(typed) else return refuse(price_advice())
     on.save(cents)
   }
@@ -29,10 +27,37 @@ pub view PriceField(label: Str, price: Cents?, fallback: Cents? = none, on.save:
     class="price-field"
     aria-label={label}
     inputmode="decimal"
-    placeholder={fallback.map(cents => amount(cents))}
-    value={price.map(cents => amount(cents)) else ""}
+    value={amount(price)}
     on.change={save(value)}
   />
+}
+
+// It asks a phone for the full keyboard, since a number pad may have no dash.
+pub view CellField(label: Str, cell: Cell, usual_price: Cents, on.save: Cell) {
+  fn save(typed: Str) {
+    wanted = read_cell(typed) else {
+      return refuse("{price_advice()} One dash means that it isn't sold that way.")
+    }
+
+    on.save(wanted)
+  }
+
+  <input
+    class="price-field"
+    aria-label={label}
+    inputmode="text"
+    placeholder={amount(usual_price)}
+    value={cell_text(cell)}
+    on.change={save(value)}
+  />
+}
+
+fn cell_text(cell: Cell) -> Text {
+  match cell {
+    :blank => ""
+    :price(price) => amount(price)
+    :dash => "—"
+  }
 }
 
 pub view CountField(label: Str, count: Count, on.save: Count) {

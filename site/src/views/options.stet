@@ -7,7 +7,7 @@ import ../rules/money { Cents }
 import ../rules/order { OptionId, max_options }
 import ../wording
 import ../workspace
-import ./fields { NameField, PriceField, UpToField, price_advice, refuse }
+import ./fields { CellField, NameField, PriceField, UpToField, price_advice, refuse }
 
 pub view Options(dish: Dish, group: Group, dead: List<OptionId>) {
   live partners = dish.partners(group)
@@ -75,20 +75,16 @@ view Row(group: Group, option: Option, label: Str, partners: List<Option>, is_de
     <span class="fields">
       <span class="price">
         <Caption text={price_heading(partners)}/>
-        <PriceField
-          label="Price of {label}"
-          price={option.price}
-          on.save={if value is some(price) { change(:price(price)) }}
-        />
+        <PriceField label="Price of {label}" price={option.price} on.save={change(:price(value))}/>
       </span>
       for partner in partners {
         <span class="price">
           <Caption text={partner.name}/>
-          <PriceField
+          <CellField
             label="Price of {label} with {partner.name}"
-            price={option.special_price(partner.id)}
-            fallback={option.price}
-            on.save={change(:cell(partner.id, if value is some(price) { :price(price) } else { :blank }))}
+            cell={option.cell(partner.id)}
+            usual_price={option.price}
+            on.save={change(:cell(partner.id, value))}
           />
         </span>
       }
