@@ -6,7 +6,7 @@ import ./app
 import ./helpers {
   counts, dead, disabled, enter, open_with, picked, shortfalls, starting_price, sum,
 }
-import ./rules/dish { Dish, Limits }
+import ./rules/dish { Dish, Limits, Option }
 import ./rules/model
 import ./rules/money { reais }
 import ./rules/order { OptionId }
@@ -168,7 +168,26 @@ test "with repeats, the page agrees with the model, whatever is pressed or chang
   click_through(model.repeating_dish(seed), seed, has_repeats: true)
 }
 
-fn click_through(take dish: Dish, seed: u64, has_repeats: Bool = false) {
+test "with dashes, the page agrees with the model, whatever is pressed or typed" with test_tabs {
+  set_time_limit(120s)
+  seed = u64(each(0..24))
+  click_through(model.dashed_dish(seed), seed, has_repeats: true, has_dashes: true)
+}
+
+// Puts a dash in one of an option's cells, or empties one that has a dash.
+fn flip_cell(tab: BrowserTab, edit option: Option, size: Option) {
+  field = "Price of {option.name} with {size.name}"
+  if option.not_sold_with.find(size.id) is some(at) {
+    expect tab.value(field) == "—"
+    enter(tab, field, "")
+    _ = option.not_sold_with.remove(at)
+  } else {
+    enter(tab, field, "-")
+    model.put_dash(edit option, size.id)
+  }
+}
+
+fn click_through(take dish: Dish, seed: u64, has_repeats: Bool = false, has_dashes: Bool = false) {
   var picks = List<OptionId>(), rng = random.new(seed + 1000)
   var orders = model.all_orders(dish)
   tab = open_with(dish)
@@ -181,7 +200,10 @@ fn click_through(take dish: Dish, seed: u64, has_repeats: Bool = false) {
     option_at = rng.below(dish.groups[group_at].options.size)
     id = dish.groups[group_at].options[option_at].id
     is_tick = dish.groups[group_at].options[option_at].up_to == 1
+    sizes = model.sizes_of(dish, dish.groups[group_at])
     match rng.below(if orders.is_empty() { 2 } else if has_repeats { 15 } else { 9 }) {
+      _ if has_dashes and not sizes.is_empty() and rng.below(4) == 0 =>
+        flip_cell(tab, edit dish.groups[group_at].options[option_at], sizes[rng.below(sizes.size)])
       0 => {
         tab.click("O{id} is on sale")
         edit option = dish.groups[group_at].options[option_at]
