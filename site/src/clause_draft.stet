@@ -111,6 +111,14 @@ pub fn effects(dish: Dish, before: Report, after: Report) -> List<Effect> {
     })
   }
 
+  for shortfall in after.new_shortfalls(before) {
+    name = wording.option_name(dish, shortfall.option.id)
+    found.push(Effect {
+      text: "No order could have more than {shortfall.most} of {name}.",
+      is_harmful: true,
+    })
+  }
+
   if after.start is :cheapest(quote) {
     verb = if before.start.quote()?.price == quote.price { "stay at" } else { "become" }
     found.push(Effect { text: "The starting price would {verb} {reais(quote.price)}." })

@@ -57,6 +57,56 @@ test "a clause can be edited in place" {
   expect dead(tab).is_empty() and tab.count(css(".clause")) == 6
 }
 
+test "the preview warns of an option that the clause would leave short of its Up to" {
+  tab = open_tab("/")
+  up_to = each("5", "4")
+  enter(tab, "Up to for Bacon", up_to)
+  tab.click("Clauses 6")
+  tab.click("Add clause")
+  choose(tab, "Each of these options", "Bacon")
+  choose(tab, "At least one of these", "Onion")
+
+  warnings: List<Text> = if up_to == "5" {
+    ["No order could have more than 4 of Bacon."]
+  } else {
+    []
+  }
+
+  expect preview(tab)
+    == ["Bacon only comes with Onion", "No option would become dead."]
+      + warnings
+      + ["The starting price would stay at R$ 29,90."]
+  expect tab.texts(css(".preview .harmful")) == warnings
+}
+
+test "the preview warns of each option that's newly short, and not of one that's short already" {
+  tab = open_tab("/")
+  enter(tab, "Up to for all of Toppings", "5")
+  enter(tab, "Up to for Corn", "6")
+  enter(tab, "Up to for Basil", "2")
+  tab.click("Clauses 6")
+  tab.click("Add clause")
+  for size in ["Broto", "Média", "Grande"] { choose(tab, "Each of these options", size) }
+  tab.click("Limits a group")
+  tab.type("Group", "Toppings")
+  tab.type("At most", "2")
+  expect tab.texts(css(".preview .harmful")) == ["Olives", "Onion", "Palm heart", "Bacon"].map(
+    name => "No order could have more than 2 of {name}."
+  )
+}
+
+test "the preview warns that a dead option would come back, but not in full" {
+  tab = open_tab("/")
+  enter(tab, "Up to for Chocolate crust", "2")
+  tab.click("Clauses 6")
+  tab.click("Edit clause 4")
+  choose(tab, "At least one of these", "Média")
+  expect preview(tab)[2..4] == [
+    "Chocolate crust could be ordered again.",
+    "No order could have more than 1 of Chocolate crust.",
+  ]
+}
+
 test "a limit has to make sense before it can be saved" {
   tab = open_clauses()
   tab.click("Add clause")

@@ -215,6 +215,12 @@ pub fn Report.shortfalls(self) -> List<Shortfall> {
   found
 }
 
+// The shortfalls of the options that had none in the earlier findings.
+pub fn Report.new_shortfalls(self, before: Report) -> List<Shortfall> {
+  was_short = before.shortfalls().map(shortfall => shortfall.option.id)
+  @shortfalls().filter(shortfall => not was_short.has(shortfall.option.id))
+}
+
 // The options that are meant to be on sale, but that nobody can order.
 pub fn Report.dead_options(self) -> List<Option> {
   claim every option in result {
