@@ -13,6 +13,17 @@ test "an empty order is from the starting price, and can't be placed" {
   expect note(tab, "Muçarela") == "+ R$ 7,00" and note(tab, "Cheddar crust") == "+ R$ 15,00"
 }
 
+test "the hint explains why a crust of R$ 9,00 adds more than that until a size is picked" {
+  tab = open_tab("/")
+  expect note(tab, "Catupiry crust") == "+ R$ 16,00"
+  expect tab.texts(css(".questions .hint")) == [
+    "Each amount is what that click would do to the price below. "
+      + "It includes whatever else the click calls for, such as a larger size.",
+  ]
+  order(tab, ["Média"])
+  expect note(tab, "Catupiry crust") == "+ R$ 9,00"
+}
+
 test "an option is disabled by a dead end that's two steps away" {
   tab = open_tab("/")
   order(tab, ["Catupiry crust"])

@@ -31,7 +31,10 @@ pub view TrialForm(dish: Dish, start: Answer) {
     </header>
     if workspace.trial_order is some(trial) {
       <div class="questions">
-        <p class="hint">"Each amount is what that click would do to the price below."</p>
+        <p class="hint">
+          "Each amount is what that click would do to the price below. "
+          "It includes whatever else the click calls for, such as a larger size."
+        </p>
         for group in dish.groups {
           if not group.options.is_empty() { <Question dish={dish} group={group} trial={trial}/> }
         }
