@@ -72,8 +72,8 @@ fn suggestion(dish: Dish, span: Span, guess: Order) -> OptionId? {
   narrowest.first_where(id => guess.has(id)) else narrowest[0]
 }
 
-// The options that have a part in each clause or dash that the guess breaks, and in each charge that's
-// above its floor. Nothing else is worth deciding, since the search would only meet the same
+// The options that have a part in each clause or dash that the guess breaks, and in each charge
+// that's above its floor. Nothing else is worth deciding, since the search would only meet the same
 // trouble again with every dough and every drink.
 fn doubts(dish: Dish, span: Span, guess: Order) -> List<List<OptionId>> {
   var found = List<List<OptionId>>()
@@ -86,7 +86,9 @@ fn doubts(dish: Dish, span: Span, guess: Order) -> List<List<OptionId>> {
   for group in dish.groups {
     // Deciding a size settles a whole column of dashes.
     for option in group.options {
-      if option.breaks_a_dash(guess) { found.push(option.not_sold_with.filter(id => guess.has(id))) }
+      if option.breaks_a_dash(guess) {
+        found.push(option.not_sold_with.filter(id => guess.has(id)))
+      }
     }
 
     has_repeats = group.options.any(option => option.up_to > 1)

@@ -147,6 +147,24 @@ pub fn Dish.accepts(self, order: Order) -> Bool {
     and every id in 0..max_options { not order.has(id) or @sells(id, order.portions(id)) }
 }
 
+// Nobody can place an order for an option in a size where its cell shows a dash.
+pub proof fn dash_is_never_sold(dish: Dish, option: Option, size: OptionId, order: Order) {
+  require dish.options().has(option) and option.cell(size) == :dash
+
+  claim not (dish.accepts(order) and order.has(option.id) and order.has(size))
+}
+
+// And a dash stops no order but one that has both its option and its size.
+pub proof fn dashes_stop_nothing_else(dish: Dish, order: Order) {
+  require not dish.keeps_dashes(order)
+
+  claim any option in dish.options() {
+    any size: OptionId {
+      option.cell(size) == :dash and order.has(option.id) and order.has(size)
+    }
+  }
+}
+
 // Whether `limits` are the group's own, or those of a clause that `picks` sets off.
 spec fn Dish.sets_limits(self, group: Group, picks: Order, limits: Limits) -> Bool {
   limits == group.limits or any clause in @clauses {

@@ -108,6 +108,11 @@ fn change_option(edit option: Option, change: OptionEdit) {
 }
 
 fn set_cell(edit option: Option, partner: OptionId, wanted: Cell) {
+  claim option.cell(partner) == wanted
+  claim every other: OptionId {
+    other == partner or option.cell(other) == (old option).cell(other)
+  }
+
   // Writing it again would reorder a list, and so add a step to Undo.
   if option.cell(partner) == wanted { return }
 

@@ -217,6 +217,12 @@ pub fn Report.shortfalls(self) -> List<Shortfall> {
 
 // The shortfalls of the options that had none in the earlier findings.
 pub fn Report.new_shortfalls(self, before: Report) -> List<Shortfall> {
+  claim every shortfall: Shortfall {
+    result.has(shortfall)
+      == (@shortfalls().has(shortfall)
+        and not before.shortfalls().any(earlier => earlier.option.id == shortfall.option.id))
+  }
+
   was_short = before.shortfalls().map(shortfall => shortfall.option.id)
   @shortfalls().filter(shortfall => not was_short.has(shortfall.option.id))
 }

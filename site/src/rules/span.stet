@@ -43,7 +43,7 @@ pub fn Span.narrowed(self, dish: Dish) -> Span {
   for group in dish.groups {
     invariant span.narrows(self, dish)
 
-    span = span.closing_if_full(group, group.limits).closing_dashed(group)
+    span = span.closing_if_full(group, group.limits).closing_dashed(dish, group)
   }
 
   for clause in dish.clauses {
@@ -80,8 +80,13 @@ fn Span.closing_if_full(take self, group: Group, limits: Limits) -> Span {
 }
 
 // A dash works both ways: a sure size closes the option, and a sure option closes the size.
-fn Span.closing_dashed(take self, group: Group) -> Span {
+fn Span.closing_dashed(take self, dish: Dish, group: Group) -> Span {
+  proved require dish.groups.has(group)
+  claim result.narrows(old self, dish)
+
   for option in group.options {
+    invariant @narrows(old self, dish)
+
     if option.not_sold_with.is_empty() { continue }
     if @sure.has(option.id) { self = @closing(option.not_sold_with) }
     if @sure.has_any(option.not_sold_with) { self = @closing([option.id]) }

@@ -315,6 +315,21 @@ pub proof fn offer_is_kept(dish: Dish, group: Group, picks: Order, at: Int) {
   }
 }
 
+// Once a size is picked, neither a tick nor a + can add an option that has a dash in it.
+pub proof fn dashed_option_is_disabled(
+  dish: Dish,
+  group: Group,
+  picks: Order,
+  at: Int,
+  size: OptionId,
+) {
+  require dish.groups.has(group) and 0 <= at < group.options.size
+  require group.options[at].cell(size) == :dash and not group.has(size)
+  require picks.has(size) and not picks.has(group.options[at].id)
+
+  claim not offers(dish, group, picks)[at].is_enabled()
+}
+
 // However the picks were reached, the form shows one price for them.
 pub proof fn same_picks_have_one_price(dish: Dish, first: Trial, second: Trial) {
   require first.is_honest(dish) and second.is_honest(dish) and first.picks == second.picks

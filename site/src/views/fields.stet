@@ -35,9 +35,8 @@ pub view PriceField(label: Str, price: Cents, on.save: Cents) {
 // It asks a phone for the full keyboard, since a number pad may have no dash.
 pub view CellField(label: Str, cell: Cell, usual_price: Cents, on.save: Cell) {
   fn save(typed: Str) {
-    wanted = read_cell(typed) else {
-      return refuse("{price_advice()} One dash means that it isn't sold that way.")
-    }
+    wanted = read_cell(typed)
+      else return refuse("{price_advice()} One dash means that it isn't sold that way.")
 
     on.save(wanted)
   }

@@ -85,7 +85,9 @@ view Settings(dish: Dish, group: Group) {
   live others = dish.groups.filter(other => other.id != group.id)
 
   fn vary_by(sizes: GroupId?) {
-    if group.options.any(option => not option.special_prices.is_empty() or not option.not_sold_with.is_empty()) {
+    if group.options.any(
+      option => not option.special_prices.is_empty() or not option.not_sold_with.is_empty()
+    ) {
       toasts.show("{group.name} went back to its usual prices. Undo brings back the others.")
     }
 
