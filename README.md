@@ -142,6 +142,14 @@ has a dash. That's `Dish.accepts`, in [dish.stet](site/src/rules/dish.stet).
 10. **The steps that remove a dish and discard an unreadable menu are only taken after a yes.** That the
     buttons use those steps, and that the question is about what then goes, is only tested.
     ([app.stet](site/src/app.stet))
+11. **No order that can be placed has an option with a size in which it has a dash,** and a dash stands in
+    the way of no other order. Once the size is picked, the option's tick or + isn't offered. Rules 1 to 6
+    hold with dashes too. **The step that writes a cell leaves just that price, dash or blank in it,** and
+    changes none of the option's other cells. Reading what was typed, and finding the option, are only
+    tested. ([dish.stet](site/src/rules/dish.stet), [editing.stet](site/src/rules/editing.stet))
+12. **The options that are worked out as newly short by a clause** are just those that the findings would
+    report with it and don't now, and have those findings' exact figures. That the preview compares the
+    right two findings, and shows the answer, is only tested.
 
 The search doesn't try every order. It rules out whole ranges of them, and it's proved never to skip
 a cheaper one. It does have a budget of steps, since clauses can be made into a puzzle that would
@@ -165,14 +173,15 @@ Apart from rule 10, the proofs are about the functions in site/src/rules/, and n
 drawn. These are only tested:
 
 - **That the page shows what those functions return,** which includes that the form shows that
-  order, and that Place order is enabled for just a complete one. A test clicks through 70 random
-  dishes, 30 of them with repeats, while their rules change. It compares the findings, ticks, counts, disabled
+  order, and that Place order is enabled for just a complete one. A test clicks through 94 random
+  dishes, some with repeats or dashes, while their rules change. It compares the findings, ticks, counts, disabled
   options, prices and receipt with a separate, slow model. Price check is compared on 12. Other tests have answers worked
   out by hand.
 - That the page gives an unsettled option no price, doesn't enable it or call it dead, and warns of it.
 - That ordinary menus fit the budget. The proofs count the steps of the search as it's written, and
   don't say that it's quick. It's tested on the samples, a pizzeria with 105 options, 130 random
-  ones with up to 60 flavours, and 60 random boxes of 20 from 30 with sizes and clauses. The deepest search, of 200 options, is tested to fit the stack.
+  ones with up to 60 flavours, and 60 random boxes of 20 from 30 with sizes and clauses. 30 of each are
+  also tried with dashes in up to half of their cells. The deepest search, of 200 options, is tested to fit the stack.
 - That `accepts` and an order's total mean what this page says. They're compared with the model on
   every way of choosing from random dishes.
 - The other explanations: which rules are blamed for a dead option or one that falls short, which wording a disabled option
@@ -180,11 +189,14 @@ drawn. These are only tested:
   the receipt's names, and which of its items are struck out.
 - That an older menu opens with Up to at 1. Of equally cheap orders, it's meant to show the one that it did,
   which is tested on two dishes. One that was too tangled may now be settled.
+- That a cell keeps what it holds through a reload and a file, that an older menu opens with no dashes, and
+  that dashes go with their sizes. That a size's cell asks for the full keyboard is tested, but not on a real phone.
 - That every press of − and + counts, that they work from the keyboard, and that the fields fit a phone.
 - Editing, undo, saving, files, and reading and writing amounts. That includes the refusal of twin names,
-  unknown fields and a bad Up to, the offer of an unreadable menu, and double clicks.
+  unknown fields, a bad Up to and a bad dash, the offer of an unreadable menu, and double clicks.
 
-That a dish refers only to its own options is checked at run time, on every change and every load.
+That a dish refers only to its own options, and that no cell has both a price and a dash, is checked at
+run time, on every change and every load.
 
 ## Where the brief was silent
 
