@@ -111,61 +111,78 @@ has a dash. That's `Dish.accepts`, in [dish.stet](site/src/rules/dish.stet).
 
 ### Proved, for every dish
 
+The page may give up on a hard question, and say "too tangled to check". These rules are about the answers
+that it does give. When it may give up is set out below them.
+
 1. **The starting price belongs to an order that can be placed,** and no such order costs less. The
    same goes for each option's price under Price check. ([report.stet](site/src/rules/report.stet))
-2. **An option is called dead only if no order that can be placed has it.** Unless the dish is too
-   tangled to check, every dead option is found. **Where the findings are settled, an option that can be
-   ordered is reported just when no order reaches its Up to.** The figure is always exact: some order that
-   can be placed has that many, and none has more.
-3. **A tick or a + is offered only if the order can still be completed after a click on it,** and is
-   called a dead end only if it can't be. The click then gives the price that was offered. Unticking and −
-   never lead to a dead end. The picks that are named as being in the way really do rule out that next
-   portion, and those in "Not with Ham or Corn" each do so alone. That list leaves out no such pick, unless
-   telling takes over 100 steps. If none is found to be in the way, no order at all has that portion.
-   ([trial.stet](site/src/rules/trial.stet), [blame.stet](site/src/rules/blame.stet))
+2. **An option is called dead only if no order that can be placed has it.** An option is called *short* only
+   if it can be ordered, but never as often as its Up to says. Its figure is exact: some order has that many,
+   and none has more. Unless the findings say that they're too tangled, they list every option on sale
+   that's dead or short.
+3. **A tick or a + is enabled only if the order can still be completed after a click on it,** and the click
+   gives the price that was shown. It's disabled only if the order can't be completed, or that's too tangled
+   to check. Unticking and − never lead to a dead end. ([trial.stet](site/src/rules/trial.stet))
+
+   **The picks that are named as being in an option's way really do rule it out.** Those in "Not with Ham or
+   Corn" each do so alone, and such a list leaves none out, unless it takes over 100 steps to tell. If no pick
+   is found to be in the way, no order at all has that portion. ([blame.stet](site/src/rules/blame.stet))
 4. **A click changes no other pick,** except to replace the old choice in a group with room for one,
    or if an untick or − leaves the rest too tangled to check.
-5. **The order that's worked out for the form can always be completed,** even after the rules change.
-   It loses portions of an option that's still on the menu only if one more can't go with the picks kept
-   above it, or is too tangled to check.
+5. **The trial order can always be completed,** even after the rules change. So long as the dish has a starting
+   price, the order loses a portion only if it's off the menu, can't go with the picks kept above it, or is
+   too tangled to check. If the dish has no starting price, the form can close, and the next edit then empties
+   the order without saying so.
 6. **An order gets a receipt if it can be placed, and only then.** The receipt's total is the price
    that was worked out for the form, and its charges and the base price add up to that.
    ([receipt.stet](site/src/rules/receipt.stet))
-7. **The price never depends on the order of clicks.** The same portions, chosen in any order, are
-   the same value and have the same total. ([pricing.stet](site/src/rules/pricing.stet))
-8. **Two halves cost the dearer one, or their average rounded down,** whichever the group says.
-   **With three free toppings, the three cheapest are free and the rest cost in full,** and likewise
-   for any other number. No group charges more than its portions would cost in full. All of this counts
-   each portion by itself.
-9. **If several of an option's prices by size apply at once, the dearest does.** One that's left blank
-   counts as the usual price. Finding the group that the prices vary by is only tested.
-10. **The steps that remove a dish and discard an unreadable menu are only taken after a yes.** That the
-    buttons use those steps, and that the question is about what then goes, is only tested.
+7. **The price never depends on the order of clicks.** The same portions have the same total, whichever
+   was picked first. ([pricing.stet](site/src/rules/pricing.stet))
+8. **Two halves cost the dearer one, or their average rounded down.** **With three free toppings, the three
+   cheapest are free and the rest cost in full,** and likewise for any other number. No group charges more
+   than its portions would cost in full.
+9. **If an order has several of the sizes that an option's price varies by, the dearest price applies.**
+   If it has none, the usual price does.
+10. **A dish is removed, or an unreadable menu discarded, only after a yes.** That's proved of the two steps
+    that do so. That the buttons use those steps, and that the question is about what then goes, is only tested.
     ([app.stet](site/src/app.stet))
 11. **No order that can be placed has an option with a size in which it has a dash,** and a dash stands in
-    the way of no other order. Once the size is picked, the option's tick or + isn't offered. Rules 1 to 6
-    hold with dashes too. **The step that writes a cell leaves just that price, dash or blank in it,** and
-    changes none of the option's other cells. Reading what was typed, and finding the option, are only
-    tested. ([dish.stet](site/src/rules/dish.stet), [editing.stet](site/src/rules/editing.stet))
-12. **The options that are worked out as newly short by a clause** are just those that the findings would
-    report with it and don't now, and have those findings' exact figures. That the preview compares the
-    right two findings, and shows the answer, is only tested.
+    the way of no other order. Once the size is picked, the option's tick or + is disabled. **Writing a cell
+    leaves just that price, dash or blank in it,** and changes none of the option's other cells. Reading what
+    was typed, and finding the option, are only tested.
+    ([dish.stet](site/src/rules/dish.stet), [editing.stet](site/src/rules/editing.stet))
+12. **The options that a clause would newly leave short** are just those that the findings would call short
+    with it and don't now, with the same figures. That the preview compares the right two findings, and
+    shows the answer, is only tested.
+
+Rules 8 and 9 prove the arithmetic, given the right prices. Finding those is only tested: that each group uses
+its own way of charging and its own sizes, that each portion gets its price in the chosen size, and that a
+blank cell counts as the usual price.
+
+### When it's too tangled to check
 
 The search doesn't try every order. It rules out whole ranges of them, and it's proved never to skip
 a cheaper one. It does have a budget of steps, since clauses can be made into a puzzle that would
-take years. If that runs out, the answer is "too tangled to check". About one full-sized pizzeria in
-1,000 is partly too tangled to check, and the budget is meant to stay as it is. It's proved when that
-answer may be given:
+take years. If that runs out, the answer is "too tangled to check". The budget is meant to stay as it is.
+
+About one full-sized pizzeria in 1,000 is partly too tangled to check. That's measured on the tests' random
+pizzerias, and isn't proved. Some ordinary dishes of other shapes get no starting price at all:
+[REVIEWS.md](REVIEWS.md) has a pizza and a box that do so with one clause each.
+
+It's proved when that answer may be given:
 
 - Never, for a dish whose Up to figures add up to nine at most.
-- For the findings, only once 20,000 steps have gone on the starting price, then on the options from
-  the top down, and then on how often each can be ordered. Each group on the form has 20,000 of its own. After that, each option still gets
-  100, and 100 for its repeats, so a tangled option can leave only other hard ones unsettled.
-- For the form's order, only if it needs more than 20,000 steps. When it's rebuilt a pick at a time,
+- In the findings, only once 20,000 steps are spent. They go first on the starting price, then on the options
+  from the top down, and then on how often each can be ordered.
+- For an option on the form, only once 20,000 steps are spent on its group.
+- In both places, each option still gets 100 steps after that, and in the findings 100 more for its repeats.
+  So a tangled option can't take the easy ones with it.
+- For the trial order, only if it needs more than 20,000 steps. When it's rebuilt a pick at a time,
   each count that's tried gets at least 1,024.
 
-Working out the findings, the form's order and its offers is proved to end, and not to panic unless
-the stack runs out.
+Working out the starting price, the dead and short options, the trial order and which options are enabled is
+proved to end, and not to crash unless the stack runs out. For the explanations, such as which rules are to
+blame, that's only tested.
 
 ### Where the proofs stop
 
