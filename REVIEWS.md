@@ -69,3 +69,58 @@ spreadsheet may be. Renaming Média to that does the same.
   left, and a reload before that keeps 20,00. After "-" and Enter in a cell, Ctrl+Z does nothing.
 - **Should removing the group that prices vary by give a notice?** Removing Size clears all of Flavours' prices by
   size and dashes, and says nothing. Letting them vary by nothing does say so. Undo is the only way back.
+
+## 2027-01-09, a second review, of 6d510aa
+
+The code hasn't changed since the review above, so its bugs still stand. This one looked elsewhere, and found two
+more, both seen in the release build in Chromium. Neither gives a wrong price or loses a saved menu.
+
+### What was tried
+
+- 300 small random dishes, against a separate model that tries every order. The 418 lists of rules in the way were
+  all true, with no rule to spare. 1,909 rows of Price check, 295 receipts and 300 previews of an edited clause agreed.
+- 300 random pizzerias of up to 62 flavours. None was too tangled, or had too many rules in the way to list.
+- 2,360 random steps by mouse and keyboard, such as edits, moves, copies, Undo and Redo. After each, the fields and
+  the starting price matched a fresh load of what was saved.
+- Typing fast across a large grid, clicking or dragging while a field is half typed, the Back button after another
+  tab's edit, blocked storage, 40 large dishes, and sorting, searching and scrolling a long Price check.
+- Long clauses and long orders in windows from a phone's to 1920 × 950. Bug 1 came from these. A real phone wasn't tried.
+
+### Bugs, worst first
+
+**1. A clause with a long list makes "Still to choose" cover the trial form, so that no option can be seen or clicked.**
+Use a window of 1366 × 650, as on a small laptop. On the sample pizza, add 40 flavours at R$ 40,00, called
+"Calabresa especial 1" to "Calabresa especial 40". Write the clause that Cheddar crust only comes with one of those 40,
+as one would for "only with a savoury flavour". Then tick Cheddar crust before any flavour.
+
+- Right: the options stay within reach, so that a flavour can be picked or the crust unticked. The order can be
+  completed, and README.md says that "a ticked option can always be unticked". It counts 60 flavours as ordinary.
+- Seen: the footer names all 40, and the list of options shrinks to a height of 0. Scrolling doesn't bring it back.
+  Start over and Finish cheaply can still be reached. With 30 flavours, one row of the list is left.
+- With 60, the footer hides Start over and Finish cheaply too, so nothing on the form can be clicked. The list is
+  then also gone at 1440 × 800, and at 390 × 664 the footer is taller than the screen.
+- "The rules changed, so this order lost…" does the same. When a box of 40 different flavours was cut to 4, the
+  list was left 9 pixels high.
+
+**2. The clause editor can't find an option if a space follows its name.** This one is small.
+On the sample pizza, press Add clause, and type "Onion " under "Each of these options". A phone's keyboard adds that
+space after a suggested word.
+
+- Right: Onion is offered, as it is without the space. Price check's search finds it from the same text.
+- Seen: "No matches".
+
+### For the owner to decide
+
+- **Should a preview warn that a clause would kill an option that's sold out for now?** Mark Camarão sold out, and
+  write "Camarão only comes with Chocolate crust". The preview says "No option would become dead". Put Camarão on sale
+  again, and it's dead. README.md does say that a sold-out option isn't called dead.
+- **Should a tab stay on its dish when another tab removes an earlier one?** Open the açaí in one tab, and remove the
+  pizza in another. The first tab moves to the marmita with no notice, so the next edit there goes to that dish.
+- **Should "Still to choose" leave out what can't be chosen?** Mark Média sold out, and tick Muçarela. It still asks
+  for "Média or Grande".
+- **Should the number of free options outlast a look at another way of charging?** On Toppings' Charge, press the up
+  arrow and then the down arrow. It's back at "all but the cheapest", but with 1 free and not 3, and that's saved.
+- **Should the price grid keep its names in sight?** With 9 sizes and 30 flavours at 1366 × 650, a cell at the lower
+  right is typed with neither its flavour nor its size on the screen.
+- **Should a name that's cut short get a notice?** Paste a name of over 60 characters as a new option, and only the
+  first 60 are saved.
