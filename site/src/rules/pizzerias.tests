@@ -78,6 +78,14 @@ test "a box's findings are all settled, and so is its form as it fills up" {
   }
 }
 
+test "however long its lists, a pizza or a box with a few clauses is checked in full" {
+  set_time_limit(120s)
+  seed = u64(each(400..600))
+  dish = long_listed_dish(seed, clauses: each(1, 3))
+  expect_settled_findings(dish)
+  expect_settled_form(dish, seed)
+}
+
 test "with dashes in its price table, a pizzeria or a box is still settled" {
   set_time_limit(120s)
   seed = u64(each(0..30))
@@ -170,6 +178,73 @@ fn random_box(seed: u64) -> Dish {
   }
 
   dish
+}
+
+// A pizza or a box with long lists and high minimums. Each clause ties a run of one group's options
+// to a run from one group or two.
+fn long_listed_dish(seed: u64, clauses: Int) -> Dish {
+  var rng = random.new(seed), dish = Dish { name: "Long lists" }
+  sizes = Group { id: 0, name: "Size", limits: one }
+  add(edit dish, sizes, prices(1 + rng.below(4), 0, 1, edit rng), edit rng)
+
+  pricings: List<Pricing> = [:each, :each, :each, :dearest, :average, :cheapest_free(2)]
+  (least, most) = [(1, 2), (1, 4), (10, 10), (10, 20), (20, 20)][rng.below(5)]
+  for (name, limits, count, lowest) in [
+    ("Flavour", Limits { least, most }, 25 + rng.below(36), if most > 4 { 4 } else { 30 }),
+    ("Crust", Limits { least: min(rng.below(4), 1), most: 1 }, 2 + rng.below(7), 8),
+    ("Topping", Limits { least: 2 + rng.below(5), most: 8 }, 15 + rng.below(11), 2),
+    ("Drink", Limits { least: rng.below(2), most: 1 + rng.below(2) }, 15 + rng.below(16), 5),
+  ] {
+    group = Group { id: dish.groups.size, name, limits, pricing: pricings[rng.below(6)] }
+    add(edit dish, group, price_list(count, lowest, edit rng), edit rng)
+  }
+
+  for at in 1..=2 {
+    if rng.below(2) == 0 { price_by_size(edit dish, at, edit rng) }
+  }
+
+  for _ in 0..clauses { dish.clauses.push(long_clause(dish, edit rng)) }
+  dish
+}
+
+fn long_clause(dish: Dish, edit rng: random.Rng) -> Clause {
+  from = rng.below(5)
+  subjects = run_of(dish.groups[from], edit rng)
+  to = dish.groups[1 + rng.below(4)]
+  var others = run_of(to, edit rng)
+  if rng.below(4) == 0 { others += run_of(dish.groups[1 + to.id % 4], edit rng) }
+  others.retain(id => not subjects.has(id))
+
+  most = 1 + rng.below(to.limits.most)
+  demand: Demand = match rng.below(8) {
+    0..=5 if not others.is_empty() => :one_of(others)
+    6 if not others.is_empty() => :none_of(others)
+    else => :limit(to.id, Limits { least: rng.below(most + 1), most })
+  }
+
+  Clause { subjects, demand }
+}
+
+// The first option, all of them, some of the first, or all but the first few.
+fn run_of(group: Group, edit rng: random.Rng) -> List<OptionId> {
+  ids = group.options.map(option => option.id)
+  match rng.below(6) {
+    0 => ids[..1]
+    1 | 2 => ids
+    3 => ids[..1 + rng.below(ids.size)]
+    else => ids[min(5, ids.size / 2)..]
+  }
+}
+
+// Prices that are all alike, rising, falling, in two tiers, or at random.
+fn price_list(count: Int, lowest: Int, edit rng: random.Rng) -> List<Int> {
+  match rng.below(5) {
+    0 => List.filled(count, 100 * lowest)
+    1 => List.filled_by(count, n => 100 * lowest + 25 * n)
+    2 => List.filled_by(count, n => 100 * lowest + 25 * (count - n))
+    3 => List.filled_by(count, n => if n < 5 { 100 * lowest } else { 133 * lowest })
+    else => prices(count, lowest, lowest, edit rng)
+  }
 }
 
 // Whole reais, so that many are tied.
