@@ -3,8 +3,8 @@
 import ./dish { Dish, Group }
 import ./money { Cents }
 import ./order { OptionId, Order, max_options }
-import ./price_floor { group_floor, lowest_price, sure_prices }
-import ./pricing { charge, group_charge }
+import ./price_floor { lowest_price, sure_prices }
+import ./pricing { group_charge }
 import ./span { Span }
 
 // Fills each group as cheaply as it can, with no thought for the others. Often that's the answer.
@@ -64,17 +64,34 @@ pub fn next_option(dish: Dish, span: Span, guess: Order) -> OptionId? {
 }
 
 // The doubt with the fewest open options goes first, since it's the quickest to settle. Only an
-// option's first portion can settle one.
+// option's first portion can settle one. The cheapest is tried first, as it can stand in for most.
 fn suggestion(dish: Dish, span: Span, guess: Order) -> OptionId? {
   open = doubts(dish, span, guess)
     .map(ids => ids.filter(id => span.is_open(id) and not span.sure.has(id)))
   narrowest = try open.filter(ids => not ids.is_empty()).min_by(ids => ids.size)
-  narrowest.first_where(id => guess.has(id)) else narrowest[0]
+  guessed = narrowest.filter(id => guess.has(id))
+  cheapest_of(dish, span, if guessed.is_empty() { narrowest } else { guessed })
 }
 
-// The options that have a part in each clause or dash that the guess breaks, and in each charge
-// that's above its floor. Nothing else is worth deciding, since the search would only meet the same
-// trouble again with every dough and every drink.
+fn cheapest_of(dish: Dish, span: Span, ids: [OptionId]) -> OptionId? {
+  var cheapest: (Cents, OptionId)? = none
+  for group in dish.groups {
+    for option in group.options {
+      if not ids.has(option.id) { continue }
+      price = lowest_price(option, dish.partners(group), span)
+      if cheapest is none or (cheapest is some((lowest, _)) and price < lowest) {
+        cheapest = (price, option.id)
+      }
+    }
+  }
+
+  cheapest?.1
+}
+
+// The options that have a part in each clause or dash that the guess breaks, and the sizes that
+// its charges depend on. Once those are decided, the guess fills each group as cheaply as it can be
+// filled. Nothing else is worth deciding, since the search would only meet the same trouble again
+// with every topping and every drink.
 fn doubts(dish: Dish, span: Span, guess: Order) -> List<List<OptionId>> {
   var found = List<List<OptionId>>()
   for clause in dish.clauses {
@@ -91,36 +108,10 @@ fn doubts(dish: Dish, span: Span, guess: Order) -> List<List<OptionId>> {
       }
     }
 
-    has_repeats = group.options.any(option => option.up_to > 1)
-    floor = if has_repeats {
-      group_floor(dish, group, span)
-    } else {
-      rough_floor(dish, group, span)
-    }
-
-    if group_charge(dish, group, guess) <= floor { continue }
-    found.push(dish.partners(group).map(partner => partner.id))
-
-    // Once its partners are decided, the guess fills a group as cheaply as it can be filled.
-    if not has_repeats {
-      found.push(open_by_price(dish, group, span).map(entry => entry.1))
+    if group_charge(dish, group, guess) > 0 {
+      found.push(dish.partners(group).map(partner => partner.id))
     }
   }
 
   found
-}
-
-// The charge if all that's still to be added cost as little as the cheapest open option. The order
-// of the doubts decides which of several equally cheap orders is shown, so a menu without repeats
-// has to go by this floor if it's to show the orders that it always has.
-fn rough_floor(dish: Dish, group: Group, span: Span) -> Int {
-  (least, limit) = dish.limits_given(group, span.sure)
-  most = min(limit, group.count_in(span.allowed))
-  added = open_by_price(dish, group, span).first()?.0 else 0
-  sure = sure_prices(dish, group, span)
-  prices = sure + List.filled(max(least - sure.size, 0), added)
-  at_minimum = charge(group.pricing, prices)
-  if group.pricing is not :average or prices.is_empty() or prices.size >= most { return at_minimum }
-
-  min(at_minimum, (prices.sum() + (most - prices.size) * added) / most)
 }

@@ -55,10 +55,10 @@ test "on a pizzeria, no pick that rules an option out alone goes unnamed for wan
   }
 }
 
-// Of the first 4,000, only these need more steps for their findings than the budget has.
-test "the hardest pizzerias still get a starting price" {
+// Of the first 4,000, these have needed the most steps.
+test "the hardest pizzerias are settled too" {
   set_time_limit(120s)
-  expect report(random_pizzeria(each(132, 419, 1224, 3873))).start is :cheapest(_)
+  expect_settled_findings(random_pizzeria(each(132, 419, 1224, 3873)))
 }
 
 test "a box's findings are all settled, and so is its form as it fills up" {

@@ -6,6 +6,7 @@ import ./order { OptionId, Order, too_many }
 import ./price_floor { price_floor }
 import ./pricing { total }
 import ./span { Span }
+import ./stand_ins { left_after }
 
 part search_steps
 
@@ -139,5 +140,5 @@ fn cheapest_below(take best: Quote?, dish: Dish, wide: Span, edit budget: Budget
   id = next_option(dish, span, guess) else return best
   proof deciding_closes_an_option(dish, span, id)
   best = cheapest_below(best, dish, span.having(id), edit budget)
-  cheapest_below(best, dish, span.lacking(id), edit budget)
+  cheapest_below(best, dish, left_after(dish, span, id), edit budget)
 }

@@ -94,8 +94,19 @@ test "a box of twenty from thirty takes one step for each option, however it's p
   expect steps_for_every_option(dish) == 30
 }
 
-// These are the answers from before there were repeats. Each dish has another order at that price.
-test "of equally cheap orders, a menu without repeats shows the one that it always has" {
-  expect answer(model.random_dish(3), [2]) == found([0, 2, 3, 6], 23)
-  expect answer(model.random_dish(44), [2]) == found([0, 2, 5, 7], 32)
+// Each dish has two orders at that price, and either may be shown.
+test "equally cheap orders give the price that they always have" {
+  expect answer(model.random_dish(3), [2]).quote()?.price == 23
+  expect answer(model.random_dish(44), [2]).quote()?.price == 32
+}
+
+test "a long list of options that no rule tells apart takes no more steps than a short one" {
+  var dish = fixtures.box(1)
+  count = each(2, 30, 170)
+  drinks = List.filled_by(count, n => Option { id: 30 + n, name: "Drink {n}", price: 900 - n })
+  dish.groups.push(Group { id: 1, name: "Drink", options: drinks })
+  dish.clauses.push(Clause { subjects: [0], demand: :one_of(drinks.map(drink => drink.id)) })
+
+  var budget = Budget(steps: 3)
+  expect cheapest_with(dish, Order.of([0]), edit budget).quote()?.price == 12_750 + 901 - count
 }

@@ -29,7 +29,7 @@ spec fn unhurried(best: Quote?, dish: Dish, wide: Span) -> Walk {
   id = next_option(dish, span, guess) else return Walk { best: so_far, steps: 1 }
   proof deciding_closes_an_option(dish, span, id)
   having = unhurried(so_far, dish, span.having(id))
-  lacking = unhurried(having.best, dish, span.lacking(id))
+  lacking = unhurried(having.best, dish, left_after(dish, span, id))
   Walk { best: lacking.best, steps: 1 + having.steps + lacking.steps }
 }
 
@@ -53,7 +53,7 @@ proof fn deciding_closes_an_option(dish: Dish, span: Span, id: OptionId) {
   require is_on_menu(dish, span) and span.is_open(id)
 
   claim open_count(dish, span.having(id)) < open_count(dish, span)
-  claim open_count(dish, span.lacking(id)) < open_count(dish, span)
+  claim open_count(dish, left_after(dish, span, id)) < open_count(dish, span)
 }
 
 // A dish this small is never given up on, whatever its clauses. That doesn't depend on how well the

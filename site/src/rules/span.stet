@@ -96,7 +96,7 @@ fn Span.closing_dashed(take self, dish: Dish, group: Group) -> Span {
 }
 
 // Takes out the open portions of `ids`.
-fn Span.closing(take self, ids: [OptionId]) -> Span {
+pub fn Span.closing(take self, ids: [OptionId]) -> Span {
   claim result.sure == old @sure
   claim every id: OptionId {
     result.allowed.portions(id)
