@@ -51,11 +51,11 @@ spec fn average(sum: Int, count: Int) -> Int {
 }
 
 // How much of the prices stands above a bar.
-spec fn excess(prices: [Cents], bar: Int) -> Int { prices.sum(price => max(price - bar, 0)) }
+pub spec fn excess(prices: [Cents], bar: Int) -> Int { prices.sum(price => max(price - bar, 0)) }
 
 // Except by an average, prices that are no more in number, and stand no higher above any bar, are
 // charged no more.
-proof fn charges_compare(pricing: Pricing, lower: [Cents], higher: [Cents]) {
+pub proof fn charges_compare(pricing: Pricing, lower: [Cents], higher: [Cents]) {
   require pricing is not :average and lower.size <= higher.size <= max_portions
   require every bar in 0..=max_cents { excess(lower, bar) <= excess(higher, bar) }
 
@@ -117,7 +117,7 @@ proof fn sum_of_open(dish: Dish, group: Group, span: Span, f: fn(Cents) -> Int) 
     })
 }
 
-proof fn sum_of_chosen(dish: Dish, group: Group, order: Order, f: fn(Cents) -> Int) {
+pub proof fn sum_of_chosen(dish: Dish, group: Group, order: Order, f: fn(Cents) -> Int) {
   claim chosen_prices(dish, group, order).sum(f) == group.options.sum(
     option => order.portions(option.id) * f(unit_price(option, dish.partners(group), order))
   )

@@ -28,8 +28,11 @@ spec fn unhurried(best: Quote?, dish: Dish, wide: Span) -> Walk {
 
   id = next_option(dish, span, guess) else return Walk { best: so_far, steps: 1 }
   proof deciding_closes_an_option(dish, span, id)
+  prove open_count(dish, span) <= open_count(dish, wide)
   having = unhurried(so_far, dish, span.having(id))
   lacking = unhurried(having.best, dish, left_after(dish, span, id))
+  prove having.steps < pow2(open_count(dish, wide))
+  prove lacking.steps < pow2(open_count(dish, wide))
   Walk { best: lacking.best, steps: 1 + having.steps + lacking.steps }
 }
 

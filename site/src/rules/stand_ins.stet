@@ -2,8 +2,11 @@
 // has tried one of them, it needn't try those that cost as much or more.
 import ./dish { Clause, Dish, Group, Option }
 import ./order { OptionId, Order }
-import ./pricing { total, unit_price }
+import ./price_floor { charges_compare, excess, sum_of_chosen }
+import ./pricing { chosen_prices, each_portion_has_a_price, group_charge, total, unit_price }
 import ./span { Span }
+
+part stand_in_proof
 
 // What's left to search once the orders with more of `id` have been. Any other order that it leaves
 // out is no cheaper than one of those.
@@ -18,7 +21,20 @@ pub fn left_after(dish: Dish, span: Span, id: OptionId) -> Span {
     }
   }
 
-  span.lacking(id).closing(outclassed(dish, span, id))
+  others = outclassed(dish, span, id)
+  prove every order: Order {
+    every other in others {
+      if span.lacking(id).covers(order)
+          and dish.is_satisfied_by(order)
+          and order.portions(other) > span.sure.portions(other) {
+        has_one_as_cheap(dish, span.having(id), order)
+      }
+    }
+  } by {
+    outclassed_order_is_matched(dish, span, id, other, order)
+  }
+
+  span.lacking(id).closing(others)
 }
 
 pub spec fn has_one_as_cheap(dish: Dish, span: Span, order: Order) -> Bool {
@@ -29,6 +45,8 @@ pub spec fn has_one_as_cheap(dish: Dish, span: Span, order: Order) -> Bool {
 
 // The open options that `id` can stand in for.
 fn outclassed(dish: Dish, span: Span, id: OptionId) -> List<OptionId> {
+  claim every other in result { other != id and can_stand_in(dish, span, id, other) }
+
   at = dish.groups.find_where(group => group.options.any(option => option.id == id)) else return []
   dish.groups[at].options
     .map(option => option.id)
