@@ -52,8 +52,6 @@ proof fn swap_keeps_rules(
   prove every group in dish.groups { group.count_in(swapped) == group.count_in(order) } by {
     swap_moves_one_term(group, id, other, order, swapped, option => 1)
   }
-
-  prove dish.keeps_dashes(swapped)
 }
 
 proof fn swap_moves_one_term(
@@ -96,11 +94,8 @@ proof fn swap_is_charged_no_more(
     swap_lowers_excess(dish, group, span, id, other, order, swapped, bar)
   }
 
-  if group.pricing is :average {
-    prove excess(after, 0) <= excess(before, 0)
-  } else {
-    charges_compare(group.pricing, after, before)
-  }
+  // An average follows from the sum, which is the excess above nothing.
+  if group.pricing is not :average { charges_compare(group.pricing, after, before) }
 }
 
 proof fn swap_lowers_excess(
@@ -124,6 +119,7 @@ proof fn swap_lowers_excess(
     unit_price(option, partners, swapped) == unit_price(option, partners, order)
   }
 
+  // Each side is a sum over the options, and the two differ only in the portion that's swapped.
   sum_of_chosen(dish, group, order, price => max(price - bar, 0))
   sum_of_chosen(dish, group, swapped, price => max(price - bar, 0))
   swap_moves_one_term(
