@@ -1,8 +1,8 @@
 // However much the trial form has to say below its options, there's room to use it.
-import test_tabs { BoundingBox, BrowserTab, css }
+import test_tabs { BoundingBox, BrowserTab, becomes_true, css }
 import ./app
 import ./helpers { enter, open_with, order, picked, sum }
-import ./rules/dish { Clause, Dish, Option }
+import ./rules/dish { Clause, Dish, Group, Limits, Option }
 import ./samples
 
 with test_tabs
@@ -77,4 +77,54 @@ test "an order that lost 36 flavours still has room for its options" {
   expect_room(tab, 650)
   expect tab.texts(css(".dropped"))
     == ["The rules changed, so this order lost {specials(5, 39).join(", ")} and {special(40)}."]
+}
+
+// Names that are nearly as long as a field allows.
+fn long_names(word: Str, count: Int) -> List<Text> {
+  List.filled_by(count, n => "{"{word} ".repeat(6)}{n}")
+}
+
+// The crust needs one of some flavours, and the order loses some extras.
+fn open_with_messages(needed: Int, lost: Int) -> BrowserTab {
+  flavours = long_names("Calabresa", needed)
+  var dish = Dish { ..pizza_with(flavours), name: long_names("Especial", 1)[0] }
+  if needed > 0 { dish = needing_one_of(dish, "Cheddar crust", flavours) }
+  first_id = dish.options().size
+  names = long_names("Azeitona", lost)
+  extras = List.filled_by(lost, n => Option { id: first_id + n, name: names[n] })
+  all = Limits { least: lost, most: lost }
+  dish.groups.push(Group { id: 4, name: "Extras", limits: all, options: extras })
+
+  tab = open_with(dish)
+  tab.click("Try this order")
+  order(tab, ["Margherita", "Média", "Cheddar crust"])
+  enter(tab, "Maximum for Extras", "0")
+  expect tab.count(css(".needs")) == 1 and tab.count(css(".dropped")) == min(lost, 1)
+  tab
+}
+
+// A message fits the space that it has, or its last line can be scrolled into that.
+fn expect_readable(tab: BrowserTab, message: Str) {
+  frame = css("footer > :is({message}, :has({message}))")
+  space = tab.bounding_box(frame)
+  expect space.height >= 20.0
+  if tab.bounding_box(css(message)).height <= space.height { return }
+
+  tab.scroll_by(frame, 0.0, 9000.0)
+  expect becomes_true(
+    2s,
+    () => bottom(tab.bounding_box(css(message))) <= bottom(tab.bounding_box(frame)) + 1.0,
+  )
+}
+
+test "whatever the messages say, alone or together, the form has room in any window" {
+  set_time_limit(120s)
+  (needed, lost) = each((3, 0), (90, 0), (0, 90), (4, 4), (90, 90))
+  tab = open_with_messages(needed, lost)
+  for (width, height) in [(1366, 650), (1100, 620), (1920, 950), (390, 664), (320, 640)] {
+    tab.resize(width, height)
+    expect_room(tab, height)
+    expect_readable(tab, ".needs")
+    if lost > 0 { expect_readable(tab, ".dropped") }
+  }
 }
