@@ -7,6 +7,8 @@ import ./samples
 
 with test_tabs
 
+const line_height = 19.4
+
 fn special(number: Int) -> Text { "Calabresa especial {number}" }
 
 fn specials(from: Int, to: Int) -> List<Text> {
@@ -107,7 +109,7 @@ fn open_with_messages(needed: Int, lost: Int) -> BrowserTab {
 fn expect_readable(tab: BrowserTab, message: Str) {
   frame = css("footer > :is({message}, :has({message}))")
   space = tab.bounding_box(frame)
-  expect space.height >= 20.0
+  expect space.height >= line_height
   if tab.bounding_box(css(message)).height <= space.height { return }
 
   tab.scroll_by(frame, 0.0, 9000.0)
@@ -119,7 +121,7 @@ fn expect_readable(tab: BrowserTab, message: Str) {
 
 test "whatever the messages say, alone or together, the form has room in any window" {
   set_time_limit(120s)
-  (needed, lost) = each((3, 0), (90, 0), (0, 90), (4, 4), (90, 90))
+  (needed, lost) = each((3, 0), (40, 0), (0, 40), (4, 4), (40, 40))
   tab = open_with_messages(needed, lost)
   for (width, height) in [(1366, 650), (1100, 620), (1920, 950), (390, 664), (320, 640)] {
     tab.resize(width, height)

@@ -42,14 +42,19 @@ label.choice:hover { background: var(--paper); }
 .stepper button { font-size: 1.1rem; touch-action: manipulation; }
 .stepper output { width: 1.9rem; text-align: center; font-variant-numeric: tabular-nums; }
 
-footer { position: sticky; bottom: 0; display: grid; gap: 0.4rem; padding: 0.75rem 1.25rem 1rem; background: var(--sheet); border-top: 1px solid var(--border); }
+footer { position: sticky; bottom: 0; display: flex; flex-direction: column; min-height: 0; gap: 0.4rem; padding: 0.75rem 1.25rem 1rem; background: var(--sheet); border-top: 1px solid var(--border); }
 .sum { display: flex; align-items: baseline; justify-content: space-between; }
 .sum strong { font: 700 1.6rem var(--font-heading); }
-.needs, .dropped { font-size: 0.85rem; color: var(--muted-foreground); }
-.dropped { color: var(--bad); }
 .buttons { display: flex; gap: 0.5rem; margin-top: 0.25rem; }
 .buttons button { flex: 1; }
 
+/* A message may name any number of options, so it scrolls. The half line shows that there's more. */
+.message { min-height: 1lh; max-height: min(3.5lh, 11dvh); overflow-y: auto; font-size: 0.85rem; color: var(--muted-foreground); }
+.dropped { color: var(--bad); }
+
 @media (min-width: 66.01rem) {
   .trial { position: sticky; top: 1rem; max-height: calc(100dvh - 6rem); }
+
+  /* In a low window the list gives way first, down to three options, and then the messages do. */
+  .questions { flex-shrink: 1000000; min-height: min(10rem, 100dvh - 26rem); }
 }

@@ -157,13 +157,15 @@ view Checkout(dish: Dish, trial: Trial) {
 
   <footer>
     if wording.lost_text(dish, workspace.wanted, trial.picks) is some(lost) {
-      <p class="dropped" role="status">
-        if is_too_tangled(dish, workspace.wanted) {
-          "This order was too tangled to check, so it lost {lost}."
-        } else {
-          "The rules changed, so this order lost {lost}."
-        }
-      </p>
+      <div class="message">
+        <p class="dropped" role="status">
+          if is_too_tangled(dish, workspace.wanted) {
+            "This order was too tangled to check, so it lost {lost}."
+          } else {
+            "The rules changed, so this order lost {lost}."
+          }
+        </p>
+      </div>
     }
     <p class="sum" aria-live="polite">
       <span>
@@ -172,7 +174,9 @@ view Checkout(dish: Dish, trial: Trial) {
       <strong>{reais(trial.quote.price)}</strong>
     </p>
     if not trial.is_complete() {
-      <p class="needs">"Still to choose: {wording.still_needed(dish, trial.picks).join("; ")}"</p>
+      <div class="message">
+        <p class="needs">"Still to choose: {wording.still_needed(dish, trial.picks).join("; ")}"</p>
+      </div>
     }
     <div class="buttons">
       if not trial.is_complete() {
