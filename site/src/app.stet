@@ -1,11 +1,11 @@
 // Builds the choice and pricing rules of a dish, and checks them as they change.
 import widgets/dialog
-import widgets/shortcuts { Command, Listener }
 import widgets/tabs
 import widgets/toasts { ToastList }
 import widgets/tooltips { Tooltips }
 import ./rules/dish { Dish }
 import ./rules/report
+import ./undo_keys
 import ./unreadable
 import ./views/clauses { Clauses }
 import ./views/groups { Groups }
@@ -19,13 +19,6 @@ import ./workspace
 claim before workspace.remove_open_dish() { dialog.confirm returned true }
 claim before unreadable.discard(_) { dialog.confirm returned true }
 
-type Shortcut = undo | redo
-
-const commands: List<Command<Shortcut>> = [
-  Command { id: :undo, label: "Undo", keys: "mod+z" },
-  Command { id: :redo, label: "Redo", keys: "mod+shift+z" },
-]
-
 table Part    | label: Str {
   choices     | "Choices"
   clauses     | "Clauses"
@@ -35,15 +28,7 @@ table Part    | label: Str {
 var part = Part.choices
 
 view Page() {
-  var listener = Listener()
-
-  <div
-    class="app"
-    on.keydown={match @listener.press(event, commands) else return {
-      :undo => workspace.go_back()
-      :redo => workspace.go_forward()
-    }}
-  >
+  <div class="app" on.keydown={undo_keys.press(event)}>
     <Toolbar/>
     <main>
       for text in unreadable.texts { <UnreadableMenu text={text}/> }

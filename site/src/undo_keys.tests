@@ -103,6 +103,26 @@ test "partway through typing, Ctrl+Z undoes only the typing" {
   expect tab.value("Base price") == "0,00" and starting_price(tab) == "R$ 29,90"
 }
 
+test "undoing what's typed straight after Enter goes back to what's saved, and no further" {
+  tab = open_in_chromium()
+  enter(tab, "Price of Margherita", "20,00")
+  for key in [each("7", "backspace"), "ctrl+z"] { tab.press(key) }
+  expect tab.value("Price of Margherita") == "20,00" and starting_price(tab) == "R$ 20,00"
+}
+
+test "a change that's been undone from its field can be typed again" {
+  tab = open_in_chromium()
+  for _ in 0..2 {
+    enter(tab, "Price of Margherita", "20,00")
+    expect starting_price(tab) == "R$ 20,00"
+    for key in ["7", "backspace", "ctrl+z"] { tab.press(key) }
+    expect tab.value("Price of Margherita") == "29,90" and starting_price(tab) == "R$ 29,90"
+  }
+
+  tab.press("tab")
+  expect starting_price(tab) == "R$ 29,90" and tab.is_enabled("Redo")
+}
+
 // The browser has one history for all the fields, and reaches it from anywhere.
 test "the browser's own undo and redo never change a field that's been saved" {
   tab = open_in_chromium()

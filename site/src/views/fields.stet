@@ -4,15 +4,35 @@ import widgets/toasts
 import ../rules/dish { Cell, Count, UpTo, read_cell, read_count, read_up_to }
 import ../rules/money { Cents, amount, max_cents, reais }
 import ../rules/order { max_options, max_up_to }
+import ../undo_keys
 
 pub fn price_advice() -> Text { "Write a price such as 12,50, up to {reais(max_cents)}." }
 
-pub view NameField(label: Str, name: Text, on.save: Text) {
+view Field(saved: Text, ...input) {
   <input
+    ...
+    value={saved}
+    on.keydown={if value == saved { undo_keys.press_in_saved_field(event) }}
+    on.beforeinput={if value == saved { undo_keys.keep_from_browser_history(event) }}
+  />
+}
+
+// A field for something that's about to be added. It holds nothing unsaved while it's empty.
+pub view DraftField(edit text: Text, ...input) {
+  <input
+    ...
+    value={edit @text}
+    on.keydown={if @text.is_empty() { undo_keys.press_in_saved_field(event) }}
+    on.beforeinput={if @text.is_empty() { undo_keys.keep_from_browser_history(event) }}
+  />
+}
+
+pub view NameField(label: Str, name: Text, on.save: Text) {
+  <Field
     class="name-field"
     aria-label={label}
     maxlength="60"
-    value={name}
+    saved={name}
     on.change={if value.is_blank() { refuse("A name can't be blank.") } else { on.save(value) }}
   />
 }
@@ -23,11 +43,11 @@ pub view PriceField(label: Str, price: Cents, on.save: Cents) {
     on.save(cents)
   }
 
-  <input
+  <Field
     class="price-field"
     aria-label={label}
     inputmode="decimal"
-    value={amount(price)}
+    saved={amount(price)}
     on.change={save(value)}
   />
 }
@@ -41,12 +61,12 @@ pub view CellField(label: Str, cell: Cell, usual_price: Cents, on.save: Cell) {
     on.save(wanted)
   }
 
-  <input
+  <Field
     class="price-field"
     aria-label={label}
     inputmode="text"
     placeholder={amount(usual_price)}
-    value={cell_text(cell)}
+    saved={cell_text(cell)}
     on.change={save(value)}
   />
 }
@@ -65,11 +85,11 @@ pub view CountField(label: Str, count: Count, on.save: Count) {
     on.save(number)
   }
 
-  <input
+  <Field
     class="count-field"
     aria-label={label}
     inputmode="numeric"
-    value="{count}"
+    saved="{count}"
     on.change={save(value)}
   />
 }
@@ -81,12 +101,12 @@ pub view UpToField(label: Str, up_to: UpTo?, on.save: UpTo) {
     on.save(number)
   }
 
-  <input
+  <Field
     class="count-field"
     aria-label={label}
     inputmode="numeric"
     placeholder="–"
-    value={up_to.map(number => "{number}") else ""}
+    saved={up_to.map(number => "{number}") else ""}
     on.change={save(value)}
   />
 }

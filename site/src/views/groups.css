@@ -8,4 +8,4 @@
 .setting select { width: auto; min-width: 0; max-width: 13rem; color: var(--foreground); }
 
 .new-group { display: flex; flex-direction: row; gap: 0.5rem; max-width: none; padding: 1rem 1.25rem; border: 2px dashed var(--border); border-radius: 16px; }
-.new-group input { flex: 1; min-width: 0; }
+.new-group :global(input) { flex: 1; min-width: 0; }

@@ -6,7 +6,7 @@ import ../rules/dish { Dish, Group, GroupId, Pricing, max_groups }
 import ../rules/editing { GroupEdit }
 import ../rules/order { OptionId }
 import ../workspace
-import ./fields { CountField, NameField, PriceField, UpToField }
+import ./fields { CountField, DraftField, NameField, PriceField, UpToField }
 import ./options { Options }
 
 // The ways of pricing, as a select offers them.
@@ -164,11 +164,11 @@ view NewGroup() {
   }
 
   <form class="new-group" on.submit={add()}>
-    <input
+    <DraftField
       aria-label="New group"
       placeholder="A new group, such as Size or Drinks"
       maxlength="60"
-      value={edit @name}
+      text={edit @name}
     />
     <button disabled={@name.is_blank()}><Icon name={icons.plus}/>"Add group"</button>
   </form>

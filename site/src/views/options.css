@@ -18,7 +18,7 @@
 .sold-out :global(.name-field) { color: var(--muted-foreground); text-decoration: line-through; }
 
 .new-option { display: flex; flex-flow: row wrap; gap: 0.4rem; max-width: none; margin-top: 0.6rem; }
-.new-option > :first-child { flex: 1 1 6rem; width: 6rem; }
+.new-option > :global(:first-child) { flex: 1 1 6rem; width: 6rem; }
 .new-option p { flex-basis: 100%; font-size: 0.875rem; }
 
 .option :global(.price-field), .option :global(.count-field) { border-color: transparent; background: var(--paper); box-shadow: none; }

@@ -7,7 +7,7 @@ import ../rules/money { Cents }
 import ../rules/order { OptionId, max_options }
 import ../wording
 import ../workspace
-import ./fields { CellField, NameField, PriceField, UpToField, price_advice, refuse }
+import ./fields { CellField, DraftField, NameField, PriceField, UpToField, price_advice, refuse }
 
 pub view Options(dish: Dish, group: Group, dead: List<OptionId>) {
   live partners = dish.partners(group)
@@ -133,19 +133,19 @@ view NewOption(group: Group) {
   }
 
   <form class="new-option" on.submit={add()}>
-    <input
+    <DraftField
       id="new-option-{group.id}"
       aria-label="New option in {group.name}"
       placeholder="A new option"
       maxlength="60"
-      value={edit @name}
+      text={edit @name}
     />
-    <input
+    <DraftField
       class="price-field"
       aria-label="Price of the new option in {group.name}"
       placeholder="0,00"
       inputmode="decimal"
-      value={edit @price}
+      text={edit @price}
     />
     <button aria-label="Add to {group.name}" disabled={@name.is_blank()}>
       <Icon name={icons.plus}/>"Add"
