@@ -237,7 +237,7 @@ fn click_through(take dish: Dish, seed: u64, has_repeats: Bool = false, has_dash
     }
 
     orders = model.all_orders(dish)
-    picks = model.keep(orders, picks)
+    if not orders.is_empty() { picks = model.keep(orders, picks) }
   }
 }
 

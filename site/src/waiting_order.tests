@@ -1,7 +1,10 @@
 // What becomes of the trial order as its dish is edited, even if that closes the form for a while.
+import json
+import random
 import test_tabs { BrowserTab, css, open_tab }
 import ./app
 import ./helpers { enter, order, picked, sum }
+import ./rules/menu { Menu }
 
 with test_tabs
 
@@ -34,4 +37,49 @@ test "when the form reopens, it names what the order lost meanwhile" {
   enter(tab, "New option in Dough", "Thin")
   expect picked(tab) == ["Grande"] and sum(tab) == "From R$ 44,90"
   expect tab.texts(css(".dropped")) == ["The rules changed, so this order lost Camarão."]
+}
+
+// Each new option has a name of its own, so picks can be followed by name while ids are reused.
+test "no edit takes a pick without naming it, or ticks one that wasn't" {
+  set_time_limit(120s)
+  var rng = random.new(u64(each(0..20)))
+  tab = open_with_closed_order()
+  var waiting: List<Text> = ["Grande", "Camarão", "Bacon"]
+  for step in 0..25 {
+    menu = names_on_menu(tab)
+    name = menu[rng.below(menu.size)]
+    target = if waiting.is_empty() or rng.below(2) == 0 {
+      name
+    } else {
+      waiting[rng.below(waiting.size)]
+    }
+
+    is_open = tab.count(css(".choice")) > 0
+    match rng.below(8) {
+      0 => tab.click("{target} is on sale")
+      1 => tab.click("Remove {target}")
+      2 => enter(tab, "New option in {["Dough", "Toppings"][rng.below(2)]}", "New {step}!")
+      3 | 4 => enter(tab, "Minimum for Dough", if is_open { "9" } else { "0" })
+      5 => enter(tab, "Maximum for Toppings", "{rng.below(4)}")
+      _ if is_open and tab.is_enabled("Order {name}") => {
+        order(tab, [name])
+        waiting = picked(tab)
+      }
+      else => enter(tab, "Base price", "{step + 1}")
+    }
+
+    left = names_on_menu(tab)
+    waiting.retain(pick => left.has(pick))
+    if tab.count(css(".choice")) == 0 { continue }
+
+    (ticked, message) = (picked(tab), tab.texts(css(".dropped")).join(""))
+    expect ticked.all(pick => waiting.has(pick))
+    expect waiting.all(pick => ticked.has(pick) != message.contains(pick))
+    waiting = ticked
+  }
+}
+
+fn names_on_menu(tab: BrowserTab) -> List<Text> {
+  saved = json.try_decode<Menu>(tab.stored(:local, "menu") else "") else panic("a menu is saved")
+  saved.dishes[0].options().map(option => option.name)
 }

@@ -7,7 +7,7 @@ import ./rules/dish { Dish, Group, Option }
 import ./rules/editing { Edit, edited }
 import ./rules/menu { Menu }
 import ./rules/order { OptionId, Order }
-import ./rules/trial { after_click, can_keep, is_untick, resume }
+import ./rules/trial { after_click, can_keep, carried_over, is_untick, resume }
 import ./samples
 
 pub const storage_key = "menu"
@@ -79,8 +79,8 @@ pub fn go_to_trial() {
 }
 
 pub fn change(how: Edit) {
-  forget_lost_picks()
   var next = copy @dishes
+  @wanted = carried_over(next[@position], @wanted, @trial_order)
   next[@position] = edited(next[@position], how)
   save(next)
 }
@@ -121,9 +121,6 @@ pub fn remove_open_dish() {
   save(next)
   switch_to(@position)
 }
-
-// A removed option's id may be used again, and the new option mustn't turn up already picked.
-fn forget_lost_picks() { @wanted = @trial_order?.picks else Order.empty() }
 
 fn save(take next: List<Dish>) {
   if next == @dishes { return }

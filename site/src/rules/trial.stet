@@ -166,6 +166,26 @@ fn with_most(
   kept
 }
 
+// The picks that go through an edit to the dish. `shown` is what the form has made of `wanted`.
+pub fn carried_over(dish: Dish, wanted: Order, shown: Trial?) -> Order {
+  shown?.picks else Order.empty()
+}
+
+pub proof fn edit_takes_no_pick_unseen(dish: Dish, wanted: Order) {
+  spec shown = resume(dish, wanted)
+  spec carried = carried_over(dish, wanted, shown)
+
+  // A portion that's on the menu is only let go if the form is open without it, and so names it.
+  claim every option in dish.options() {
+    if carried.portions(option.id) < wanted.portions(option.id) {
+      shown is some(trial) and trial.picks.portions(option.id) == carried.portions(option.id)
+    }
+  }
+
+  // Nothing is added, and a new option can't take over the pick of one that had its id.
+  claim carried.is_within(wanted) and is_among(carried, dish.options())
+}
+
 // Whether `resume` can't tell if these picks can be completed.
 pub fn is_too_tangled(dish: Dish, picks: Order) -> Bool {
   claim result == (steps_for(dish, picks) > full_budget)
