@@ -167,8 +167,9 @@ fn with_most(
 }
 
 // The picks that go through an edit to the dish. `shown` is what the form has made of `wanted`.
+// While the form is closed, all that are still on the menu wait for it.
 pub fn carried_over(dish: Dish, wanted: Order, shown: Trial?) -> Order {
-  shown?.picks else Order.empty()
+  shown?.picks else wanted.only(dish.options().map(option => option.id))
 }
 
 pub proof fn edit_takes_no_pick_unseen(dish: Dish, wanted: Order) {
