@@ -76,6 +76,20 @@ test "a rename can't give two options in one group the same name" {
   expect tab.texts(css(".choice .name"))[..3] == ["Broto", "Média", "broto"]
 }
 
+test "a pasted name is no way round the rule against twins" {
+  tab = open_tab("/")
+  enter(tab, "New option in Size", "Broto\u{a0}")
+  expect tab.texts(css(".new-option [role=alert]")) == ["Size already has Broto."]
+  enter(tab, "Name of Média", "Broto\u{a0}")
+  expect tab.has_text(css(".toasts"), "Size already has Broto.")
+  enter(tab, "New option in Flavours", "Camara\u{303}o")
+  expect tab.is_visible("Flavours already has Camarão.")
+  expect tab.value("Name of Média") == "Média" and tab.is_disabled("Undo")
+
+  for name in ["Camarao", "camarão"] { enter(tab, "New option in Flavours", name) }
+  expect tab.texts(css(".choice .name"))[9..11] == ["Camarao", "camarão"]
+}
+
 test "a sold-out option leaves the starting price and the trial order" {
   tab = open_tab("/")
   order(tab, ["Broto", "Margherita"])
