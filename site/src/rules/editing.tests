@@ -1,4 +1,5 @@
 import json
+import random
 import ./fixtures { cheese, ham, large, pizza, shrimp, small, stuffed }
 import ./menu { Menu }
 import ./model
@@ -114,6 +115,59 @@ test "an option takes a name just if no other in its group has it" (steps: List<
 
     expect dish.groups.map(group => group.options.map(option => option.name)) == wanted
   }
+}
+
+// Each row is one name, in the ways that it can be encoded.
+const spellings: List<List<Text>> = [
+  ["Camarão", "Camara\u{303}o"],
+  ["camarão", "camara\u{303}o"],
+  ["Camarao"],
+  ["Açaí", "Ac\u{327}aí", "Ac\u{327}ai\u{301}"],
+  ["Ph\u{1edf}", "Pho\u{31b}\u{309}", "Pho\u{309}\u{31b}"],
+]
+
+const spaces: List<Text> = [
+  "", "", " ", "\t", "\u{a0}", "\u{2007}", "\u{2009}", "\u{202f}", "\u{3000}", "\u{200b}",
+  "\u{2060}", "\u{feff}", "\u{a0} \u{200b}",
+]
+
+fn pasted(row: Int, edit rng: random.Rng) -> Text {
+  (before, after) = (spaces[rng.below(spaces.size)], spaces[rng.below(spaces.size)])
+  before + spellings[row][rng.below(spellings[row].size)] + after
+}
+
+// The group starts with twins that were saved as they were pasted.
+test "however a name is pasted, an option takes it just if no other in its group has it" (
+  seed: u64,
+) {
+  var dish = pizza(), rng = random.new(seed), rows: List<Int> = [0, 0, 3]
+  for at, row in rows { dish.groups[1].options[at].name = pasted(row, edit rng) }
+  for _ in 0..8 {
+    (at, row) = (rng.below(rows.size + 1), rng.below(spellings.size))
+    typed = pasted(row, edit rng)
+    next = if dish.groups[1].options.get(at) is some(option) {
+      edited(dish, :option(option.id, :rename(typed)))
+    } else {
+      edited(dish, :add_option(1, typed, 0))
+    }
+
+    if rows.count(other => other == row) > if rows.get(at) == row { 1 } else { 0 } {
+      expect next == dish
+    } else {
+      expect next.groups[1].options.get(at)?.name == spellings[row][0]
+      if at < rows.size { rows[at] = row } else { rows.push(row) }
+    }
+
+    dish = next
+  }
+}
+
+test "a dish's or a group's name loses the spaces at its ends too" (seed: u64) {
+  var rng = random.new(seed)
+  typed = pasted(0, edit rng)
+  expect edited(pizza(), :rename(typed)).name == "Camarão"
+  expect edited(pizza(), :group(0, :rename(typed))).groups[0].name == "Camarão"
+  expect edited(pizza(), :add_group(typed)).groups[3].name == "Camarão"
 }
 
 test "anything can be removed" {
