@@ -125,6 +125,22 @@ test "twins from a file are added and saved, and can be edited and renamed" {
   expect tab.texts(css(".start p")) == ["R$ 7,00", "Queijo"]
 }
 
+test "a saved menu with pasted twins opens as it is, and can be edited" {
+  tab = open_tab("/")
+  twins = `{"id":0,"name":"Carne","price":900},{"id":1,"name":"Carne\u00a0","price":800}`
+  tab.store(:local, "menu", pastel(twins))
+  tab.reload()
+  second = ".options li:nth-of-type(2)"
+  enter(tab, css("{second} .price-field"), "7,00")
+  expect starting_price(tab) == "R$ 7,00"
+    and tab.value(css("{second} .name-field")) == "Carne\u{a0}"
+
+  // Once its twin has gone, it can lose its space.
+  enter(tab, css(".options li:nth-of-type(1) .name-field"), "Queijo")
+  enter(tab, css("{second} .name-field"), "Carne")
+  expect tab.value(css("{second} .name-field")) == "Carne"
+}
+
 test "a file with an unknown field is refused whole, and the field is named" {
   tab = open_tab("/")
   misspelt = pastel(`{"id":0,"name":"Carne","prise":900},{"id":1,"name":"Queijo","price":800}`)

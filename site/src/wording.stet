@@ -1,6 +1,7 @@
 // Puts a dish's rules and orders into words.
 import ./rules/blame { Cause }
 import ./rules/dish { Clause, Count, Dish, Group, GroupId, Option, Pricing }
+import ./rules/editing { tidy_name }
 import ./rules/money { reais }
 import ./rules/order { OptionId, Order }
 import ./rules/report { Shortfall }
@@ -38,7 +39,7 @@ fn listed(names: [Text], last_joint: Str) -> Text {
 }
 
 pub fn name_taken_text(group: Group, typed: Str) -> Text {
-  "{group.name} already has {typed.trim()}."
+  "{group.name} already has {tidy_name(typed)}."
 }
 
 pub fn order_text(dish: Dish, order: Order) -> Text {

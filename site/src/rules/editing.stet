@@ -1,5 +1,6 @@
 // The changes that can be made to a dish. Each keeps it well formed, and one that can't be made,
 // such as a change to an option that has gone, does nothing.
+import unicode
 import ./dish {
   Cell, Clause, Count, Dish, Group, GroupId, Limits, Option, Pricing, SpecialPrice, UpTo,
   max_groups,
@@ -45,14 +46,22 @@ pub fn edited(dish: Dish, change: Edit) -> Dish {
   if is_well_formed(next) { next } else { dish }
 }
 
-// Whether one of the group's options already has the name that was typed.
-pub fn is_name_taken(group: Group, typed: Str) -> Bool {
-  group.options.any(option => option.name == typed.trim())
+// A name as it's saved and compared: with no kind of space at its ends, and with one encoding for
+// each accented letter. `unicode.trim` would leave a zero-width space.
+pub fn tidy_name(typed: Str) -> Text {
+  unicode.nfc(unicode.trim_where(typed, char => "{char}".is_blank()))
+}
+
+// Whether another of the group's options already has the name that was typed. A name from a file or
+// an older menu may not be tidy.
+pub fn is_name_taken(group: Group, typed: Str, renamed: OptionId? = none) -> Bool {
+  name = tidy_name(typed)
+  group.options.any(option => option.id != renamed and tidy_name(option.name) == name)
 }
 
 fn apply(edit dish: Dish, change: Edit) {
   match change {
-    :rename(name) => dish.name = name.trim()
+    :rename(name) => dish.name = tidy_name(name)
     :base_price(price) => dish.base_price = price
     :add_group(name) => add_group(edit dish, name)
     :group(id, detail) => for edit group in dish.groups {
@@ -65,7 +74,7 @@ fn apply(edit dish: Dish, change: Edit) {
     :remove_group(id) => remove_group(edit dish, id)
     :add_option(group_id, name, price) => add_option(edit dish, group_id, name, price)
     :option(id, detail) => for edit group in dish.groups {
-      if detail is :rename(name) and is_name_taken(group, name) { continue }
+      if detail is :rename(name) and is_name_taken(group, name, renamed: id) { continue }
       for edit option in group.options {
         if option.id == id { change_option(edit option, detail) }
       }
@@ -81,7 +90,7 @@ fn apply(edit dish: Dish, change: Edit) {
 // Moving one limit past the other takes that along.
 fn change_group(edit group: Group, change: GroupEdit) {
   match change {
-    :rename(name) => group.name = name.trim()
+    :rename(name) => group.name = tidy_name(name)
     :least(least) => group.limits = Limits { least, most: max(least, group.limits.most) }
     :most(most) => group.limits = Limits { least: min(group.limits.least, most), most }
     :pricing(pricing) => group.pricing = pricing
@@ -99,7 +108,7 @@ fn change_group(edit group: Group, change: GroupEdit) {
 
 fn change_option(edit option: Option, change: OptionEdit) {
   match change {
-    :rename(name) => option.name = name.trim()
+    :rename(name) => option.name = tidy_name(name)
     :price(price) => option.price = price
     :cell(partner, wanted) => set_cell(edit option, partner, wanted)
     :sold_out(is_sold_out) => option.is_sold_out = is_sold_out
@@ -132,7 +141,7 @@ fn move<T>(edit items: List<T>, from: Size, to: Size) {
 
 fn add_group(edit dish: Dish, name: Str) {
   for id in 0..max_groups {
-    if dish.group(id) is none { return dish.groups.push(Group { id, name: name.trim() }) }
+    if dish.group(id) is none { return dish.groups.push(Group { id, name: tidy_name(name) }) }
   }
 }
 
@@ -142,7 +151,7 @@ fn add_option(edit dish: Dish, group_id: GroupId, name: Str, price: Cents) {
   used = dish.options().map(option => option.id)
   for id in 0..max_options {
     if not used.has(id) {
-      return dish.groups[at].options.push(Option { id, name: name.trim(), price })
+      return dish.groups[at].options.push(Option { id, name: tidy_name(name), price })
     }
   }
 }

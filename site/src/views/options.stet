@@ -2,7 +2,7 @@
 import icons { Icon }
 import extra/sortable { Sortable }
 import ../rules/dish { Dish, Group, Option }
-import ../rules/editing { OptionEdit, is_name_taken }
+import ../rules/editing { OptionEdit, is_name_taken, tidy_name }
 import ../rules/money { Cents }
 import ../rules/order { OptionId, max_options }
 import ../wording
@@ -60,7 +60,7 @@ view Row(group: Group, option: Option, label: Str, partners: List<Option>, is_de
   fn change(how: OptionEdit) { workspace.change(:option(option.id, how)) }
 
   fn rename(typed: Str) {
-    if typed.trim() != option.name and is_name_taken(group, typed) {
+    if tidy_name(typed) != option.name and is_name_taken(group, typed, renamed: option.id) {
       return refuse(wording.name_taken_text(group, typed))
     }
 
