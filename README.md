@@ -12,11 +12,6 @@ only been tried in Chromium.
     stet test           # runs the tests, some of which need Chromium
     stet release        # writes the site to site/dist
 
-## Questions for the owner
-
-- **Should a clause's preview also warn when an option that's already short of its Up to would get shorter?**
-  It warns only of those that the findings don't yet list as short.
-
 ## Using it
 
 It opens on a half-and-half pizza that has two traps in it: the cheapest flavour doesn't come in the
@@ -33,15 +28,20 @@ cheapest size, and three sensible clauses leave the chocolate crust dead.
   why it's disabled. Its hint says that an amount includes whatever else the click calls for, such as a
   larger size. Placing the order shows a receipt, and sends nothing.
 
-The menu is saved in this browser, and can be exported and imported as JSON. Ctrl+Z undoes a change.
+The menu is saved in this browser, and can be exported and imported as JSON.
 
+- **Ctrl+Z does what Undo does, and Ctrl+Shift+Z what Redo does,** even in a field of the dish, so long as that
+  holds nothing unsaved. A field for a new option or group holds nothing while it's empty. Partway through
+  typing, or in a dialog, the keys undo only the typing. At any other time a field shows what's saved.
 - **A double click on a button that removes something removes one thing.** Two separate clicks remove two.
 - **Removing a dish asks first,** and names the dish. Cancel has the focus, and it or Escape changes
   nothing. If another tab changes the menu meanwhile, the question closes and removes nothing. Undo
   brings a removed dish back. Removing a group, an option or a clause doesn't ask.
-- **Neither Add nor a rename may give two options in one group the same name.** Spaces at the ends don't
-  count, and capitals and accents do. Two groups may share a name. A saved menu or a file that already has
-  such twins opens, and can be edited in every other way.
+- **Neither Add nor a rename may give two options in one group the same name.** No kind of space at the ends
+  counts, and nor does the way that an accented letter is encoded. Capitals and accents do count. Letters that
+  merely look alike, such as a Latin and a Cyrillic "o", count as different. Two groups may share a name. A saved
+  menu or a file that already has such twins opens, and can be edited in every other way.
+- **A name that's typed or pasted is saved without the spaces at its ends,** and with its accents composed (NFC).
 - **An import refuses a file that has a field that the page doesn't know,** at any depth, and names one
   such field. A field that's left out takes its default, if it has one.
 - **A saved menu that can't be read is offered as a download,** exactly as it was stored. The offer stays
@@ -53,6 +53,10 @@ The menu is saved in this browser, and can be exported and imported as JSON. Ctr
   as in "Not with Olives, Onion or Corn". Picks that only do so together are joined by "and".
 - **A full group says "Limit of 2 reached",** even if some picks would also rule the option out. They're
   named once there's room.
+- **The trial order waits while the form is closed,** through any number of edits to that dish. When the form
+  reopens, it keeps what it can and names what it lost. Opening another dish still empties it.
+- **"Still to choose" and "this order lost…" scroll once they're over three lines or so.** Even together, they
+  leave room for three options, the price and the buttons.
 - **On a phone, going to the trial order lands on its header,** and every field under Choices can be
   reached without scrolling sideways.
 
@@ -72,7 +76,8 @@ The menu is saved in this browser, and can be exported and imported as JSON. Ctr
   three at first, and leave out what's dead or sold out. If it's too tangled to tell, there's a warning
   and no figure.
 - **A clause's preview warns of each option that it would newly leave short of its Up to,** with the most
-  that an order could have. That includes a dead option that it would bring back, but not in full.
+  that an order could have. That includes a dead option that it would bring back, but not in full. It doesn't
+  warn of one that's short already, since the findings list it.
 - **An option with Up to above 1 has −, its count and + on the form.** Every press counts, however quick.
   − is enabled whenever there's a portion, and + only if the order can still be completed after it. Where a
   group has room for one, + on another option replaces the old choice.
@@ -131,8 +136,9 @@ that it does give. When it may give up is set out below them.
    or if an untick or − leaves the rest too tangled to check.
 5. **The trial order can always be completed,** even after the rules change. So long as the dish has a starting
    price, the order loses a portion only if it's off the menu, can't go with the picks kept above it, or is
-   too tangled to check. If the dish has no starting price, the form can close, and the next edit then empties
-   the order without saying so.
+   too tangled to check. If the dish has no starting price, the form can close. **An edit lets go of a pick that's
+   on the menu only once an open form has lost it, and adds none.** That each edit takes that step, that the form
+   names what it lost, and what Undo and Redo do to the picks, are only tested.
 6. **An order gets a receipt if it can be placed, and only then.** The receipt's total is the price
    that was worked out for the form, and its charges and the base price add up to that.
    ([receipt.stet](site/src/rules/receipt.stet))
@@ -165,9 +171,9 @@ The search doesn't try every order. It rules out whole ranges of them, and it's 
 a cheaper one. It does have a budget of steps, since clauses can be made into a puzzle that would
 take years. If that runs out, the answer is "too tangled to check". The budget is meant to stay as it is.
 
-About one full-sized pizzeria in 1,000 is partly too tangled to check. That's measured on the tests' random
-pizzerias, and isn't proved. Some ordinary dishes of other shapes get no starting price at all:
-[REVIEWS.md](REVIEWS.md) has a pizza and a box that do so with one clause each.
+Long lists don't use it up, since of options that no rule tells apart, the search tries only the cheapest.
+Nothing was too tangled in 18,000 of the tests' random pizzerias and boxes, or in 20,000 with long lists and up to
+six clauses. That's measured, and isn't proved. Of two equally cheap orders, either may be shown.
 
 It's proved when that answer may be given:
 
@@ -198,22 +204,39 @@ drawn. These are only tested:
 - That ordinary menus fit the budget. The proofs count the steps of the search as it's written, and
   don't say that it's quick. It's tested on the samples, a pizzeria with 105 options, 130 random
   ones with up to 60 flavours, and 60 random boxes of 20 from 30 with sizes and clauses. 30 of each are
-  also tried with dashes in up to half of their cells. The deepest search, of 200 options, is tested to fit the stack.
+  also tried with dashes in up to half of their cells. It's also tested on 200 dishes with long lists and high
+  minimums, each with one clause and with three. The deepest search, of 200 options, is tested to fit the stack.
 - That `accepts` and an order's total mean what this page says. They're compared with the model on
   every way of choosing from random dishes.
 - The other explanations: which rules are blamed for a dead option or one that falls short, which wording a disabled option
   gets, that no pick is named that plays no part, what's still to choose, and a clause's preview. So are
   the receipt's names, and which of its items are struck out.
-- That an older menu opens with Up to at 1. Of equally cheap orders, it's meant to show the one that it did,
-  which is tested on two dishes. One that was too tangled may now be settled.
+- That an older menu opens with Up to at 1.
 - That a cell keeps what it holds through a reload and a file, that an older menu opens with no dashes, and
   that dashes go with their sizes. That a size's cell asks for the full keyboard is tested, but not on a real phone.
 - That every press of − and + counts, that they work from the keyboard, and that the fields fit a phone.
+- That long messages leave room on the form, in five windows from 320 × 640 to 1920 × 950.
+- That the keys do what Undo and Redo do in each kind of field, and that a field then shows what's saved.
 - Editing, undo, saving, files, and reading and writing amounts. That includes the refusal of twin names,
   unknown fields, a bad Up to and a bad dash, the offer of an unreadable menu, and double clicks.
 
 That a dish refers only to its own options, and that no cell has both a price and a dash, is checked at
 run time, on every change and every load.
+
+## Known limits
+
+- A dish can still be too tangled if its prices vary by a group from which an order takes many, such as a crust
+  with a price for each of the 20 flavours in a box.
+- The clause editor says "No matches" if a space follows an option's name.
+- A clause's preview doesn't warn that it would kill an option that's sold out for now.
+- "Still to choose" may name options that are sold out.
+- Removing the group that prices vary by clears those prices and dashes with no notice. Undo brings them back.
+- Changing Charge away from "all but the cheapest" and back again leaves 1 free, however many there were.
+- If another tab removes an earlier dish, this one moves to the next dish with no notice.
+- A large price grid scrolls its flavours and sizes out of sight.
+- A pasted name is cut to 60 characters with no notice.
+
+[REVIEWS.md](REVIEWS.md) has the steps for all but the first.
 
 ## Where the brief was silent
 
@@ -238,6 +261,8 @@ run time, on every change and every load.
 site/src/rules/ has the rules and their proofs, with no page in them. site/src/workspace.stet has the
 state, and site/src/views/ draws it. [search_steps.stet](site/src/rules/search_steps.stet) follows the
 search in order to count its steps, so a change to `cheapest_below` has to be made there too. A new
+kind of rule has to be allowed for in [stand_ins.stet](site/src/rules/stand_ins.stet), and a text field of a
+dish should come from [fields.stet](site/src/views/fields.stet), which gives it the keys for Undo. A new
 field in a dish's JSON has to be listed in [menu_fields.stet](site/src/rules/menu_fields.stet).
 
 It uses Stet's look, icons, tabs, menus, dialogs, toasts, tooltips, shortcuts, MultiSelect, undo,

@@ -1,5 +1,7 @@
 # Reviews
 
+Each is of the page as it was then. What's still open is under "Known limits" in README.md.
+
 ## 2027-01-09, of b8576c3
 
 Three bugs, all seen in the release build in Chromium. None gives a wrong price or loses a saved menu.
