@@ -1,7 +1,6 @@
 // Ctrl+Z and Ctrl+Shift+Z while the focus is in one of the dish's fields.
 import random
 import test_tabs { BrowserTab, css, open_tab }
-import ./app
 import ./helpers { enter, from_menu, order, starting_price, sum }
 
 with test_tabs

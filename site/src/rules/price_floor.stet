@@ -70,7 +70,7 @@ fn open_prices(dish: Dish, group: Group, span: Span) -> List<Cents> {
 }
 
 // It supposes that whatever is still to be added is the cheapest of the open portions.
-pub fn group_floor(dish: Dish, group: Group, span: Span) -> Int {
+fn group_floor(dish: Dish, group: Group, span: Span) -> Int {
   claim 0 <= result <= max_portions * max_cents
 
   (least, most) = dish.limits_given(group, span.sure)

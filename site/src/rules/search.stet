@@ -98,7 +98,7 @@ spec fn is_at_most(found: Quote?, price: Int) -> Bool {
 
 // Returns the cheapest order in the span that beats `best`, or else `best`. Unless a guess settles
 // that, it splits the span into the orders that have another portion of one option and those that
-// don't, and looks in each.
+// don't, and looks in each. The second half leaves out the options that this one can stand in for.
 fn cheapest_below(take best: Quote?, dish: Dish, wide: Span, edit budget: Budget) -> Quote?
     fails OutOfSteps {
   proved require wide.sure.is_within(wide.allowed) and is_on_menu(dish, wide)

@@ -8,6 +8,7 @@ import ../undo_keys
 
 pub fn price_advice() -> Text { "Write a price such as 12,50, up to {reais(max_cents)}." }
 
+// While it holds just what's saved, the keys undo a change to the menu and not the typing.
 view Field(saved: Text, ...input) {
   <input
     ...
