@@ -1,4 +1,4 @@
-import test_tabs { BrowserTab, css, open_tab, role }
+import test_tabs { BrowserTab, css, open_tab }
 import ./app
 import ./helpers { choose, dead, disabled, enter, order, starting_price }
 

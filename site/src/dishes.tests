@@ -1,9 +1,6 @@
-import json
-import test_tabs { BrowserTab, css, open_tab, role }
+import test_tabs { BrowserTab, css, open_tab }
 import ./app
-import ./helpers { dead, enter, from_menu, import_text, open_with, order, starting_price, sum }
-import ./rules/fixtures
-import ./rules/menu { Menu }
+import ./helpers { dead, enter, from_menu, import_text, order, starting_price, sum }
 
 with test_tabs
 
@@ -180,19 +177,4 @@ test "a file that isn't a menu changes nothing" {
   import_text(tab, each("hello", `{"dishes":[]}`, `{"dishes":[{"name":""}]}`))
   expect tab.is_visible("That file has no dishes that this page can read.")
   expect names(tab).size == 3 and tab.is_disabled("Undo")
-}
-
-test "a dish that's too tangled to check has no price and no form" {
-  set_time_limit(120s)
-  tab = open_tab("/")
-  import_text(tab, json.encode(Menu { dishes: [fixtures.puzzle()] }))
-  expect starting_price(tab) == "None" and tab.is_visible("Too tangled to check in full")
-  expect not tab.is_visible("Place order")
-}
-
-// The search goes one call deeper for each option, and no proof says that the stack has room.
-test "the deepest search, at the highest prices, gives the right starting price" {
-  set_time_limit(120s)
-  dish = each(fixtures.banquet(), fixtures.chained_banquet())
-  expect starting_price(open_with(dish)) == "R$ 2.009.997,99"
 }

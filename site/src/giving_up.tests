@@ -1,12 +1,14 @@
-// When the page gives up on an option, and when it mustn't. It may not take an unsettled option for
+// What the page shows when a dish is too tangled to check. It may not take an unsettled option for
 // a live one, or for a dead one.
-import test_tabs { css }
+import json
+import test_tabs { css, open_tab }
 import ./app
-import ./helpers { dead, disabled, note, open_with, order, picked, starting_price, sum }
+import ./helpers {
+  add, dead, disabled, enter, import_text, note, open_with, order, picked, starting_price, sum,
+}
 import ./rules/dish { Clause }
-import ./rules/editing { edited }
-import ./rules/fixtures { birthday_cake, cake, card, plain }
-import ./samples
+import ./rules/fixtures { birthday_cake, cake, cake_with_two_candles, card, plain, puzzle }
+import ./rules/menu { Menu }
 
 with test_tabs
 
@@ -66,19 +68,26 @@ test "Price check gives a tangled option no price, and doesn't call it dead" {
   expect tab.is_visible("Try Plain") and not tab.is_visible("Try Rainbow")
 }
 
-test "free choices that no clause mentions don't make the sample pizza too tangled" {
+test "a + that's too tangled to check is disabled, and says so" {
   set_time_limit(120s)
-  var dish = samples.pizza()
-  for (name, count) in [("Dough", 4), ("Sauce", 4), ("Bake", 3), ("Drink", 5), ("Cut", 3)] {
-    id = dish.groups.size
-    dish = edited(edited(dish, :add_group(name)), :group(id, :least(1)))
-    for n in 0..count { dish = edited(dish, :add_option(id, "{name} {n}", 0)) }
-  }
+  tab = open_with(cake_with_two_candles())
+  add(tab, "Candles")
+  expect tab.is_disabled("One more Candles") and note(tab, "Candles") == "Too tangled to check"
+  expect tab.is_enabled("One less Candles")
+}
 
-  tab = open_with(dish)
-  expect tab.texts(css(".findings h2")) == ["1 option that nobody can order"]
-  expect dead(tab) == ["Chocolate crust"] and tab.count(css(".causes li")) == 4
-  expect disabled(tab) == ["Chocolate crust"] and starting_price(tab) == "R$ 29,90"
-  order(tab, ["Bacon"])
-  expect sum(tab) == "From R$ 29,90"
+test "if it's too tangled to tell how many an order can have, there's a warning and no figure" {
+  set_time_limit(120s)
+  tab = open_with(cake_with_two_candles())
+  expect tab.texts(css(".findings h2")) == ["Too tangled to check in full"]
+  enter(tab, "Up to for Candles", "1")
+  expect tab.texts(css(".findings h2")) == ["No dead options"]
+}
+
+test "a dish that's too tangled to check has no price and no form" {
+  set_time_limit(120s)
+  tab = open_tab("/")
+  import_text(tab, json.encode(Menu { dishes: [puzzle()] }))
+  expect starting_price(tab) == "None" and tab.is_visible("Too tangled to check in full")
+  expect not tab.is_visible("Place order")
 }

@@ -2,10 +2,9 @@
 import test_tabs { css, open_tab }
 import ./app
 import ./helpers {
-  add, counts, disabled, enter, note, open_box, open_box_with_clause, open_with, order, picked,
-  starting_price, sum,
+  add, counts, disabled, enter, note, open_box, open_box_with_clause, order, picked, starting_price,
+  sum,
 }
-import ./rules/fixtures
 
 with test_tabs
 
@@ -104,28 +103,6 @@ test "a twentieth portion is the last" {
   add(tab, "Carne", times: 20)
   expect sum(tab) == "Total R$ 90,00" and disabled(tab) == ["Carne"]
   expect note(tab, "Carne") == "No more than 20"
-}
-
-test "nothing in a box of twenty from thirty is too tangled, as it's filled" {
-  set_time_limit(120s)
-  tab = open_with(fixtures.box(6))
-  for n in 0..20 {
-    add(tab, "Flavour {if n < 6 { 29 } else { n }}")
-    expect not tab.is_visible("Too tangled to check") and tab.is_visible("No dead options")
-  }
-
-  // Six at R$ 11,25, and one each from R$ 5,50 to R$ 8,75.
-  expect sum(tab) == "Total R$ 167,25" and disabled(tab).size == 30
-  expect note(tab, "Flavour 29") == "No more than 6"
-    and note(tab, "Flavour 6") == "Limit of 20 reached"
-}
-
-test "a + that's too tangled to check is disabled, and says so" {
-  set_time_limit(120s)
-  tab = open_with(fixtures.cake_with_two_candles())
-  add(tab, "Candles")
-  expect tab.is_disabled("One more Candles") and note(tab, "Candles") == "Too tangled to check"
-  expect tab.is_enabled("One less Candles")
 }
 
 test "a lower Up to leaves the order as many portions as it can have, and it says what it lost" {

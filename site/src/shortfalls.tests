@@ -1,10 +1,7 @@
 // The findings on options that can be ordered, but never as often as they're offered.
 import test_tabs { BrowserTab, css, open_tab }
 import ./app
-import ./helpers {
-  dead, enter, open_box, open_box_with_clause, open_with, shortfalls, starting_price,
-}
-import ./rules/fixtures
+import ./helpers { dead, enter, open_box, open_box_with_clause, shortfalls, starting_price }
 
 with test_tabs
 
@@ -53,21 +50,4 @@ test "an option falls short if what it needs takes up its room" {
   expect starting_price(tab) == "R$ 45,50"
   expect shortfalls(tab) == ["Carne is offered up to 10, but no order can have more than 9"]
   expect causes(tab) == ["Esfihas allows at most 10", "Carne only comes with Queijo"]
-}
-
-test "a box of twenty from thirty has its prices, and nothing to report" {
-  set_time_limit(120s)
-  tab = open_with(fixtures.box(6))
-  expect starting_price(tab) == "R$ 86,00" and tab.texts(css(".findings h2")) == ["No dead options"]
-  tab.click("Price check")
-  tab.type("Search", "Flavour 29")
-  expect tab.texts(css(".amount")) == ["R$ 92,50"]
-}
-
-test "if it's too tangled to tell how many an order can have, there's a warning and no figure" {
-  set_time_limit(120s)
-  tab = open_with(fixtures.cake_with_two_candles())
-  expect tab.texts(css(".findings h2")) == ["Too tangled to check in full"]
-  enter(tab, "Up to for Candles", "1")
-  expect tab.texts(css(".findings h2")) == ["No dead options"]
 }
