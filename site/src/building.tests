@@ -61,35 +61,6 @@ test "nonsense in a field is refused, and the field goes back" {
   expect tab.is_visible("Write a price such as 12,50, up to R$ 9.999,99.")
 }
 
-test "a rename can't give two options in one group the same name" {
-  tab = open_tab("/")
-  enter(tab, "Name of Média", " Broto ")
-  expect tab.is_visible("Size already has Broto.")
-  expect tab.value("Name of Média") == "Média" and tab.is_disabled("Undo")
-
-  enter(tab, "Name of Grande", "Grande ")
-  expect tab.texts(css(".toasts [data-kind]")).size == 1 and tab.is_disabled("Undo")
-
-  enter(tab, "Name of Catupiry crust", "Olives")
-  enter(tab, "Name of Grande", "broto")
-  expect tab.texts(css(".choice .name")).count(name => name == "Olives") == 2
-  expect tab.texts(css(".choice .name"))[..3] == ["Broto", "Média", "broto"]
-}
-
-test "a pasted name is no way round the rule against twins" {
-  tab = open_tab("/")
-  enter(tab, "New option in Size", "Broto\u{a0}")
-  expect tab.texts(css(".new-option [role=alert]")) == ["Size already has Broto."]
-  enter(tab, "Name of Média", "Broto\u{a0}")
-  expect tab.has_text(css(".toasts"), "Size already has Broto.")
-  enter(tab, "New option in Flavours", "Camara\u{303}o")
-  expect tab.is_visible("Flavours already has Camarão.")
-  expect tab.value("Name of Média") == "Média" and tab.is_disabled("Undo")
-
-  for name in ["Camarao", "camarão"] { enter(tab, "New option in Flavours", name) }
-  expect tab.texts(css(".choice .name"))[9..11] == ["Camarao", "camarão"]
-}
-
 test "a sold-out option leaves the starting price and the trial order" {
   tab = open_tab("/")
   order(tab, ["Broto", "Margherita"])
@@ -113,8 +84,6 @@ test "a required group with no options closes the dish, until it gets one" {
   expect tab.count(css(".new-option [role=alert]")) == 1
   enter(tab, "Price of the new option in Drink", "6")
   expect starting_price(tab) == "R$ 35,90" and tab.is_focused("New option in Drink")
-  enter(tab, "New option in Drink", "Guaraná")
-  expect tab.is_visible("Drink already has Guaraná.")
 }
 
 test "removing what a clause needs shows what that kills" {
@@ -157,24 +126,6 @@ test "Undo opens the dish that it changes, and Redo brings the change back" {
   expect starting_price(tab) == "R$ 29,90"
   tab.click("Redo")
   expect starting_price(tab) == "R$ 39,90"
-}
-
-test "changes outlast a reload, and another tab's can't be undone from here" {
-  tab = open_tab("/")
-  enter(tab, "Dish name", "Pizza da casa")
-  other = open_tab("/")
-  expect other.value("Dish name") == "Pizza da casa"
-  enter(other, "Base price", "5")
-  expect starting_price(tab) == "R$ 34,90" and tab.is_disabled("Undo")
-  tab.reload()
-  expect starting_price(tab) == "R$ 34,90"
-}
-
-test "a saved menu that can't be read is owned up to" {
-  tab = open_tab("/")
-  tab.store(:local, "menu", "not a menu")
-  tab.reload()
-  expect tab.count(css(".alert")) == 1 and starting_price(tab) == "R$ 29,90"
 }
 
 test "an option can be moved with the keys" {

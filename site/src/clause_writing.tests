@@ -1,14 +1,8 @@
 import test_tabs { BrowserTab, css, open_tab }
 import ./app
-import ./helpers { choose, dead, disabled, enter, order, starting_price }
+import ./helpers { choose, dead, disabled, enter, open_clauses, order, starting_price }
 
 with test_tabs
-
-fn open_clauses() -> BrowserTab {
-  tab = open_tab("/")
-  tab.click("Clauses 6")
-  tab
-}
 
 fn preview(tab: BrowserTab) -> List<Text> { tab.texts(css(".preview p")) }
 
@@ -164,26 +158,4 @@ test "opening a clause and saving it changes nothing, even if it's switched off"
   }
 
   expect tab.stored(:local, "menu") == before
-}
-
-test "a double click on Remove removes one clause" {
-  tab = open_clauses()
-  before = tab.texts(css(".clause p"))
-  tab.double_click("Remove clause 1")
-  expect tab.texts(css(".clause p")) == before[1..]
-  expect before[1]
-    == "Catupiry crust, Cheddar crust and Chocolate crust only come with Média or Grande"
-  expect dead(tab) == ["Chocolate crust"] and starting_price(tab) == "R$ 29,90"
-  tab.click("Undo")
-  expect tab.texts(css(".clause p")) == before and tab.is_disabled("Undo")
-}
-
-test "two separate clicks on Remove, or two presses of Enter, remove two clauses" {
-  tab = open_clauses()
-  before = tab.texts(css(".clause p"))
-  for _ in 0..2 { tab.click("Remove clause 1") }
-  expect tab.texts(css(".clause p")) == before[2..]
-  tab.press_in("Remove clause 1", "enter")
-  tab.press("enter")
-  expect tab.texts(css(".clause p")) == before[4..]
 }

@@ -1,9 +1,9 @@
-// A double click may do no more to the menu than a single one. These tests find the buttons on the
-// screen, so they also try any that are added later.
+// A double click may do no more to the menu than a single one. The first test finds the buttons on
+// the screen, so it also tries any that are added later.
 import json
 import test_tabs { BrowserTab, css, open_tab, role }
 import ./app
-import ./helpers { open_with }
+import ./helpers { dead, dish_names, open_clauses, open_with, starting_price }
 import ./rules/dish { Dish }
 import ./rules/menu { Menu }
 import ./rules/model
@@ -74,6 +74,39 @@ test "a double click switches off one of the rules in the way of another portion
   tab = open_with(dish)
   tab.double_click("Switch off clause 7")
   expect tab.is_visible("Switch off clause 1")
+  tab.click("Undo")
+  expect tab.is_disabled("Undo")
+}
+
+test "a double click on Remove removes one clause" {
+  tab = open_clauses()
+  before = tab.texts(css(".clause p"))
+  tab.double_click("Remove clause 1")
+  expect tab.texts(css(".clause p")) == before[1..]
+  expect before[1]
+    == "Catupiry crust, Cheddar crust and Chocolate crust only come with Média or Grande"
+  expect dead(tab) == ["Chocolate crust"] and starting_price(tab) == "R$ 29,90"
+  tab.click("Undo")
+  expect tab.texts(css(".clause p")) == before and tab.is_disabled("Undo")
+}
+
+test "two separate clicks on Remove, or two presses of Enter, remove two clauses" {
+  tab = open_clauses()
+  before = tab.texts(css(".clause p"))
+  for _ in 0..2 { tab.click("Remove clause 1") }
+  expect tab.texts(css(".clause p")) == before[2..]
+  tab.press_in("Remove clause 1", "enter")
+  tab.press("enter")
+  expect tab.texts(css(".clause p")) == before[4..]
+}
+
+test "a double click neither answers the question nor removes two dishes" {
+  tab = open_tab("/")
+  tab.click("More")
+  tab.double_click("Remove this dish")
+  expect tab.is_visible("Remove Pizza meio a meio?")
+  tab.double_click("Remove")
+  expect dish_names(tab) == ["Açaí na tigela", "Marmita do dia"]
   tab.click("Undo")
   expect tab.is_disabled("Undo")
 }

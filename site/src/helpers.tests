@@ -98,3 +98,19 @@ pub fn open_box_with_clause() -> BrowserTab {
   tab.click("Save clause")
   tab
 }
+
+pub fn dish_names(tab: BrowserTab) -> List<Text> { tab.texts(css(".dish-tabs [role=tab]")) }
+
+// A file with one dish, whose one group takes exactly one of these options.
+pub fn pastel_file(options: Str) -> Text {
+  `{"dishes":[{"name":"Pastel","groups":[{"id":0,"name":"Filling",`
+    + `"limits":{"least":1,"most":1},"options":[`
+    + options
+    + `]}]}]}`
+}
+
+pub fn open_clauses() -> BrowserTab {
+  tab = open_tab("/")
+  tab.click("Clauses 6")
+  tab
+}

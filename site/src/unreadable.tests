@@ -1,3 +1,4 @@
+// A saved menu that can't be read is offered as a download until it's discarded.
 import test_tabs { BrowserTab, css, open_blank_tab, open_tab }
 import ./helpers { enter, order, picked, starting_price }
 
@@ -98,4 +99,11 @@ test "with no room to copy it, the text stays on offer, and discarding it keeps 
   expect tab.is_enabled("Undo")
   tab.reload()
   expect tab.count(css(".alert")) == 0 and starting_price(tab) == "R$ 34,90"
+}
+
+test "a saved menu that can't be read is owned up to" {
+  tab = open_tab("/")
+  tab.store(:local, "menu", "not a menu")
+  tab.reload()
+  expect tab.count(css(".alert")) == 1 and starting_price(tab) == "R$ 29,90"
 }
