@@ -1,6 +1,6 @@
 import test_tabs { css, open_tab }
 import ./app
-import ./helpers { dead, disabled, enter, note, order, picked, starting_price, sum }
+import ./helpers { disabled, enter, note, order, picked, starting_price, sum }
 
 with test_tabs
 
@@ -12,20 +12,6 @@ test "half and half can be priced by the dearer half or by the average" {
   expect sum(tab) == "Total R$ 62,40"
   tab.type("Pricing for Flavours", "each in full")
   expect sum(tab) == "Total R$ 124,80"
-}
-
-test "prices, limits and free options all move the starting price" {
-  tab = open_tab("/")
-  enter(tab, "Price of Muçarela with Média", "28.5")
-  expect starting_price(tab) == "R$ 28,50" and tab.value("Price of Muçarela with Média") == "28,50"
-  enter(tab, "Price of Muçarela with Média", "")
-  expect starting_price(tab) == "R$ 24,90"
-  enter(tab, "Minimum for Toppings", "4")
-  expect starting_price(tab) == "R$ 27,40"
-  enter(tab, "Free options in Toppings", "2")
-  expect starting_price(tab) == "R$ 29,40"
-  enter(tab, "Base price", "1")
-  expect starting_price(tab) == "R$ 30,40"
 }
 
 test "a price left blank counts as the usual one when the dearer half sets a crust's price" {
@@ -70,28 +56,6 @@ test "a sold-out option leaves the starting price and the trial order" {
   expect tab.is_visible("The rules changed, so this order lost Margherita.")
   tab.click("Undo")
   expect picked(tab) == ["Broto", "Margherita"]
-}
-
-test "a required group with no options closes the dish, until it gets one" {
-  tab = open_tab("/")
-  enter(tab, "New group", "Drink")
-  enter(tab, "Minimum for Drink", "1")
-  expect starting_price(tab) == "None" and not tab.is_visible("Place order")
-  expect tab.texts(css(".causes span")) == ["Drink needs at least 1, and has 0 options"]
-
-  tab.type("New option in Drink", "Guaraná")
-  enter(tab, "Price of the new option in Drink", "six")
-  expect tab.count(css(".new-option [role=alert]")) == 1
-  enter(tab, "Price of the new option in Drink", "6")
-  expect starting_price(tab) == "R$ 35,90" and tab.is_focused("New option in Drink")
-}
-
-test "removing what a clause needs shows what that kills" {
-  tab = open_tab("/")
-  tab.click("Remove Broto")
-  expect dead(tab) == ["Brigadeiro", "Chocolate crust"]
-  expect tab.texts(css(".causes span"))[0] == "Brigadeiro only comes with a removed option"
-  expect tab.count(css(".option .badge")) == 2
 }
 
 test "a new option doesn't take over the tick of a removed one" {

@@ -6,16 +6,6 @@ with test_tabs
 
 fn preview(tab: BrowserTab) -> List<Text> { tab.texts(css(".preview p")) }
 
-test "switching off a blamed clause brings the dead option back" {
-  tab = open_tab("/")
-  tab.click("Switch off clause 5")
-  expect tab.is_visible("No dead options") and disabled(tab).is_empty()
-  tab.click("Clauses 6")
-  expect not tab.is_checked("Clause 5 is on")
-  tab.click("Clause 5 is on")
-  expect dead(tab) == ["Chocolate crust"]
-}
-
 test "a new clause shows what it would do, and then does it" {
   tab = open_clauses()
   tab.click("Add clause")

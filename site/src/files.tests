@@ -1,6 +1,5 @@
 // Exporting the menu as a file, and importing one.
 import test_tabs { open_tab }
-import ./app
 import ./helpers { dead, dish_names, enter, from_menu, import_text, pastel_file, starting_price }
 
 with test_tabs

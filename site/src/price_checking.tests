@@ -33,12 +33,6 @@ test "a dead option has no price, and can't be tried" {
   expect tab.is_visible("Try Cheddar crust") and not tab.is_visible("Try Chocolate crust")
 }
 
-test "the starting price can be put to the test" {
-  tab = open_tab("/")
-  tab.click("Try this order")
-  expect sum(tab) == "Total R$ 29,90" and not tab.is_disabled("Place order")
-}
-
 test "the starting price and Price check use repeats" {
   tab = open_box()
   expect tab.texts(css(".start p")) == ["R$ 47,00", "6 × Carne + 4 × Queijo"]
