@@ -1,3 +1,4 @@
+// Writing and editing a clause, and the preview of what it would do.
 import test_tabs { BrowserTab, css, open_tab }
 import ./app
 import ./helpers { choose, dead, disabled, enter, open_clauses, order, starting_price }

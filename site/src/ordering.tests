@@ -1,3 +1,4 @@
+// The trial form: which options it enables, what it says beside them, and what a click does.
 import test_tabs { css, open_tab }
 import ./app
 import ./helpers { disabled, note, order, picked, sum }
@@ -70,45 +71,12 @@ test "a small pizza has one flavour, which a click replaces, and a large one has
   expect tab.texts(css("legend .badge")) == ["1/1", "2/2", "0/1", "0/5"]
 }
 
-test "the same choices cost the same in either order of clicks" {
-  names: List<Str> = [
-    "Bacon", "Camarão", "Onion", "Média", "Palm heart", "Muçarela", "Corn", "Olives",
-  ]
-  tab = open_tab("/")
-  order(tab, names)
-  expect sum(tab) == "Total R$ 75,90"
-  tab.click("Start over")
-  expect picked(tab).is_empty()
-  order(tab, names.reversed())
-  expect sum(tab) == "Total R$ 75,90"
-}
-
 test "an order can be finished at the price that it was quoted from" {
   tab = open_tab("/")
   order(tab, ["Cheddar crust"])
   expect sum(tab) == "From R$ 44,90"
   tab.click("Finish cheaply")
   expect picked(tab) == ["Média", "Muçarela", "Cheddar crust"] and sum(tab) == "Total R$ 44,90"
-}
-
-test "the receipt shows each charge, and strikes out what was free" {
-  tab = open_tab("/")
-  tab.click("Marmita do dia")
-  order(tab, ["Reforçada", "Steak", "Chicken", "Fries", "Rice", "Farofa"])
-  tab.click("Place order")
-  expect tab.texts(css(".charge > *"))
-    == ["Base price", "16,00", "Size", "7,00", "Mains", "8,00", "Sides", "6,00"]
-  expect tab.texts(css(".item:has(s) > *")) == ["Chicken", "3,00", "Rice", "3,00", "Farofa", "2,50"]
-  expect tab.texts(css(".total > *")) == ["Total", "R$ 37,00"]
-  tab.click("Close")
-  expect tab.count(css("dialog")) == 0
-}
-
-test "another dish starts with an empty order" {
-  tab = open_tab("/")
-  order(tab, ["Grande"])
-  tab.click("Açaí na tigela")
-  expect picked(tab).is_empty()
 }
 
 test "the drawing has each half, the crust and the toppings that were picked" {

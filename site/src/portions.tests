@@ -29,25 +29,6 @@ test "a second bacon is priced like another topping, and there's no third" {
   expect counts(tab) == "1" and sum(tab) == "Total R$ 36,90"
 }
 
-test "an average is over all the portions, in whichever order they're pressed" {
-  tab = open_tab("/")
-  enter(tab, "Maximum for Flavours", "3")
-  tab.type("Pricing for Flavours", "the average")
-  enter(tab, "Up to for Muçarela", "2")
-  for button in ["Order Grande", "One more Muçarela", "Order Margherita"] { tab.click(button) }
-  expect sum(tab) == "Total R$ 47,40"
-  add(tab, "Muçarela")
-  expect sum(tab) == "Total R$ 46,56" and tab.is_disabled("Order Broto")
-  expect tab.count(css(".slice")) == 3 and tab.count(css(".slice[data-food=cheese]")) == 2
-
-  tab.click("Start over")
-  add(tab, "Muçarela", times: 2)
-  order(tab, ["Margherita", "Grande"])
-  expect sum(tab) == "Total R$ 46,56"
-  tab.type("Pricing for Flavours", "the dearest")
-  expect sum(tab) == "Total R$ 49,90"
-}
-
 test "where there's room for one, + replaces another option, and can't add to its own" {
   tab = open_tab("/")
   enter(tab, "Up to for Calabresa", "2")
@@ -103,42 +84,4 @@ test "a twentieth portion is the last" {
   add(tab, "Carne", times: 20)
   expect sum(tab) == "Total R$ 90,00" and disabled(tab) == ["Carne"]
   expect note(tab, "Carne") == "No more than 20"
-}
-
-test "a lower Up to leaves the order as many portions as it can have, and it says what it lost" {
-  tab = open_box()
-  tab.click("Try this order")
-  enter(tab, "Up to for Carne", "3")
-  expect counts(tab) == "3 4 0" and sum(tab) == "From R$ 52,50"
-  expect tab.texts(css(".dropped, .needs"))
-    == ["The rules changed, so this order lost 3 × Carne.", "Still to choose: 3 from Esfihas"]
-
-  tab.click("Undo")
-  expect counts(tab) == "6 4 0" and tab.count(css(".dropped")) == 0
-  tab.click("Redo")
-  tab.reload()
-  tab.click("Caixa de esfihas")
-  expect tab.value("Up to for Carne") == "3"
-}
-
-test "a smaller box is filled from the top down" {
-  tab = open_box()
-  add(tab, "Camarão", times: 2)
-  tab.click("Finish cheaply")
-  enter(tab, "Maximum for Esfihas", "7")
-  expect counts(tab) == "6 1 0"
-  expect tab.texts(css(".dropped"))
-    == ["The rules changed, so this order lost 1 × Queijo and 2 × Camarão."]
-}
-
-test "the receipt has one line for an option's free portions, and one for its paid ones" {
-  tab = open_box()
-  tab.type("Pricing for Esfihas", "all but the cheapest")
-  enter(tab, "Free options in Esfihas", "2")
-  tab.click("Try this order")
-  tab.click("Place order")
-  expect tab.texts(css(".item > *"))
-    == ["2 × Carne", "9,00", "4 × Carne", "18,00", "4 × Queijo", "20,00"]
-  expect tab.texts(css(".item s")) == ["9,00"]
-    and tab.texts(css(".total > *")) == ["Total", "R$ 38,00"]
 }

@@ -1,3 +1,4 @@
+// Price check, which lists the cheapest order that has each option.
 import test_tabs { css, open_tab }
 import ./app
 import ./helpers { open_box, picked, starting_price, sum }

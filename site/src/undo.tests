@@ -1,6 +1,8 @@
-// Ctrl+Z and Ctrl+Shift+Z while the focus is in one of the dish's fields.
+// Undo and Redo, by their buttons, and by their keys while the focus is in one of the dish's
+// fields.
 import random
 import test_tabs { BrowserTab, css, open_tab }
+import ./app
 import ./helpers { enter, from_menu, order, starting_price, sum }
 
 with test_tabs
@@ -144,4 +146,14 @@ test "the browser's own undo and redo never change a field that's been saved" {
   }
 
   expect tab.value("Price of Margherita") == "20,00" and starting_price(tab) == "R$ 20,00"
+}
+
+test "Undo opens the dish that it changes, and Redo brings the change back" {
+  tab = open_tab("/")
+  enter(tab, "Base price", "10")
+  tab.click("Marmita do dia")
+  tab.press("control+z")
+  expect starting_price(tab) == "R$ 29,90"
+  tab.click("Redo")
+  expect starting_price(tab) == "R$ 39,90"
 }

@@ -3,7 +3,7 @@ import json
 import random
 import test_tabs { BrowserTab, css, open_tab }
 import ./app
-import ./helpers { enter, order, picked, sum }
+import ./helpers { add, counts, enter, note, open_box, order, picked, starting_price, sum }
 import ./rules/menu { Menu }
 
 with test_tabs
@@ -82,4 +82,60 @@ test "no edit takes a pick without naming it, or ticks one that wasn't" {
 fn names_on_menu(tab: BrowserTab) -> List<Text> {
   saved = json.try_decode<Menu>(tab.stored(:local, "menu") else "") else panic("a menu is saved")
   saved.dishes[0].options().map(option => option.name)
+}
+
+test "a sold-out option leaves the starting price and the trial order" {
+  tab = open_tab("/")
+  order(tab, ["Broto", "Margherita"])
+  tab.click("Margherita is on sale")
+  expect starting_price(tab) == "R$ 31,90" and note(tab, "Margherita") == "Sold out"
+  expect picked(tab) == ["Broto"]
+  expect tab.is_visible("The rules changed, so this order lost Margherita.")
+  tab.click("Undo")
+  expect picked(tab) == ["Broto", "Margherita"]
+}
+
+test "a new option doesn't take over the tick of a removed one" {
+  tab = open_tab("/")
+  order(tab, ["Bacon"])
+  tab.click("Remove Bacon")
+  enter(tab, "New option in Toppings", "Egg")
+  expect picked(tab).is_empty()
+  order(tab, ["Egg", "Corn"])
+  tab.click("Undo")
+  tab.click("Undo")
+  expect picked(tab) == ["Corn"] and tab.is_visible("Order Bacon")
+}
+
+test "a lower Up to leaves the order as many portions as it can have, and it says what it lost" {
+  tab = open_box()
+  tab.click("Try this order")
+  enter(tab, "Up to for Carne", "3")
+  expect counts(tab) == "3 4 0" and sum(tab) == "From R$ 52,50"
+  expect tab.texts(css(".dropped, .needs"))
+    == ["The rules changed, so this order lost 3 × Carne.", "Still to choose: 3 from Esfihas"]
+
+  tab.click("Undo")
+  expect counts(tab) == "6 4 0" and tab.count(css(".dropped")) == 0
+  tab.click("Redo")
+  tab.reload()
+  tab.click("Caixa de esfihas")
+  expect tab.value("Up to for Carne") == "3"
+}
+
+test "a smaller box is filled from the top down" {
+  tab = open_box()
+  add(tab, "Camarão", times: 2)
+  tab.click("Finish cheaply")
+  enter(tab, "Maximum for Esfihas", "7")
+  expect counts(tab) == "6 1 0"
+  expect tab.texts(css(".dropped"))
+    == ["The rules changed, so this order lost 1 × Queijo and 2 × Camarão."]
+}
+
+test "another dish starts with an empty order" {
+  tab = open_tab("/")
+  order(tab, ["Grande"])
+  tab.click("Açaí na tigela")
+  expect picked(tab).is_empty()
 }
