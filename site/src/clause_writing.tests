@@ -1,7 +1,7 @@
 // Writing and editing a clause, and the preview of what it would do.
 import test_tabs { BrowserTab, css, open_tab }
 import ./app
-import ./helpers { choose, dead, disabled, enter, open_clauses, order, starting_price }
+import ./helpers { choose, dead, disabled, enter, note, open_clauses, order, starting_price }
 
 with test_tabs
 
@@ -112,6 +112,39 @@ test "a limit has to make sense before it can be saved" {
   enter(tab, "At most", "1")
   order(tab, ["Corn", "Bacon"])
   expect disabled(tab) == ["Broto", "Brigadeiro", "Chocolate crust"]
+}
+
+test "a clause can limit a group to none" {
+  tab = open_clauses()
+  tab.click("Add clause")
+  choose(tab, "Each of these options", "Broto")
+  tab.click("Limits a group")
+  tab.type("Group", "Toppings")
+  for field in ["At least", "At most"] { tab.type(field, "0") }
+  expect preview(tab) == [
+    "Broto limits Toppings to none",
+    "No option would become dead.",
+    "The starting price would stay at R$ 29,90.",
+  ]
+
+  tab.click("Save clause")
+  expect note(tab, "Bacon") == "+ R$ 7,00"
+  order(tab, ["Broto"])
+  expect note(tab, "Bacon") == "Not with Broto"
+}
+
+test "a clause that its group has become too narrow for is blamed, and can't be saved as it is" {
+  tab = open_tab("/")
+  tab.click("Marmita do dia")
+  enter(tab, "Maximum for Sides", "2")
+  expect starting_price(tab) == "R$ 19,00" and dead(tab) == ["Feijoada"]
+  expect tab.texts(css(".causes span"))
+    == ["Sides allows at most 2", "Feijoada limits Sides to 3–4"]
+
+  tab.click("Clauses 3")
+  tab.click("Edit clause 2")
+  expect preview(tab) == ["A clause can only narrow a group, and Sides allows at most 2."]
+  expect tab.is_disabled("Save clause")
 }
 
 test "a clause that would close the dish says so, and Cancel forgets it" {

@@ -29,6 +29,17 @@ test "the order waits while the form is closed" {
   expect picked(tab) == ["Grande", "Camarão", "Bacon", "Thin"] and sum(tab) == "Total R$ 79,90"
 }
 
+test "the order comes through an Undo that reopens the form, and a Redo that closes it again" {
+  tab = open_with_closed_order()
+  tab.click("Undo")
+  expect picked(tab) == ["Grande", "Camarão", "Bacon"] and sum(tab) == "Total R$ 79,90"
+  expect tab.count(css(".dropped")) == 0
+  tab.click("Redo")
+  expect tab.count(css(".choice")) == 0
+  enter(tab, "New option in Dough", "Thin")
+  expect picked(tab) == ["Grande", "Camarão", "Bacon"] and sum(tab) == "From R$ 79,90"
+}
+
 // Thin takes the id that Bacon had.
 test "when the form reopens, it names what the order lost meanwhile" {
   tab = open_with_closed_order()

@@ -29,3 +29,15 @@ test "the receipt has one line for an option's free portions, and one for its pa
   expect tab.texts(css(".item s")) == ["9,00"]
     and tab.texts(css(".total > *")) == ["Total", "R$ 38,00"]
 }
+
+test "the receipt says how each group is charged, and strikes out nothing in an average" {
+  tab = open_tab("/")
+  tab.click("Açaí na tigela")
+  order(tab, ["500 ml", "Açaí", "Pitaya", "Banana", "Granola", "Kiwi"])
+  tab.click("Place order")
+  expect tab.texts(css(".charge > *")) == ["Bowl", "19,00", "Cream", "5,50", "Extras", "5,00"]
+  expect tab.texts(css(".part:has(.remark) :is(.charge > :first-child, .remark)"))
+    == ["Cream", "priced at the average", "Extras", "the 2 cheapest are free"]
+  expect tab.texts(css(".item:has(s) > *")) == ["Banana", "2,00", "Granola", "2,50"]
+  expect tab.texts(css(".total > *")) == ["Total", "R$ 29,50"]
+}

@@ -51,3 +51,38 @@ test "an option falls short if what it needs takes up its room" {
   expect shortfalls(tab) == ["Carne is offered up to 10, but no order can have more than 9"]
   expect causes(tab) == ["Esfihas allows at most 10", "Carne only comes with Queijo"]
 }
+
+fn open_with_two_long_lists() -> BrowserTab {
+  tab = open_tab("/")
+  enter(tab, "Maximum for Toppings", "0")
+  enter(tab, "Up to for all of Flavours", "3")
+  expect tab.texts(css(".findings h2"))
+    == ["7 options that nobody can order", "6 options that nobody can order as often as offered"]
+  expect dead(tab).size == 3 and shortfalls(tab).size == 3
+  tab
+}
+
+test "showing more of those that fall short shows no more of the dead" {
+  tab = open_with_two_long_lists()
+  tab.click("Show 3 more")
+  expect shortfalls(tab).size == 6 and dead(tab).size == 3
+  expect shortfalls(tab)[5] == "Brigadeiro is offered up to 3, but no order can have more than 1"
+}
+
+test "showing more of the dead shows no more of those that fall short" {
+  tab = open_with_two_long_lists()
+  tab.click("Show 4 more")
+  expect dead(tab).size == 7 and shortfalls(tab).size == 3
+}
+
+test "a list that's shown in full stays so, even if it's empty for a while" {
+  tab = open_with_two_long_lists()
+  for button in ["Show 4 more", "Show 3 more", "Undo", "Undo", "Switch off clause 5"] {
+    tab.click(button)
+  }
+
+  expect tab.texts(css(".findings h2")) == ["No dead options"]
+  enter(tab, "Maximum for Toppings", "0")
+  enter(tab, "Up to for all of Flavours", "3")
+  expect dead(tab).size == 6 and shortfalls(tab).size == 6
+}

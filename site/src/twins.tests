@@ -72,3 +72,13 @@ test "a saved menu with pasted twins opens as it is, and can be edited" {
   enter(tab, css("{second} .name-field"), "Carne")
   expect tab.value(css("{second} .name-field")) == "Carne"
 }
+
+test "a twin that's retyped as it's saved gets no warning, and changes nothing" {
+  tab = open_tab("/")
+  tab.store(:local, "menu", pastel_file(`{"id":0,"name":"Carne"},{"id":1,"name":"Carne"}`))
+  tab.reload()
+  second = css(".options li:nth-of-type(2) .name-field")
+  enter(tab, second, "Carne ")
+  expect tab.count(css(".toasts [data-kind]")) == 0
+  expect tab.value(second) == "Carne" and tab.is_disabled("Undo")
+}
