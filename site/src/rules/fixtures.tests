@@ -1,5 +1,7 @@
-// A small pizza for the tests of the rules.
+// Dishes that are written out for the tests: a small pizza, large ones that are ordinary, and some
+// that are too tangled to check. Random ones are in model.tests and pizzerias.tests.
 import ./dish { Clause, Dish, Group, Limits, Option, Pricing, SpecialPrice, UpTo }
+import ./money { Cents }
 import ./order { OptionId }
 
 pub const small: OptionId = 0
@@ -58,17 +60,28 @@ pub fn pizza(pricing: Pricing = :dearest) -> Dish {
   }
 }
 
-fn numbered(prefix: Str, from: Int, count: Int, cents: Int) -> List<Option> {
-  List.filled_by(count, n => Option {
-    id: from + n,
+// An option for each price, called "Drink 0", "Drink 1" and so on.
+fn numbered(prefix: Str, first_id: Int, prices: [Cents]) -> List<Option> {
+  List.filled_by(prices.size, n => Option {
+    id: first_id + n,
     name: "{prefix} {n}",
-    price: cents + n * 37 % 23 * 50,
+    price: prices[n],
   })
+}
+
+// Prices from `lowest` up, in no order.
+fn scattered(count: Int, lowest: Int) -> List<Cents> {
+  List.filled_by(count, n => lowest + n * 37 % 23 * 50)
+}
+
+// Prices that each differ from the last by `step`.
+pub fn stepped(count: Int, first: Int, step: Int) -> List<Cents> {
+  List.filled_by(count, n => first + n * step)
 }
 
 // A large real menu, with 105 options and far more orders than could be tried one by one.
 pub fn large_pizzeria(pricing: Pricing) -> Dish {
-  var flavours = numbered("Flavour", 4, 60, 3000)
+  var flavours = numbered("Flavour", 4, scattered(60, 3000))
   for edit flavour in flavours {
     flavour.special_prices =
       List.filled_by(3, n => SpecialPrice { partner: n + 1, price: flavour.price + 900 * (n + 1) })
@@ -78,7 +91,7 @@ pub fn large_pizzeria(pricing: Pricing) -> Dish {
   Dish {
     name: "Large pizzeria",
     groups: [
-      Group { id: 0, name: "Size", limits: one, options: numbered("Size", 0, 4, 0) },
+      Group { id: 0, name: "Size", limits: one, options: numbered("Size", 0, scattered(4, 0)) },
       Group {
         id: 1,
         name: "Flavours",
@@ -87,15 +100,20 @@ pub fn large_pizzeria(pricing: Pricing) -> Dish {
         priced_by: 0,
         options: flavours,
       },
-      Group { id: 2, name: "Crust", limits: one, options: numbered("Crust", 64, 6, 0) },
+      Group { id: 2, name: "Crust", limits: one, options: numbered("Crust", 64, scattered(6, 0)) },
       Group {
         id: 3,
         name: "Toppings",
         limits: Limits { least: 0, most: 10 },
         pricing: :cheapest_free(3),
-        options: numbered("Topping", 70, 25, 100),
+        options: numbered("Topping", 70, scattered(25, 100)),
       },
-      Group { id: 4, name: "Drink", limits: one, options: numbered("Drink", 95, 10, 500) },
+      Group {
+        id: 4,
+        name: "Drink",
+        limits: one,
+        options: numbered("Drink", 95, scattered(10, 500)),
+      },
     ],
     clauses: [
       Clause { subjects: [0], demand: :limit(1, one) },
@@ -113,7 +131,7 @@ pub fn large_pizzeria(pricing: Pricing) -> Dish {
 pub fn puzzle() -> Dish {
   var dish = Dish { name: "Puzzle" }
   for id in 0..12 {
-    options = numbered("Colour", id * 11, 11, 0)
+    options = numbered("Colour", id * 11, scattered(11, 0))
     dish.groups.push(Group {
       id,
       name: "Layer {id}",
@@ -138,7 +156,7 @@ pub const rainbow: OptionId = 101
 pub fn cake() -> Dish {
   var dish = Dish { name: "Cake", base_price: 3000 }
   for id in 0..8 {
-    options = numbered("Colour", id * 7, 7, 0)
+    options = numbered("Colour", id * 7, scattered(7, 0))
     dish.groups.push(Group { id, name: "Layer {id}", options })
     dish.clauses.push(Clause {
       subjects: [rainbow],
@@ -180,10 +198,24 @@ pub fn birthday_cake() -> Dish {
     id: 10,
     name: "Box",
     limits: Limits { least: 1, most: 1 },
-    options: numbered("Box", 104, 1, 0),
+    options: numbered("Box", 104, scattered(1, 0)),
   })
 
   dish.clauses.push(Clause { subjects: [candles], demand: :one_of([rainbow, plain]) })
+  dish
+}
+
+// Only a second candle is tangled. Candles need a card or else a colour in every layer, and two of
+// them leave no room for the card.
+pub fn cake_with_two_candles() -> Dish {
+  var dish = birthday_cake()
+  dish.groups[9].options[0].up_to = 2
+  dish.clauses.retain(clause => clause.subjects != [rainbow])
+  for layer in 0..8 {
+    colours = dish.groups[layer].options.map(option => option.id)
+    dish.clauses.push(Clause { subjects: [candles], demand: :one_of([card] + colours) })
+  }
+
   dish
 }
 
@@ -193,7 +225,13 @@ pub fn platter(count: Int, pricing: Pricing) -> Dish {
   Dish {
     name: "Platter",
     groups: [
-      Group { id: 0, name: "Items", limits, pricing, options: numbered("Item", 0, 30, 200) },
+      Group {
+        id: 0,
+        name: "Items",
+        limits,
+        pricing,
+        options: numbered("Item", 0, scattered(30, 200)),
+      },
     ],
   }
 }
@@ -204,7 +242,7 @@ pub fn banquet() -> Dish {
     id,
     name: "Course {id}",
     limits: Limits { least: 10, most: 10 },
-    options: numbered("Item", id * 10, 10, 0).map(option => Option { ..option, price: 999_999 }),
+    options: numbered("Item", id * 10, List.filled(10, 999_999)),
   })
 
   Dish { name: "Banquet", base_price: 999_999, groups }
@@ -225,22 +263,47 @@ pub fn chained_banquet() -> Dish {
 
 // A box of exactly twenty from thirty flavours, which cost R$ 4,00, R$ 4,25 and so on.
 pub fn box(up_to: UpTo, pricing: Pricing = :each) -> Dish {
-  options =
-    List.filled_by(30, id => Option { id, name: "Flavour {id}", price: 400 + 25 * id, up_to })
+  options = numbered("Flavour", 0, stepped(30, 400, 25)).map(option => Option { ..option, up_to })
   limits = Limits { least: 20, most: 20 }
   Dish { name: "Box", groups: [Group { id: 0, name: "Flavours", limits, pricing, options }] }
 }
 
-// Only a second candle is tangled. Candles need a card or else a colour in every layer, and two of
-// them leave no room for the card.
-pub fn cake_with_two_candles() -> Dish {
-  var dish = birthday_cake()
-  dish.groups[9].options[0].up_to = 2
-  dish.clauses.retain(clause => clause.subjects != [rainbow])
-  for layer in 0..8 {
-    colours = dish.groups[layer].options.map(option => option.id)
-    dish.clauses.push(Clause { subjects: [candles], demand: :one_of([card] + colours) })
-  }
-
+// The box with one of each flavour, and a drink at each price. Its first flavour only comes with a
+// drink.
+pub fn box_with_drinks(prices: [Cents]) -> Dish {
+  var dish = box(1)
+  drinks = numbered("Drink", 30, prices)
+  dish.groups.push(Group { id: 1, name: "Drink", options: drinks })
+  dish.clauses.push(Clause { subjects: [0], demand: :one_of(drinks.map(drink => drink.id)) })
   dish
+}
+
+// Both crusts only come with a savoury flavour.
+pub fn savoury_crust_pizza() -> Dish {
+  savoury = numbered("Savoury", 5, List.filled(25, 4000))
+  Dish {
+    name: "Pizza",
+    groups: [
+      Group {
+        id: 0,
+        name: "Flavours",
+        limits: Limits { least: 1, most: 2 },
+        pricing: :dearest,
+        options: numbered("Sweet", 0, List.filled(5, 3000)) + savoury,
+      },
+      Group {
+        id: 1,
+        name: "Crust",
+        limits: Limits { least: 1, most: 1 },
+        options: numbered("Crust", 30, [800, 900]),
+      },
+      Group {
+        id: 2,
+        name: "Toppings",
+        limits: Limits { least: 4, most: 8 },
+        options: numbered("Topping", 32, stepped(20, 200, 25)),
+      },
+    ],
+    clauses: [Clause { subjects: [30, 31], demand: :one_of(savoury.map(flavour => flavour.id)) }],
+  }
 }

@@ -1,4 +1,4 @@
-import ./dish { Clause, Group, Limits, Option, Pricing }
+import ./dish { Clause, Limits, Pricing }
 import ./fixtures { cheese, large, pizza, shrimp, small, stuffed }
 import ./model
 import ./order { OptionId }
@@ -42,6 +42,14 @@ test "with repeats, the search agrees with trying every order" (seed: u64) {
 test "with dashes, the search agrees with trying every order" (seed: u64) {
   set_time_limit(120s)
   expect_model_answers(model.dashed_dish(seed))
+}
+
+// In each of these dishes, two orders with option 2 tie for the cheapest.
+test "where orders tie for the cheapest, the search gives one of them" {
+  (seed, price) = each((3, 23), (44, 32))
+  dish = model.random_dish(u64(seed))
+  tied = model.all_orders(dish).filter(order => order.0.has(2) and order.1 == price)
+  expect tied.size > 1 and tied.any(order => answer(dish, [2]) == found(order.0, price))
 }
 
 fn expect_model_answers(dish: Dish) {
@@ -94,19 +102,9 @@ test "a box of twenty from thirty takes one step for each option, however it's p
   expect steps_for_every_option(dish) == 30
 }
 
-// Each dish has two orders at that price, and either may be shown.
-test "equally cheap orders give the price that they always have" {
-  expect answer(model.random_dish(3), [2]).quote()?.price == 23
-  expect answer(model.random_dish(44), [2]).quote()?.price == 32
-}
-
 test "a long list of options that no rule tells apart takes no more steps than a short one" {
-  var dish = fixtures.box(1)
   count = each(2, 30, 170)
-  drinks = List.filled_by(count, n => Option { id: 30 + n, name: "Drink {n}", price: 900 - n })
-  dish.groups.push(Group { id: 1, name: "Drink", options: drinks })
-  dish.clauses.push(Clause { subjects: [0], demand: :one_of(drinks.map(drink => drink.id)) })
-
+  dish = fixtures.box_with_drinks(fixtures.stepped(count, 900, -1))
   var budget = Budget(steps: 3)
   expect cheapest_with(dish, Order.of([0]), edit budget).quote()?.price == 12_750 + 901 - count
 }
