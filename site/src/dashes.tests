@@ -3,7 +3,7 @@ import json
 import test_tabs { BrowserTab, css, open_tab }
 import ./app
 import ./helpers {
-  dead, disabled, enter, from_menu, import_text, note, open_with, order, picked, starting_price,
+  dead, disabled, enter, export_text, import_text, note, open_with, order, picked, starting_price,
   sum,
 }
 import ./rules/dish { Dish }
@@ -100,14 +100,13 @@ test "a dash outlasts a reload, and an export and import" {
   tab.reload()
   expect tab.value(cell) == "—"
 
-  from_menu(tab, "More", "Export the menu")
-  [file] = tab.downloads() else panic("one file was exported")
-  pizza = json.decode<Menu>(file.text()).dishes[0]
+  exported = export_text(tab)
+  pizza = json.decode<Menu>(exported).dishes[0]
   expect pizza.options()
       .filter(option => not option.not_sold_with.is_empty())
       .map(option => option.name)
     == ["Camarão"]
-  compact = file.text().replace(" ", "").replace("\n", "")
+  compact = exported.replace(" ", "").replace("\n", "")
   expect compact.contains(`"not_sold_with":[2]`)
 
   // 99 is nothing, 3 is a flavour, and Camarão has a price with 1.
@@ -117,7 +116,7 @@ test "a dash outlasts a reload, and an export and import" {
     expect tab.is_disabled("Undo")
   }
 
-  import_text(tab, file.text())
+  import_text(tab, exported)
   expect tab.value("Dish name") == "Pizza meio a meio 2" and tab.value(cell) == "—"
 }
 

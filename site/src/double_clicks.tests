@@ -1,11 +1,11 @@
 // A double click may do no more to the menu than a single one. The first test finds the buttons on
 // the screen, so it also tries any that are added later.
-import json
-import test_tabs { BrowserTab, css, open_tab, role }
+import test_tabs { BrowserTab, css, open_blank_tab, open_tab, role }
 import ./app
-import ./helpers { dead, dish_names, open_clauses, open_with, starting_price }
+import ./helpers {
+  dead, dish_names, load_saved, menu_text, open_clauses, open_with, starting_price,
+}
 import ./rules/dish { Dish }
-import ./rules/menu { Menu }
 import ./rules/model
 import ./samples
 
@@ -18,9 +18,8 @@ fn buttons(tab: BrowserTab) -> List<Text> {
   labels.filter(label => tab.count(role(:button, label)) == 1)
 }
 
-fn open_afresh(tab: BrowserTab, dish: Dish, part: Str) {
-  tab.store(:local, "menu", json.encode(Menu { dishes: [dish] }))
-  tab.reload()
+fn load_at_part(tab: BrowserTab, dish: Dish, part: Str) {
+  load_saved(tab, menu_text(dish))
   tab.click(css("[role=tab]", showing: part))
 }
 
@@ -34,18 +33,18 @@ test "a double click on any button leaves the menu as one click does" {
     (model.random_dish(10), "Choices"),
   )
   dish = Dish { ..plain, clauses: plain.clauses.flat_map(clause => [clause, clause]) }
-  tab = open_with(dish)
-  open_afresh(tab, dish, part)
+  tab = open_blank_tab()
+  load_at_part(tab, dish, part)
   labels = buttons(tab)
   expect labels.has(if part == "Choices" { "Remove O0" } else { "Remove clause 1" })
   expect labels.any(label => label.starts_with("Switch off"))
 
   var overdone = List<Text>()
   for label in labels {
-    open_afresh(tab, dish, part)
+    load_at_part(tab, dish, part)
     tab.click(role(:button, label))
     after_one = tab.stored(:local, "menu")
-    open_afresh(tab, dish, part)
+    load_at_part(tab, dish, part)
     tab.double_click(role(:button, label))
     if tab.stored(:local, "menu") != after_one { overdone.push(label) }
   }

@@ -1,17 +1,16 @@
 // Exporting the menu as a file, and importing one.
 import test_tabs { open_tab }
-import ./helpers { dead, dish_names, enter, from_menu, import_text, pastel_file, starting_price }
+import ./helpers { dead, dish_names, enter, export_text, import_text, pastel_file, starting_price }
 
 with test_tabs
 
 test "an exported menu can be imported in another browser" {
   tab = open_tab("/")
   enter(tab, "Base price", "5")
-  from_menu(tab, "More", "Export the menu")
-  [file] = tab.downloads() else panic("one file was exported")
+  exported = export_text(tab)
 
   other = open_tab("/", browser: "phone")
-  import_text(other, file.text())
+  import_text(other, exported)
   expect other.is_visible("Added 3 dishes.") and dish_names(other).size == 6
   expect starting_price(other) == "R$ 34,90" and dead(other) == ["Chocolate crust"]
 }

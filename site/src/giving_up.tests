@@ -1,14 +1,13 @@
 // What the page shows when a dish is too tangled to check. It may not take an unsettled option for
 // a live one, or for a dead one.
-import json
 import test_tabs { css, open_tab }
 import ./app
 import ./helpers {
-  add, dead, disabled, enter, import_text, note, open_with, order, picked, starting_price, sum,
+  add, dead, disabled, enter, import_text, menu_text, note, open_with, order, picked,
+  starting_price, sum,
 }
 import ./rules/dish { Clause }
 import ./rules/fixtures { birthday_cake, cake, cake_with_two_candles, card, plain, puzzle }
-import ./rules/menu { Menu }
 
 with test_tabs
 
@@ -87,7 +86,7 @@ test "if it's too tangled to tell how many an order can have, there's a warning 
 test "a dish that's too tangled to check has no price and no form" {
   set_time_limit(120s)
   tab = open_tab("/")
-  import_text(tab, json.encode(Menu { dishes: [puzzle()] }))
+  import_text(tab, menu_text(puzzle()))
   expect starting_price(tab) == "None" and tab.is_visible("Too tangled to check in full")
   expect not tab.is_visible("Place order")
 }

@@ -1,7 +1,7 @@
 // The menu is saved in the browser, and shared by its tabs.
 import test_tabs { open_tab }
 import ./app
-import ./helpers { dish_names, enter, pastel_file, starting_price }
+import ./helpers { dish_names, enter, open_saved, pastel_file, starting_price }
 
 with test_tabs
 
@@ -17,8 +17,6 @@ test "changes outlast a reload, and another tab's can't be undone from here" {
 }
 
 test "a saved menu with an unknown field still opens" {
-  tab = open_tab("/")
-  tab.store(:local, "menu", pastel_file(`{"id":0,"name":"Carne","price":900,"note":"hot"}`))
-  tab.reload()
+  tab = open_saved(pastel_file(`{"id":0,"name":"Carne","price":900,"note":"hot"}`))
   expect dish_names(tab) == ["Pastel"] and starting_price(tab) == "R$ 9,00"
 }

@@ -1,7 +1,7 @@
 // Two options in one group may not be given the same name, though a menu that has such twins opens.
 import test_tabs { css, open_tab }
 import ./app
-import ./helpers { enter, import_text, pastel_file, starting_price }
+import ./helpers { enter, import_text, open_saved, pastel_file, starting_price }
 
 with test_tabs
 
@@ -58,10 +58,8 @@ test "twins from a file are added and saved, and can be edited and renamed" {
 }
 
 test "a saved menu with pasted twins opens as it is, and can be edited" {
-  tab = open_tab("/")
   twins = `{"id":0,"name":"Carne","price":900},{"id":1,"name":"Carne\u00a0","price":800}`
-  tab.store(:local, "menu", pastel_file(twins))
-  tab.reload()
+  tab = open_saved(pastel_file(twins))
   second = ".options li:nth-of-type(2)"
   enter(tab, css("{second} .price-field"), "7,00")
   expect starting_price(tab) == "R$ 7,00"
@@ -74,9 +72,7 @@ test "a saved menu with pasted twins opens as it is, and can be edited" {
 }
 
 test "a twin that's retyped as it's saved gets no warning, and changes nothing" {
-  tab = open_tab("/")
-  tab.store(:local, "menu", pastel_file(`{"id":0,"name":"Carne"},{"id":1,"name":"Carne"}`))
-  tab.reload()
+  tab = open_saved(pastel_file(`{"id":0,"name":"Carne"},{"id":1,"name":"Carne"}`))
   second = css(".options li:nth-of-type(2) .name-field")
   enter(tab, second, "Carne ")
   expect tab.count(css(".toasts [data-kind]")) == 0

@@ -1,17 +1,10 @@
 // A saved menu that can't be read is offered as a download until it's discarded.
-import test_tabs { BrowserTab, css, open_blank_tab, open_tab }
-import ./helpers { enter, order, picked, starting_price }
+import test_tabs { BrowserTab, css, open_tab }
+import ./helpers { enter, open_saved, order, picked, starting_price }
 
 with test_tabs
 
 const cut_off = `{"dishes":[{"name":"Pastel","gro`
-
-fn open_on(text: Str) -> BrowserTab {
-  tab = open_blank_tab()
-  tab.store(:local, "menu", text)
-  tab.visit("/")
-  tab
-}
 
 // Presses each warning's Download, and returns what's in the files.
 fn offered(tab: BrowserTab) -> List<Text> {
@@ -30,7 +23,7 @@ fn discard_first(tab: BrowserTab) {
 
 test "an unreadable menu is offered as it was stored, through edits and reloads, until it's discarded" {
   text = each(cut_off, "", " Açaí\r\n\t🍕 ", `{"dishes":[{"name":""}]}`)
-  tab = open_on(text)
+  tab = open_saved(text)
   expect offered(tab) == [text]
   enter(tab, "Base price", "5")
   expect offered(tab) == [text]
@@ -44,7 +37,7 @@ test "an unreadable menu is offered as it was stored, through edits and reloads,
 }
 
 test "discarding asks first, and Escape or Cancel keeps the offer" {
-  tab = open_on(cut_off)
+  tab = open_saved(cut_off)
   for key in ["escape", "enter"] {
     tab.click("Discard")
     expect tab.is_focused("Cancel")
@@ -54,7 +47,7 @@ test "discarding asks first, and Escape or Cancel keeps the offer" {
 }
 
 test "discarding before any edit leaves no copy, and no step to undo" {
-  tab = open_on(cut_off)
+  tab = open_saved(cut_off)
   order(tab, ["Grande"])
   discard_first(tab)
   expect tab.is_disabled("Undo") and picked(tab) == ["Grande"]
@@ -64,7 +57,7 @@ test "discarding before any edit leaves no copy, and no step to undo" {
 }
 
 test "a second unreadable menu is offered beside the first, and each is discarded by itself" {
-  tab = open_on("first")
+  tab = open_saved("first")
   enter(tab, "Base price", "5")
   tab.store(:local, "menu", "second")
   expect offered(tab).sorted() == ["first", "second"]
@@ -78,7 +71,7 @@ test "a second unreadable menu is offered beside the first, and each is discarde
 }
 
 test "another tab's edit keeps the offer, and its discard ends it" {
-  (tab, other) = (open_on(cut_off), open_tab("/"))
+  (tab, other) = (open_saved(cut_off), open_tab("/"))
   enter(other, "Base price", "5")
   expect offered(tab) == [cut_off]
   tab.click("Discard")
@@ -90,7 +83,7 @@ test "another tab's edit keeps the offer, and its discard ends it" {
 }
 
 test "with no room to copy it, the text stays on offer, and discarding it keeps the edits" {
-  tab = open_on(cut_off)
+  tab = open_saved(cut_off)
   tab.set_storage_full(true)
   enter(tab, "Base price", "5")
   expect offered(tab) == [cut_off] and tab.stored(:local, "menu") == cut_off
@@ -102,8 +95,6 @@ test "with no room to copy it, the text stays on offer, and discarding it keeps 
 }
 
 test "a saved menu that can't be read is owned up to" {
-  tab = open_tab("/")
-  tab.store(:local, "menu", "not a menu")
-  tab.reload()
+  tab = open_saved("not a menu")
   expect tab.count(css(".alert")) == 1 and starting_price(tab) == "R$ 29,90"
 }

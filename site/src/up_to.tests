@@ -1,7 +1,7 @@
 // Setting how many portions of an option an order may have.
 import test_tabs { BrowserTab, open_tab }
 import ./app
-import ./helpers { box_file, enter, from_menu, import_text }
+import ./helpers { box_file, enter, export_text, import_text, open_saved }
 
 with test_tabs
 
@@ -20,11 +20,10 @@ test "Up to is 1 at first, and is saved, undone and exported" {
   tab.reload()
   expect figures(tab, toppings) == "1 1 1 1 1 20"
 
-  from_menu(tab, "More", "Export the menu")
-  [file] = tab.downloads() else panic("one file was exported")
-  expect file.text().contains(`"up_to": 20`)
+  exported = export_text(tab)
+  expect exported.contains(`"up_to": 20`)
   other = open_tab("/", browser: "phone")
-  import_text(other, file.text())
+  import_text(other, exported)
   expect figures(other, toppings) == "1 1 1 1 1 20"
 }
 
@@ -64,8 +63,6 @@ test "a group sets Up to for all its options, as one step of Undo" {
 }
 
 test "a menu that was saved before there was an Up to opens with 1" {
-  tab = open_tab("/")
-  tab.store(:local, "menu", box_file().replace(`,"up_to":6`, "").replace(`,"up_to":2`, ""))
-  tab.reload()
+  tab = open_saved(box_file().replace(`,"up_to":6`, "").replace(`,"up_to":2`, ""))
   expect figures(tab, ["Carne", "Queijo", "Camarão"]) == "1 1 1"
 }
