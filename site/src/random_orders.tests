@@ -156,22 +156,55 @@ fn fill_in(
   filled.0
 }
 
+type Step =
+  | flip_on_sale
+  | set_maximum
+  | set_up_to
+  | flip_cell
+  | try_starting_order
+  | finish_cheaply
+  | take_off_portion
+  | click
+
+// What a run draws its steps from. A step is listed once for each chance that it has. Where the
+// option has cells, one step in `cell_odds` flips one of those instead.
+data Mix { steps: List<Step>, cell_odds: Int? = none }
+
+// These need no form, and may reopen one that's closed.
+const edits: List<Step> = [:flip_on_sale, :set_maximum]
+
+const plain = Mix { steps: edits + [Step.try_starting_order, :finish_cheaply] + clicks(5) }
+
+const with_repeats = Mix {
+  steps: plain.steps + [Step.set_up_to, :take_off_portion, :take_off_portion] + clicks(3),
+}
+
+const with_dashes = Mix { ..with_repeats, cell_odds: 4 }
+
+fn clicks(count: Size) -> List<Step> { List.filled(count, Step.click) }
+
+fn Mix.draw(self, is_form_open: Bool, has_cells: Bool, edit rng: random.Rng) -> Step {
+  steps = if is_form_open { @steps } else { edits }
+  step = steps[rng.below(steps.size)]
+  if has_cells and @cell_odds is some(odds) and rng.below(odds) == 0 { :flip_cell } else { step }
+}
+
 test "the page agrees with the model, whatever is clicked or changed" with test_tabs {
   set_time_limit(120s)
   seed = u64(each(0..40))
-  click_through(model.random_dish(seed), seed)
+  click_through(model.random_dish(seed), seed, plain)
 }
 
 test "with repeats, the page agrees with the model, whatever is pressed or changed" with test_tabs {
   set_time_limit(120s)
   seed = u64(each(0..30))
-  click_through(model.repeating_dish(seed), seed, has_repeats: true)
+  click_through(model.repeating_dish(seed), seed, with_repeats)
 }
 
 test "with dashes, the page agrees with the model, whatever is pressed or typed" with test_tabs {
   set_time_limit(120s)
   seed = u64(each(0..24))
-  click_through(model.dashed_dish(seed), seed, has_repeats: true, has_dashes: true)
+  click_through(model.dashed_dish(seed), seed, with_dashes)
 }
 
 // Puts a dash in one of an option's cells, or empties one that has a dash.
@@ -187,7 +220,7 @@ fn flip_cell(tab: BrowserTab, edit option: Option, size: Option) {
   }
 }
 
-fn click_through(take dish: Dish, seed: u64, has_repeats: Bool = false, has_dashes: Bool = false) {
+fn click_through(take dish: Dish, seed: u64, mix: Mix) {
   var picks = List<OptionId>(), rng = random.new(seed + 1000)
   var orders = model.all_orders(dish)
   tab = open_with(dish)
@@ -201,33 +234,34 @@ fn click_through(take dish: Dish, seed: u64, has_repeats: Bool = false, has_dash
     id = dish.groups[group_at].options[option_at].id
     is_tick = dish.groups[group_at].options[option_at].up_to == 1
     sizes = model.sizes_of(dish, dish.groups[group_at])
-    match rng.below(if orders.is_empty() { 2 } else if has_repeats { 15 } else { 9 }) {
-      _ if has_dashes and not sizes.is_empty() and rng.below(4) == 0 =>
+    match mix.draw(not orders.is_empty(), not sizes.is_empty(), edit rng) {
+      :flip_cell =>
         flip_cell(tab, edit dish.groups[group_at].options[option_at], sizes[rng.below(sizes.size)])
-      0 => {
+      :flip_on_sale => {
         tab.click("O{id} is on sale")
         edit option = dish.groups[group_at].options[option_at]
         option.is_sold_out = not option.is_sold_out
       }
-      1 => {
+      :set_maximum => {
         edit limits = dish.groups[group_at].limits
         most = rng.below(4)
         enter(tab, "Maximum for G{group_at}", "{most}")
         limits = Limits { least: min(limits.least, most), most }
       }
-      2 => picks = fill_in(tab, "Try this order", dish, orders, [])
-      3 if tab.is_visible("Finish cheaply") =>
+      :try_starting_order => picks = fill_in(tab, "Try this order", dish, orders, [])
+      :finish_cheaply if tab.is_visible("Finish cheaply") =>
         picks = fill_in(tab, "Finish cheaply", dish, orders, picks)
-      9 => {
+      :set_up_to => {
         up_to = 1 + rng.below(3)
         enter(tab, "Up to for O{id}", "{up_to}")
         dish.groups[group_at].options[option_at].up_to = up_to
       }
-      10 | 11 if not is_tick and picks.find(id) is some(at) => {
+      :take_off_portion if not is_tick and picks.find(id) is some(at) => {
         tab.click("One less O{id}")
         _ = picks.remove(at)
       }
-      else => {
+      // A click also stands in for a step that finds nothing to do.
+      :click | :finish_cheaply | :take_off_portion => {
         control = if is_tick { "Order O{id}" } else { "One more O{id}" }
         if not tab.is_disabled(control) {
           tab.click(control)
