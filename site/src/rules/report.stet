@@ -5,8 +5,8 @@ import ./dish { Dish, Option }
 import ./order { OptionId, Order, Portions }
 import ./pricing { total }
 import ./search {
-  Answer, Budget, Quote, can_complete, cheapest_with, full_budget, is_small, steps_needed,
-  steps_per_option,
+  Answer, Budget, Quote, can_complete, cheapest_with, full_budget, is_small, small_dish_portions,
+  small_dish_steps, steps_needed, steps_per_option,
 }
 
 // An option, and the cheapest order that has it.
@@ -36,7 +36,7 @@ spec fn steps_to_report(dish: Dish, options: [Option]) -> Int {
 // The steps that it takes to try an option twice, three times and so on, as far as `portions`.
 spec fn steps_to_repeat(dish: Dish, id: OptionId, portions: Portions) -> Int {
   claim result >= 0
-  claim if is_small(dish) { result <= 1024 * max(portions - 1, 0) }
+  claim if is_small(dish) { result <= small_dish_steps * max(portions - 1, 0) }
 
   if portions < 2 { return 0 }
   steps_needed(dish, Order.just(id, portions)) + steps_to_repeat(dish, id, portions - 1)
@@ -105,7 +105,7 @@ pub fn report(dish: Dish) -> Report {
   options = dish.options()
   for at, option in options {
     invariant budget.steps >= full_budget - steps_to_report(dish, options[..at])
-    invariant if is_small(dish) { budget.steps >= full_budget - 1024 * (at + 1) }
+    invariant if is_small(dish) { budget.steps >= full_budget - small_dish_steps * (at + 1) }
 
     budget.top_up_to(steps_per_option)
     standings.push(Standing {
@@ -125,7 +125,10 @@ fn reaches(dish: Dish, standings: [Standing], edit budget: Budget) -> List<Reach
 
   claim result.map(reach => reach.option) == dish.options()
   claim every reach in result { reach.is_true_of(dish) }
-  claim if is_small(dish) and old budget.steps >= 1024 * (9 - standings.size) {
+
+  // An option's first portion has had its search, so each of the others needs one at most.
+  claim if is_small(dish)
+      and old budget.steps >= small_dish_steps * (small_dish_portions - standings.size) {
     every at, reach in result { reach.most is not none or standings[at].answer is :unsettled }
   }
 
@@ -145,7 +148,7 @@ fn reaches(dish: Dish, standings: [Standing], edit budget: Budget) -> List<Reach
     invariant budget.steps >= old budget.steps - steps_to_reach(dish, dish.options()[..at])
     invariant if is_small(dish) {
       steps_to_reach(dish, dish.options()[..at])
-        <= 1024 * (dish.options()[..at].sum(option => option.up_to) - at)
+        <= small_dish_steps * (dish.options()[..at].sum(option => option.up_to) - at)
     }
 
     budget.top_up_to(steps_per_option)

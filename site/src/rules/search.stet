@@ -24,6 +24,15 @@ pub const full_budget = 20_000
 // most options that a dish can have, that comes to one more budget.
 pub const steps_per_option = 100
 
+// A dish is small if its Up to figures add up to this at most.
+pub const small_dish_portions = 9
+
+// A search of a small dish takes fewer steps than this. Each step settles one portion and splits in
+// two, so at worst there are 1 + 2 + 4 + … of them, with one doubling for each portion. The
+// findings make one search for the starting price and one for each portion, and all those have to
+// fit in `full_budget`.
+pub const small_dish_steps = 2.pow(small_dish_portions + 1)
+
 pub fn Budget.new(steps: Size = full_budget) -> Budget { Budget { steps } }
 
 pub fn Budget.top_up_to(edit self, steps: Size) { @steps = max(@steps, steps) }

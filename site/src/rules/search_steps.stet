@@ -4,7 +4,7 @@ part of search
 // The steps that it takes to find the cheapest order with `picks`, or to show that there's none.
 pub spec fn steps_needed(dish: Dish, picks: Order) -> Int {
   claim result >= 0
-  claim if is_small(dish) { result < 1024 }
+  claim if is_small(dish) { result < small_dish_steps }
 
   span = Span { sure: picks, allowed: on_sale(dish) }
   if picks.is_within(span.allowed) { unhurried(none, dish, span).steps } else { 0 }
@@ -61,4 +61,6 @@ proof fn deciding_closes_an_option(dish: Dish, span: Span, id: OptionId) {
 
 // A dish this small is never given up on, whatever its clauses. That doesn't depend on how well the
 // search guesses, since there are steps enough to try every order.
-pub spec fn is_small(dish: Dish) -> Bool { dish.options().sum(option => option.up_to) <= 9 }
+pub spec fn is_small(dish: Dish) -> Bool {
+  dish.options().sum(option => option.up_to) <= small_dish_portions
+}

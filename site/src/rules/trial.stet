@@ -3,8 +3,8 @@ import ./dish { Dish, Group, Option, is_among }
 import ./order { OptionId, Order, Portions, too_many }
 import ./pricing { total }
 import ./search {
-  Budget, Quote, can_complete, cheapest_with, completes, full_budget, is_small, steps_needed,
-  steps_per_option,
+  Budget, Quote, can_complete, cheapest_with, completes, full_budget, is_small, small_dish_steps,
+  steps_needed, steps_per_option,
 }
 
 // `quote` is for the picks themselves once they're a complete order, and until then for the
@@ -58,8 +58,9 @@ fn outlook(dish: Dish, picks: Order, edit budget: Budget) -> Outlook {
   }
 }
 
-// A pick gets this many steps even after a tangled one above it has used up the budget.
-const spare_steps = 1024
+// A pick gets this many steps even after a tangled one above it has used up the budget. They're
+// enough for any search of a small dish, so there no pick is lost for want of steps.
+const spare_steps = small_dish_steps
 
 // Whether one more portion of the pick at this place on the menu can't join some picks that were
 // kept above it, or it would take more than the spare steps to tell.
@@ -314,7 +315,7 @@ pub fn offers(dish: Dish, group: Group, picks: Order) -> List<Offer> {
   for at, option in group.options {
     invariant budget.steps >= full_budget - steps_to_offer(dish, group, picks, group.options[..at])
     invariant budget.steps <= full_budget
-    invariant if is_small(dish) { budget.steps >= full_budget - 1024 * at }
+    invariant if is_small(dish) { budget.steps >= full_budget - small_dish_steps * at }
 
     budget.top_up_to(steps_per_option)
     next = after_click(dish, group, picks, option)
