@@ -35,6 +35,7 @@ pub fn Order.of(ids: [OptionId]) -> Order {
   order
 }
 
+// It has that many portions of one option, and nothing else.
 pub fn Order.just(id: OptionId, portions: Portions) -> Order {
   Order.empty().with_portions(id, portions)
 }

@@ -30,7 +30,7 @@ spec fn Reach.is_true_of(self, dish: Dish) -> Bool {
 // The steps that it takes to settle the starting price, and then each of `options`.
 spec fn steps_to_report(dish: Dish, options: [Option]) -> Int {
   steps_needed(dish, Order.empty())
-    + options.sum(option => steps_needed(dish, Order.of([option.id])))
+    + options.sum(option => steps_needed(dish, Order.just(option.id, 1)))
 }
 
 // The steps that it takes to try an option twice, three times and so on, as far as `portions`.
@@ -53,7 +53,7 @@ pub fn report(dish: Dish) -> Report {
   claim result.start.is_true_of(dish, Order.empty())
   claim result.standings.map(standing => standing.option) == dish.options()
   claim every standing in result.standings {
-    standing.answer.is_true_of(dish, Order.of([standing.option.id]))
+    standing.answer.is_true_of(dish, Order.just(standing.option.id, 1))
   }
 
   // The advertised price belongs to an order that can be placed, and no order costs less.
@@ -81,7 +81,7 @@ pub fn report(dish: Dish) -> Report {
   // An option that's easy to settle is settled, whatever is above it.
   claim every standing in result.standings {
     if standing.answer is :unsettled {
-      steps_needed(dish, Order.of([standing.option.id])) > steps_per_option
+      steps_needed(dish, Order.just(standing.option.id, 1)) > steps_per_option
     }
   }
 
@@ -110,7 +110,7 @@ pub fn report(dish: Dish) -> Report {
     budget.top_up_to(steps_per_option)
     standings.push(Standing {
       option,
-      answer: cheapest_with(dish, Order.of([option.id]), edit budget),
+      answer: cheapest_with(dish, Order.just(option.id, 1), edit budget),
     })
   }
 
@@ -120,7 +120,7 @@ pub fn report(dish: Dish) -> Report {
 fn reaches(dish: Dish, standings: [Standing], edit budget: Budget) -> List<Reach> {
   proved require standings.map(standing => standing.option) == dish.options()
   proved require every standing in standings {
-    standing.answer.is_true_of(dish, Order.of([standing.option.id]))
+    standing.answer.is_true_of(dish, Order.just(standing.option.id, 1))
   }
 
   claim result.map(reach => reach.option) == dish.options()
@@ -158,8 +158,6 @@ fn reaches(dish: Dish, standings: [Standing], edit budget: Budget) -> List<Reach
       :unsettled => none
     }
 
-    prove Order.of([standing.option.id]).is_within(Order.just(standing.option.id, 1))
-    prove Order.just(standing.option.id, 1).is_within(Order.of([standing.option.id]))
     prove Reach { option: standing.option, most }.is_true_of(dish)
     found.push(Reach { option: standing.option, most })
   }
@@ -261,7 +259,7 @@ pub proof fn findings_are_true(dish: Dish, option: Option) {
   require dish.options().has(option)
 
   spec found = report(dish)
-  spec is_dead = not option.is_sold_out and not can_complete(dish, Order.of([option.id]))
+  spec is_dead = not option.is_sold_out and not can_complete(dish, Order.just(option.id, 1))
   claim if found.dead_options().has(option) { is_dead }
   claim if found.is_settled() and is_dead { found.dead_options().has(option) }
   claim if found.is_settled() {

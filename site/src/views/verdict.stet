@@ -97,7 +97,7 @@ view DeadOptions(dish: Dish, report: Report) {
 view DeadOption(dish: Dish, option: Option) {
   <div class="dead">
     <h3>{wording.option_name(dish, option.id)}</h3>
-    <Causes dish={dish} picks={Order.of([option.id])}/>
+    <Causes dish={dish} picks={Order.just(option.id, 1)}/>
   </div>
 }
 
