@@ -1,9 +1,9 @@
 // Explains why something can't be ordered. It lifts the dish's rules one at a time, and blames
 // those without which the order would be possible.
-import ./dish { Dish, Group, GroupId, Limits, is_among }
+import ./dish { Dish, GroupId, Limits, is_among }
 import ./order { OptionId, Order, max_options }
 import ./search {
-  Answer, Budget, can_complete, cheapest_with, is_small, steps_needed, steps_per_option,
+  Answer, Budget, can_complete, cheapest_with, steps_needed, steps_per_option, without_prices,
 }
 
 // One rule of a dish. A clause is known by its position, and an option's dashes count as one rule.
@@ -33,35 +33,6 @@ pub fn causes(dish: Dish, picks: Order) -> List<Cause>? {
   }
 
   blamed
-}
-
-// When every order is free, a search can stop at the first that it finds.
-pub fn without_prices(take dish: Dish) -> Dish {
-  claim every order: Order { result.accepts(order) == (old dish).accepts(order) }
-  claim is_small(result) == is_small(old dish)
-
-  spec before = dish
-  for edit group in dish.groups {
-    for edit option in group.options { (option.price, option.special_prices) = (0, []) }
-  }
-
-  prove every at, group in dish.groups {
-    group.options.sum(option => option.up_to)
-      == before.groups[at].options.sum(option => option.up_to)
-  }
-
-  proof offered_by_group(dish.groups)
-  proof offered_by_group(before.groups)
-  prove dish.groups.sum(group => group.options.sum(option => option.up_to))
-    == before.groups.sum(group => group.options.sum(option => option.up_to))
-  dish
-}
-
-proof fn offered_by_group(groups: [Group]) {
-  claim groups.flat_map(group => group.options).sum(option => option.up_to)
-    == groups.sum(group => group.options.sum(option => option.up_to))
-
-  if groups.size > 0 { offered_by_group(groups[..groups.size - 1]) }
 }
 
 // The groups' limits come first, so they're only blamed when the clauses aren't enough.

@@ -50,33 +50,6 @@ spec fn average(sum: Int, count: Int) -> Int {
   if count == 0 { 0 } else { sum / count }
 }
 
-// How much of the prices stands above a bar.
-pub spec fn excess(prices: [Cents], bar: Int) -> Int { prices.sum(price => max(price - bar, 0)) }
-
-// Except by an average, prices that are no more in number, and stand no higher above any bar, are
-// charged no more.
-pub proof fn charges_compare(pricing: Pricing, lower: [Cents], higher: [Cents]) {
-  require pricing is not :average and lower.size <= higher.size <= max_portions
-  require every bar in 0..=max_cents { excess(lower, bar) <= excess(higher, bar) }
-
-  claim charge(pricing, lower) <= charge(pricing, higher)
-
-  match pricing {
-    :each | :average => prove excess(lower, 0) <= excess(higher, 0)
-    :dearest => {
-      bar = higher.max() else 0
-      prove excess(higher, bar) == 0
-    }
-    :cheapest_free(count) => if lower.size > count {
-      bar = higher.sorted()[count]
-      prove excess(lower, bar) <= excess(higher, bar)
-      paid_by_bar(lower, count, bar)
-      paid_by_bar(higher, count, bar)
-      prove (lower.size - count) * bar <= (higher.size - count) * bar
-    }
-  }
-}
-
 proof fn sizes_compare(dish: Dish, group: Group, span: Span, order: Order) {
   require span.covers(order)
 
@@ -91,7 +64,7 @@ proof fn sizes_compare(dish: Dish, group: Group, span: Span, order: Order) {
   sum_of_open(dish, group, span, price => 1)
 }
 
-// A sum over each of the three lists of prices is one over the group's options.
+// A sum over the sure prices, or over the open ones, is one over the group's options.
 proof fn sum_of_sure(dish: Dish, group: Group, span: Span, f: fn(Cents) -> Int) {
   claim sure_prices(dish, group, span).sum(f) == group.options.sum(
     option => span.sure.portions(option.id) * f(lowest_price(option, dish.partners(group), span))
@@ -115,14 +88,6 @@ proof fn sum_of_open(dish: Dish, group: Group, span: Span, f: fn(Cents) -> Int) 
     } else {
       0
     })
-}
-
-pub proof fn sum_of_chosen(dish: Dish, group: Group, order: Order, f: fn(Cents) -> Int) {
-  claim chosen_prices(dish, group, order).sum(f) == group.options.sum(
-    option => order.portions(option.id) * f(unit_price(option, dish.partners(group), order))
-  )
-
-  sum_per_portion(chosen_servings(dish, group, order), f)
 }
 
 // An order's prices stand at least as high as the sure ones and the cheapest open ones do. Each
@@ -197,26 +162,4 @@ proof fn portions_compare(sure: Int, open: Int, chosen: Int, lowest: Int, real: 
   require 0 <= sure <= chosen <= sure + open and lowest <= real
 
   claim sure * lowest + open * min(lowest, 0) <= chosen * real
-}
-
-proof fn sum_of_differences(prices: [Cents], base: Int) {
-  claim prices.sum(price => price - base) == prices.sum() - prices.size * base
-}
-
-// Each paid portion costs at most the bar and its own excess. If the bar is the price of the
-// cheapest paid one, that's exact. This lets two lists be compared without lining up their sorted
-// items.
-proof fn paid_by_bar(prices: [Cents], free: dish.Count, bar: Int) {
-  require free < prices.size <= max_portions
-
-  spec estimate = (prices.size - free) * bar + excess(prices, bar)
-  claim charge(:cheapest_free(free), prices) <= estimate
-  claim if bar == prices.sorted()[free] { charge(:cheapest_free(free), prices) == estimate }
-
-  sorted = prices.sorted()
-  paid = sorted[free..]
-  prove excess(sorted, bar) == excess(sorted[..free], bar) + excess(paid, bar)
-  sum_of_differences(paid, bar)
-  prove paid.sum(price => price - bar) <= excess(paid, bar)
-  if bar == sorted[free] { prove excess(sorted[..free], bar) == 0 }
 }

@@ -1,11 +1,11 @@
 // A price that no order in a span can be below. The search skips a span whose floor is no lower
 // than an order that it has already found. The nearer a floor is to the truth, the more it skips.
-import ./dish { Dish, Group, Option, Pricing }
+import ./dish { Dish, Group, Option }
 import ./money { Cents, max_cents }
 import ./order { Order, max_portions }
 import ./pricing {
-  Charge, Serving, charge, chosen_prices, chosen_servings, each_portion_has_a_price,
-  sum_per_portion, group_charge, per_portion, total, unit_price,
+  Charge, Serving, charge, charges_compare, chosen_prices, each_portion_has_a_price, excess,
+  group_charge, per_portion, sum_of_chosen, sum_per_portion, total, unit_price,
 }
 import ./span { Span, count_is_between }
 

@@ -5,6 +5,8 @@ import ./order {
   OptionId, Order, Portions, max_options, max_portions, same_options_are_equal, too_many,
 }
 
+part price_facts
+
 // The most that one group can add to an order.
 pub type Charge = Int where 0 <= it <= max_portions * max_cents
 
@@ -58,18 +60,6 @@ pub fn chosen_servings(dish: Dish, group: Group, order: Order) -> List<Serving> 
 // The prices of the group's chosen portions, in the order of the menu.
 pub fn chosen_prices(dish: Dish, group: Group, order: Order) -> List<Cents> {
   per_portion(chosen_servings(dish, group, order))
-}
-
-pub proof fn each_portion_has_a_price(dish: Dish, group: Group, order: Order) {
-  claim chosen_prices(dish, group, order).size == group.count_in(order)
-
-  sum_per_portion(chosen_servings(dish, group, order), price => 1)
-}
-
-pub proof fn sum_per_portion(servings: [Serving], f: fn(Cents) -> Int) {
-  require servings.size <= max_options
-
-  claim per_portion(servings).sum(f) == servings.sum(serving => serving.portions * f(serving.price))
 }
 
 // Whether each price is in one of the two lists, and none in `lower` is above any in `upper`.

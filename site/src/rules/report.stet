@@ -1,12 +1,11 @@
 // What the page says about a dish as a whole: its starting price, which options are dead, and which
 // can't be ordered as often as they're offered.
-import ./blame { without_prices }
 import ./dish { Dish, Option }
 import ./order { OptionId, Order, Portions }
 import ./pricing { total }
 import ./search {
   Answer, Budget, Quote, can_complete, cheapest_with, full_budget, is_small, small_dish_portions,
-  small_dish_steps, steps_needed, steps_per_option,
+  small_dish_steps, steps_needed, steps_per_option, without_prices,
 }
 
 // An option, and the cheapest order that has it.

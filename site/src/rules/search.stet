@@ -1,7 +1,7 @@
 // Finds the cheapest order that has some given portions, or shows that there's none. Every figure
 // and every disabled option on the page comes from `cheapest_with`.
 import ./branching { cheap_guess, next_option }
-import ./dish { Dish }
+import ./dish { Dish, Group }
 import ./order { OptionId, Order, too_many }
 import ./price_floor { price_floor }
 import ./pricing { total }
@@ -150,4 +150,34 @@ fn cheapest_below(take best: Quote?, dish: Dish, wide: Span, edit budget: Budget
   proof deciding_closes_an_option(dish, span, id)
   best = cheapest_below(best, dish, span.having(id), edit budget)
   cheapest_below(best, dish, left_after(dish, span, id), edit budget)
+}
+
+// The dish to search when the only question is whether there's an order. With no option priced, a
+// search can stop at the first that it finds.
+pub fn without_prices(take dish: Dish) -> Dish {
+  claim every order: Order { result.accepts(order) == (old dish).accepts(order) }
+  claim is_small(result) == is_small(old dish)
+
+  spec before = dish
+  for edit group in dish.groups {
+    for edit option in group.options { (option.price, option.special_prices) = (0, []) }
+  }
+
+  prove every at, group in dish.groups {
+    group.options.sum(option => option.up_to)
+      == before.groups[at].options.sum(option => option.up_to)
+  }
+
+  proof offered_by_group(dish.groups)
+  proof offered_by_group(before.groups)
+  prove dish.groups.sum(group => group.options.sum(option => option.up_to))
+    == before.groups.sum(group => group.options.sum(option => option.up_to))
+  dish
+}
+
+proof fn offered_by_group(groups: [Group]) {
+  claim groups.flat_map(group => group.options).sum(option => option.up_to)
+    == groups.sum(group => group.options.sum(option => option.up_to))
+
+  if groups.size > 0 { offered_by_group(groups[..groups.size - 1]) }
 }

@@ -2,8 +2,10 @@
 // has tried one of them, it needn't try those that cost as much or more.
 import ./dish { Clause, Dish, Group, Option }
 import ./order { OptionId, Order }
-import ./price_floor { charges_compare, excess, sum_of_chosen }
-import ./pricing { chosen_prices, each_portion_has_a_price, group_charge, total, unit_price }
+import ./pricing {
+  charges_compare, chosen_prices, each_portion_has_a_price, excess, group_charge, sum_of_chosen,
+  total, unit_price,
+}
 import ./span { Span }
 
 part stand_in_proof
