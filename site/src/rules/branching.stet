@@ -3,9 +3,9 @@
 import ./dish { Dish, Group }
 import ./money { Cents }
 import ./order { OptionId, Order, max_options }
-import ./price_floor { lowest_price, sure_prices }
 import ./pricing { group_charge }
 import ./span { Span }
+import ./span_prices { lowest_price, open_servings, sure_prices }
 
 // Fills each group as cheaply as it can, with no thought for the others. Often that's the answer.
 // Where it isn't, what's wrong with it shows which option is worth deciding.
@@ -27,28 +27,17 @@ fn worth_adding(dish: Dish, group: Group, span: Span) -> List<OptionId> {
   if sure.size >= least and group.pricing is not :average { return [] }
 
   var sum: Int = sure.sum(), added = List<OptionId>()
-  for (price, id) in open_by_price(dish, group, span) {
-    count = sure.size + added.size
-    lowers_average = group.pricing is :average and count < most and price * count < sum
-    if count >= least and not lowers_average { break }
-    sum += price
-    added.push(id)
+  for serving in open_servings(dish, group, span) {
+    for _ in 0..serving.portions {
+      count = sure.size + added.size
+      lowers_average = group.pricing is :average and count < most and serving.price * count < sum
+      if count >= least and not lowers_average { return added }
+      sum += serving.price
+      added.push(serving.id)
+    }
   }
 
   added
-}
-
-// The group's open portions with their lowest prices, from the cheapest up.
-fn open_by_price(dish: Dish, group: Group, span: Span) -> List<(Cents, OptionId)> {
-  var priced = List<(Cents, OptionId)>()
-  for option in group.options {
-    if not span.is_open(option.id) { continue }
-    price = lowest_price(option, dish.partners(group), span)
-    for _ in 0..span.open_portions(option.id) { priced.push((price, option.id)) }
-  }
-
-  priced.sort_by(entry => entry.0)
-  priced
 }
 
 // Returns an open option, or none if the span is down to one order.

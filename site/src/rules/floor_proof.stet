@@ -64,32 +64,6 @@ proof fn sizes_compare(dish: Dish, group: Group, span: Span, order: Order) {
   sum_of_open(dish, group, span, price => 1)
 }
 
-// A sum over the sure prices, or over the open ones, is one over the group's options.
-proof fn sum_of_sure(dish: Dish, group: Group, span: Span, f: fn(Cents) -> Int) {
-  claim sure_prices(dish, group, span).sum(f) == group.options.sum(
-    option => span.sure.portions(option.id) * f(lowest_price(option, dish.partners(group), span))
-  )
-
-  sum_per_portion(sure_servings(dish, group, span), f)
-}
-
-proof fn sum_of_open(dish: Dish, group: Group, span: Span, f: fn(Cents) -> Int) {
-  claim open_prices(dish, group, span).sum(f) == group.options.sum(
-    option => span.open_portions(option.id) * f(lowest_price(option, dish.partners(group), span))
-  )
-
-  servings = open_servings(dish, group, span)
-  sum_per_portion(servings, f)
-  permutation_sum(open_prices(dish, group, span), per_portion(servings), f)
-  prove open_prices(dish, group, span).sum(f) == per_portion(servings).sum(f)
-  prove servings.sum(serving => serving.portions * f(serving.price))
-    == group.options.sum(option => if span.is_open(option.id) {
-      span.open_portions(option.id) * f(lowest_price(option, dish.partners(group), span))
-    } else {
-      0
-    })
-}
-
 // An order's prices stand at least as high as the sure ones and the cheapest open ones do. Each
 // price is measured from that of the last open one that's needed, so that those after it count for
 // nothing.

@@ -2,6 +2,26 @@
 // runs.
 part of pricing
 
+pub spec fn is_cheapest_first(prices: [Cents]) -> Bool {
+  every later in 0..prices.size {
+    every earlier in 0..later { prices[earlier] <= prices[later] }
+  }
+}
+
+pub proof fn portions_stay_sorted(servings: [Serving]) {
+  require servings.size <= max_options
+  require is_cheapest_first(servings.map(serving => serving.price))
+
+  claim is_cheapest_first(per_portion(servings))
+  claim every price in per_portion(servings) { price <= servings[servings.size - 1].price }
+
+  if servings.size > 0 {
+    (rest, last) = (servings[..servings.size - 1], servings[servings.size - 1])
+    portions_stay_sorted(rest)
+    prove per_portion(servings) == per_portion(rest) + List.filled(last.portions, last.price)
+  }
+}
+
 pub proof fn sum_per_portion(servings: [Serving], f: fn(Cents) -> Int) {
   require servings.size <= max_options
 

@@ -1,13 +1,14 @@
 // A price that no order in a span can be below. The search skips a span whose floor is no lower
 // than an order that it has already found. The nearer a floor is to the truth, the more it skips.
-import ./dish { Dish, Group, Option }
+import ./dish { Dish, Group }
 import ./money { Cents, max_cents }
 import ./order { Order, max_portions }
 import ./pricing {
-  Charge, Serving, charge, charges_compare, chosen_prices, each_portion_has_a_price, excess,
-  group_charge, per_portion, sum_of_chosen, sum_per_portion, total, unit_price,
+  Charge, charge, charges_compare, chosen_prices, each_portion_has_a_price, excess, group_charge,
+  sum_of_chosen, total, unit_price,
 }
 import ./span { Span, count_is_between }
+import ./span_prices { lowest_price, open_prices, sum_of_open, sum_of_sure, sure_prices }
 
 part floor_proof
 
@@ -26,47 +27,6 @@ pub fn price_floor(dish: Dish, span: Span) -> Int {
   }
 
   dish.base_price + dish.groups.sum(group => group_floor(dish, group, span))
-}
-
-// The least that an option can cost, whichever of its partners turn out to be chosen.
-pub fn lowest_price(option: Option, partners: [Option], span: Span) -> Cents {
-  claim every order: Order {
-    not span.covers(order) or result <= unit_price(option, partners, order)
-  }
-
-  var lowest = unit_price(option, partners, span.sure)
-  if partners.any(partner => span.sure.has(partner.id)) { return lowest }
-
-  for partner in partners {
-    if span.allowed.has(partner.id) { lowest = min(lowest, option.price_with(partner.id)) }
-  }
-
-  lowest
-}
-
-fn sure_servings(dish: Dish, group: Group, span: Span) -> List<Serving> {
-  sure = group.options.filter(option => span.sure.has(option.id))
-  sure.map(option => Serving {
-    portions: span.sure.portions(option.id),
-    price: lowest_price(option, dish.partners(group), span),
-  })
-}
-
-fn open_servings(dish: Dish, group: Group, span: Span) -> List<Serving> {
-  open = group.options.filter(option => span.is_open(option.id))
-  open.map(option => Serving {
-    portions: span.open_portions(option.id),
-    price: lowest_price(option, dish.partners(group), span),
-  })
-}
-
-pub fn sure_prices(dish: Dish, group: Group, span: Span) -> List<Cents> {
-  per_portion(sure_servings(dish, group, span))
-}
-
-// The lowest prices of the group's open portions, from the cheapest up.
-fn open_prices(dish: Dish, group: Group, span: Span) -> List<Cents> {
-  per_portion(open_servings(dish, group, span)).sorted()
 }
 
 // It supposes that whatever is still to be added is the cheapest of the open portions.

@@ -38,7 +38,7 @@ pub fn unit_price(option: Option, partners: [Option], order: Order) -> Cents {
 }
 
 // Some portions of one option, and the price of each.
-pub data Serving { portions: Portions, price: Cents }
+pub data Serving { id: OptionId, portions: Portions, price: Cents }
 
 pub fn per_portion(servings: [Serving]) -> List<Cents> {
   require servings.size <= max_options
@@ -52,6 +52,7 @@ pub fn per_portion(servings: [Serving]) -> List<Cents> {
 pub fn chosen_servings(dish: Dish, group: Group, order: Order) -> List<Serving> {
   chosen = group.options.filter(option => order.has(option.id))
   chosen.map(option => Serving {
+    id: option.id,
     portions: order.portions(option.id),
     price: unit_price(option, dish.partners(group), order),
   })
