@@ -208,15 +208,15 @@ test "with dashes, the page agrees with the model, whatever is pressed or typed"
 }
 
 // Puts a dash in one of an option's cells, or empties one that has a dash.
-fn flip_cell(tab: BrowserTab, edit option: Option, size: Option) {
-  field = "Price of {option.name} with {size.name}"
-  if option.not_sold_with.find(size.id) is some(at) {
+fn flip_cell(tab: BrowserTab, edit option: Option, partner: Option) {
+  field = "Price of {option.name} with {partner.name}"
+  if option.not_sold_with.find(partner.id) is some(at) {
     expect tab.value(field) == "—"
     enter(tab, field, "")
     _ = option.not_sold_with.remove(at)
   } else {
     enter(tab, field, "-")
-    model.put_dash(edit option, size.id)
+    model.put_dash(edit option, partner.id)
   }
 }
 
@@ -233,10 +233,13 @@ fn click_through(take dish: Dish, seed: u64, mix: Mix) {
     option_at = rng.below(dish.groups[group_at].options.size)
     id = dish.groups[group_at].options[option_at].id
     is_tick = dish.groups[group_at].options[option_at].up_to == 1
-    sizes = model.sizes_of(dish, dish.groups[group_at])
-    match mix.draw(not orders.is_empty(), not sizes.is_empty(), edit rng) {
-      :flip_cell =>
-        flip_cell(tab, edit dish.groups[group_at].options[option_at], sizes[rng.below(sizes.size)])
+    partners = model.partners_of(dish, dish.groups[group_at])
+    match mix.draw(not orders.is_empty(), not partners.is_empty(), edit rng) {
+      :flip_cell => flip_cell(
+        tab,
+        edit dish.groups[group_at].options[option_at],
+        partners[rng.below(partners.size)],
+      )
       :flip_on_sale => {
         tab.click("O{id} is on sale")
         edit option = dish.groups[group_at].options[option_at]

@@ -123,11 +123,11 @@ pub fn cause_text(dish: Dish, cause: Cause) -> Text {
   }
 }
 
-// The sizes are in the order of their columns, whichever dash was typed first.
+// The partners are in the order of their columns, whichever dash was typed first.
 fn dashes_text(dish: Dish, id: OptionId) -> Text {
   dashed = dish.option(id)?.not_sold_with else []
-  sizes = dish.options().map(option => option.id).filter(size => dashed.has(size))
-  "{option_name(dish, id)} isn't sold with {option_list(dish, sizes, "or")}"
+  partners = dish.options().map(option => option.id).filter(partner => dashed.has(partner))
+  "{option_name(dish, id)} isn't sold with {option_list(dish, partners, "or")}"
 }
 
 pub fn shortfall_text(dish: Dish, shortfall: Shortfall) -> Text {

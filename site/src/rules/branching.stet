@@ -77,7 +77,7 @@ fn cheapest_of(dish: Dish, span: Span, ids: [OptionId]) -> OptionId? {
   cheapest?.1
 }
 
-// The options that have a part in each clause or dash that the guess breaks, and the sizes that
+// The options that have a part in each clause or dash that the guess breaks, and the partners that
 // its charges depend on. Once those are decided, the guess fills each group as cheaply as it can be
 // filled. Nothing else is worth deciding, since the search would only meet the same trouble again
 // with every topping and every drink.
@@ -90,7 +90,7 @@ fn doubts(dish: Dish, span: Span, guess: Order) -> List<List<OptionId>> {
   }
 
   for group in dish.groups {
-    // Deciding a size settles a whole column of dashes.
+    // Deciding a partner settles a whole column of dashes.
     for option in group.options {
       if option.breaks_a_dash(guess) {
         found.push(option.not_sold_with.filter(id => guess.has(id)))

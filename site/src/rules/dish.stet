@@ -147,20 +147,20 @@ pub fn Dish.accepts(self, order: Order) -> Bool {
     and every id in 0..max_options { not order.has(id) or @sells(id, order.portions(id)) }
 }
 
-// Nobody can place an order for an option in a size where its cell shows a dash.
-pub proof fn dash_is_never_sold(dish: Dish, option: Option, size: OptionId, order: Order) {
-  require dish.options().has(option) and option.cell(size) == :dash
+// Nobody can place an order for an option with a partner for which its cell shows a dash.
+pub proof fn dash_is_never_sold(dish: Dish, option: Option, partner: OptionId, order: Order) {
+  require dish.options().has(option) and option.cell(partner) == :dash
 
-  claim not (dish.accepts(order) and order.has(option.id) and order.has(size))
+  claim not (dish.accepts(order) and order.has(option.id) and order.has(partner))
 }
 
-// And a dash stops no order but one that has both its option and its size.
+// And a dash stops no order but one that has both its option and its partner.
 pub proof fn dashes_stop_nothing_else(dish: Dish, order: Order) {
   require not dish.keeps_dashes(order)
 
   claim any option in dish.options() {
-    any size: OptionId {
-      option.cell(size) == :dash and order.has(option.id) and order.has(size)
+    any partner: OptionId {
+      option.cell(partner) == :dash and order.has(option.id) and order.has(partner)
     }
   }
 }
@@ -212,7 +212,8 @@ pub fn Dish.option(self, id: OptionId) -> Option? {
 
 pub fn Dish.group(self, id: GroupId) -> Group? { @groups.first_where(group => group.id == id) }
 
-// The options that the group's prices vary by, such as the sizes.
+// A group's partners are the options that its prices vary by. They're often sizes, but may be any
+// other group's options.
 pub fn Dish.partners(self, group: Group) -> [Option] {
   id = group.priced_by else return []
   at = @groups.find_where(other => other.id == id) else return []

@@ -94,8 +94,8 @@ fn change_group(edit group: Group, change: GroupEdit) {
     :least(least) => group.limits = Limits { least, most: max(least, group.limits.most) }
     :most(most) => group.limits = Limits { least: min(group.limits.least, most), most }
     :pricing(pricing) => group.pricing = pricing
-    :priced_by(sizes) => if sizes != group.priced_by {
-      group.priced_by = sizes
+    :priced_by(other_group) => if other_group != group.priced_by {
+      group.priced_by = other_group
       for edit option in group.options { (option.special_prices, option.not_sold_with) = ([], []) }
     }
     :up_to_for_all(up_to) => for edit option in group.options { option.up_to = up_to }

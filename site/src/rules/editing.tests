@@ -28,7 +28,7 @@ test "removing an option leaves just the orders that didn't have it" (seed: u64)
   expect model.all_orders(smaller) == model.all_orders(dish).filter(order => not order.0.has(3))
 }
 
-test "a size's dashes go when it does, or when the prices stop varying by its group" {
+test "a partner's dashes go when it does, or when the prices stop varying by its group" {
   dish =
     edited(edited(pizza(), :option(ham, :cell(small, :dash))), :option(ham, :cell(large, :dash)))
   expect dish.option(ham)?.not_sold_with == [small, large] and dish.clauses == pizza().clauses
@@ -45,10 +45,10 @@ test "a cell holds what was last put in it, and keeps that through a file" (
   steps: List<(Column, Cell)>,
 ) {
   var dish = pizza(), wanted: List<Cell> = [:blank, :price(3501)]
-  for (size, cell) in steps {
-    next = edited(dish, :option(ham, :cell(size, cell)))
-    expect (next == dish) == (wanted[size] == cell)
-    (dish, wanted[size]) = (next, cell)
+  for (partner, cell) in steps {
+    next = edited(dish, :option(ham, :cell(partner, cell)))
+    expect (next == dish) == (wanted[partner] == cell)
+    (dish, wanted[partner]) = (next, cell)
     expect [small, large].map(id => dish.options()[ham].cell(id)) == wanted
 
     saved = Menu { dishes: [dish] }

@@ -23,7 +23,7 @@ proof fn group_is_above_floor(dish: Dish, group: Group, span: Span, order: Order
   sure = sure_prices(dish, group, span)
   open = open_prices(dish, group, span)
   chosen = chosen_prices(dish, group, order)
-  sizes_compare(dish, group, span, order)
+  counts_compare(dish, group, span, order)
   added = chosen.size - sure.size
   missing = max(least - sure.size, 0)
 
@@ -50,7 +50,7 @@ spec fn average(sum: Int, count: Int) -> Int {
   if count == 0 { 0 } else { sum / count }
 }
 
-proof fn sizes_compare(dish: Dish, group: Group, span: Span, order: Order) {
+proof fn counts_compare(dish: Dish, group: Group, span: Span, order: Order) {
   require span.covers(order)
 
   spec sure = sure_prices(dish, group, span)
@@ -77,7 +77,7 @@ proof fn excesses_compare(dish: Dish, group: Group, span: Span, order: Order, ba
   claim 0 <= added <= open.size
     and excess(sure, bar) + excess(open[..added], bar) <= excess(chosen, bar)
 
-  sizes_compare(dish, group, span, order)
+  counts_compare(dish, group, span, order)
   last = if added == 0 { 0 } else { max(open[added - 1] - bar, 0) }
   weights_compare(dish, group, span, order, bar, last)
   cheapest_weigh_least(open, added, bar, last)

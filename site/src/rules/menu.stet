@@ -22,8 +22,8 @@ pub fn is_well_formed(dish: Dish) -> Bool {
 fn is_sound_group(dish: Dish, group: Group) -> Bool {
   var partners = List<OptionId>()
   if group.priced_by is some(id) {
-    sizes = dish.group(id) else return false
-    partners = sizes.options.map(option => option.id)
+    other_group = dish.group(id) else return false
+    partners = other_group.options.map(option => option.id)
   }
 
   not group.name.is_blank()

@@ -20,7 +20,7 @@ test "a menu that's been damaged by hand isn't read" {
   for (was, now) in damage { expect json.try_decode<Menu>(text.replace(was, now)) is none }
 }
 
-test "a dash has to be for one of the option's sizes, and one for which it has no price" {
+test "a dash has to be for one of the option's partners, and one for which it has no price" {
   var dish = pizza()
   dish.groups[1].options[0].not_sold_with = [fixtures.small]
   text = json.encode(Menu { dishes: [dish] })

@@ -55,9 +55,9 @@ pub fn dashed_dish(seed: u64) -> Dish {
   var dish = if seed % 2 == 0 { random_dish(seed) } else { repeating_dish(seed) }
   var rng = random.new(seed +% 2)
   for at in 0..3 {
-    for size in sizes_of(dish, dish.groups[at]) {
+    for partner in partners_of(dish, dish.groups[at]) {
       for edit option in dish.groups[at].options {
-        if rng.below(4) == 0 { put_dash(edit option, size.id) }
+        if rng.below(4) == 0 { put_dash(edit option, partner.id) }
       }
     }
   }
@@ -65,12 +65,12 @@ pub fn dashed_dish(seed: u64) -> Dish {
   dish
 }
 
-pub fn put_dash(edit option: Option, size: OptionId) {
-  option.special_prices.retain(special => special.partner != size)
-  if not option.not_sold_with.has(size) { option.not_sold_with.push(size) }
+pub fn put_dash(edit option: Option, partner: OptionId) {
+  option.special_prices.retain(special => special.partner != partner)
+  if not option.not_sold_with.has(partner) { option.not_sold_with.push(partner) }
 }
 
-pub fn sizes_of(dish: Dish, group: Group) -> List<Option> {
+pub fn partners_of(dish: Dish, group: Group) -> List<Option> {
   dish.groups.filter(other => other.id == group.priced_by).flat_map(other => other.options)
 }
 
@@ -239,13 +239,14 @@ fn is_allowed(dish: Dish, ids: [OptionId]) -> Bool {
 pub fn price(dish: Dish, ids: [OptionId]) -> Int {
   var sum: Int = dish.base_price
   for group in dish.groups {
-    sizes = sizes_of(dish, group)
+    partners = partners_of(dish, group)
     var prices = List<Int>()
     for id in ids {
       option = group.options.first_where(option => option.id == id) else continue
       typed = Map.of(option.special_prices, special => (special.partner, special.price))
-      shown =
-        sizes.filter(size => ids.has(size.id)).map(size => typed.get(size.id) else option.price)
+      shown = partners
+        .filter(partner => ids.has(partner.id))
+        .map(partner => typed.get(partner.id) else option.price)
       prices.push(shown.max() else option.price)
     }
 

@@ -99,9 +99,9 @@ fn with_dashes(take dish: Dish, seed: u64) -> Dish {
   var rng = random.new(seed)
   tenths = 1 + rng.below(5)
   for at in 0..dish.groups.size {
-    for size in model.sizes_of(dish, dish.groups[at]) {
+    for partner in model.partners_of(dish, dish.groups[at]) {
       for edit option in dish.groups[at].options {
-        if rng.below(10) < tenths { model.put_dash(edit option, size.id) }
+        if rng.below(10) < tenths { model.put_dash(edit option, partner.id) }
       }
     }
   }

@@ -79,7 +79,7 @@ fn Span.closing_if_full(take self, group: Group, limits: Limits) -> Span {
   @closing(group.options.map(option => option.id))
 }
 
-// A dash works both ways: a sure size closes the option, and a sure option closes the size.
+// A dash works both ways: a sure partner closes the option, and a sure option closes the partner.
 fn Span.closing_dashed(take self, dish: Dish, group: Group) -> Span {
   proved require dish.groups.has(group)
   claim result.narrows(old self, dish)
@@ -120,7 +120,7 @@ pub fn Span.is_hopeless(self, dish: Dish) -> Bool {
     every order: Order { not (@covers(order) and dish.is_satisfied_by(order)) }
   }
 
-  dish.groups.any(group => @must_exceed(group, group.limits))
+  dish.groups.any(group => @must_break_limits(group, group.limits))
     or not dish.keeps_dashes(@sure)
     or dish.clauses.any(
       clause => clause.applies_to(@sure)
@@ -136,7 +136,8 @@ fn Span.crosses_a_limit(self, demand: Demand, dish: Dish) -> Bool {
   least > most
 }
 
-fn Span.must_exceed(self, group: Group, limits: Limits) -> Bool {
+// Whether the group has too many portions already, or can't get enough.
+fn Span.must_break_limits(self, group: Group, limits: Limits) -> Bool {
   claim if result {
     every order: Order { not (@covers(order) and limits.allow(group.count_in(order))) }
   }
@@ -148,7 +149,7 @@ fn Span.must_fail(self, demand: Demand, groups: [Group]) -> Bool {
   match demand {
     :one_of(ids) => not @allowed.has_any(ids)
     :none_of(ids) => @sure.has_any(ids)
-    :limit(id, limits) => groups.any(group => group.id == id and @must_exceed(group, limits))
+    :limit(id, limits) => groups.any(group => group.id == id and @must_break_limits(group, limits))
   }
 }
 

@@ -71,7 +71,7 @@ fn treats_alike(clause: Clause, id: OptionId, other: OptionId) -> Bool {
   }
 }
 
-// Sizes are never swapped, since other prices depend on them.
+// Partners are never swapped, since other prices depend on them.
 fn allows_swap(
   group: Group,
   partners: [Option],

@@ -337,17 +337,17 @@ pub proof fn offer_is_kept(dish: Dish, group: Group, picks: Order, at: Int) {
   }
 }
 
-// Once a size is picked, neither a tick nor a + can add an option that has a dash in it.
+// Once a partner is picked, neither a tick nor a + can add an option that has a dash for it.
 pub proof fn dashed_option_is_disabled(
   dish: Dish,
   group: Group,
   picks: Order,
   at: Int,
-  size: OptionId,
+  partner: OptionId,
 ) {
   require dish.groups.has(group) and 0 <= at < group.options.size
-  require group.options[at].cell(size) == :dash and not group.has(size)
-  require picks.has(size) and not picks.has(group.options[at].id)
+  require group.options[at].cell(partner) == :dash and not group.has(partner)
+  require picks.has(partner) and not picks.has(group.options[at].id)
 
   claim not offers(dish, group, picks)[at].is_enabled()
 }

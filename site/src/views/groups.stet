@@ -84,14 +84,14 @@ view Heading(group: Group, is_first: Bool, is_last: Bool) {
 view Settings(dish: Dish, group: Group) {
   live others = dish.groups.filter(other => other.id != group.id)
 
-  fn vary_by(sizes: GroupId?) {
+  fn vary_by(other_group: GroupId?) {
     if group.options.any(
       option => not option.special_prices.is_empty() or not option.not_sold_with.is_empty()
     ) {
       toasts.show("{group.name} went back to its usual prices. Undo brings back the others.")
     }
 
-    change(group, :priced_by(sizes))
+    change(group, :priced_by(other_group))
   }
 
   <div class="settings">
