@@ -1,7 +1,7 @@
 // Puts a dish's rules and orders into words.
 import ./rules/blame { Cause }
 import ./rules/dish { Clause, Count, Dish, Group, GroupId, Option, Pricing }
-import ./rules/editing { tidy_name }
+import ./rules/editing { is_name_taken, tidy_name }
 import ./rules/money { reais }
 import ./rules/order { OptionId, Order }
 import ./rules/report { Shortfall }
@@ -38,7 +38,9 @@ fn listed(names: [Text], last_joint: Str) -> Text {
   if names.size == 1 { last } else { "{names[..names.size - 1].join(", ")} {last_joint} {last}" }
 }
 
-pub fn name_taken_text(group: Group, typed: Str) -> Text {
+// Why an edit would refuse this name for an option, or none if it wouldn't.
+pub fn twin_text(group: Group, typed: Str, renamed: OptionId? = none) -> Text? {
+  if not is_name_taken(group, typed, renamed) { return none }
   "{group.name} already has {tidy_name(typed)}."
 }
 

@@ -41,6 +41,7 @@ pub type OptionEdit =
   | up_to(UpTo)
 
 pub fn edited(dish: Dish, change: Edit) -> Dish {
+  if makes_twins(dish, change) { return dish }
   var next = copy dish
   apply(edit next, change)
   if is_well_formed(next) { next } else { dish }
@@ -52,11 +53,24 @@ pub fn tidy_name(typed: Str) -> Text {
   unicode.nfc(unicode.trim_where(typed, char => "{char}".is_blank()))
 }
 
-// Whether another of the group's options already has the name that was typed. A name from a file or
-// an older menu may not be tidy.
-pub fn is_name_taken(group: Group, typed: Str, renamed: OptionId? = none) -> Bool {
+// Whether the typed name would make a twin in the group, as a new option's name or as that of
+// `renamed`. A name from a file or an older menu may not be tidy.
+pub fn is_name_taken(group: Group, typed: Str, renamed: OptionId?) -> Bool {
   name = tidy_name(typed)
+
+  // A menu may have come with twins. Retyping one's name changes nothing, so it isn't refused.
+  if group.options.any(option => option.id == renamed and option.name == name) { return false }
   group.options.any(option => option.id != renamed and tidy_name(option.name) == name)
+}
+
+// This isn't part of `is_well_formed`, since a menu that already has twins has to open.
+fn makes_twins(dish: Dish, change: Edit) -> Bool {
+  dish.groups.any(group => match change {
+    :add_option(id, name, _) => group.id == id and is_name_taken(group, name, none)
+    :option(id, :rename(name)) =>
+      group.options.any(option => option.id == id) and is_name_taken(group, name, id)
+    else => false
+  })
 }
 
 fn apply(edit dish: Dish, change: Edit) {
@@ -74,7 +88,6 @@ fn apply(edit dish: Dish, change: Edit) {
     :remove_group(id) => remove_group(edit dish, id)
     :add_option(group_id, name, price) => add_option(edit dish, group_id, name, price)
     :option(id, detail) => for edit group in dish.groups {
-      if detail is :rename(name) and is_name_taken(group, name, renamed: id) { continue }
       for edit option in group.options {
         if option.id == id { change_option(edit option, detail) }
       }
@@ -147,7 +160,6 @@ fn add_group(edit dish: Dish, name: Str) {
 
 fn add_option(edit dish: Dish, group_id: GroupId, name: Str, price: Cents) {
   at = dish.groups.find_where(group => group.id == group_id) else return
-  if is_name_taken(dish.groups[at], name) { return }
   used = dish.options().map(option => option.id)
   for id in 0..max_options {
     if not used.has(id) {

@@ -2,7 +2,7 @@
 import icons { Icon }
 import extra/sortable { Sortable }
 import ../rules/dish { Dish, Group, Option }
-import ../rules/editing { OptionEdit, is_name_taken, tidy_name }
+import ../rules/editing { OptionEdit }
 import ../rules/money { Cents }
 import ../rules/order { OptionId, max_options }
 import ../wording
@@ -60,10 +60,7 @@ view Row(group: Group, option: Option, label: Str, partners: List<Option>, is_de
   fn change(how: OptionEdit) { workspace.change(:option(option.id, how)) }
 
   fn rename(typed: Str) {
-    if tidy_name(typed) != option.name and is_name_taken(group, typed, renamed: option.id) {
-      return refuse(wording.name_taken_text(group, typed))
-    }
-
+    if wording.twin_text(group, typed, renamed: option.id) is some(text) { return refuse(text) }
     change(:rename(typed))
   }
 
@@ -121,8 +118,8 @@ view NewOption(group: Group) {
   fn add() {
     if @name.is_blank() { return }
     cents: Cents? = if @price.is_blank() { 0 } else { money.read(@price) }
-    if is_name_taken(group, @name) {
-      @problem = wording.name_taken_text(group, @name)
+    if wording.twin_text(group, @name) is some(text) {
+      @problem = text
     } else if cents is some(valid) {
       workspace.change(:add_option(group.id, @name, valid))
       (@name, @price, @problem) = ("", "", none)
