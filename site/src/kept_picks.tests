@@ -118,6 +118,14 @@ test "a new option doesn't take over the tick of a removed one" {
   expect picked(tab) == ["Corn"] and tab.is_visible("Order Bacon")
 }
 
+test "an option that Undo takes away loses its tick, and Redo doesn't tick it again" {
+  tab = open_tab("/")
+  enter(tab, "New option in Toppings", "Egg")
+  order(tab, ["Egg", "Corn"])
+  for button in ["Undo", "Redo"] { tab.click(button) }
+  expect picked(tab) == ["Corn"] and tab.is_visible("Order Egg")
+}
+
 test "a lower Up to leaves the order as many portions as it can have, and it says what it lost" {
   tab = open_box()
   tab.click("Try this order")

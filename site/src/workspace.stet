@@ -7,7 +7,7 @@ import ./rules/dish { Dish, Group, Option }
 import ./rules/editing { Edit, edited }
 import ./rules/menu { Menu }
 import ./rules/order { OptionId, Order }
-import ./rules/trial { after_click, can_keep, carried_over, is_untick, resume }
+import ./rules/trial { after_click, can_keep, carried_over, is_untick, resume, still_on_menu }
 import ./samples
 
 pub const storage_key = "menu"
@@ -146,8 +146,8 @@ pub fn go_forward() {
   if @history.redo(edit menu) { restore(menu) }
 }
 
-// It opens the dish that's affected, so that nothing is undone out of sight. An option that
-// goes with the change also goes from the picks.
+// It opens the dish that's affected, so that nothing is undone out of sight. Unlike an edit, it
+// keeps the picks that the form has lost, so that going back can bring them back.
 fn restore(menu: Menu) {
   var first_changed = 0
   while first_changed < menu.dishes.size
@@ -157,6 +157,5 @@ fn restore(menu: Menu) {
 
   if first_changed != @position or menu.dishes.size != @dishes.size { switch_to(first_changed) }
   @store.set(menu)
-  options = @open_dish?.options() else []
-  @wanted = @wanted.only(options.map(option => option.id))
+  @wanted = still_on_menu(@open_dish else return, @wanted)
 }

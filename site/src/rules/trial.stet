@@ -167,10 +167,20 @@ fn with_most(
   kept
 }
 
+// The picks without those whose options have gone, whether by an edit, Undo or Redo.
+pub fn still_on_menu(dish: Dish, wanted: Order) -> Order {
+  claim every option in dish.options() { result.portions(option.id) == wanted.portions(option.id) }
+
+  // So a new option can't take over the pick of one that had its id.
+  claim result.is_within(wanted) and is_among(result, dish.options())
+
+  wanted.only(dish.options().map(option => option.id))
+}
+
 // The picks that go through an edit to the dish. `shown` is what the form has made of `wanted`.
 // While the form is closed, all that are still on the menu wait for it.
 pub fn carried_over(dish: Dish, wanted: Order, shown: Trial?) -> Order {
-  shown?.picks else wanted.only(dish.options().map(option => option.id))
+  shown?.picks else still_on_menu(dish, wanted)
 }
 
 pub proof fn edit_takes_no_pick_unseen(dish: Dish, wanted: Order) {
