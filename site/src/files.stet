@@ -16,21 +16,21 @@ pub fn export_menu() {
 pub action import_menu(file: File) {
   queue if running
 
-  text = await Files.read_text(file) else return refuse(no_dishes)
+  text = await Files.read_text(file) else return refuse_file(no_dishes)
   parsed = json.parse_with(text, json.Options { allow_duplicates: true }) catch _ {
-    return refuse(no_dishes)
+    return refuse_file(no_dishes)
   }
 
   if unknown_field(parsed.root()) is some(name) {
-    return refuse(
+    return refuse_file(
       "That file has a field called “{name}” that this page doesn't know, so nothing was added."
     )
   }
 
-  menu = json.try_decode<Menu>(text) else return refuse(no_dishes)
-  if menu.dishes.is_empty() { return refuse(no_dishes) }
+  menu = json.try_decode<Menu>(text) else return refuse_file(no_dishes)
+  if menu.dishes.is_empty() { return refuse_file(no_dishes) }
   workspace.add(menu.dishes)
   toasts.show("Added {menu.dishes.size.with_noun("dish", "dishes")}.", kind: :success)
 }
 
-fn refuse(reason: Str) { toasts.show(reason, kind: :error) }
+fn refuse_file(reason: Str) { toasts.show(reason, kind: :error) }

@@ -6,7 +6,7 @@ import ../rules/dish { Dish, Group, GroupId, Pricing, max_groups }
 import ../rules/editing { GroupEdit }
 import ../rules/order { OptionId }
 import ../workspace
-import ./fields { CountField, DraftField, NameField, PriceField, UpToField }
+import ./fields { CountField, DraftField, NameField, PriceField, UpToField, max_name_length }
 import ./options { Options }
 
 // The ways of pricing, as a select offers them.
@@ -167,7 +167,7 @@ view NewGroup() {
     <DraftField
       aria-label="New group"
       placeholder="A new group, such as Size or Drinks"
-      maxlength="60"
+      maxlength={max_name_length}
       text={edit @name}
     />
     <button disabled={@name.is_blank()}><Icon name={icons.plus}/>"Add group"</button>

@@ -7,7 +7,10 @@ import ../rules/money { Cents }
 import ../rules/order { OptionId, max_options }
 import ../wording
 import ../workspace
-import ./fields { CellField, DraftField, NameField, PriceField, UpToField, price_advice, refuse }
+import ./fields {
+  CellField, DraftField, NameField, PriceField, UpToField, max_name_length, price_advice,
+  refuse_typing,
+}
 
 pub view Options(dish: Dish, group: Group, dead: List<OptionId>) {
   live partners = dish.partners(group)
@@ -60,7 +63,10 @@ view Row(group: Group, option: Option, label: Str, partners: List<Option>, is_de
   fn change(how: OptionEdit) { workspace.change(:option(option.id, how)) }
 
   fn rename(typed: Str) {
-    if wording.twin_text(group, typed, renamed: option.id) is some(text) { return refuse(text) }
+    if wording.twin_text(group, typed, renamed: option.id) is some(text) {
+      return refuse_typing(text)
+    }
+
     change(:rename(typed))
   }
 
@@ -125,7 +131,7 @@ view NewOption(group: Group) {
       (@name, @price, @problem) = ("", "", none)
       Window.focus("new-option-{group.id}")
     } else {
-      @problem = price_advice()
+      @problem = price_advice
     }
   }
 
@@ -134,7 +140,7 @@ view NewOption(group: Group) {
       id="new-option-{group.id}"
       aria-label="New option in {group.name}"
       placeholder="A new option"
-      maxlength="60"
+      maxlength={max_name_length}
       text={edit @name}
     />
     <DraftField
