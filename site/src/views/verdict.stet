@@ -9,9 +9,6 @@ import ../rules/search { Quote }
 import ../wording
 import ../workspace
 
-// Explaining an option takes many searches, so a long list waits until it's asked for.
-const shown_at_first = 3
-
 pub view Verdict(dish: Dish, report: Report) {
   <section class="verdict" aria-label="Findings" tabindex="-1">
     match report.start {
@@ -65,10 +62,27 @@ view NoPrice() {
   </div>
 }
 
-view DeadOptions(dish: Dish, report: Report) {
+const shown_at_first = 3
+
+// How many of a list's options to show. Explaining one takes many searches, so the rest of a long
+// list wait until they're asked for.
+helper first_few(count: Size) {
   var shows_all = false
+  pub live shown: Size = if @shows_all { count } else { min(count, shown_at_first) }
+  pub live hidden = count - @shown
+
+  pub fn show_all() { @shows_all = true }
+}
+
+view ShowMore(list: first_few) {
+  if list.hidden > 0 {
+    <button class="link" on.click={list.show_all()}>"Show {list.hidden} more"</button>
+  }
+}
+
+view DeadOptions(dish: Dish, report: Report) {
   live dead = report.dead_options()
-  live shown = if @shows_all { @dead.size } else { min(@dead.size, shown_at_first) }
+  live list = first_few(@dead.size)
 
   <div class="findings" class.bad={not @dead.is_empty() or not report.is_settled()}>
     if not report.is_settled() { <TooTangled/> }
@@ -77,10 +91,8 @@ view DeadOptions(dish: Dish, report: Report) {
         <Icon name={icons.triangle_alert}/>
         "{@dead.size.with_noun("option", "options")} that nobody can order"
       </h2>
-      for option in @dead[..@shown] { <DeadOption dish={dish} option={option}/> }
-      if @shown < @dead.size {
-        <button class="link" on.click={@shows_all = true}>"Show {@dead.size - @shown} more"</button>
-      }
+      for option in @dead[..@list.shown] { <DeadOption dish={dish} option={option}/> }
+      <ShowMore list={@list}/>
     } else if report.is_settled() {
       <h2><Icon name={icons.circle_check}/>"No dead options"</h2>
       <p class="muted">
@@ -102,9 +114,8 @@ view DeadOption(dish: Dish, option: Option) {
 }
 
 view Shortfalls(dish: Dish, report: Report) {
-  var shows_all = false
   live all = report.shortfalls()
-  live shown = if @shows_all { @all.size } else { min(@all.size, shown_at_first) }
+  live list = first_few(@all.size)
 
   if not @all.is_empty() {
     <div class="findings shortfalls">
@@ -112,15 +123,13 @@ view Shortfalls(dish: Dish, report: Report) {
         <Icon name={icons.triangle_alert}/>
         "{@all.size.with_noun("option", "options")} that nobody can order as often as offered"
       </h2>
-      for shortfall in @all[..@shown] key shortfall.option.id {
+      for shortfall in @all[..@list.shown] key shortfall.option.id {
         <div class="shortfall">
           <h3>{wording.shortfall_text(dish, shortfall)}</h3>
           <Causes dish={dish} picks={Order.just(shortfall.option.id, shortfall.most + 1)}/>
         </div>
       }
-      if @shown < @all.size {
-        <button class="link" on.click={@shows_all = true}>"Show {@all.size - @shown} more"</button>
-      }
+      <ShowMore list={@list}/>
     </div>
   }
 }
