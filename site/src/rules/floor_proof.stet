@@ -58,6 +58,7 @@ proof fn counts_compare(dish: Dish, group: Group, span: Span, order: Order) {
   claim chosen.size == group.count_in(order)
   claim sure.size <= chosen.size <= sure.size + open_prices(dish, group, span).size
 
+  // Each list has a price for each portion, and the order's count lies between the span's two.
   count_is_between(span, group, order)
   each_portion_has_a_price(dish, group, order)
   sum_of_sure(dish, group, span, price => 1)

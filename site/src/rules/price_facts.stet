@@ -18,6 +18,8 @@ pub proof fn portions_stay_sorted(servings: [Serving]) {
   if servings.size > 0 {
     (rest, last) = (servings[..servings.size - 1], servings[servings.size - 1])
     portions_stay_sorted(rest)
+
+    // The last serving's portions go at the end, and none before them is dearer.
     prove per_portion(servings) == per_portion(rest) + List.filled(last.portions, last.price)
   }
 }

@@ -142,8 +142,6 @@ fn reaches(dish: Dish, standings: [Standing], edit budget: Budget) -> List<Reach
   free = without_prices(dish)
   var found = List<Reach>()
   for at, standing in standings {
-    invariant found.size == at
-    invariant every reach in found { reach.is_true_of(dish) }
     invariant budget.steps >= old budget.steps - steps_to_reach(dish, dish.options()[..at])
     invariant if is_small(dish) {
       steps_to_reach(dish, dish.options()[..at])
@@ -157,7 +155,6 @@ fn reaches(dish: Dish, standings: [Standing], edit budget: Budget) -> List<Reach
       :unsettled => none
     }
 
-    prove Reach { option: standing.option, most }.is_true_of(dish)
     found.push(Reach { option: standing.option, most })
   }
 

@@ -319,6 +319,7 @@ pub fn offers(dish: Dish, group: Group, picks: Order) -> List<Offer> {
     every offer in result { offer.outlook is not :unsettled }
   }
 
+  // On a small dish, a group has no more options than `small_dish_portions`.
   prove if dish.groups.has(group) { group.options.size <= dish.options().size }
   prove dish.options().size <= dish.options().sum(option => option.up_to)
   var budget = Budget(), found = List<Offer>()
