@@ -3,13 +3,14 @@
 import ./dish { Dish, Group }
 import ./money { Cents }
 import ./order { OptionId, Order, max_options }
-import ./pricing { group_charge }
+import ./pricing { charge, group_charge }
 import ./span { Span }
 import ./span_prices { lowest_price, open_servings, sure_prices }
 
 // Fills each group as cheaply as it can, with no thought for the others. Often that's the answer.
 // Where it isn't, what's wrong with it shows which option is worth deciding.
 pub fn cheap_guess(dish: Dish, span: Span) -> Order {
+  claim never panics
   claim if span.sure.is_within(span.allowed) { span.covers(result) }
 
   var guess = copy span.sure
@@ -26,7 +27,8 @@ fn worth_adding(dish: Dish, group: Group, span: Span) -> List<OptionId> {
   sure = sure_prices(dish, group, span)
   if sure.size >= least and group.pricing is not :average { return [] }
 
-  var sum: Int = sure.sum(), added = List<OptionId>()
+  // This is their sum, which `charge` is known to work out without overflow.
+  var sum: Int = charge(:each, sure), added = List<OptionId>()
   for serving in open_servings(dish, group, span) {
     for _ in 0..serving.portions {
       count = sure.size + added.size
@@ -42,6 +44,7 @@ fn worth_adding(dish: Dish, group: Group, span: Span) -> List<OptionId> {
 
 // Returns an open option, or none if the span is down to one order.
 pub fn next_option(dish: Dish, span: Span, guess: Order) -> OptionId? {
+  claim never panics
   claim if result is some(id) { span.is_open(id) } else { span.allowed.is_within(span.sure) }
 
   if suggestion(dish, span, guess) is some(id) and span.is_open(id) { return id }
